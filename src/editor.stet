@@ -1,0 +1,94 @@
+// An invented editor, and how it's loaded from files of bindings. README.md describes the format.
+import ./keymap { Action, Binding, Keymap, Keys }
+import ./source { File, Line, Problem }
+
+pub type Names = List<Text> where not it.is_empty()
+
+pub data Editor {
+  layers: Names,  // The plugins, highest first. One needn't be loaded to be listed.
+  modes: Names,   // The editor starts in the first.
+  timeout: Duration,
+  keymap: Keymap,
+}
+
+// The settings are found first, so that any file can have them.
+pub fn load(files: [File]) -> Editor {
+  lines_by_file = files.map(file => file.lines())
+  all_lines = lines_by_file.flat_map(lines => lines)
+  var editor = Editor {
+    layers: names(setting(all_lines, "layers")),
+    modes: names(setting(all_lines, "modes")),
+    timeout: timeout(setting(all_lines, "timeout")),
+    keymap: Keymap.new(),
+  }
+
+  for lines in lines_by_file { editor.add_bindings(lines) }
+  editor
+}
+
+// A second line is refused, since otherwise the order of the files would choose between them.
+fn setting(lines: [Line], name: Str) -> Line {
+  match lines.filter(line => line.words[0] == name) {
+    [] => fail Problem { message: "none of the files has a `{name}` line" }
+    [only] => only
+    [first, second, ..] => fail second.problem("there's already a `{name}` line, at {first.place}")
+  }
+}
+
+fn names(line: Line) -> Names {
+  listed = copy line.words[1..]
+  for index, name in listed {
+    if listed[..index].has(name) { fail line.problem("{name} is listed twice") }
+  }
+
+  Names.of(listed) else fail line.problem("expected at least one name")
+}
+
+fn timeout(line: Line) -> Duration {
+  [_, word] = line.words else fail line.problem("expected `timeout TIME`")
+  duration = line.duration(word)
+  if duration == 0ms { fail line.problem("the timeout has to be at least 1ms") }
+  duration
+}
+
+fn Editor.add_bindings(edit self, lines: [Line]) {
+  var current_layer: Size? = none
+  for line in lines {
+    match line.words[0] {
+      "layers" | "modes" | "timeout" => {}
+      "plugin" => current_layer = @layer_named_by(line)
+      "bind" => {
+        layer = current_layer else fail line.problem("a `plugin` line has to come before this")
+        @keymap.add(@binding_on(line, layer)) catch keymap.AlreadyBound(other) {
+          fail line.problem("{@layers[layer]} already binds these keys, at {other.source}")
+        }
+      }
+      else => fail line.problem("expected layers, modes, timeout, plugin or bind")
+    }
+  }
+}
+
+fn Editor.layer_named_by(self, line: Line) -> Size {
+  [_, name] = line.words else fail line.problem("expected `plugin NAME`")
+  @layers.find(name) else fail line.problem("{name} isn't in the `layers` line")
+}
+
+fn Editor.binding_on(self, line: Line, layer: Size) -> Binding {
+  action: Action = match line.words {
+    [_, _, _, "run", command] => :run(command, none)
+    [_, _, _, "run", command, "then", mode] => :run(command, line.mode(mode, @modes))
+    [_, _, _, "feed", word] => :feed(line.keys(word))
+    else => fail line.problem(
+      "expected `bind MODE KEYS run COMMAND [then MODE]` or `bind MODE KEYS feed KEYS`"
+    )
+  }
+
+  Binding {
+    plugin: @layers[layer],
+    layer,
+    mode: line.mode(line.words[1], @modes),
+    keys: line.keys(line.words[2]),
+    action,
+    source: line.place,
+  }
+}

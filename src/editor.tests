@@ -1,0 +1,83 @@
+import ./keys
+
+const settings = "layers mine theirs core\nmodes normal insert\ntimeout 500ms\n"
+
+fn problem_in(texts: [Str]) -> Text {
+  var files = List<File>()
+  for index, text in texts { files.push(File { name: "f{index + 1}", text }) }
+  _ = load(files) catch e { return e.message }
+  "no problem"
+}
+
+test "a binding gets its plugin's declared layer, whichever file is first" {
+  core = File { name: "core", text: "{settings}plugin core\nbind normal i run insert then insert" }
+  mine = File {
+    name: "mine",
+    text: "\u{feff}# Mine\r\n\r\nplugin mine\r\n  bind\tinsert #k feed <Esc>",
+  }
+
+  editor = load(each([core, mine], [mine, core]))
+
+  expect editor.layers == ["mine", "theirs", "core"] and editor.modes == ["normal", "insert"]
+  expect editor.timeout == 500ms
+  expect editor.keymap.bindings.sorted_by(binding => binding.layer) == [
+    Binding {
+      plugin: "mine",
+      layer: 0,
+      mode: "insert",
+      keys: keys.parse("#k"),
+      action: :feed(keys.parse("<Esc>")),
+      source: "mine:4",
+    },
+    Binding {
+      plugin: "core",
+      layer: 2,
+      mode: "normal",
+      keys: keys.parse("i"),
+      action: :run("insert", "insert"),
+      source: "core:5",
+    },
+  ]
+}
+
+test "whatever the order of the files would have to settle is refused" {
+  expect problem_in([settings, "layers core mine"])
+    == "f2:1: there's already a `layers` line, at f1:1"
+  expect problem_in([
+    settings,
+    "plugin mine\nbind normal <C-x> run a",
+    "plugin mine\nbind normal <c-X> run b",
+  ]) == "f3:2: mine already binds these keys, at f2:2"
+  expect problem_in([settings, "plugin other"]) == "f2:1: other isn't in the `layers` line"
+  expect problem_in(["{settings}plugin mine", "bind normal x run a"])
+    == "f2:1: a `plugin` line has to come before this"
+}
+
+test "a setting that's missing or wrong is refused" {
+  expect problem_in([""]) == "none of the files has a `layers` line"
+  expect problem_in(["layers"]) == "f1:1: expected at least one name"
+  expect problem_in(["layers a b a"]) == "f1:1: a is listed twice"
+  expect problem_in([settings.replace("500", "0")]) == "f1:3: the timeout has to be at least 1ms"
+
+  time = each("500", "-1ms", "1.5ms", "ms", "9223372036854775807ms")
+  expect problem_in([settings.replace("500ms", time)])
+    == "f1:3: expected a time such as 500ms, but found {time}"
+}
+
+test "a mistake in a binding is refused, with its place" {
+  (line, message) = each(
+    ("bind visual x run a", "visual isn't one of the modes: normal insert"),
+    ("bind normal x run a then visual", "visual isn't one of the modes: normal insert"),
+    ("bind normal x feed <Ecs>", "there's no key <Ecs>"),
+    ("bind normal <x run a", "<x has no closing >. For the < key, write <lt>"),
+    ("bind normal d d run a", "expected `bind MODE KEYS run COMMAND"),
+    ("bind normal \x1b run a", "there's a control character here"),
+    ("map normal x run a", "expected layers, modes, timeout, plugin or bind"),
+  )
+
+  expect problem_in([settings, "plugin mine\n{line}"]).starts_with("f2:2: {message}")
+}
+
+test "no text makes loading panic" (text: Text) {
+  _ = problem_in([settings, "plugin mine\n{each("", "bind normal ", "bind normal x feed ")}{text}"])
+}
