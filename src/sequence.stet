@@ -1,0 +1,44 @@
+// A timed sequence of keys, and how it's read from a file. README.md describes the format.
+import ./editor { Names }
+import ./keys { Keystroke }
+import ./source { File }
+
+pub type Input = press(Keystroke) | wait(Duration)
+
+pub data Sequence { start_mode: Text, inputs: List<Input> = [] }
+
+pub fn load(file: File, modes: Names) -> Sequence {
+  var sequence = Sequence { start_mode: modes[0] }, length = 0ms
+  for index, line in file.lines() {
+    match line.words {
+      ["start", mode] if index == 0 => sequence.start_mode = line.mode(mode, modes)
+      ["start", _] => fail line.problem("`start` has to come first")
+      ["press", word] => for key in line.keys(word) { sequence.inputs.push(:press(key)) }
+      ["wait", word] => {
+        pause = line.duration(word)
+        length = Duration.checked_from_micros(length.micros() + pause.micros())
+          else fail line.problem("the sequence is too long for the clock")
+        sequence.inputs.push(:wait(pause))
+      }
+      else => fail line.problem("expected `start MODE`, `press KEYS` or `wait TIME`")
+    }
+  }
+
+  sequence
+}
+
+// Returns the lines of a file that would load as this sequence.
+pub fn Sequence.lines(self) -> List<Text> {
+  var lines: List<Text> = ["start {@start_mode}"], is_pressing = false
+  for input in @inputs {
+    match input {
+      :press(key) if is_pressing => lines[lines.size - 1].add(key.written())
+      :press(key) => lines.push("press {key.written()}")
+      :wait(pause) => lines.push("wait {pause.ms()}ms")
+    }
+
+    is_pressing = input is :press(_)
+  }
+
+  lines
+}
