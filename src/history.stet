@@ -1,5 +1,6 @@
 // The record of a sequence as it's played: every key, and the step that took it. Keys can only be
 // added or taken through this module, which is what keeps them from going missing.
+import ./expansion { Runaway }
 import ./keymap { Binding }
 import ./keys { Keystroke }
 
@@ -15,6 +16,7 @@ pub type Event =
   | timed_out
   | passed  // The first waiting key went through as text.
   | fired(Binding)
+  | stopped(Binding, Runaway)  // A remapping took its keys, and wasn't allowed to feed any.
 
 pub data Step {
   time: Duration,
@@ -36,18 +38,27 @@ pub type History {
       == if id < @arrivals.size { 1 } else { 0 }
   }
 
+  claim every id in @waiting { id < @arrivals.size }
+
   // A step takes one key as text, or some for a binding, and no other kind of step takes any.
   claim every step in @steps {
     match step.event {
       :pressed | :held | :timed_out => step.taken.is_empty()
       :passed => step.taken.size == 1
       :fired(binding) => step.taken.size == binding.keys.size
+      :stopped(binding, _) => step.taken.size >= binding.keys.size
     }
   }
 
 spec fn times_taken(steps: [Step], id: Size) -> Int {
   steps.sum(step => step.taken.count(each => each == id))
 }
+
+spec fn count_typed(arrivals: [Arrival], ids: [Size]) -> Int {
+  ids.count(id => id < arrivals.size and arrivals[id].fed_by is none)
+}
+
+pub spec fn History.typed_waiting(self) -> Int { count_typed(@arrivals, @waiting) }
 
 pub fn History.new(start_mode: Str) -> History { History { start_mode } }
 
@@ -56,6 +67,8 @@ pub fn History.mode(self) -> Str {
 }
 
 pub fn History.keys(self, ids: [Size]) -> List<Keystroke> { ids.map(id => @arrivals[id].key) }
+
+pub fn History.was_typed(self, id: Size) -> Bool { @arrivals[id].fed_by is none }
 
 pub fn History.press(edit self, time: Duration, key: Keystroke) {
   id = @arrivals.size
@@ -74,6 +87,8 @@ pub fn History.time_out(edit self, time: Duration) {
 
 pub fn History.pass(edit self, time: Duration) {
   require not @waiting.is_empty()
+  claim @typed_waiting()
+    <= (old self).typed_waiting() - count_typed(old @arrivals, (old @waiting)[..1])
 
   @steps.push(Step { time, event: :passed, mode: @mode(), taken: [@waiting[0]] })
   @waiting.remove(0)
@@ -82,9 +97,59 @@ pub fn History.pass(edit self, time: Duration) {
 pub fn History.fire(edit self, time: Duration, binding: Binding) {
   // A binding only ever takes its own keys, in its own mode.
   proved require keymap.is_typed(binding, @mode(), @keys(@waiting))
+  claim @typed_waiting()
+    <= (old self).typed_waiting() - count_typed(old @arrivals, (old @waiting)[..1])
 
-  mode = if binding.action is :run(_, some(next)) { next } else { @mode() }
+  mode: Text = if binding.action is :run(_, some(next)) { next } else { @mode() }
+  var added = List<Size>()
+  if binding.action is :feed(fed) {
+    for key in fed {
+      invariant @arrivals.size >= old @arrivals.size
+      invariant every id: Size {
+        added.count(each => each == id)
+          == if old @arrivals.size <= id < @arrivals.size { 1 } else { 0 }
+      }
+
+      invariant every id in added { id < @arrivals.size and @arrivals[id].fed_by is not none }
+      invariant every id in 0..(old @arrivals).size { @arrivals[id] == (old @arrivals)[id] }
+
+      added.push(@arrivals.size)
+      @arrivals.push(Arrival { key, fed_by: @steps.size })
+    }
+  }
+
   taken = copy @waiting[..binding.keys.size]
-  @steps.push(Step { time, event: :fired(binding), mode, taken })
-  @waiting = copy @waiting[binding.keys.size..]
+  @steps.push(Step { time, event: :fired(binding), mode, taken, added })
+  @waiting = added + @waiting[binding.keys.size..]
+}
+
+// The binding takes its own keys, and the fed ones that are left, which could set it off again.
+pub fn History.stop(edit self, time: Duration, binding: Binding, reason: Runaway) {
+  proved require keymap.is_typed(binding, @mode(), @keys(@waiting))
+  claim @typed_waiting()
+    <= (old self).typed_waiting() - count_typed(old @arrivals, (old @waiting)[..1])
+
+  // It takes no other key that the user typed.
+  claim every id in (old @waiting)[binding.keys.size..] {
+    if (old @arrivals)[id].fed_by is none { @waiting.has(id) }
+  }
+
+  var count = binding.keys.size
+  while count < @waiting.size and not @was_typed(@waiting[count]) { count += 1 }
+
+  taken = copy @waiting[..count]
+  @steps.push(Step { time, event: :stopped(binding, reason), mode: @mode(), taken })
+  @waiting = copy @waiting[count..]
+}
+
+// Returns the remappings that led to this key, beginning with the one that a typed key set off.
+pub fn History.chain_to(self, id: Size) -> List<Binding> {
+  var chain = List<Binding>(), link = id
+  while @arrivals[link].fed_by is some(feeder) {
+    :fired(binding) = @steps[feeder].event else panic("only a binding that fired feeds keys")
+    chain.push(binding)
+    link = @steps[feeder].taken[0]
+  }
+
+  chain.reversed()
 }

@@ -42,6 +42,10 @@ pub fn Keymap.add(edit self, take binding: Binding) {
   @bindings.push(binding)
 }
 
+pub fn Keymap.longest_shortcut(self) -> Size {
+  @bindings.map(binding => binding.keys.size).max() else 0
+}
+
 fn begins_with(keys: [Keystroke], start: [Keystroke]) -> Bool {
   start.size <= keys.size and keys[..start.size] == start
 }

@@ -1,4 +1,5 @@
 // Plays a timed sequence of keys through a keymap.
+import ./expansion { Expansion }
 import ./history { History }
 import ./keymap { Keymap }
 import ./sequence { Sequence }
@@ -32,13 +33,25 @@ fn resolve(edit played: History, keymap: Keymap, time: Duration, can_hold: Bool)
   claim played.waiting.is_empty()
     or (can_hold and keymap.choose(played.mode(), played.keys(played.waiting), true) is :hold)
 
-  while not played.waiting.is_empty() {
-    decreases played.waiting.size
+  var expansion = Expansion.new()
+  while played.waiting.first() is some(next) {
+    decreases (played.typed_waiting(), expansion.keys_left, played.waiting.size)
 
-    match keymap.choose(played.mode(), played.keys(played.waiting), can_hold) {
+    if played.was_typed(next) { expansion = Expansion.new() }
+    waiting = played.keys(played.waiting)
+    match keymap.choose(played.mode(), waiting, can_hold) {
       :hold => return played.hold(time)
       :pass => played.pass(time)
-      :fire(binding) => played.fire(time, binding)
+      :fire(binding) => {
+        behind = waiting[binding.keys.size..]
+        if binding.action is :feed(fed)
+            and expansion.admit(binding, fed.size, behind, keymap.longest_shortcut())
+              is some(reason) {
+          played.stop(time, binding, reason)
+        } else {
+          played.fire(time, binding)
+        }
+      }
     }
   }
 }

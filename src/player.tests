@@ -16,6 +16,7 @@ fn outcome(bindings: Str, lines: Str) -> Text {
       :pressed | :held | :timed_out => {}
       :passed => parts.push("text:{taken}")
       :fired(binding) => parts.push("{binding.plugin}:{taken}")
+      :stopped(_, reason) => parts.push("{reason.name}:{taken}")
     }
   }
 
@@ -56,4 +57,68 @@ test "keys that were held are looked up in the mode that a binding switches to" 
   expect outcome(bindings, "press ijkj") == "core:i@0 mine:jk@0 text:j@0"
   expect played_with(bindings, "press ijk").steps.map(step => step.mode)
     == ["normal", "normal", "normal", "normal", "normal", "insert", "normal"]
+}
+
+test "fed keys go ahead of waiting ones, and any plugin may take them" {
+  bindings = "plugin mine;bind normal a feed xy;bind normal abc run long;"
+    + "plugin theirs;bind normal x run steal"
+  expect outcome(bindings, "press abd") == "mine:a@0 theirs:x@0 text:y@0 text:b@0 text:d@0"
+}
+
+test "a fed key can wait for a typed one" {
+  bindings = "plugin mine;bind normal x feed d;plugin core;bind normal dw run word"
+  expect outcome(bindings, "press x;wait 9ms;press w") == "mine:x@0 core:dw@9"
+  expect outcome(bindings, "press x;wait 900ms") == "mine:x@0 text:d@500"
+}
+
+// Returns the keys of each remapping that led to the last one that was stopped.
+fn chain(bindings: Str, lines: Str) -> List<Text> {
+  played = played_with(bindings, lines)
+  stop = played.steps.last_where(step => step.event is :stopped(_, _)) else panic("none stopped")
+  played.chain_to(stop.taken[0]).map(binding => keys.written(binding.keys))
+}
+
+test "two plugins that feed each other are stopped, and later keys still count" {
+  bindings =
+    "plugin mine;bind normal s feed a;bind normal a feed b;plugin theirs;bind normal b feed a"
+  expect outcome(bindings, "press sz") == "mine:s@0 mine:a@0 theirs:b@0 loops:a@0 text:z@0"
+  expect chain(bindings, "press s") == ["s", "a", "b"]
+}
+
+test "a remapping that's stopped takes the keys that it piled up, but not typed ones" {
+  bindings = "plugin mine;bind normal a feed axx;bind normal az1 run long"
+  expect outcome(bindings, "press az2") == "mine:a@0 mine:a@0 loops:axxxx@0 text:z@0 text:2@0"
+}
+
+test "a chain goes back past a timeout" {
+  bindings = "plugin mine;bind normal s feed a;bind normal a feed a;bind normal ab run long"
+  expect chain(bindings, "press s;wait 500ms") == ["s", "a"]
+}
+
+test "a remapping that leads back to itself isn't stopped if it would end" {
+  expect outcome("plugin mine;bind normal a feed ab;bind normal abb run done", "press a;wait 500ms")
+    == "mine:a@500 mine:a@500 mine:abb@500"
+  expect outcome("plugin mine;bind normal ab feed a;bind normal c feed abbb", "press c")
+    == "mine:c@0 mine:ab@0 mine:ab@0 mine:ab@0 waiting:a"
+  expect outcome("plugin mine;bind normal a feed bb;bind normal b feed x", "press a")
+    == "mine:a@0 mine:b@0 text:x@0 mine:b@0 text:x@0"
+}
+
+test "each typed key may lead to 1,000 fed keys, and no more" {
+  feeding = "plugin mine;bind normal aab run long;bind normal a feed b;bind normal b feed "
+  expect played_with(feeding + "x".repeat(999), "press aax").steps
+      .count(step => step.event is :passed)
+    == 2 * 999 + 1
+  expect outcome(feeding + "x".repeat(1000), "press ax") == "mine:a@0 too_many_keys:b@0 text:x@0"
+}
+
+test "keys that keep doubling are stopped" {
+  var bindings = "plugin mine"
+  for level in 1..35 {
+    bindings.add(";bind normal <F{level}> feed <F{level + 1}><F{level + 1}>")
+  }
+
+  played = played_with(bindings, "press <F1>")
+  expect played.steps.last()?.event is some(:stopped(_, :too_many_keys))
+  expect played.arrivals.size == 1001 and played.waiting.is_empty()
 }

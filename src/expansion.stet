@@ -1,0 +1,50 @@
+// Watches the remappings that follow from one typed key, to tell when they won't end.
+import ./keymap { Binding }
+import ./keys { Keystroke }
+
+// This stops what `Expansion.admit` can't show to be a loop, such as keys that keep doubling.
+pub const max_fed_keys = 1000
+
+pub type Runaway = loops | too_many_keys
+
+// A remapping whose keys are still being worked through. None of the keys that were waiting behind
+// it has been taken yet.
+type Unfinished { binding: Binding, behind_count: Size, visible: List<Keystroke> }
+
+pub type Expansion {
+  pub readonly keys_left: Size = max_fed_keys,
+  unfinished: List<Unfinished> = [],
+}
+
+pub fn Expansion.new() -> Expansion { Expansion {} }
+
+// Returns why this remapping mustn't feed its keys, or else records that it does. `behind` is the
+// keys that are waiting after its own, and `longest` is the size of the longest shortcut.
+//
+// It isn't enough that a remapping leads back to itself, since a longer shortcut may match the keys
+// that it has piled up. But no lookup sees more than `longest - 1` of those. If they're the same as
+// last time too, then everything since then is sure to happen again.
+pub fn Expansion.admit(
+  edit self,
+  binding: Binding,
+  fed_count: Size,
+  behind: [Keystroke],
+  longest: Size,
+) -> Runaway? {
+  require longest >= 1
+  claim @keys_left == if result is none { old @keys_left - fed_count } else { old @keys_left }
+
+  while @unfinished.last() is some(latest) and latest.behind_count > behind.size {
+    _ = @unfinished.pop()
+  }
+
+  visible = behind.first_items(longest - 1)
+  if @unfinished.any(earlier => earlier.binding == binding and earlier.visible == visible) {
+    return :loops
+  }
+
+  if fed_count > @keys_left { return :too_many_keys }
+  @keys_left -= fed_count
+  @unfinished.push(Unfinished { binding, behind_count: behind.size, visible })
+  none
+}
