@@ -11,3 +11,43 @@ pub fn editor_of(lines: Str) -> Editor {
 pub fn sequence_of(lines: Str) -> Sequence {
   sequence.load(File { name: "test.seq", text: lines.replace(";", "\n") }, ["normal", "insert"])
 }
+
+// For generated tests. With so few letters and layers, the bindings often collide.
+pub type Letter = a | b | c
+pub type Mode = normal | insert
+pub type Plugin = mine | theirs | core
+pub type Word = one(Letter) | two(Letter, Letter) | three(Letter, Letter, Letter)
+pub type Effect = stay | switch(Mode) | feed(Word)
+pub data Rule { plugin: Plugin, mode: Mode, word: Word, effect: Effect }
+
+pub fn Word.letters(self) -> Text {
+  match self {
+    :one(x) => x.name
+    :two(x, y) => "{x.name}{y.name}"
+    :three(x, y, z) => "{x.name}{y.name}{z.name}"
+  }
+}
+
+// The loader refuses a plugin that binds the same keys twice.
+pub fn without_repeats(rules: [Rule]) -> List<Rule> {
+  var kept = List<Rule>()
+  for rule in rules {
+    if not kept.any(other => Rule { ..other, effect: rule.effect } == rule) { kept.push(rule) }
+  }
+
+  kept
+}
+
+pub fn editor_with(rules: [Rule]) -> Editor {
+  lines = rules.map(rule => {
+    action: Text = match rule.effect {
+      :stay => "run command"
+      :switch(mode) => "run command then {mode.name}"
+      :feed(word) => "feed {word.letters()}"
+    }
+
+    "plugin {rule.plugin.name};bind {rule.mode.name} {rule.word.letters()} {action}"
+  })
+
+  editor_of(lines.join(";"))
+}

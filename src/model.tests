@@ -1,0 +1,153 @@
+// Compares the player with a plain model, which works on letters, tries the layers from the top,
+// and lets time pass in ticks of 100ms. It calls nothing of the player's.
+import ./helpers { Letter, Mode, Plugin, Rule, editor_with, sequence_of, without_repeats }
+import ./keys
+import ./player
+
+type Ticks = Int where 0 <= it <= 6
+data Move { letter: Letter, pause: Ticks }
+
+const timeout_ticks = 5
+
+// `queue` is the waiting keys, of which the first `fed` came from remappings.
+data Model { rules: List<Rule>, mode: Mode = :normal, queue: Text = "", fed: Int = 0 }
+
+type Verdict = hold | text | rule(Rule)
+
+fn Model.verdict(self, is_late: Bool) -> Verdict {
+  if @queue.is_empty() { return :hold }
+  for plugin in Plugin.all {
+    own = @rules.filter(rule => rule.plugin == plugin and rule.mode == @mode)
+    words = own.map(rule => rule.word.letters())
+    if not is_late and words.any(word => word != @queue and word.starts_with(@queue)) {
+      return :hold
+    }
+
+    for size in reverse 1..=min(3, @queue.size) {
+      if words.find(@queue[..size]) is some(index) { return :rule(own[index]) }
+    }
+  }
+
+  :text
+}
+
+fn Model.remove(edit self, count: Int) -> Text {
+  taken = copy @queue[..count]
+  @queue = copy @queue[count..]
+  @fed = max(@fed - count, 0)
+  taken
+}
+
+// Returns who took which keys.
+fn Model.apply(edit self, verdict: Verdict) -> Text {
+  :rule(rule) = verdict else return "text {@remove(1)}"
+  taken = @remove(rule.word.letters().size)
+  match rule.effect {
+    :stay => {}
+    :switch(mode) => @mode = mode
+    :feed(word) => {
+      @queue = word.letters() + @queue
+      @fed += word.letters().size
+    }
+  }
+
+  "{rule.plugin.name} {taken}"
+}
+
+// Whether fed keys are still coming after far more steps than these small rules could need.
+fn Model.runs_away(self, is_late: Bool) -> Bool {
+  var trial = copy self
+  for _ in 0..300 {
+    verdict = trial.verdict(is_late)
+    if verdict is :hold { return false }
+    _ = trial.apply(verdict)
+    if trial.fed == 0 { return false }
+  }
+
+  true
+}
+
+// The spec doesn't say how soon a runaway is stopped, so that's read from the player's log, and the
+// model checks that it really was one.
+fn Model.settle(edit self, tick: Int, is_late: Bool, edit log: Deque<Text>) {
+  loop {
+    verdict = @verdict(is_late)
+    if verdict is :hold { return }
+
+    entry = log.pop_front() else "nothing"
+    if entry.contains("stopped") and verdict is :rule(rule) and rule.effect is :feed(_) {
+      expect @runs_away(is_late)
+      expect entry == "{tick * 100} stopped {@remove(max(@fed, rule.word.letters().size))}"
+    } else {
+      expect entry == "{tick * 100} {@apply(verdict)}"
+    }
+  }
+}
+
+fn check_against_model(rules: [Rule], moves: [Move]) {
+  loaded = editor_with(rules)
+  lines = moves.map(move => "press {move.letter.name};wait {move.pause * 100}ms").join(";")
+  played = player.play(loaded.keymap, loaded.timeout, sequence_of(lines))
+
+  var log = Deque<Text>()
+  for step in played.steps {
+    taker: Text = match step.event {
+      :pressed | :held | :timed_out => continue
+      :passed => "text"
+      :fired(binding) => binding.plugin
+      :stopped(_, _) => "stopped"
+    }
+
+    log.push_back("{step.time.ms()} {taker} {keys.written(played.keys(step.taken))}")
+  }
+
+  var model = Model { rules }, tick = 0
+  for move in moves {
+    model.queue.add(move.letter.name)
+    model.settle(tick, false, edit log)
+    for idle in 1..=move.pause {
+      tick += 1
+      model.settle(tick, idle >= timeout_ticks, edit log)
+    }
+  }
+
+  expect log.is_empty()
+  expect played.mode() == model.mode.name
+  expect keys.written(played.keys(played.waiting)) == model.queue
+}
+
+test "the player agrees with the model, whichever way round the bindings are loaded" (
+  rules: List<Rule>,
+  moves: List<Move>,
+) {
+  distinct = without_repeats(rules)
+  check_against_model(distinct, moves.first_items(20))
+  check_against_model(distinct.reversed(), moves.first_items(20))
+}
+
+// Generated rules seldom lead back to each other, so this tries each small pair that could.
+test "the player agrees with the model on every small pair of remappings" {
+  letters: [Letter; 2] = [:a, :b]
+  var words = List<helpers.Word>()
+  for x in letters {
+    words.push(:one(x))
+    for y in letters { words.push(:two(x, y)) }
+  }
+
+  words.append([:three(:a, :b, :b), :three(:b, :a, :b)])
+  moves = [
+    Move { letter: :a, pause: 1 },
+    Move { letter: :b, pause: 5 },
+    Move { letter: :a, pause: 5 },
+  ]
+  var rules = List<Rule>()
+  for word in words {
+    for fed in words {
+      rules.push(Rule { plugin: :mine, mode: :normal, word, effect: :feed(fed) })
+    }
+  }
+
+  for first in rules {
+    for second in rules { check_against_model(without_repeats([first, second]), moves) }
+  }
+}
