@@ -60,6 +60,10 @@ spec fn count_typed(arrivals: [Arrival], ids: [Size]) -> Int {
 
 pub spec fn History.typed_waiting(self) -> Int { count_typed(@arrivals, @waiting) }
 
+pub spec fn typed_keys(arrivals: [Arrival]) -> [Keystroke] {
+  arrivals.filter(arrival => arrival.fed_by is none).map(arrival => arrival.key)
+}
+
 pub fn History.new(start_mode: Str) -> History { History { start_mode } }
 
 pub fn History.mode(self) -> Str {
@@ -100,10 +104,13 @@ pub fn History.fire(edit self, time: Duration, binding: Binding) {
   claim @typed_waiting()
     <= (old self).typed_waiting() - count_typed(old @arrivals, (old @waiting)[..1])
 
+  claim typed_keys(@arrivals) == typed_keys(old @arrivals)
+
   mode: Text = if binding.action is :run(_, some(next)) { next } else { @mode() }
   var added = List<Size>()
   if binding.action is :feed(fed) {
     for key in fed {
+      invariant typed_keys(@arrivals) == typed_keys(old @arrivals)
       invariant @arrivals.size >= old @arrivals.size
       invariant every id: Size {
         added.count(each => each == id)

@@ -1,13 +1,32 @@
 // Plays a timed sequence of keys through a keymap.
 import ./expansion { Expansion }
-import ./history { History }
+import ./history { History, typed_keys }
 import ./keymap { Keymap }
-import ./sequence { Sequence }
+import ./keys { Keystroke }
+import ./sequence { Input, Sequence }
+
+spec fn presses(inputs: [Input]) -> [Keystroke] {
+  inputs.filter_map(input => if input is :press(key) { some(key) } else { none })
+}
+
+spec fn is_at_rest(played: History, keymap: Keymap) -> Bool {
+  played.waiting.is_empty()
+    or keymap.choose(played.mode(), played.keys(played.waiting), true) is :hold
+}
 
 // Keys that are still held when the sequence ends are left waiting.
 pub fn play(keymap: Keymap, timeout: Duration, sequence: Sequence) -> History {
+  claim terminates
+
+  // Every press is in the history, whose own claim then accounts for it.
+  claim typed_keys(result.arrivals) == presses(sequence.inputs)
+  claim is_at_rest(result, keymap)
+
   var played = History.new(sequence.start_mode), now = 0ms, last_press = 0ms
-  for input in sequence.inputs {
+  for done, input in sequence.inputs {
+    invariant typed_keys(played.arrivals) == presses(sequence.inputs[..done])
+    invariant is_at_rest(played, keymap)
+
     match input {
       :press(key) => {
         last_press = now
@@ -30,11 +49,13 @@ pub fn play(keymap: Keymap, timeout: Duration, sequence: Sequence) -> History {
 // Takes waiting keys until there are none, or the rest have to be held.
 fn resolve(edit played: History, keymap: Keymap, time: Duration, can_hold: Bool) {
   claim terminates
-  claim played.waiting.is_empty()
-    or (can_hold and keymap.choose(played.mode(), played.keys(played.waiting), true) is :hold)
+  claim is_at_rest(played, keymap)
+  claim can_hold or played.waiting.is_empty()
+  claim typed_keys(played.arrivals) == typed_keys(old played.arrivals)
 
   var expansion = Expansion.new()
   while played.waiting.first() is some(next) {
+    invariant typed_keys(played.arrivals) == typed_keys(old played.arrivals)
     decreases (played.typed_waiting(), expansion.keys_left, played.waiting.size)
 
     if played.was_typed(next) { expansion = Expansion.new() }
