@@ -122,3 +122,9 @@ test "keys that keep doubling are stopped" {
   expect played.steps.last()?.event is some(:stopped(_, :too_many_keys))
   expect played.arrivals.size == 1001 and played.waiting.is_empty()
 }
+
+test "keys may pile up for as long as a shortcut could still match them" {
+  pile = "b".repeat(each(1..8))
+  bindings = "plugin mine;bind normal a feed ab;bind normal a{pile} run done"
+  expect outcome(bindings, "press a;wait 500ms").ends_with("mine:a{pile}@500")
+}
