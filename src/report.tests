@@ -1,0 +1,62 @@
+import ./helpers { Rule, editor_of, editor_with, without_repeats }
+import ./player
+import ./keys
+
+fn described(found: [Finding]) -> List<Text> {
+  found.map(finding => {
+    victim = "{finding.binding.plugin}:{keys.written(finding.binding.keys)}"
+    culprit = "{finding.culprit.plugin}:{keys.written(finding.culprit.keys)}"
+    "{victim} {finding.trouble.name} by {culprit}"
+  })
+}
+
+fn report_on(lines: Str) -> List<Text> { described(findings(editor_of(lines).keymap)) }
+
+test "a binding is hidden by its keys or a prefix in a higher layer" {
+  lines =
+    "plugin core;bind normal gc run a;bind normal gcc run b;plugin theirs;bind normal gc run c"
+  expect report_on(lines) == ["core:gc hidden by theirs:gc", "core:gcc hidden by theirs:gc"]
+}
+
+test "the culprit is the binding that really gets the keys" {
+  lines = "plugin core;bind normal gc run a;plugin theirs;bind normal gc run b;plugin mine;bind normal g run c"
+  expect report_on(lines) == ["theirs:gc hidden by mine:g", "core:gc hidden by mine:g"]
+}
+
+test "a higher layer's longer shortcut only delays a binding" {
+  expect report_on("plugin core;bind normal g run a;plugin mine;bind normal gc run b")
+    == ["core:g delayed by mine:gc"]
+}
+
+test "a plugin's own prefixes, and other modes, aren't reported" {
+  expect report_on(
+    "plugin mine;bind normal g run a;bind normal gc run b;plugin core;bind insert g run c"
+  ).is_empty()
+}
+
+test "a demonstration is the binding's keys and then a pause" {
+  loaded = editor_of("plugin core;bind insert jk run a;plugin mine;bind insert j run b")
+  expect findings(loaded.keymap)[0].demonstration(loaded.timeout).lines()
+    == ["start insert", "press jk", "wait 500ms"]
+}
+
+test "each demonstration shows what the report says" (rules: List<Rule>) {
+  loaded = editor_with(without_repeats(rules))
+  for finding in findings(loaded.keymap) {
+    played = player.play(loaded.keymap, loaded.timeout, finding.demonstration(loaded.timeout))
+    first = played.steps.first_where(step => not step.taken.is_empty()) else panic("nothing ran")
+    match finding.trouble {
+      :hidden => {
+        expect first.event == :fired(finding.culprit)
+        expect played.steps.all(step => step.event != :fired(finding.binding))
+      }
+      :delayed => expect first.event == :fired(finding.binding) and first.time == loaded.timeout
+    }
+  }
+}
+
+test "the report is the same whichever way round the bindings are loaded" (rules: List<Rule>) {
+  distinct = without_repeats(rules)
+  expect described(findings(editor_with(distinct).keymap))
+    == described(findings(editor_with(distinct.reversed()).keymap))
+}
