@@ -74,6 +74,26 @@ pub fn History.keys(self, ids: [Size]) -> List<Keystroke> { ids.map(id => @arriv
 
 pub fn History.was_typed(self, id: Size) -> Bool { @arrivals[id].fed_by is none }
 
+// Returns the mode once this many steps were done.
+pub fn History.mode_after(self, count: Size) -> Str {
+  if count == 0 { @start_mode } else { @steps[count - 1].mode }
+}
+
+// Returns the keys that were waiting once this many steps were done.
+pub fn History.waiting_after(self, count: Size) -> List<Size> {
+  var queue = Deque<Size>()
+  for step in @steps[..count] {
+    for _ in step.taken { _ = queue.pop_front() }
+    if step.event is :pressed {
+      queue.push_back(step.added[0])
+    } else {
+      for id in reverse step.added { queue.push_front(id) }
+    }
+  }
+
+  queue.map(id => id)
+}
+
 pub fn History.press(edit self, time: Duration, key: Keystroke) {
   id = @arrivals.size
   @steps.push(Step { time, event: :pressed, mode: @mode(), added: [id] })

@@ -128,3 +128,24 @@ test "keys may pile up for as long as a shortcut could still match them" {
   bindings = "plugin mine;bind normal a feed ab;bind normal a{pile} run done"
   expect outcome(bindings, "press a;wait 500ms").ends_with("mine:a{pile}@500")
 }
+
+test "looking back at any step, each key so far is taken or waiting, once" (
+  rules: List<helpers.Rule>,
+  words: List<(helpers.Word, Bool)>,
+) {
+  loaded = helpers.editor_with(helpers.without_repeats(rules))
+  lines = words.first_items(10).map(((word, pauses)) => {
+    "press {word.letters()};wait {if pauses { 500 } else { 0 }}ms"
+  })
+
+  played = play(loaded.keymap, loaded.timeout, sequence_of(lines.join(";")))
+  var added = List<Size>(), taken = List<Size>()
+  for index, step in played.steps {
+    expect played.waiting_after(index).first_items(step.taken.size) == step.taken
+    added.extend(step.added)
+    taken.extend(step.taken)
+    expect (taken + played.waiting_after(index + 1)).sorted() == added
+  }
+
+  expect played.waiting_after(played.steps.size) == played.waiting
+}

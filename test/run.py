@@ -1,0 +1,82 @@
+#!/usr/bin/env python3
+"""Types into the built program, PROGRAM, on a pseudo-terminal, and checks what it draws."""
+import fcntl
+import os
+import pathlib
+import pty
+import re
+import select
+import struct
+import subprocess
+import termios
+import time
+
+DEMO = pathlib.Path(__file__).resolve().parent.parent / "demo"
+ROWS, COLUMNS = 30, 120
+DOWN, END = "\x1b[B", "\x1b[F"
+
+
+class Program:
+    def __init__(self, *arguments):
+        self.terminal, child = pty.openpty()
+        fcntl.ioctl(child, termios.TIOCSWINSZ, struct.pack("HHHH", ROWS, COLUMNS, 0, 0))
+        self.process = subprocess.Popen(
+            [os.environ["PROGRAM"], *arguments],
+            stdin=child,
+            stdout=child,
+            stderr=child,
+            env={**os.environ, "TERM": "xterm-256color", "LANG": "C.UTF-8"},
+        )
+        os.close(child)
+        self.output = b""
+
+    def __enter__(self):
+        return self
+
+    def __exit__(self, *_):
+        self.process.kill()
+        self.process.wait()
+
+    def screen(self):
+        """Plays the output so far, which only moves the cursor, erases and writes."""
+        cells = [[" "] * COLUMNS for _ in range(ROWS)]
+        row = column = 0
+        pattern = r"\x1b\[([?0-9;]*)([A-Za-z])|([^\x1b])"
+        for numbers, command, char in re.findall(pattern, self.output.decode(errors="ignore")):
+            if command == "H":
+                row, column = (int(number) - 1 for number in numbers.split(";"))
+            elif command == "K":
+                start = 0 if numbers == "2" else column
+                cells[row][start:] = " " * (COLUMNS - start)
+            elif char and column < COLUMNS:
+                cells[row][column] = char
+                column += 1
+        return "\n".join("".join(line) for line in cells)
+
+    def expect(self, keys, text):
+        os.write(self.terminal, keys.encode())
+        deadline = time.monotonic() + 40
+        while text not in self.screen():
+            assert time.monotonic() < deadline, f"no {text!r} in\n{self.screen()}"
+            if select.select([self.terminal], [], [], 1)[0]:
+                self.output += os.read(self.terminal, 1 << 16)
+
+    def quit(self):
+        os.write(self.terminal, b"q")
+        try:
+            while select.select([self.terminal], [], [], 10)[0] and os.read(self.terminal, 1 << 16):
+                pass
+        except OSError:
+            pass  # This is how Linux says that the program has closed the terminal.
+        assert self.process.wait(10) == 0
+
+
+def demo():
+    with Program(*sorted(DEMO.glob("*.keys")), "--sequence", DEMO / "complaint.seq") as program:
+        program.expect("", "gc → git-hunks")
+        program.expect(DOWN, "Waiting g")
+        program.expect(END, "Waiting d")
+        program.quit()
+
+
+demo()
