@@ -17,8 +17,8 @@ pub fn muted(text: Str) -> Run { Run { text, style: Style { dim: true } } }
 
 pub fn strong(text: Str) -> Run { Run { text, style: Style { bold: true } } }
 
-pub fn plugin(name: Str, layer: Size) -> Run {
-  Run { text: name, style: Style { color: layer_colors[layer % layer_colors.size], bold: true } }
+pub fn plugin(text: Str, layer: Size) -> Run {
+  Run { text, style: Style { color: layer_colors[layer % layer_colors.size], bold: true } }
 }
 
 pub fn owner(binding: Binding) -> Run { plugin(binding.plugin, binding.layer) }
@@ -45,5 +45,20 @@ pub fn headline(played: History, step: Step) -> Caption {
         owner(binding),
       ]
     }
+  }
+}
+
+pub fn name(binding: Binding) -> Caption {
+  [owner(binding), strong(" {keys.written(binding.keys)}")]
+}
+
+// Such as "editor jk feeds <Esc>".
+pub fn summary(binding: Binding) -> Caption { name(binding) + [plain(" {action(binding)}")] }
+
+pub fn action(binding: Binding) -> Text {
+  match binding.action {
+    :run(command, none) => "runs {command}"
+    :run(command, some(mode)) => "runs {command}, then {mode} mode"
+    :feed(fed) => "feeds {keys.written(fed)}"
   }
 }

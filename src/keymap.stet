@@ -60,6 +60,9 @@ pub fn Binding.extends(self, mode: Str, keys: [Keystroke]) -> Bool {
   keys.size < @keys.size and begins_with(@keys, keys) and @mode == mode
 }
 
+// This has no ties, so a list that's sorted by it doesn't depend on the order of the files.
+pub fn Binding.listing_order(self) -> (Size, Text, Text) { (@layer, @mode, keys.written(@keys)) }
+
 fn Binding.outranks(self, other: Binding) -> Bool {
   @layer < other.layer or (@layer == other.layer and @keys.size > other.keys.size)
 }

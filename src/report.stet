@@ -19,12 +19,7 @@ pub fn hider(keymap: Keymap, binding: Binding) -> Binding? {
 fn delayer(keymap: Keymap, binding: Binding) -> Binding? {
   keymap.bindings
     .filter(other => other.layer < binding.layer and other.extends(binding.mode, binding.keys))
-    .min_by(other => order(other))
-}
-
-// This has no ties, so the report doesn't depend on the order of the files.
-fn order(binding: Binding) -> (Size, Text, Text) {
-  (binding.layer, binding.mode, keys.written(binding.keys))
+    .min_by(other => other.listing_order())
 }
 
 // Hidden bindings come first, and then the highest layers.
@@ -43,7 +38,7 @@ pub fn findings(keymap: Keymap) -> List<Finding> {
     }
   }
 
-  found.sorted_by(finding => (finding.trouble is :delayed, order(finding.binding)))
+  found.sorted_by(finding => (finding.trouble is :delayed, finding.binding.listing_order()))
 }
 
 // Types the binding's keys in its mode, and then waits out the timeout.

@@ -3,6 +3,7 @@ import extra/term_ui as ui
 import extra/tui { Run }
 import ./app { App }
 import ./captions { Caption, muted, strong }
+import ./explain
 
 pub fn show(edit app: App) {
   ui.row(height: :fill, () => {
@@ -34,7 +35,7 @@ fn step_list(edit app: App) {
 
 fn details(app: App) {
   waiting = captions.keys_of(app.history, app.history.waiting_after(app.steps_done))
-  lines: List<Caption> = [
+  var lines: List<Caption> = [
     [muted("Mode    "), strong(app.history.mode_after(app.steps_done))],
     [
       muted("Waiting "),
@@ -45,6 +46,13 @@ fn details(app: App) {
       },
     ],
   ]
+
+  if app.steps_done > 0 {
+    lines.push([])
+    lines.append(
+      explain.step(app.history, app.steps_done - 1, app.editor.keymap, app.editor.timeout)
+    )
+  }
 
   // Each step's details begin at the top.
   ui.component("{app.steps_done}", () => {

@@ -41,6 +41,11 @@ test "a remapping shows the keys that it feeds back in" {
   expect screen.contains("x → theirs ↻ gcc") and screen.contains("Waiting gcc")
 }
 
+test "a timeout and a stop are explained beside the list" {
+  expect screen_after("press g;wait 900ms", down.repeat(3)).contains("No key came for 500ms")
+  expect screen_after("press a", end).contains("2. mine b feeds a")
+}
+
 test "no keys or clicks at any size make the screen panic" (
   columns: u8,
   rows: u8,

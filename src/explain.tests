@@ -1,0 +1,45 @@
+import ./helpers { editor_of, sequence_of }
+import ./player
+
+// Explains the last step of a sequence, with a slash between the lines.
+fn last_step(bindings: Str, lines: Str) -> Text {
+  loaded = editor_of(bindings)
+  played = player.play(loaded.keymap, loaded.timeout, sequence_of(lines))
+  step(played, played.steps.size - 1, loaded.keymap, loaded.timeout)
+    .filter(line => not line.is_empty())
+    .map(line => line.map(run => run.text).join(""))
+    .join(" / ")
+}
+
+const clash = "plugin theirs;bind normal gcc run comment;bind normal gg run top;"
+  + "plugin mine;bind normal gc run commit"
+
+test "held keys list what's still possible, apart from what's hidden" {
+  expect last_step(clash, "wait 30ms;press g")
+    == "g is held for a longer shortcut, until 530ms. / Still possible / mine gc runs commit"
+      + " / theirs gg runs top / Hidden / theirs gcc by mine gc"
+}
+
+test "a winner is shown with its line, and what it beat" {
+  expect last_step(clash, "press gc")
+    == "mine takes gc and runs commit. / test.keys:8 / Hidden / theirs gcc by mine gc"
+  expect last_step("plugin core;bind normal g run a;bind normal gg run b then insert", "press gg")
+    == "core takes gg and runs b, then insert mode. / test.keys:6 / Lost out / core g runs a"
+}
+
+test "a fed key says where it came from" {
+  expect last_step("plugin core;bind normal a feed b;bind normal b feed c", "press a")
+    == "c passes through as text, since no normal binding matches."
+      + " / Fed in by / 1. core a feeds b / 2. core b feeds c"
+}
+
+test "a remapping that's stopped shows its chain" {
+  bindings =
+    "plugin mine;bind normal s feed a;bind normal a feed bx;plugin core;bind normal b feed a"
+  expect last_step(bindings, "press s")
+    == "Stopped: this would go on for ever. / mine takes ax and feeds nothing. / Chain"
+      + " / 1. mine s feeds a / 2. mine a feeds bx / 3. core b feeds a / 4. mine a feeds bx"
+  expect last_step("plugin mine;bind normal s feed {"x".repeat(1001)}", "press s").starts_with(
+    "Stopped: one key led to more than 1,000. / mine takes s and feeds nothing. / Chain"
+  )
+}
