@@ -26,6 +26,9 @@ pub data Step {
   added: List<Size> = [],
 }
 
+// The steps that added a key and took it. `taken_by` is none if it's still waiting.
+pub data Fate { added_by: Size, taken_by: Size? = none }
+
 pub type History {
   pub readonly start_mode: Text,
   pub readonly arrivals: List<Arrival> = [],
@@ -92,6 +95,17 @@ pub fn History.waiting_after(self, count: Size) -> List<Size> {
   }
 
   queue.map(id => id)
+}
+
+// Returns each key's fate, by its id.
+pub fn History.fates(self) -> List<Fate> {
+  var fates = List<Fate>()
+  for index, step in @steps {
+    fates.grow_by(step.added.size, Fate { added_by: index })
+    for id in step.taken { fates[id].taken_by = index }
+  }
+
+  fates
 }
 
 pub fn History.press(edit self, time: Duration, key: Keystroke) {

@@ -4,12 +4,66 @@ import extra/tui { Run }
 import ./app { App }
 import ./captions { Caption, muted, strong }
 import ./explain
+import ./history { History, Step }
+
+const group_gap = 2
 
 pub fn show(edit app: App) {
+  ui.panel("Who took the keys so far", () => tape(app))
   ui.row(height: :fill, () => {
     ui.panel("Steps", width: :fill, () => step_list(edit app))
     ui.panel("Step {app.steps_done} of {app.history.steps.size}", width: :fill, () => details(app))
   })
+}
+
+// Some keys that went together, to be drawn above the name of who has them.
+data Group { keys: Run, taker: Run }
+
+// Shows the waiting keys, and as many of the latest taken ones as there's room for.
+fn tape(app: App) {
+  ui.canvas(height: :fixed(2), (edit frame) => {
+    var groups = List<Group>(), room = frame.columns + group_gap
+    waiting = captions.keys_of(app.history, app.history.waiting_after(app.steps_done))
+    if not waiting.is_empty() {
+      style = captions.waiting_style
+      groups.push(Group {
+        keys: Run { text: waiting, style },
+        taker: Run { text: "waiting", style },
+      })
+
+      room -= groups[0].width()
+    }
+
+    for step in reverse app.history.steps[..app.steps_done] {
+      group = group_for(app.history, step) else continue
+      room -= group.width()
+      if room < 0 and not groups.is_empty() { break }
+      groups.push(group)
+    }
+
+    var column = 0
+    for group in reverse groups {
+      frame.put_row(column, 0, [group.keys])
+      frame.put_row(column, 1, [group.taker])
+      column += group.width()
+    }
+  })
+}
+
+fn Group.width(self) -> Int {
+  max(tui.display_width(@keys.text), tui.display_width(@taker.text)) + group_gap
+}
+
+fn group_for(played: History, step: Step) -> Group? {
+  taker = match step.event {
+    :pressed | :held | :timed_out => return none
+    :passed => muted("text")
+    :fired(binding) => captions.owner(binding)
+    :stopped(binding, _) => Run { text: "{binding.plugin} (stopped)", style: captions.alarm_style }
+  }
+
+  mark = if played.was_typed(step.taken[0]) { "" } else { "↻ " }
+  Group { keys: strong(mark + captions.keys_of(played, step.taken)), taker }
 }
 
 // The first row stands for the start, before any step.

@@ -1,17 +1,34 @@
 // What the screen shows, and what each key does.
 import extra/term_ui as ui
-import ./app { App }
+import ./app { App, Page }
 import ./captions { Caption, muted }
+import ./keys_view
 import ./steps_view
 
 // This runs again after every key or timer, so change the state only inside a handler, such as
 // `if ui.is_pressed(…)` or `if ui.every(…)`.
 pub fn show(edit app: App) {
-  ui.styled_text([captions.strong(" Who Took That Keystroke")], wraps: false)
+  title_bar(edit app)
   layer_order(app)
-  steps_view.show(edit app)
+  match app.page {
+    :steps => steps_view.show(edit app)
+    :keys => keys_view.show(edit app)
+  }
+
   if ui.is_pressed(:char('q'), help: "quit") { ui.quit() }
   ui.key_help()
+}
+
+fn title_bar(edit app: App) {
+  var selected: Size = Int(app.page)
+  ui.row(gap: 2, () => {
+    ui.styled_text([captions.strong(" Who Took That Keystroke")], wraps: false)
+    ui.tabs("pages", Page.all.map(page => page.title), edit selected, takes_focus: false)
+    ui.spacer()
+    ui.styled_text([muted("←→ page  ↑↓ move ")], wraps: false)
+  })
+
+  app.page = Page.all[selected]
 }
 
 fn layer_order(app: App) {

@@ -3,6 +3,7 @@ import extra/tui { Frame }
 import ./helpers { editor_of, sequence_of }
 
 const down = "\x1b[B"
+const right = "\x1b[C"
 const end = "\x1b[F"
 
 const bindings = "plugin core;bind normal i run enter then insert;bind normal gg run top;"
@@ -44,6 +45,28 @@ test "a remapping shows the keys that it feeds back in" {
 test "a timeout and a stop are explained beside the list" {
   expect screen_after("press g;wait 900ms", down.repeat(3)).contains("No key came for 500ms")
   expect screen_after("press a", end).contains("2. mine b feeds a")
+}
+
+test "the keys so far are drawn above who took them" {
+  expect screen_after("press xg", end).contains("│x ↻ gc ↻ c g │ │theirs mine text waiting │")
+  expect screen_after("press xg", down.repeat(2)).contains("│x gcc │ │theirs waiting │")
+}
+
+test "when they don't all fit, the latest keys are drawn" {
+  expect screen_after("press {"z".repeat(200)}yg", end).contains("z z y g")
+}
+
+test "the Keys page says where each key came from and who has it" {
+  screen = screen_after("press xa;wait 7ms;press g", right)
+  expect screen.contains("0ms x typed theirs x feeds gcc")
+  expect screen.contains("0ms c ↻ theirs mine gc runs commit │ │ 0ms c ↻ theirs text")
+  expect screen.contains("0ms a ↻ mine theirs a stopped")
+  expect screen.contains("7ms g typed still waiting")
+}
+
+test "Enter on a key goes to the step that took it" {
+  expect screen_after("press xg", right + down + "\r").contains("mine takes gc and runs commit")
+  expect screen_after("press xg", right + end + "\r").contains("g is held")
 }
 
 test "no keys or clicks at any size make the screen panic" (
