@@ -11,7 +11,7 @@ const group_gap = 2
 pub fn show(edit app: App) {
   ui.panel("Who took the keys so far", () => tape(app))
   ui.row(height: :fill, () => {
-    ui.panel("Steps", width: :fill, () => step_list(edit app))
+    ui.panel(app.origin.title, width: :fill, () => step_list(edit app))
     ui.panel("Step {app.steps_done} of {app.history.steps.size}", width: :fill, () => details(app))
   })
 }

@@ -3,6 +3,7 @@ import extra/term_ui as ui
 import ./app { App, Page }
 import ./captions { Caption, muted }
 import ./keys_view
+import ./report_view
 import ./steps_view
 
 // This runs again after every key or timer, so change the state only inside a handler, such as
@@ -13,6 +14,11 @@ pub fn show(edit app: App) {
   match app.page {
     :steps => steps_view.show(edit app)
     :keys => keys_view.show(edit app)
+    :report => report_view.show(edit app)
+  }
+
+  if app.origin is not :loaded and ui.is_pressed(:escape, help: "back to the file") {
+    app.return_to_loaded()
   }
 
   if ui.is_pressed(:char('q'), help: "quit") { ui.quit() }

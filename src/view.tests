@@ -69,6 +69,20 @@ test "Enter on a key goes to the step that took it" {
   expect screen_after("press xg", right + end + "\r").contains("g is held")
 }
 
+test "the report lists a hidden binding, with a sequence that shows it" {
+  screen = screen_after("", right + right)
+  expect screen.contains("1 hidden, 0 delayed")
+  expect screen.contains("normal theirs gcc hidden by mine gc")
+  expect screen.contains("To see it: start normal, press gcc, wait 500ms")
+}
+
+test "Enter steps through the demonstration, and Esc goes back to the file" {
+  screen = screen_after("press z", right + right + "\r")
+  expect screen.contains("mine takes gc and runs commit") and not screen.contains("press z")
+  expect screen.contains("theirs gcc by mine gc")
+  expect screen_after("press z", right + right + "\r\x1b").contains("press z")
+}
+
 test "no keys or clicks at any size make the screen panic" (
   columns: u8,
   rows: u8,
