@@ -1,6 +1,7 @@
 // The state of the interface, and what the user can do to it. It knows nothing about the screen.
 import ./editor { Editor }
 import ./history { Fate, History }
+import ./keymap { Keymap }
 import ./player
 import ./report { Finding }
 import ./sequence { Sequence }
@@ -9,6 +10,7 @@ pub table Page | title: Str {
   steps        | "Steps"
   keys         | "Keys"
   report       | "Report"
+  plugins      | "Plugins"
 }
 
 // Where the sequence that's being shown came from.
@@ -20,30 +22,40 @@ pub table Origin | title: Str {
 // The large parts are frozen, since the whole state is copied before each event.
 pub type App {
   pub readonly editor: Frozen<Editor>,
+  pub readonly layers_off: Set<Size> = Set(),
+  pub readonly keymap: Frozen<Keymap>,  // The editor's, without the layers that are off.
   pub readonly findings: Frozen<List<Finding>>,
+
   loaded: Frozen<Sequence>,
+  sequence: Frozen<Sequence>,
   pub readonly origin: Origin = :loaded,
   pub readonly history: Frozen<History>,
   pub readonly fates: Frozen<List<Fate>>,
   pub readonly steps_done: Size = 0,
+
   pub page: Page = :steps,
   pub selected_key: Size = 0,
   pub selected_finding: Size = 0,
+  pub selected_layer: Size = 0,
 }
 
-pub fn App.new(take editor: Editor, take loaded: Sequence) -> App {
-  played = player.play(editor.keymap, editor.timeout, loaded)
+pub fn App.new(take editor: Editor, take sequence: Sequence) -> App {
+  played = player.play(editor.keymap, editor.timeout, sequence)
+  loaded = Frozen.of(sequence)
   App {
+    keymap: Frozen.of(editor.keymap),
     findings: Frozen.of(report.findings(editor.keymap)),
     editor: Frozen.of(editor),
-    loaded: Frozen.of(loaded),
+    sequence: loaded,
+    loaded,
     fates: Frozen.of(played.fates()),
     history: Frozen.of(played),
   }
 }
 
-fn App.play(edit self, sequence: Sequence) {
-  played = player.play(@editor.keymap, @editor.timeout, sequence)
+fn App.play(edit self, take sequence: Frozen<Sequence>) {
+  played = player.play(@keymap, @editor.timeout, sequence)
+  @sequence = sequence
   @fates = Frozen.of(played.fates())
   @history = Frozen.of(played)
   (@steps_done, @selected_key) = (0, 0)
@@ -64,11 +76,33 @@ pub fn App.go_to_key(edit self, id: Size) {
 // Plays a finding's sequence, and shows the step that takes its first key.
 pub fn App.demonstrate(edit self, finding: Size) {
   @origin = :demonstration
-  @play(@findings[finding].demonstration(@editor.timeout))
+  @play(Frozen.of(@findings[finding].demonstration(@editor.timeout)))
   @go_to_key(0)
 }
 
 pub fn App.return_to_loaded(edit self) {
   @origin = :loaded
-  @play(copy @loaded)
+  @play(@loaded)
+}
+
+// Plays the sequence again with a plugin switched off or on. The steps will differ, so this shows
+// the outcome of the press that the user had reached.
+pub fn App.toggle_layer(edit self, layer: Size) {
+  if @layers_off.has(layer) {
+    _ = @layers_off.swap_remove(layer)
+  } else {
+    _ = @layers_off.add(layer)
+  }
+
+  @keymap = Frozen.of(@editor.keymap.without(@layers_off))
+  @findings = Frozen.of(report.findings(@keymap))
+  @selected_finding = 0
+
+  var presses_left = @history.steps[..@steps_done].count(step => step.event is :pressed)
+  @play(@sequence)
+  for step in @history.steps {
+    if step.event is :pressed { presses_left -= 1 }
+    if presses_left < 0 { break }
+    @steps_done += 1
+  }
 }

@@ -42,6 +42,11 @@ pub fn Keymap.add(edit self, take binding: Binding) {
   @bindings.push(binding)
 }
 
+// Returns the keymap as it would be if these plugins weren't installed.
+pub fn Keymap.without(self, layers: Set<Size>) -> Keymap {
+  Keymap { bindings: @bindings.filter(binding => not layers.has(binding.layer)) }
+}
+
 pub fn Keymap.longest_shortcut(self) -> Size {
   @bindings.map(binding => binding.keys.size).max() else 0
 }

@@ -103,9 +103,7 @@ fn details(app: App) {
 
   if app.steps_done > 0 {
     lines.push([])
-    lines.append(
-      explain.step(app.history, app.steps_done - 1, app.editor.keymap, app.editor.timeout)
-    )
+    lines.append(explain.step(app.history, app.steps_done - 1, app.keymap, app.editor.timeout))
   }
 
   // Each step's details begin at the top.

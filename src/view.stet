@@ -1,8 +1,9 @@
 // What the screen shows, and what each key does.
 import extra/term_ui as ui
 import ./app { App, Page }
-import ./captions { Caption, muted }
+import ./captions { Caption, muted, strong }
 import ./keys_view
+import ./plugins_view
 import ./report_view
 import ./steps_view
 
@@ -15,23 +16,37 @@ pub fn show(edit app: App) {
     :steps => steps_view.show(edit app)
     :keys => keys_view.show(edit app)
     :report => report_view.show(edit app)
+    :plugins => plugins_view.show(edit app)
   }
 
-  if app.origin is not :loaded and ui.is_pressed(:escape, help: "back to the file") {
-    app.return_to_loaded()
+  for layer, digit in "123456789".char_list().first_items(app.editor.layers.size) {
+    if ui.is_pressed(:char(digit)) { app.toggle_layer(layer) }
   }
+
+  if app.origin is not :loaded and ui.is_pressed(:escape, help: "back") { app.return_to_loaded() }
 
   if ui.is_pressed(:char('q'), help: "quit") { ui.quit() }
-  ui.key_help()
+  ui.row(gap: 2, () => {
+    ui.styled_text(
+      [
+        strong("←→"),
+        muted(" page  "),
+        strong("↑↓"),
+        muted(" move  "),
+        strong("1-9"),
+        muted(" plugin"),
+      ],
+      wraps: false,
+    )
+    ui.key_help()
+  })
 }
 
 fn title_bar(edit app: App) {
   var selected: Size = Int(app.page)
   ui.row(gap: 2, () => {
-    ui.styled_text([captions.strong(" Who Took That Keystroke")], wraps: false)
+    ui.styled_text([strong(" Who Took That Keystroke")], wraps: false)
     ui.tabs("pages", Page.all.map(page => page.title), edit selected, takes_focus: false)
-    ui.spacer()
-    ui.styled_text([muted("←→ page  ↑↓ move ")], wraps: false)
   })
 
   app.page = Page.all[selected]
@@ -41,7 +56,10 @@ fn layer_order(app: App) {
   var line: Caption = [muted(" Layers ")]
   for layer, name in app.editor.layers {
     if layer > 0 { line.push(muted(" > ")) }
-    line.push(captions.plugin(name, layer))
+    line.push(muted("{layer + 1} "))
+    line.push(
+      if app.layers_off.has(layer) { muted("{name} (off)") } else { captions.plugin(name, layer) }
+    )
   }
 
   ui.styled_text(line, wraps: false)

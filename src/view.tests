@@ -4,6 +4,7 @@ import ./helpers { editor_of, sequence_of }
 
 const down = "\x1b[B"
 const right = "\x1b[C"
+const left = "\x1b[D"
 const end = "\x1b[F"
 
 const bindings = "plugin core;bind normal i run enter then insert;bind normal gg run top;"
@@ -25,7 +26,7 @@ fn screen_after(lines: Str, typed: Str) -> Text {
 
 test "the screen lists the layers in order, and the steps with their times" {
   screen = screen_after("press g;wait 20ms;press c", "")
-  expect screen.contains("mine > theirs > core")
+  expect screen.contains("1 mine > 2 theirs > 3 core")
   expect screen.contains("0ms hold") and screen.contains("20ms gc → mine")
 }
 
@@ -81,6 +82,21 @@ test "Enter steps through the demonstration, and Esc goes back to the file" {
   expect screen.contains("mine takes gc and runs commit") and not screen.contains("press z")
   expect screen.contains("theirs gcc by mine gc")
   expect screen_after("press z", right + right + "\r\x1b").contains("press z")
+}
+
+test "with the other plugin off, the shortcut works and leaves the report" {
+  switch_off = each("1", "{right.repeat(3)} {left.repeat(3)}")
+  screen = screen_after("press gcc", end + switch_off)
+  expect screen.contains("1 mine (off)") and screen.contains("theirs takes gcc and runs comment")
+  expect screen_after("press gcc", switch_off + right + right).contains("0 hidden")
+}
+
+test "switching a plugin off and on again changes nothing" {
+  expect screen_after("press gcc", end + "11") == screen_after("press gcc", end)
+}
+
+test "switching a plugin keeps the place in the sequence" {
+  expect screen_after("press gcz", down.repeat(4) + "1").contains("gc is held")
 }
 
 test "no keys or clicks at any size make the screen panic" (
