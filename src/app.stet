@@ -2,9 +2,10 @@
 import ./editor { Editor }
 import ./history { Fate, History }
 import ./keymap { Keymap }
+import ./keys { Keystroke }
 import ./player
 import ./report { Finding }
-import ./sequence { Sequence }
+import ./sequence { Input, Sequence }
 
 pub table Page | title: Str {
   steps        | "Steps"
@@ -17,6 +18,7 @@ pub table Page | title: Str {
 pub table Origin | title: Str {
   loaded         | "Steps"
   demonstration  | "Steps of the demonstration"
+  typed          | "Steps of what you typed"
 }
 
 // The large parts are frozen, since the whole state is copied before each event.
@@ -32,6 +34,10 @@ pub type App {
   pub readonly history: Frozen<History>,
   pub readonly fates: Frozen<List<Fate>>,
   pub readonly steps_done: Size = 0,
+
+  pub readonly is_typing: Bool = false,
+  // The time that the typed sequence has reached, once it begins.
+  recorded_until: Duration? = none,
 
   pub page: Page = :steps,
   pub selected_key: Size = 0,
@@ -105,4 +111,29 @@ pub fn App.toggle_layer(edit self, layer: Size) {
     if presses_left < 0 { break }
     @steps_done += 1
   }
+}
+
+pub fn App.start_typing(edit self) {
+  (@origin, @page, @is_typing, @recorded_until) = (:typed, :steps, true, none)
+  @play(Frozen.of(Sequence { start_mode: @editor.modes[0] }))
+}
+
+pub fn App.stop_typing(edit self) { @is_typing = false }
+
+pub fn App.type_key(edit self, key: Keystroke, now: Duration) {
+  @record_pause(now)
+  @record(:press(key))
+}
+
+// Times are kept in whole milliseconds, as they are in a file.
+pub fn App.record_pause(edit self, now: Duration) {
+  until = now.round_down(1ms)
+  if @recorded_until is some(before) { @record(:wait(until - before)) }
+  @recorded_until = until
+}
+
+fn App.record(edit self, input: Input) {
+  @sequence.edit_value(sequence => sequence.inputs.push(input))
+  @play(@sequence)
+  @go_to(@history.steps.size)
 }

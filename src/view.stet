@@ -6,6 +6,7 @@ import ./keys_view
 import ./plugins_view
 import ./report_view
 import ./steps_view
+import ./typing
 
 // This runs again after every key or timer, so change the state only inside a handler, such as
 // `if ui.is_pressed(…)` or `if ui.every(…)`.
@@ -19,12 +20,17 @@ pub fn show(edit app: App) {
     :plugins => plugins_view.show(edit app)
   }
 
+  if app.is_typing { typing.show(edit app) } else { shortcuts(edit app) }
+}
+
+fn shortcuts(edit app: App) {
   for layer, digit in "123456789".char_list().first_items(app.editor.layers.size) {
     if ui.is_pressed(:char(digit)) { app.toggle_layer(layer) }
   }
 
   if app.origin is not :loaded and ui.is_pressed(:escape, help: "back") { app.return_to_loaded() }
 
+  if ui.is_pressed(:char('t'), help: "type") { app.start_typing() }
   if ui.is_pressed(:char('q'), help: "quit") { ui.quit() }
   ui.row(gap: 2, () => {
     ui.styled_text(

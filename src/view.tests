@@ -99,6 +99,35 @@ test "switching a plugin keeps the place in the sequence" {
   expect screen_after("press gcz", down.repeat(4) + "1").contains("gc is held")
 }
 
+// Types each group of keys, and then lets that much time pass.
+fn screen_after_timed(groups: [(Str, Duration)]) -> Text {
+  var app = app_with("press z"), session = ui.Session.new((140, 30))
+  for (typed, pause) in groups {
+    session.send_keys(typed)
+    _ = render(edit session, edit app)
+    session.advance(pause)
+    _ = render(edit session, edit app)
+  }
+
+  render(edit session, edit app).text().words().list().join(" ")
+}
+
+test "typed keys go to the editor with their timing, and not to the shortcuts" {
+  screen = screen_after_timed([("t", 5s), ("g", 120ms), ("cq1\x1b[1;5D", 0ms)])
+  expect screen.contains("│gc q 1 <C-Left> │ │mine text text text │")
+  expect screen.contains("│ 0ms press g") and screen.contains("120ms gc → mine")
+}
+
+test "a typed key that's held times out by itself" {
+  expect screen_after_timed([("tg", 499ms)]).contains("Waiting g ")
+  expect screen_after_timed([("tg", 500ms)]).contains("500ms g → text")
+}
+
+test "Ctrl-T stops the typing, and keeps what was typed to step through" {
+  expect screen_after("press z", "tgcc\x14" + "1").contains("theirs takes gcc")
+  expect screen_after("press z", "tgcc\x14\x1b").contains("press z")
+}
+
 test "no keys or clicks at any size make the screen panic" (
   columns: u8,
   rows: u8,

@@ -76,6 +76,8 @@ def demo():
         program.expect("", "gc → git-hunks")
         program.expect(DOWN, "Waiting g")
         program.expect(END, "Waiting d")
+        program.expect("tg", "500ms   g → text")
+        program.expect("\x14", "q quit")
         program.quit()
 
 
