@@ -101,8 +101,10 @@ fn details(app: App) {
     ],
   ]
 
-  if app.steps_done > 0 {
-    lines.push([])
+  lines.push([])
+  if app.steps_done == 0 {
+    lines.push([muted(hint(app))])
+  } else {
     lines.append(explain.step(app.history, app.steps_done - 1, app.keymap, app.editor.timeout))
   }
 
@@ -110,4 +112,10 @@ fn details(app: App) {
   ui.component("{app.steps_done}", () => {
     ui.scroll_list("details", lines.size, i => ui.styled_text(lines[i]))
   })
+}
+
+fn hint(app: App) -> Str {
+  if app.is_typing { return "Type some keys." }
+  if app.history.steps.is_empty() { return "There are no keys yet. Press t to type some." }
+  "Press ↓ to take a step. If a step's details don't fit here, press Tab to scroll them."
 }

@@ -128,6 +128,11 @@ test "Ctrl-T stops the typing, and keeps what was typed to step through" {
   expect screen_after("press z", "tgcc\x14\x1b").contains("press z")
 }
 
+test "the start says what to do next" {
+  expect screen_after("", "").contains("Press t to type some")
+  expect screen_after("press z", "").contains("Press ↓ to take a step")
+}
+
 test "no keys or clicks at any size make the screen panic" (
   columns: u8,
   rows: u8,
