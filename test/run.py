@@ -1,9 +1,11 @@
 #!/usr/bin/env python3
 """Types into the built program, PROGRAM, on a pseudo-terminal, and checks what it draws."""
 import fcntl
+import itertools
 import os
 import pathlib
 import pty
+import random
 import re
 import select
 import struct
@@ -13,7 +15,7 @@ import time
 
 DEMO = pathlib.Path(__file__).resolve().parent.parent / "demo"
 ROWS, COLUMNS = 30, 120
-DOWN, END = "\x1b[B", "\x1b[F"
+DOWN, RIGHT, END = "\x1b[B", "\x1b[C", "\x1b[F"
 
 
 class Program:
@@ -81,4 +83,28 @@ def demo():
         program.quit()
 
 
+def large():
+    """5,000 bindings in 50 plugins, and 20,000 keys, some of which double until they're stopped."""
+    plugins = [f"p{number}" for number in range(50)]
+    words = ["".join(letters) for letters in itertools.product("abcdefghij", repeat=3)]
+    chooser = random.Random(1)
+    lines = [f"layers {' '.join(plugins)}", "modes normal", "timeout 500ms"]
+    for plugin in plugins:
+        lines.append(f"plugin {plugin}")
+        lines += [f"bind normal {word} run command" for word in chooser.sample(words, 100)]
+    lines += [f"bind normal <F{n}> feed <F{n + 1}><F{n + 1}>" for n in range(1, 30)]
+    pathlib.Path("large.keys").write_text("\n".join(lines))
+
+    keys = chooser.choices("abcdefghij", k=20_000) + ["<F1>"] * 10
+    pathlib.Path("large.seq").write_text("\nwait 40ms\n".join(f"press {key}" for key in keys))
+
+    with Program("large.keys", "--sequence", "large.seq") as program:
+        program.expect(DOWN * 2, "Still possible")
+        program.expect(END, "Stopped: one key led to more than 1,000")
+        program.expect("1", "p0 (off)")
+        program.expect(RIGHT * 2, "hidden by")
+        program.quit()
+
+
 demo()
+large()
