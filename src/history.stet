@@ -63,6 +63,13 @@ spec fn count_typed(arrivals: [Arrival], ids: [Size]) -> Int {
 
 pub spec fn History.typed_waiting(self) -> Int { count_typed(@arrivals, @waiting) }
 
+// No typed key comes back, and if the first waiting key was typed, there's one fewer. This is part
+// of why playing ends.
+spec fn makes_progress(before: History, after: History) -> Bool {
+  after.typed_waiting()
+    <= before.typed_waiting() - count_typed(before.arrivals, before.waiting.first_items(1))
+}
+
 pub spec fn typed_keys(arrivals: [Arrival]) -> [Keystroke] {
   arrivals.filter(arrival => arrival.fed_by is none).map(arrival => arrival.key)
 }
@@ -125,8 +132,7 @@ pub fn History.time_out(edit self, time: Duration) {
 
 pub fn History.pass(edit self, time: Duration) {
   require not @waiting.is_empty()
-  claim @typed_waiting()
-    <= (old self).typed_waiting() - count_typed(old @arrivals, (old @waiting)[..1])
+  claim makes_progress(old self, self)
 
   @steps.push(Step { time, event: :passed, mode: @mode(), taken: [@waiting[0]] })
   @waiting.remove(0)
@@ -135,8 +141,7 @@ pub fn History.pass(edit self, time: Duration) {
 pub fn History.fire(edit self, time: Duration, binding: Binding) {
   // A binding only ever takes its own keys, in its own mode.
   proved require keymap.is_typed(binding, @mode(), @keys(@waiting))
-  claim @typed_waiting()
-    <= (old self).typed_waiting() - count_typed(old @arrivals, (old @waiting)[..1])
+  claim makes_progress(old self, self)
 
   claim typed_keys(@arrivals) == typed_keys(old @arrivals)
 
@@ -167,8 +172,7 @@ pub fn History.fire(edit self, time: Duration, binding: Binding) {
 // The binding takes its own keys, and the fed ones that are left, which could set it off again.
 pub fn History.stop(edit self, time: Duration, binding: Binding, reason: Runaway) {
   proved require keymap.is_typed(binding, @mode(), @keys(@waiting))
-  claim @typed_waiting()
-    <= (old self).typed_waiting() - count_typed(old @arrivals, (old @waiting)[..1])
+  claim makes_progress(old self, self)
 
   // It takes no other key that the user typed.
   claim every id in (old @waiting)[binding.keys.size..] {

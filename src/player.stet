@@ -1,7 +1,7 @@
 // Plays a timed sequence of keys through a keymap.
 import ./expansion { Expansion }
 import ./history { History, typed_keys }
-import ./keymap { Keymap }
+import ./keymap { Binding, Keymap }
 import ./keys { Keystroke }
 import ./sequence { Input, Sequence }
 
@@ -12,6 +12,10 @@ spec fn presses(inputs: [Input]) -> [Keystroke] {
 spec fn is_at_rest(played: History, keymap: Keymap) -> Bool {
   played.waiting.is_empty()
     or keymap.choose(played.mode(), played.keys(played.waiting), true) is :hold
+}
+
+spec fn next_winner(played: History, keymap: Keymap) -> Binding? {
+  keymap.winner(played.mode(), played.keys(played.waiting))
 }
 
 // Keys that are still held when the sequence ends are left waiting.
@@ -25,7 +29,6 @@ pub fn play(keymap: Keymap, timeout: Duration, sequence: Sequence) -> History {
   var played = History.new(sequence.start_mode), now = 0ms, last_press = 0ms
   for done, input in sequence.inputs {
     invariant typed_keys(played.arrivals) == presses(sequence.inputs[..done])
-    invariant is_at_rest(played, keymap)
 
     match input {
       :press(key) => {
@@ -52,6 +55,11 @@ fn resolve(edit played: History, keymap: Keymap, time: Duration, can_hold: Bool)
   claim is_at_rest(played, keymap)
   claim can_hold or played.waiting.is_empty()
   claim typed_keys(played.arrivals) == typed_keys(old played.arrivals)
+
+  // Keys go to no binding but their winner, and are text only if they have none.
+  claim before History.fire(state, _, binding) { next_winner(state, keymap) == some(binding) }
+  claim before History.stop(state, _, binding, _) { next_winner(state, keymap) == some(binding) }
+  claim before History.pass(state, _) { next_winner(state, keymap) is none }
 
   var expansion = Expansion.new()
   while played.waiting.first() is some(next) {
