@@ -17,3 +17,22 @@
    the keys that I typed after it still count.
 5. The report lists a binding as hidden exactly when no keys can make it run, and its sequence shows
    who takes those keys.
+
+## Other rules
+- A key that comes exactly at the timeout is too late. The timeout counts from the last typed key.
+- After a timeout nothing waits again, not even the keys that a remapping then feeds in.
+- Fed keys go ahead of the waiting ones, and any plugin may take or remap them.
+- A key that nothing binds is text in every mode.
+- Keys that are held when the sequence ends stay waiting. End it with a `wait` to see the timeout.
+- A remapping that's stopped also takes the fed keys that are waiting behind it.
+- A loop may go round a few times before it's stopped, since a longer shortcut could still end it.
+- A demonstration starts in its binding's mode. The report doesn't ask whether that mode can be
+  reached.
+- Whatever file order would have to settle is refused: a second `layers`, `modes` or `timeout` line,
+  a plugin that isn't in `layers`, or a plugin that binds the same keys twice in a mode. A plugin
+  that's in `layers` needn't be loaded.
+- A mistake in a file is reported with its line, and the program exits with 1.
+- A comment takes a whole line, since # is also a key. Times are whole milliseconds.
+- Names of keys ignore case, and so does a letter with Ctrl. `<S-a>` is `A`.
+- Typing with `t` starts a new sequence in the first mode. Ctrl-T and Ctrl-C can't be typed into it,
+  and a paste is ignored.
