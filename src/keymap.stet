@@ -44,10 +44,17 @@ pub fn Keymap.add(edit self, take binding: Binding) {
 
 // Returns the keymap as it would be if these plugins weren't installed.
 pub fn Keymap.without(self, layers: Set<Size>) -> Keymap {
+  claim every binding: Binding {
+    result.bindings.has(binding) == (@bindings.has(binding) and not layers.has(binding.layer))
+  }
+
   Keymap { bindings: @bindings.filter(binding => not layers.has(binding.layer)) }
 }
 
 pub fn Keymap.longest_shortcut(self) -> Size {
+  claim every binding in @bindings { binding.keys.size <= result }
+  claim result == 0 or any binding in @bindings { binding.keys.size == result }
+
   @bindings.map(binding => binding.keys.size).max() else 0
 }
 

@@ -95,6 +95,14 @@ test "switching a plugin off and on again changes nothing" {
   expect screen_after("press gcc", end + "11") == screen_after("press gcc", end)
 }
 
+test "several plugins can be off at once, and each comes back alone" {
+  expect screen_after("press gcc", end + "12").contains("│g c c │ │text text text │")
+  expect screen_after("press gcc", end + "121").contains("│gc c │ │mine text │")
+  expect screen_after("press gcc", end + "122").contains("│gcc │ │theirs │")
+  expect screen_after("press gg", end + "12").contains("│gg │ │core │")
+  expect screen_after("press gg", end + "123").contains("│g g │ │text text │")
+}
+
 test "switching a plugin keeps the place in the sequence" {
   expect screen_after("press gcz", down.repeat(4) + "1").contains("gc is held")
 }
