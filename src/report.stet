@@ -1,5 +1,5 @@
 // Finds the bindings that another plugin gets in the way of.
-import ./keymap { Binding, Keymap }
+import ./keymap { Binding, Keymap, is_typed }
 import ./sequence { Input, Sequence }
 import ./keys
 
@@ -9,6 +9,32 @@ pub type Trouble =
 
 pub data Finding { trouble: Trouble, binding: Binding, culprit: Binding }
 
+// Whether `other` is a higher layer's longer shortcut, which begins with this binding's keys.
+spec fn delays(other: Binding, binding: Binding) -> Bool {
+  other.layer < binding.layer
+    and other.keys.size > binding.keys.size
+    and is_typed(binding, other.mode, other.keys)
+}
+
+spec fn is_delayed(keymap: Keymap, binding: Binding) -> Bool {
+  hider(keymap, binding) is none and any other in keymap.bindings { delays(other, binding) }
+}
+
+// Nobody is blamed wrongly. The culprit is a higher layer's binding that really wins the keys, or
+// one that they're held for and that could then run.
+pub spec fn is_true(finding: Finding, keymap: Keymap) -> Bool {
+  (binding, culprit) = (finding.binding, finding.culprit)
+  keymap.bindings.has(binding)
+    and keymap.bindings.has(culprit)
+    and culprit.layer < binding.layer
+    and match finding.trouble {
+      :hidden => keymap.winner(binding.mode, binding.keys) == some(culprit)
+      :delayed => keymap.winner(binding.mode, binding.keys) == some(binding)
+        and delays(culprit, binding)
+        and keymap.winner(culprit.mode, culprit.keys) == some(culprit)
+    }
+}
+
 // Returns the binding that takes this one's keys, if one does.
 pub fn hider(keymap: Keymap, binding: Binding) -> Binding? {
   won = try keymap.winner(binding.mode, binding.keys)
@@ -17,6 +43,13 @@ pub fn hider(keymap: Keymap, binding: Binding) -> Binding? {
 
 // Returns a longer shortcut of a higher layer, which this binding's keys are held for.
 fn delayer(keymap: Keymap, binding: Binding) -> Binding? {
+  claim (result is none) == every other in keymap.bindings { not delays(other, binding) }
+  claim if result is some(culprit) {
+    keymap.bindings.has(culprit) and delays(culprit, binding) and every other in keymap.bindings {
+      if delays(other, binding) { culprit.layer <= other.layer }
+    }
+  }
+
   keymap.bindings
     .filter(other => other.layer < binding.layer and other.extends(binding.mode, binding.keys))
     .min_by(other => other.listing_order())
@@ -29,16 +62,30 @@ pub fn findings(keymap: Keymap) -> List<Finding> {
       == any found in result { found.trouble is :hidden and found.binding == binding }
   }
 
-  var found = List<Finding>()
-  for binding in keymap.bindings {
-    if hider(keymap, binding) is some(culprit) {
-      found.push(Finding { trouble: :hidden, binding, culprit })
-    } else if delayer(keymap, binding) is some(culprit) {
-      found.push(Finding { trouble: :delayed, binding, culprit })
-    }
+  claim every binding in keymap.bindings {
+    is_delayed(keymap, binding)
+      == any found in result { found.trouble is :delayed and found.binding == binding }
   }
 
-  found.sorted_by(finding => (finding.trouble is :delayed, finding.binding.listing_order()))
+  claim every found in result { is_true(found, keymap) }
+
+  keymap.bindings
+    .filter_map(binding => finding_for(keymap, binding))
+    .sorted_by(finding => (finding.trouble is :delayed, finding.binding.listing_order()))
+}
+
+fn finding_for(keymap: Keymap, binding: Binding) -> Finding? {
+  claim (hider(keymap, binding) is not none) == (result?.trouble is some(:hidden))
+  claim is_delayed(keymap, binding) == (result?.trouble is some(:delayed))
+  claim if result is some(found) {
+    found.binding == binding and if keymap.bindings.has(binding) { is_true(found, keymap) }
+  }
+
+  if hider(keymap, binding) is some(culprit) {
+    return Finding { trouble: :hidden, binding, culprit }
+  }
+
+  Finding { trouble: :delayed, binding, culprit: try delayer(keymap, binding) }
 }
 
 // Types the binding's keys in its mode, and then waits out the timeout.

@@ -28,6 +28,37 @@ test "a higher layer's longer shortcut only delays a binding" {
     == ["core:g delayed by mine:gc"]
 }
 
+test "a binding of any length is delayed, by the highest layer that could still run" {
+  word = "g".repeat(each(1..=12))
+  lines = "plugin core;bind normal {word} run a;plugin theirs;bind normal {word}ab run b;"
+    + "plugin mine;bind normal {word}a run c"
+  expect report_on(lines)
+    == ["theirs:{word}ab hidden by mine:{word}a", "core:{word} delayed by mine:{word}a"]
+}
+
+test "the report lists each binding that's hidden or delayed, once" (rules: List<Rule>) {
+  distinct = without_repeats(rules)
+  var expected = List<Text>()
+  for rule in distinct {
+    word = rule.word.letters()
+    above = distinct
+      .filter(other => Int(other.plugin) < Int(rule.plugin) and other.mode == rule.mode)
+      .map(other => other.word.letters())
+    if above.any(other => word.starts_with(other)) {
+      expected.push("{rule.plugin.name} {rule.mode.name} {word} hidden")
+    } else if above.any(other => other.starts_with(word)) {
+      expected.push("{rule.plugin.name} {rule.mode.name} {word} delayed")
+    }
+  }
+
+  listed = findings(editor_with(distinct).keymap).map(finding => {
+    binding = finding.binding
+    "{binding.plugin} {binding.mode} {keys.written(binding.keys)} {finding.trouble.name}"
+  })
+
+  expect listed.sorted() == expected.sorted()
+}
+
 test "a plugin's own prefixes, and other modes, aren't reported" {
   expect report_on(
     "plugin mine;bind normal g run a;bind normal gc run b;plugin core;bind insert g run c"
