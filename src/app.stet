@@ -104,10 +104,10 @@ pub fn App.toggle_layer(edit self, layer: Size) {
   @findings = Frozen.of(report.findings(@keymap))
   @selected_finding = 0
 
-  var presses_left = @history.steps[..@steps_done].count(step => step.event is :pressed)
+  var presses_left = @history.steps[..@steps_done].count(step => step.event is :pressed(_))
   @play(@sequence)
   for step in @history.steps {
-    if step.event is :pressed { presses_left -= 1 }
+    if step.event is :pressed(_) { presses_left -= 1 }
     if presses_left < 0 { break }
     @steps_done += 1
   }

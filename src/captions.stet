@@ -30,7 +30,7 @@ pub fn time(elapsed: Duration) -> Text { "{elapsed.ms()}ms" }
 pub fn headline(played: History, step: Step) -> Caption {
   taken = keys_of(played, step.taken)
   match step.event {
-    :pressed => [plain("press "), strong(keys_of(played, step.added))]
+    :pressed(_) => [plain("press "), strong(keys_of(played, step.added))]
     :held => [Run { text: "  hold", style: waiting_style }]
     :timed_out => [Run { text: "timeout", style: waiting_style }]
     :passed => [plain("  {taken} → text")]

@@ -15,7 +15,7 @@ pub fn step(played: History, index: Size, keymap: Keymap, timeout: Duration) -> 
   longer = keymap.bindings.filter(binding => binding.extends(mode, waiting))
 
   match current.event {
-    :pressed => [[strong(captions.keys_of(played, current.added)), plain(" is pressed.")]]
+    :pressed(_) => [[strong(captions.keys_of(played, current.added)), plain(" is pressed.")]]
     :held => {
       deadline = captions.time(current.time + timeout)
       [[strong(keys.written(waiting)), plain(" is held for a longer shortcut, until {deadline}.")]]

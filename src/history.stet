@@ -3,6 +3,7 @@
 import ./expansion { Runaway }
 import ./keymap { Binding }
 import ./keys { Keystroke }
+import ./replay { Situation }
 
 // A key that entered the editor. Its position in `History.arrivals` is its id.
 pub data Arrival {
@@ -11,7 +12,7 @@ pub data Arrival {
 }
 
 pub type Event =
-  | pressed
+  | pressed(Keystroke)
   | held
   | timed_out
   | passed  // The first waiting key went through as text.
@@ -46,12 +47,42 @@ pub type History {
   // A step takes one key as text, or some for a binding, and no other kind of step takes any.
   claim every step in @steps {
     match step.event {
-      :pressed | :held | :timed_out => step.taken.is_empty()
+      :pressed(_) | :held | :timed_out => step.taken.is_empty()
       :passed => step.taken.size == 1
       :fired(binding) => step.taken.size == binding.keys.size
       :stopped(binding, _) => step.taken.size >= binding.keys.size
     }
   }
+
+  // The steps tell the whole story: replaying them gives the mode and the waiting keys.
+  claim replay.after(@start_mode, @steps).ids == @waiting
+  claim are_ids_of(@arrivals, @waiting, replay.after(@start_mode, @steps).keys)
+  claim replay.after(@start_mode, @steps).mode == (@steps.last()?.mode else @start_mode)
+  claim every index in 0..@steps.size {
+    is_recorded(@steps[index], replay.after(@start_mode, @steps[..index]), @arrivals)
+  }
+
+spec fn are_ids_of(arrivals: [Arrival], ids: [Size], keys: [Keystroke]) -> Bool {
+  ids.size == keys.size
+    and every i in 0..ids.size { ids[i] < arrivals.size and arrivals[ids[i]].key == keys[i] }
+}
+
+// A step takes the first of the keys that were waiting, and adds just what was typed or fed.
+spec fn is_recorded(step: Step, before: Situation, arrivals: [Arrival]) -> Bool {
+  are_ids_of(arrivals, before.ids, before.keys)
+    and step.taken.is_prefix_of(before.ids)
+    and step.mode == before.then(step).mode
+    and match step.event {
+      :pressed(key) => are_ids_of(arrivals, step.added, [key])
+      :fired(binding) if binding.action is :feed(fed) => are_ids_of(arrivals, step.added, fed)
+      else => step.added.is_empty()
+    }
+}
+
+// Returns the situation once this many steps were done.
+pub spec fn History.situation(self, count: Int) -> Situation {
+  replay.after(@start_mode, @steps[..count])
+}
 
 spec fn times_taken(steps: [Step], id: Size) -> Int {
   steps.sum(step => step.taken.count(each => each == id))
@@ -86,18 +117,39 @@ pub fn History.was_typed(self, id: Size) -> Bool { @arrivals[id].fed_by is none 
 
 // Returns the mode once this many steps were done.
 pub fn History.mode_after(self, count: Size) -> Str {
+  require count <= @steps.size
+  claim result == @situation(count).mode
+
   if count == 0 { @start_mode } else { @steps[count - 1].mode }
 }
 
 // Returns the keys that were waiting once this many steps were done.
 pub fn History.waiting_after(self, count: Size) -> List<Size> {
+  require count <= @steps.size
+  claim result == @situation(count).ids
+  claim are_ids_of(@arrivals, result, @situation(count).keys)
+
   var queue = Deque<Size>()
-  for step in @steps[..count] {
-    for _ in step.taken { _ = queue.pop_front() }
-    if step.event is :pressed {
+  for done, step in @steps[..count] {
+    invariant queue.items() == @situation(done).ids
+
+    prove is_recorded(step, @situation(done), @arrivals)
+    prove @situation(done + 1) == @situation(done).then(step)
+    spec before = queue.items()
+    for popped, _ in step.taken {
+      invariant queue.items() == before[popped..]
+
+      _ = queue.pop_front()
+    }
+
+    if step.event is :pressed(_) {
       queue.push_back(step.added[0])
     } else {
-      for id in reverse step.added { queue.push_front(id) }
+      for left, id in reverse step.added {
+        invariant queue.items() == step.added[left..] + before[step.taken.size..]
+
+        queue.push_front(id)
+      }
     }
   }
 
@@ -117,7 +169,7 @@ pub fn History.fates(self) -> List<Fate> {
 
 pub fn History.press(edit self, time: Duration, key: Keystroke) {
   id = @arrivals.size
-  @steps.push(Step { time, event: :pressed, mode: @mode(), added: [id] })
+  @steps.push(Step { time, event: :pressed(key), mode: @mode(), added: [id] })
   @arrivals.push(Arrival { key, fed_by: none })
   @waiting.push(id)
 }
@@ -147,26 +199,48 @@ pub fn History.fire(edit self, time: Duration, binding: Binding) {
 
   mode: Text = if binding.action is :run(_, some(next)) { next } else { @mode() }
   var added = List<Size>()
-  if binding.action is :feed(fed) {
-    for key in fed {
-      invariant typed_keys(@arrivals) == typed_keys(old @arrivals)
-      invariant @arrivals.size >= old @arrivals.size
-      invariant every id: Size {
-        added.count(each => each == id)
-          == if old @arrivals.size <= id < @arrivals.size { 1 } else { 0 }
-      }
+  if binding.action is :feed(fed) { added = add_fed_keys(edit @arrivals, fed, @steps.size) }
 
-      invariant every id in added { id < @arrivals.size and @arrivals[id].fed_by is not none }
-      invariant every id in 0..(old @arrivals).size { @arrivals[id] == (old @arrivals)[id] }
-
-      added.push(@arrivals.size)
-      @arrivals.push(Arrival { key, fed_by: @steps.size })
-    }
-  }
-
+  prove count_typed(@arrivals, added) == 0
   taken = copy @waiting[..binding.keys.size]
   @steps.push(Step { time, event: :fired(binding), mode, taken, added })
   @waiting = added + @waiting[binding.keys.size..]
+  prove count_typed(@arrivals, (old @waiting)[binding.keys.size..])
+    == count_typed(old @arrivals, (old @waiting)[binding.keys.size..])
+  prove replay.after(@start_mode, @steps)
+    == replay.after(@start_mode, old @steps).then(@steps[@steps.size - 1])
+  prove are_ids_of(
+    @arrivals,
+    (old @waiting)[binding.keys.size..],
+    replay.after(@start_mode, old @steps).keys[binding.keys.size..],
+  )
+}
+
+// Returns the ids of the new keys.
+fn add_fed_keys(edit arrivals: List<Arrival>, fed: [Keystroke], feeder: Size) -> List<Size> {
+  claim (old arrivals).is_prefix_of(arrivals) and arrivals.size == old arrivals.size + fed.size
+  claim typed_keys(arrivals) == typed_keys(old arrivals)
+  claim are_ids_of(arrivals, result, fed)
+  claim every id in result { arrivals[id].fed_by == feeder }
+  claim every id: Size {
+    result.count(each => each == id) == if old arrivals.size <= id < arrivals.size { 1 } else { 0 }
+  }
+
+  var added = List<Size>()
+  for done, key in fed {
+    invariant (old arrivals).is_prefix_of(arrivals) and arrivals.size == old arrivals.size + done
+    invariant typed_keys(arrivals) == typed_keys(old arrivals)
+    invariant are_ids_of(arrivals, added, fed[..done])
+    invariant every id in added { arrivals[id].fed_by == feeder }
+    invariant every id: Size {
+      added.count(each => each == id) == if old arrivals.size <= id < arrivals.size { 1 } else { 0 }
+    }
+
+    added.push(arrivals.size)
+    arrivals.push(Arrival { key, fed_by: feeder })
+  }
+
+  added
 }
 
 // The binding takes its own keys, and the fed ones that are left, which could set it off again.

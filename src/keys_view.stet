@@ -48,6 +48,6 @@ fn ending(played: History, taken_by: Size?) -> Caption {
     :fired(binding) => captions.summary(binding)
     :stopped(binding, _) =>
       captions.name(binding) + [Run { text: " stopped", style: captions.alarm_style }]
-    :pressed | :held | :timed_out => panic("only a binding or the text takes a key")
+    :pressed(_) | :held | :timed_out => panic("only a binding or the text takes a key")
   }
 }

@@ -92,7 +92,7 @@ fn check_against_model(rules: [Rule], moves: [Move]) {
   var log = Deque<Text>()
   for step in played.steps {
     taker: Text = match step.event {
-      :pressed | :held | :timed_out => continue
+      :pressed(_) | :held | :timed_out => continue
       :passed => "text"
       :fired(binding) => binding.plugin
       :stopped(_, _) => "stopped"

@@ -13,7 +13,7 @@ fn outcome(bindings: Str, lines: Str) -> Text {
   for step in played.steps {
     taken = "{keys.written(played.keys(step.taken))}@{step.time.ms()}"
     match step.event {
-      :pressed | :held | :timed_out => {}
+      :pressed(_) | :held | :timed_out => {}
       :passed => parts.push("text:{taken}")
       :fired(binding) => parts.push("{binding.plugin}:{taken}")
       :stopped(_, reason) => parts.push("{reason.name}:{taken}")

@@ -56,7 +56,7 @@ fn Group.width(self) -> Int {
 
 fn group_for(played: History, step: Step) -> Group? {
   taker = match step.event {
-    :pressed | :held | :timed_out => return none
+    :pressed(_) | :held | :timed_out => return none
     :passed => muted("text")
     :fired(binding) => captions.owner(binding)
     :stopped(binding, _) => Run { text: "{binding.plugin} (stopped)", style: captions.alarm_style }

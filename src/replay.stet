@@ -1,0 +1,30 @@
+// Says, for the claims, what state some steps leave the editor in. None of this runs, and it calls
+// none of the code that it's used to check.
+import ./history { Step }
+import ./keys { Keystroke }
+
+pub spec data Situation {
+  mode: Text,
+  ids: List<Size> = [],        // The waiting keys, by their ids.
+  keys: List<Keystroke> = [],  // The same keys.
+}
+
+pub spec fn after(start_mode: Str, steps: [Step]) -> Situation {
+  last = steps.last() else return Situation { mode: start_mode }
+  after(start_mode, steps[..steps.size - 1]).then(last)
+}
+
+// A typed key joins the back of the queue. Keys are taken from the front, and fed in there.
+pub spec fn Situation.then(self, step: Step) -> Situation {
+  ids = @ids[min(step.taken.size, @ids.size)..]
+  keys = @keys[min(step.taken.size, @keys.size)..]
+  match step.event {
+    :pressed(key) => Situation { ..self, ids: @ids + step.added, keys: @keys + [key] }
+    :held | :timed_out => self
+    :passed | :stopped(_, _) => Situation { ..self, ids, keys }
+    :fired(binding) => match binding.action {
+      :run(_, next_mode) => Situation { ..self, ids, keys, mode: next_mode else @mode }
+      :feed(fed) => Situation { ..self, ids: step.added + ids, keys: fed + keys }
+    }
+  }
+}
