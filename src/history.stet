@@ -62,6 +62,12 @@ pub type History {
     is_recorded(@steps[index], replay.after(@start_mode, @steps[..index]), @arrivals)
   }
 
+  claim every method {
+    @start_mode == old @start_mode
+      and @steps.size == old @steps.size + 1
+      and @steps[..old @steps.size] == old @steps
+  }
+
 spec fn are_ids_of(arrivals: [Arrival], ids: [Size], keys: [Keystroke]) -> Bool {
   ids.size == keys.size
     and every i in 0..ids.size { ids[i] < arrivals.size and arrivals[ids[i]].key == keys[i] }
@@ -83,6 +89,8 @@ spec fn is_recorded(step: Step, before: Situation, arrivals: [Arrival]) -> Bool 
 pub spec fn History.situation(self, count: Int) -> Situation {
   replay.after(@start_mode, @steps[..count])
 }
+
+pub spec fn History.now(self) -> Situation { replay.after(@start_mode, @steps) }
 
 spec fn times_taken(steps: [Step], id: Size) -> Int {
   steps.sum(step => step.taken.count(each => each == id))

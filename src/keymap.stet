@@ -86,19 +86,36 @@ pub spec fn is_typed(binding: Binding, mode: Str, keys: [Keystroke]) -> Bool {
     and every i in 0..binding.keys.size { binding.keys[i] == keys[i] }
 }
 
-// Returns the binding that gets the first of these keys, if no more are coming.
-pub fn Keymap.winner(self, mode: Str, keys: [Keystroke]) -> Binding? {
-  claim (result is none) == every binding in @bindings { not is_typed(binding, mode, keys) }
-  claim if result is some(won) { @bindings.has(won) and is_typed(won, mode, keys) }
-
-  // The highest layer wins, and within it the longest shortcut.
-  claim if result is some(won) {
-    every other in @bindings {
-      if is_typed(other, mode, keys) {
-        won.layer < other.layer or (won.layer == other.layer and won.keys.size >= other.keys.size)
-      }
+// Whether this binding gets the first of these keys, if no more are coming. The highest layer wins,
+// and within it the longest shortcut.
+pub spec fn Keymap.is_winner(self, won: Binding, mode: Str, keys: [Keystroke]) -> Bool {
+  @bindings.has(won) and is_typed(won, mode, keys) and every other in @bindings {
+    if is_typed(other, mode, keys) {
+      won.layer < other.layer or (won.layer == other.layer and won.keys.size >= other.keys.size)
     }
   }
+}
+
+pub spec fn Keymap.is_unbound(self, mode: Str, keys: [Keystroke]) -> Bool {
+  every binding in @bindings { not is_typed(binding, mode, keys) }
+}
+
+// Whether these keys begin a longer shortcut, in a layer that's no lower than any that they match.
+pub spec fn Keymap.is_open(self, mode: Str, keys: [Keystroke]) -> Bool {
+  any longer in @bindings {
+    longer.mode == mode
+      and keys.size < longer.keys.size
+      and keys.is_prefix_of(longer.keys)
+      and every other in @bindings {
+        if is_typed(other, mode, keys) { longer.layer <= other.layer }
+      }
+  }
+}
+
+// Returns the binding that gets the first of these keys, if no more are coming.
+pub fn Keymap.winner(self, mode: Str, keys: [Keystroke]) -> Binding? {
+  claim (result is none) == @is_unbound(mode, keys)
+  claim if result is some(won) { @is_winner(won, mode, keys) }
 
   var best: Binding? = none
   for binding in @bindings {
@@ -112,6 +129,7 @@ pub fn Keymap.winner(self, mode: Str, keys: [Keystroke]) -> Binding? {
 
 // Decides what happens to the keys that are waiting. `can_hold` is false once they've timed out.
 pub fn Keymap.choose(self, mode: Str, keys: [Keystroke], can_hold: Bool) -> Choice {
+  claim (result is :hold) == (can_hold and @is_open(mode, keys))
   claim match result {
     :hold => can_hold
     :fire(binding) => @winner(mode, keys) == some(binding)

@@ -1,21 +1,13 @@
 // Plays a timed sequence of keys through a keymap.
 import ./expansion { Expansion }
 import ./history { History, typed_keys }
-import ./keymap { Binding, Keymap }
+import ./keymap { Keymap }
 import ./keys { Keystroke }
+import ./rules { are_followed, is_at_rest }
 import ./sequence { Input, Sequence }
 
 spec fn presses(inputs: [Input]) -> [Keystroke] {
   inputs.filter_map(input => if input is :press(key) { some(key) } else { none })
-}
-
-spec fn is_at_rest(played: History, keymap: Keymap) -> Bool {
-  played.waiting.is_empty()
-    or keymap.choose(played.mode(), played.keys(played.waiting), true) is :hold
-}
-
-spec fn next_winner(played: History, keymap: Keymap) -> Binding? {
-  keymap.winner(played.mode(), played.keys(played.waiting))
 }
 
 // Keys that are still held when the sequence ends are left waiting.
@@ -24,11 +16,15 @@ pub fn play(keymap: Keymap, timeout: Duration, sequence: Sequence) -> History {
 
   // Every press is in the history, whose own claim then accounts for it.
   claim typed_keys(result.arrivals) == presses(sequence.inputs)
-  claim is_at_rest(result, keymap)
+  claim are_followed(result.start_mode, result.steps, keymap) and is_at_rest(result.now(), keymap)
+  claim result.start_mode == sequence.start_mode
 
   var played = History.new(sequence.start_mode), now = 0ms, last_press = 0ms
   for done, input in sequence.inputs {
     invariant typed_keys(played.arrivals) == presses(sequence.inputs[..done])
+    invariant played.start_mode == sequence.start_mode
+    invariant are_followed(played.start_mode, played.steps, keymap)
+    invariant is_at_rest(played.now(), keymap)
 
     match input {
       :press(key) => {
@@ -51,23 +47,25 @@ pub fn play(keymap: Keymap, timeout: Duration, sequence: Sequence) -> History {
 
 // Takes waiting keys until there are none, or the rest have to be held.
 fn resolve(edit played: History, keymap: Keymap, time: Duration, can_hold: Bool) {
+  proved require are_followed(played.start_mode, played.steps, keymap)
+  proved require can_hold == not played.now().is_late
   claim terminates
-  claim is_at_rest(played, keymap)
+  claim are_followed(played.start_mode, played.steps, keymap) and is_at_rest(played.now(), keymap)
+  claim played.start_mode == old played.start_mode
   claim can_hold or played.waiting.is_empty()
   claim typed_keys(played.arrivals) == typed_keys(old played.arrivals)
-
-  // Keys go to no binding but their winner, and are text only if they have none.
-  claim before History.fire(state, _, binding) { next_winner(state, keymap) == some(binding) }
-  claim before History.stop(state, _, binding, _) { next_winner(state, keymap) == some(binding) }
-  claim before History.pass(state, _) { next_winner(state, keymap) is none }
 
   var expansion = Expansion.new()
   while played.waiting.first() is some(next) {
     invariant typed_keys(played.arrivals) == typed_keys(old played.arrivals)
+    invariant played.start_mode == old played.start_mode
+    invariant are_followed(played.start_mode, played.steps, keymap)
+    invariant can_hold == not played.now().is_late
     decreases (played.typed_waiting(), expansion.keys_left, played.waiting.size)
 
     if played.was_typed(next) { expansion = Expansion.new() }
     waiting = played.keys(played.waiting)
+    prove waiting == played.now().keys and played.mode() == played.now().mode
     match keymap.choose(played.mode(), waiting, can_hold) {
       :hold => return played.hold(time)
       :pass => played.pass(time)

@@ -36,6 +36,13 @@ test "keys are held until the longer shortcut is finished or ruled out" {
   expect outcome(prefixes, "press ab;wait 10ms;press a") == "core:a@10 text:b@10 waiting:a"
 }
 
+test "a shortcut of any length is held to its last key" {
+  word = "a".repeat(each(1..=40))
+  bindings = "plugin mine;bind normal {word}z run long;plugin core;bind normal a run short"
+  expect outcome(bindings, "press {word}") == "waiting:{word}"
+  expect outcome(bindings, "press {word};wait 499ms;press z") == "mine:{word}z@499"
+}
+
 test "held keys are let go at the timeout, and not a millisecond before" {
   expect outcome(prefixes, "press ab;wait 499ms") == "waiting:ab"
   expect outcome(prefixes, "press ab;wait 500ms;press c") == "core:a@500 text:b@500 text:c@500"

@@ -7,6 +7,7 @@ pub spec data Situation {
   mode: Text,
   ids: List<Size> = [],        // The waiting keys, by their ids.
   keys: List<Keystroke> = [],  // The same keys.
+  is_late: Bool = false,       // Whether the timeout has passed since the last press.
 }
 
 pub spec fn after(start_mode: Str, steps: [Step]) -> Situation {
@@ -19,8 +20,14 @@ pub spec fn Situation.then(self, step: Step) -> Situation {
   ids = @ids[min(step.taken.size, @ids.size)..]
   keys = @keys[min(step.taken.size, @keys.size)..]
   match step.event {
-    :pressed(key) => Situation { ..self, ids: @ids + step.added, keys: @keys + [key] }
-    :held | :timed_out => self
+    :pressed(key) => Situation {
+      ..self,
+      ids: @ids + step.added,
+      keys: @keys + [key],
+      is_late: false,
+    }
+    :held => self
+    :timed_out => Situation { ..self, is_late: true }
     :passed | :stopped(_, _) => Situation { ..self, ids, keys }
     :fired(binding) => match binding.action {
       :run(_, next_mode) => Situation { ..self, ids, keys, mode: next_mode else @mode }
