@@ -3,11 +3,12 @@ import ./keymap { Action, Binding, Keymap, Keys }
 import ./source { File, Line, Problem }
 
 pub type Names = List<Text> where not it.is_empty()
+pub type Timeout = Duration where it > 0ms
 
 pub data Editor {
   layers: Names,  // The plugins, highest first. One needn't be loaded to be listed.
   modes: Names,   // The editor starts in the first.
-  timeout: Duration,
+  timeout: Timeout,
   keymap: Keymap,
 }
 
@@ -44,11 +45,9 @@ fn names(line: Line) -> Names {
   Names.of(listed) else fail line.problem("expected at least one name")
 }
 
-fn timeout(line: Line) -> Duration {
+fn timeout(line: Line) -> Timeout {
   [_, word] = line.words else fail line.problem("expected `timeout TIME`")
-  duration = line.duration(word)
-  if duration == 0ms { fail line.problem("the timeout has to be at least 1ms") }
-  duration
+  Timeout.of(line.duration(word)) else fail line.problem("the timeout has to be at least 1ms")
 }
 
 fn Editor.add_bindings(edit self, lines: [Line]) {

@@ -3,8 +3,8 @@ import ./editor { Editor }
 import ./sequence { Sequence }
 import ./source { File }
 
-pub fn editor_of(lines: Str) -> Editor {
-  settings = "layers mine theirs core;modes normal insert;timeout 500ms"
+pub fn editor_of(lines: Str, timeout_ms: Int = 500) -> Editor {
+  settings = "layers mine theirs core;modes normal insert;timeout {timeout_ms}ms"
   editor.load([File { name: "test.keys", text: "{settings};{lines}".replace(";", "\n") }])
 }
 

@@ -62,10 +62,12 @@ pub type History {
     is_recorded(@steps[index], replay.after(@start_mode, @steps[..index]), @arrivals)
   }
 
+  // The past never changes.
   claim every method {
     @start_mode == old @start_mode
       and @steps.size == old @steps.size + 1
       and @steps[..old @steps.size] == old @steps
+      and @now() == (old self).now().then(@steps[old @steps.size])
   }
 
 spec fn are_ids_of(arrivals: [Arrival], ids: [Size], keys: [Keystroke]) -> Bool {
@@ -91,6 +93,10 @@ pub spec fn History.situation(self, count: Int) -> Situation {
 }
 
 pub spec fn History.now(self) -> Situation { replay.after(@start_mode, @steps) }
+
+spec fn History.ends_with(self, time: Duration, event: Event) -> Bool {
+  @steps.last() is some(last) and last.time == time and last.event == event
+}
 
 spec fn times_taken(steps: [Step], id: Size) -> Int {
   steps.sum(step => step.taken.count(each => each == id))
@@ -176,6 +182,8 @@ pub fn History.fates(self) -> List<Fate> {
 }
 
 pub fn History.press(edit self, time: Duration, key: Keystroke) {
+  claim @ends_with(time, :pressed(key))
+
   id = @arrivals.size
   @steps.push(Step { time, event: :pressed(key), mode: @mode(), added: [id] })
   @arrivals.push(Arrival { key, fed_by: none })
@@ -183,15 +191,20 @@ pub fn History.press(edit self, time: Duration, key: Keystroke) {
 }
 
 pub fn History.hold(edit self, time: Duration) {
+  claim @ends_with(time, :held)
+
   @steps.push(Step { time, event: :held, mode: @mode() })
 }
 
 pub fn History.time_out(edit self, time: Duration) {
+  claim @ends_with(time, :timed_out)
+
   @steps.push(Step { time, event: :timed_out, mode: @mode() })
 }
 
 pub fn History.pass(edit self, time: Duration) {
   require not @waiting.is_empty()
+  claim @ends_with(time, :passed)
   claim makes_progress(old self, self)
 
   @steps.push(Step { time, event: :passed, mode: @mode(), taken: [@waiting[0]] })
@@ -201,8 +214,8 @@ pub fn History.pass(edit self, time: Duration) {
 pub fn History.fire(edit self, time: Duration, binding: Binding) {
   // A binding only ever takes its own keys, in its own mode.
   proved require keymap.is_typed(binding, @mode(), @keys(@waiting))
+  claim @ends_with(time, :fired(binding))
   claim makes_progress(old self, self)
-
   claim typed_keys(@arrivals) == typed_keys(old @arrivals)
 
   mode: Text = if binding.action is :run(_, some(next)) { next } else { @mode() }
@@ -254,6 +267,7 @@ fn add_fed_keys(edit arrivals: List<Arrival>, fed: [Keystroke], feeder: Size) ->
 // The binding takes its own keys, and the fed ones that are left, which could set it off again.
 pub fn History.stop(edit self, time: Duration, binding: Binding, reason: Runaway) {
   proved require keymap.is_typed(binding, @mode(), @keys(@waiting))
+  claim @ends_with(time, :stopped(binding, reason))
   claim makes_progress(old self, self)
 
   // It takes no other key that the user typed.

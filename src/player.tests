@@ -1,14 +1,14 @@
 import ./helpers { editor_of, sequence_of }
 import ./keys
 
-fn played_with(bindings: Str, lines: Str) -> History {
-  loaded = editor_of(bindings)
+fn played_with(bindings: Str, lines: Str, timeout_ms: Int = 500) -> History {
+  loaded = editor_of(bindings, timeout_ms)
   play(loaded.keymap, loaded.timeout, sequence_of(lines))
 }
 
 // Says who took which keys and when, and which are left.
-fn outcome(bindings: Str, lines: Str) -> Text {
-  played = played_with(bindings, lines)
+fn outcome(bindings: Str, lines: Str, timeout_ms: Int = 500) -> Text {
+  played = played_with(bindings, lines, timeout_ms)
   var parts = List<Text>()
   for step in played.steps {
     taken = "{keys.written(played.keys(step.taken))}@{step.time.ms()}"
@@ -47,6 +47,13 @@ test "held keys are let go at the timeout, and not a millisecond before" {
   expect outcome(prefixes, "press ab;wait 499ms") == "waiting:ab"
   expect outcome(prefixes, "press ab;wait 500ms;press c") == "core:a@500 text:b@500 text:c@500"
   expect outcome(prefixes, "press a;wait 300ms;wait 900ms") == "core:a@500"
+}
+
+test "the shortest and the longest timeouts are kept exactly" {
+  (start, timeout) = each((0, 1), (1_152_921_504_606_845, 1), (0, 1_152_921_504_606_846))
+  lines = "wait {start}ms;press a;wait {timeout - 1}ms"
+  expect outcome(prefixes, lines, timeout) == "waiting:a"
+  expect outcome(prefixes, "{lines};wait 1ms", timeout) == "core:a@{start + timeout}"
 }
 
 test "the timeout counts from the latest key" {

@@ -3,10 +3,13 @@
 import ./history { Step }
 import ./keys { Keystroke }
 
+pub spec data Press { time: Duration, key: Keystroke }
+
 pub spec data Situation {
   mode: Text,
   ids: List<Size> = [],        // The waiting keys, by their ids.
   keys: List<Keystroke> = [],  // The same keys.
+  presses: List<Press> = [],   // All that has been typed.
   is_late: Bool = false,       // Whether the timeout has passed since the last press.
 }
 
@@ -24,6 +27,7 @@ pub spec fn Situation.then(self, step: Step) -> Situation {
       ..self,
       ids: @ids + step.added,
       keys: @keys + [key],
+      presses: @presses + [Press { time: step.time, key }],
       is_late: false,
     }
     :held => self
@@ -35,3 +39,5 @@ pub spec fn Situation.then(self, step: Step) -> Situation {
     }
   }
 }
+
+pub spec fn Situation.last_press(self) -> Duration { @presses.last()?.time else 0ms }

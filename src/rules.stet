@@ -3,11 +3,18 @@ import ./history { Step }
 import ./keymap { Keymap }
 import ./replay { Situation }
 
-pub spec fn are_followed(start_mode: Str, steps: [Step], keymap: Keymap) -> Bool {
+pub spec fn are_followed(
+  start_mode: Str,
+  steps: [Step],
+  keymap: Keymap,
+  timeout: Duration,
+) -> Bool {
   last = steps.last() else return true
   earlier = steps[..steps.size - 1]
-  are_followed(start_mode, earlier, keymap)
-    and is_allowed(last, replay.after(start_mode, earlier), keymap)
+  before = replay.after(start_mode, earlier)
+  are_followed(start_mode, earlier, keymap, timeout)
+    and is_allowed(last, before, keymap)
+    and is_on_time(last, before, timeout)
 }
 
 // Keys go to no binding but their winner, and are text only if they have none. Neither happens
@@ -23,6 +30,25 @@ pub spec fn is_allowed(step: Step, before: Situation, keymap: Keymap) -> Bool {
       and keymap.is_winner(binding, mode, keys)
       and binding.action is :feed(_)
   }
+}
+
+// What a key sets off happens as it's pressed, or else just as the timeout ends.
+pub spec fn is_on_time(step: Step, before: Situation, timeout: Duration) -> Bool {
+  match step.event {
+    :pressed(_) => can_last_until(before, step.time, timeout)
+    :timed_out => step.time == before.last_press() + timeout
+    :held | :passed | :fired(_) | :stopped(_, _) => step.time == time_of(before, timeout)
+  }
+}
+
+pub spec fn time_of(situation: Situation, timeout: Duration) -> Duration {
+  if situation.is_late { situation.last_press() + timeout } else { situation.last_press() }
+}
+
+// No key is still waiting once the timeout has passed, and none was given up on before it had.
+pub spec fn can_last_until(situation: Situation, time: Duration, timeout: Duration) -> Bool {
+  idle = time - situation.last_press()
+  (situation.keys.is_empty() or idle < timeout) and (not situation.is_late or idle >= timeout)
 }
 
 pub spec fn should_hold(situation: Situation, keymap: Keymap) -> Bool {

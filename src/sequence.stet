@@ -1,11 +1,29 @@
 // A timed sequence of keys, and how it's read from a file. README.md describes the format.
 import ./editor { Names }
 import ./keys { Keystroke }
+import ./replay { Press }
 import ./source { File }
 
-pub type Input = press(Keystroke) | wait(Duration)
+pub type Pause = Duration where it >= 0ms
+
+pub type Input = press(Keystroke) | wait(Pause)
 
 pub data Sequence { start_mode: Text, inputs: List<Input> = [] }
+
+// Time passes only in a wait.
+pub spec fn length_of(inputs: [Input]) -> Duration {
+  claim result >= 0ms
+
+  last = inputs.last() else return 0ms
+  length_of(inputs[..inputs.size - 1]) + if last is :wait(pause) { pause } else { 0ms }
+}
+
+pub spec fn presses_in(inputs: [Input]) -> [Press] {
+  last = inputs.last() else return []
+  earlier = inputs[..inputs.size - 1]
+  presses_in(earlier)
+    + if last is :press(key) { [Press { time: length_of(earlier), key }] } else { [] }
+}
 
 pub fn load(file: File, modes: Names) -> Sequence {
   var sequence = Sequence { start_mode: modes[0] }, length = 0ms
