@@ -44,13 +44,27 @@ pub type App {
   pub selected_finding: Size = 0,
   pub selected_layer: Size = 0,
 }
+  // What's shown is never stale, and comes from the files' bindings and timeout.
+  claim @keymap.value == @editor.keymap.without(@layers_off)
+  claim @findings.value == report.findings(@keymap)
+  claim @history.value == player.play(@keymap, @editor.timeout, @sequence)
+  claim @fates.value == @history.fates()
+  claim if @origin is :loaded { @sequence == @loaded }
+  claim @steps_done <= @history.steps.size
+
+  claim every method { @editor == old @editor and @loaded == old @loaded }
+  claim every method except [toggle_layer] { identical(@layers_off, old @layers_off) }
 
 pub fn App.new(take editor: Editor, take sequence: Sequence) -> App {
-  played = player.play(editor.keymap, editor.timeout, sequence)
+  claim result.editor.value == old editor and result.sequence.value == old sequence
+  claim result.origin is :loaded and result.layers_off.is_empty()
+
+  keymap = editor.keymap.without(Set())
+  played = player.play(keymap, editor.timeout, sequence)
   loaded = Frozen.of(sequence)
   App {
-    keymap: Frozen.of(editor.keymap),
-    findings: Frozen.of(report.findings(editor.keymap)),
+    findings: Frozen.of(report.findings(keymap)),
+    keymap: Frozen.of(keymap),
     editor: Frozen.of(editor),
     sequence: loaded,
     loaded,
@@ -59,11 +73,12 @@ pub fn App.new(take editor: Editor, take sequence: Sequence) -> App {
   }
 }
 
-fn App.play(edit self, take sequence: Frozen<Sequence>) {
+fn App.play(edit self, origin: Origin, take sequence: Frozen<Sequence>) {
+  proved require if origin is :loaded { sequence == @loaded }
+
   played = player.play(@keymap, @editor.timeout, sequence)
-  @sequence = sequence
-  @fates = Frozen.of(played.fates())
-  @history = Frozen.of(played)
+  (@origin, @sequence) = (origin, sequence)
+  (@fates, @history) = (Frozen.of(played.fates()), Frozen.of(played))
   (@steps_done, @selected_key) = (0, 0)
 }
 
@@ -81,19 +96,27 @@ pub fn App.go_to_key(edit self, id: Size) {
 
 // Plays a finding's sequence, and shows the step that takes its first key.
 pub fn App.demonstrate(edit self, finding: Size) {
-  @origin = :demonstration
-  @play(Frozen.of(@findings[finding].demonstration(@editor.timeout)))
+  claim @sequence.value == (old @findings)[finding].demonstration(@editor.timeout)
+
+  @play(:demonstration, Frozen.of(@findings[finding].demonstration(@editor.timeout)))
   @go_to_key(0)
 }
 
 pub fn App.return_to_loaded(edit self) {
-  @origin = :loaded
-  @play(@loaded)
+  claim @sequence == @loaded
+
+  @play(:loaded, @loaded)
 }
 
 // Plays the sequence again with a plugin switched off or on. The steps will differ, so this shows
 // the outcome of the press that the user had reached.
 pub fn App.toggle_layer(edit self, layer: Size) {
+  claim every other: Size {
+    @layers_off.has(other) == ((old @layers_off).has(other) != (other == layer))
+  }
+
+  claim @sequence == old @sequence
+
   if @layers_off.has(layer) {
     _ = @layers_off.swap_remove(layer)
   } else {
@@ -105,7 +128,9 @@ pub fn App.toggle_layer(edit self, layer: Size) {
   @selected_finding = 0
 
   var presses_left = @history.steps[..@steps_done].count(step => step.event is :pressed(_))
-  @play(@sequence)
+  played = player.play(@keymap, @editor.timeout, @sequence)
+  (@fates, @history) = (Frozen.of(played.fates()), Frozen.of(played))
+  (@steps_done, @selected_key) = (0, 0)
   for step in @history.steps {
     if step.event is :pressed(_) { presses_left -= 1 }
     if presses_left < 0 { break }
@@ -114,8 +139,8 @@ pub fn App.toggle_layer(edit self, layer: Size) {
 }
 
 pub fn App.start_typing(edit self) {
-  (@origin, @page, @is_typing, @recorded_until) = (:typed, :steps, true, none)
-  @play(Frozen.of(Sequence { start_mode: @editor.modes[0] }))
+  @play(:typed, Frozen.of(Sequence { start_mode: @editor.modes[0] }))
+  (@page, @is_typing, @recorded_until) = (:steps, true, none)
 }
 
 pub fn App.stop_typing(edit self) { @is_typing = false }
@@ -133,7 +158,8 @@ pub fn App.record_pause(edit self, now: Duration) {
 }
 
 fn App.record(edit self, input: Input) {
-  @sequence.edit_value(sequence => sequence.inputs.push(input))
-  @play(@sequence)
+  claim @sequence.inputs == old @sequence.inputs + [input]
+
+  @play(:typed, Frozen.of(Sequence { ..@sequence.value, inputs: @sequence.inputs + [input] }))
   @go_to(@history.steps.size)
 }

@@ -6,20 +6,23 @@ const down = "\x1b[B"
 const right = "\x1b[C"
 const left = "\x1b[D"
 const end = "\x1b[F"
+const escape = "\x1b[27u"  // A bare Esc would be read as Alt, if another key followed it.
 
 const bindings = "plugin core;bind normal i run enter then insert;bind normal gg run top;"
   + "plugin theirs;bind normal gcc run comment;bind normal x feed gcc;bind normal a feed b;"
   + "plugin mine;bind normal gc run commit;bind normal b feed a"
 
-fn app_with(lines: Str) -> App { App.new(editor_of(bindings), sequence_of(lines)) }
+fn app_with(lines: Str, timeout_ms: Int = 500) -> App {
+  App.new(editor_of(bindings, timeout_ms), sequence_of(lines))
+}
 
 fn render(edit session: ui.Session, edit app: App) -> Frame {
   session.render((edit provider) => with ui.View = edit provider { show(edit app) })
 }
 
 // Returns the screen after these keys are typed, with one space between its words.
-fn screen_after(lines: Str, typed: Str) -> Text {
-  var app = app_with(lines), session = ui.Session.new((140, 30))
+fn screen_after(lines: Str, typed: Str, timeout_ms: Int = 500) -> Text {
+  var app = app_with(lines, timeout_ms), session = ui.Session.new((140, 30))
   session.send_keys(typed)
   render(edit session, edit app).text().words().list().join(" ")
 }
@@ -108,8 +111,8 @@ test "switching a plugin keeps the place in the sequence" {
 }
 
 // Types each group of keys, and then lets that much time pass.
-fn screen_after_timed(groups: [(Str, Duration)]) -> Text {
-  var app = app_with("press z"), session = ui.Session.new((140, 30))
+fn screen_after_timed(groups: [(Str, Duration)], timeout_ms: Int = 500) -> Text {
+  var app = app_with("press z", timeout_ms), session = ui.Session.new((140, 30))
   for (typed, pause) in groups {
     session.send_keys(typed)
     _ = render(edit session, edit app)
@@ -129,6 +132,26 @@ test "typed keys go to the editor with their timing, and not to the shortcuts" {
 test "a typed key that's held times out by itself" {
   expect screen_after_timed([("tg", 499ms)]).contains("Waiting g ")
   expect screen_after_timed([("tg", 500ms)]).contains("500ms g → text")
+}
+
+test "every page goes by the timeout in the files" {
+  (timeout, replayed) = (each(70, 2300), each("", "11", "t\x14" + escape))
+  lines = "press g;wait 9000ms"
+  expect screen_after(lines, replayed + down.repeat(2), timeout).contains("until {timeout}ms.")
+  screen = screen_after(lines, replayed + down.repeat(3), timeout)
+  expect screen.contains("No key came for {timeout}ms") and screen.contains("{timeout}ms g → text")
+  expect screen_after("", replayed + right + right, timeout).contains("gcc, wait {timeout}ms")
+}
+
+test "typing goes by the timeout in the files" {
+  timeout = each(70, 2300)
+  expect screen_after_timed([("tg", (timeout - 1) * 1ms)], timeout).contains("Waiting g ")
+  expect screen_after_timed([("tg", timeout * 1ms)], timeout).contains("{timeout}ms g → text")
+}
+
+test "each typed key starts the timeout again" {
+  expect screen_after_timed([("1tg", 499ms), ("c", 499ms)]).contains("Waiting gc ")
+  expect screen_after_timed([("1tg", 499ms), ("c", 500ms)]).contains("999ms c → text")
 }
 
 test "Ctrl-T stops the typing, and keeps what was typed to step through" {
