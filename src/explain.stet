@@ -39,7 +39,7 @@ pub fn step(played: History, index: Size, keymap: Keymap, timeout: Duration) -> 
     :stopped(binding, reason) => {
       [[Run { text: "Stopped: {why_stopped(reason)}.", style: alarm_style }]]
         + [[owner(binding), plain(" takes "), strong(taken), plain(" and feeds nothing.")]]
-        + section("Chain", numbered(played.chain_to(current.taken[0]) + [binding]))
+        + section("Chain", numbered(played.stopped_chain(index)))
     }
   }
 }

@@ -33,6 +33,28 @@ test "a fed key says where it came from" {
       + " / Fed in by / 1. core a feeds b / 2. core b feeds c"
 }
 
+test "a long chain is shown in full and in order, without the remappings beside it" {
+  count = each(1..=30)
+  var bindings = "plugin core;bind normal x feed y;plugin mine", expected = List<Text>()
+  for link in 1..=count {
+    fed = "x<F{link % count + 1}>"
+    bindings.add(";bind normal <F{link}> feed {fed}")
+    expected.push("{link}. mine <F{link}> feeds {fed}")
+  }
+
+  expected.push("{count + 1}. mine <F1> feeds x<F{1 % count + 1}>")
+  expect last_step(bindings, "press x<F1>").ends_with("/ Chain / {expected.join(" / ")}")
+}
+
+test "a chain follows the first key, when a shortcut's keys came from different places" {
+  bindings = "plugin mine;bind normal s feed pq;bind normal p feed a;bind normal aqz feed l;"
+    + "bind normal l feed l"
+  expect last_step(bindings, "press sz").ends_with(
+    "/ Chain / 1. mine s feeds pq / 2. mine p feeds a / 3. mine aqz feeds l"
+      + " / 4. mine l feeds l / 5. mine l feeds l"
+  )
+}
+
 test "a remapping that's stopped shows its chain" {
   bindings =
     "plugin mine;bind normal s feed a;bind normal a feed bx;plugin core;bind normal b feed a"

@@ -3,7 +3,7 @@
 import ./expansion { Runaway }
 import ./keymap { Binding }
 import ./keys { Keystroke }
-import ./replay { Situation }
+import ./replay { Situation, chains_are_kept }
 
 // A key that entered the editor. Its position in `History.arrivals` is its id.
 pub data Arrival {
@@ -62,6 +62,15 @@ pub type History {
     is_recorded(@steps[index], replay.after(@start_mode, @steps[..index]), @arrivals)
   }
 
+  claim replay.after(@start_mode, @steps).chains.size == @arrivals.size
+  claim every id in 0..@arrivals.size {
+    is_linked(id, @arrivals[id], @steps, replay.after(@start_mode, @steps).chains)
+  }
+
+  claim every id, chain in replay.after(@start_mode, @steps).chains {
+    id < @arrivals.size and leads_to(chain, @arrivals[id].key)
+  }
+
   // The past never changes.
   claim every method {
     @start_mode == old @start_mode
@@ -78,6 +87,7 @@ spec fn are_ids_of(arrivals: [Arrival], ids: [Size], keys: [Keystroke]) -> Bool 
 // A step takes the first of the keys that were waiting, and adds just what was typed or fed.
 spec fn is_recorded(step: Step, before: Situation, arrivals: [Arrival]) -> Bool {
   are_ids_of(arrivals, before.ids, before.keys)
+    and (every id in before.ids { id < before.chains.size })
     and step.taken.is_prefix_of(before.ids)
     and step.mode == before.then(step).mode
     and match step.event {
@@ -85,6 +95,25 @@ spec fn is_recorded(step: Step, before: Situation, arrivals: [Arrival]) -> Bool 
       :fired(binding) if binding.action is :feed(fed) => are_ids_of(arrivals, step.added, fed)
       else => step.added.is_empty()
     }
+}
+
+// A fed key's chain is that of an earlier key, and then the remapping that took that one.
+spec fn is_linked(id: Int, arrival: Arrival, steps: [Step], chains: [List<Binding>]) -> Bool {
+  0 <= id < chains.size and match arrival.fed_by {
+    none => chains[id].is_empty()
+    some(feeder) => steps.get(feeder) is some(step)
+      and step.event is :fired(binding)
+      and step.taken.first() is some(link)
+      and link < id
+      and chains[id] == chains[link] + [binding]
+  }
+}
+
+// No bystander is in a chain. Each remapping feeds the next one's first key, and the last feeds
+// this.
+spec fn leads_to(chain: [Binding], key: Keystroke) -> Bool {
+  last = chain.last() else return true
+  last.action is :feed(fed) and fed.has(key) and leads_to(chain[..chain.size - 1], last.keys[0])
 }
 
 // Returns the situation once this many steps were done.
@@ -285,12 +314,31 @@ pub fn History.stop(edit self, time: Duration, binding: Binding, reason: Runaway
 
 // Returns the remappings that led to this key, beginning with the one that a typed key set off.
 pub fn History.chain_to(self, id: Size) -> List<Binding> {
+  require id < @arrivals.size
+  claim terminates
+  claim result == @now().chains[id]
+  claim leads_to(result, @arrivals[id].key)
+
   var chain = List<Binding>(), link = id
   while @arrivals[link].fed_by is some(feeder) {
+    invariant link <= id and @now().chains[id] == @now().chains[link] + chain.reversed()
+    decreases link
+
     :fired(binding) = @steps[feeder].event else panic("only a binding that fired feeds keys")
     chain.push(binding)
     link = @steps[feeder].taken[0]
   }
 
   chain.reversed()
+}
+
+// Returns the chain of the remapping that this step stopped, which ends with that remapping.
+pub fn History.stopped_chain(self, index: Size) -> List<Binding> {
+  claim @steps[index].event is :stopped(binding, _)
+    and result == @situation(index).next_chain() + [binding]
+
+  :stopped(binding, _) = @steps[index].event else panic("this step stopped nothing")
+  proof chains_are_kept(@start_mode, @steps, index)
+  prove is_recorded(@steps[index], @situation(index), @arrivals)
+  @chain_to(@steps[index].taken[0]) + [binding]
 }

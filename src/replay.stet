@@ -1,6 +1,7 @@
 // Says, for the claims, what state some steps leave the editor in. None of this runs, and it calls
 // none of the code that it's used to check.
 import ./history { Step }
+import ./keymap { Binding }
 import ./keys { Keystroke }
 
 pub spec data Press { time: Duration, key: Keystroke }
@@ -11,6 +12,9 @@ pub spec data Situation {
   keys: List<Keystroke> = [],  // The same keys.
   presses: List<Press> = [],   // All that has been typed.
   is_late: Bool = false,       // Whether the timeout has passed since the last press.
+
+  // For every key so far, by its id, the remappings that led to it.
+  chains: List<List<Binding>> = [],
 }
 
 pub spec fn after(start_mode: Str, steps: [Step]) -> Situation {
@@ -29,15 +33,33 @@ pub spec fn Situation.then(self, step: Step) -> Situation {
       keys: @keys + [key],
       presses: @presses + [Press { time: step.time, key }],
       is_late: false,
+      chains: @chains + [[]],
     }
     :held => self
     :timed_out => Situation { ..self, is_late: true }
     :passed | :stopped(_, _) => Situation { ..self, ids, keys }
     :fired(binding) => match binding.action {
       :run(_, next_mode) => Situation { ..self, ids, keys, mode: next_mode else @mode }
-      :feed(fed) => Situation { ..self, ids: step.added + ids, keys: fed + keys }
+      :feed(fed) => Situation {
+        ..self,
+        ids: step.added + ids,
+        keys: fed + keys,
+        chains: @chains + fed.map(_ => @next_chain() + [binding]),
+      }
     }
   }
 }
 
 pub spec fn Situation.last_press(self) -> Duration { @presses.last()?.time else 0ms }
+
+// Returns the remappings that led to the first waiting key.
+pub spec fn Situation.next_chain(self) -> [Binding] {
+  id = @ids.first() else return []
+  @chains.get(id) else []
+}
+
+pub proof fn chains_are_kept(start_mode: Str, steps: [Step], count: Int) {
+  require 0 <= count <= steps.size
+
+  claim after(start_mode, steps[..count]).chains.is_prefix_of(after(start_mode, steps).chains)
+}
