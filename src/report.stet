@@ -1,7 +1,14 @@
 // Finds the bindings that another plugin gets in the way of.
+part proofs/report
+
+import ./editor { Timeout }
+import ./history { Step }
 import ./keymap { Binding, Keymap, is_typed }
-import ./sequence { Input, Sequence }
-import ./keys
+import ./keys { Keystroke }
+import ./player
+import ./replay { Press, Situation }
+import ./rules
+import ./sequence { Input, Sequence, length_of, presses_in }
 
 pub type Trouble =
   | hidden   // It can never run, since a higher layer binds its keys or a prefix of them.
@@ -28,10 +35,10 @@ pub spec fn is_true(finding: Finding, keymap: Keymap) -> Bool {
     and keymap.bindings.has(culprit)
     and culprit.layer < binding.layer
     and match finding.trouble {
-      :hidden => keymap.winner(binding.mode, binding.keys) == some(culprit)
-      :delayed => keymap.winner(binding.mode, binding.keys) == some(binding)
+      :hidden => keymap.is_winner(culprit, binding.mode, binding.keys)
+      :delayed => keymap.is_winner(binding, binding.mode, binding.keys)
         and delays(culprit, binding)
-        and keymap.winner(culprit.mode, culprit.keys) == some(culprit)
+        and keymap.is_winner(culprit, culprit.mode, culprit.keys)
     }
 }
 
@@ -89,19 +96,76 @@ fn finding_for(keymap: Keymap, binding: Binding) -> Finding? {
 }
 
 // Types the binding's keys in its mode, and then waits out the timeout.
-pub fn Finding.demonstration(self, timeout: Duration) -> Sequence {
+pub fn Finding.demonstration(self, timeout: Timeout) -> Sequence {
   var inputs = @binding.keys.map(key => Input.press(key))
   inputs.push(:wait(timeout))
   Sequence { start_mode: @binding.mode, inputs }
 }
 
-// Nobody is told to fix a binding that works. No keys in any mode would run a hidden one.
-pub proof fn hidden_never_wins(
+spec fn takes_keys(step: Step) -> Bool { step.event is :passed | :fired(_) | :stopped(_, _) }
+
+spec fn first_taker(steps: [Step]) -> Step? {
+  last = steps.last() else return none
+  first_taker(steps[..steps.size - 1]) else if takes_keys(last) { some(last) } else { none }
+}
+
+spec fn is_by(step: Step, binding: Binding) -> Bool {
+  match step.event {
+    :fired(taker) | :stopped(taker, _) => taker == binding
+    :pressed(_) | :held | :timed_out | :passed => false
+  }
+}
+
+// A hidden binding's keys go to the culprit. A delayed one gets them, but only at the timeout.
+spec fn shows(step: Step, finding: Finding, timeout: Duration) -> Bool {
+  match finding.trouble {
+    :hidden => is_by(step, finding.culprit)
+    :delayed => is_by(step, finding.binding) and step.time == timeout
+  }
+}
+
+// When a demonstration is played, the first step that takes any keys shows what the report says.
+pub proof fn demonstration_shows_it(keymap: Keymap, timeout: Timeout, finding: Finding) {
+  require findings(keymap).has(finding)
+
+  claim if finding.demonstration(timeout) returns sequence {
+    if player.play(keymap, timeout, sequence) returns played {
+      first_taker(played.steps) is some(step) and shows(step, finding, timeout)
+    }
+  }
+
+  if finding.demonstration(timeout) returns sequence {
+    if player.play(keymap, timeout, sequence) returns played {
+      typed = finding.binding.keys
+      presses_at_once(sequence.inputs, typed, typed.size)
+      prove presses_in(sequence.inputs) == presses_in(sequence.inputs[..typed.size])
+      prove length_of(sequence.inputs) == timeout
+      first_taker_so_far(keymap, timeout, finding, played.steps)
+    }
+  }
+}
+
+// No sequence at all, with any timing or remappings, gives a key to a binding that's listed as
+// hidden.
+pub proof fn hidden_never_runs(
   keymap: Keymap,
-  binding: Binding,
-  mode: Str,
-  typed: [keys.Keystroke],
+  timeout: Timeout,
+  finding: Finding,
+  sequence: Sequence,
 ) {
+  require findings(keymap).has(finding) and finding.trouble is :hidden
+
+  claim if player.play(keymap, timeout, sequence) returns played {
+    every step in played.steps { not is_by(step, finding.binding) }
+  }
+
+  if player.play(keymap, timeout, sequence) returns played {
+    hidden_is_never_allowed(keymap, timeout, finding, played.start_mode, played.steps)
+  }
+}
+
+// Nobody is told to fix a binding that works. No keys in any mode would run a hidden one.
+pub proof fn hidden_never_wins(keymap: Keymap, binding: Binding, mode: Str, typed: [Keystroke]) {
   require hider(keymap, binding) is not none
 
   claim keymap.winner(mode, typed) != some(binding)

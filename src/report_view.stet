@@ -3,6 +3,7 @@ import extra/term_ui as ui
 import extra/tui { Run }
 import ./app { App }
 import ./captions { Caption, muted, plain, strong }
+import ./editor { Timeout }
 import ./keys
 import ./report { Finding }
 
@@ -51,7 +52,7 @@ fn cell(finding: Finding, column: Size) -> Caption {
   }
 }
 
-fn details(finding: Finding, timeout: Duration) -> List<Caption> {
+fn details(finding: Finding, timeout: Timeout) -> List<Caption> {
   (binding, culprit) = (finding.binding, finding.culprit)
   reason = match finding.trouble {
     :hidden if culprit.keys == binding.keys =>

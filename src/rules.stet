@@ -24,7 +24,7 @@ pub spec fn is_allowed(step: Step, before: Situation, keymap: Keymap) -> Bool {
   match step.event {
     :pressed(_) => is_at_rest(before, keymap)
     :held | :timed_out => should_hold(before, keymap)
-    :passed => not should_hold(before, keymap) and keymap.is_unbound(mode, keys)
+    :passed => not is_at_rest(before, keymap) and keymap.is_unbound(mode, keys)
     :fired(binding) => not should_hold(before, keymap) and keymap.is_winner(binding, mode, keys)
     :stopped(binding, _) => not should_hold(before, keymap)
       and keymap.is_winner(binding, mode, keys)

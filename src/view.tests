@@ -87,6 +87,34 @@ test "Enter steps through the demonstration, and Esc goes back to the file" {
   expect screen_after("press z", right + right + "\r\x1b").contains("press z")
 }
 
+// Returns the screen after these keys are typed on the Report page, for a finding of each kind.
+fn report_after(typed: Str) -> Text {
+  clashes = "plugin core;bind insert j run down;bind normal dd run cut;"
+    + "plugin theirs;bind normal dd run drop;bind normal xy run swap;"
+    + "plugin mine;bind insert jk run leave;bind normal x feed {"z".repeat(1001)}"
+  var app = App.new(editor_of(clashes, 70), sequence_of("")), session = ui.Session.new((140, 60))
+  session.send_keys(right + right + typed)
+  render(edit session, edit app).text().words().list().join(" ")
+}
+
+test "each row of the report has its own reason and demonstration" {
+  (row, reason, shown) = each(
+    (0, "since a higher layer takes x first.", "mine takes x and feeds nothing."),
+    (1, "since a higher layer binds the same keys.", "theirs takes dd and runs drop."),
+    (2, "It waits up to 70ms,", "core takes j and runs down."),
+  )
+
+  expect report_after("").contains("2 hidden, 1 delayed")
+  expect report_after("").contains("insert core j delayed by mine jk")
+  expect report_after(down.repeat(row)).contains(reason)
+  expect report_after(down.repeat(row) + "\r").contains(shown)
+}
+
+test "a demonstration is played with just the plugins that are on" {
+  expect report_after("1").contains("1 hidden, 0 delayed")
+  expect report_after(end + "1\r").contains("theirs takes dd and runs drop.")
+}
+
 test "with the other plugin off, the shortcut works and leaves the report" {
   switch_off = each("1", "{right.repeat(3)} {left.repeat(3)}")
   screen = screen_after("press gcc", end + switch_off)
