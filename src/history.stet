@@ -89,6 +89,7 @@ spec fn is_recorded(step: Step, before: Situation, arrivals: [Arrival]) -> Bool 
   are_ids_of(arrivals, before.ids, before.keys)
     and (every id in before.ids { id < before.chains.size })
     and step.taken.is_prefix_of(before.ids)
+    and (every i, id in step.added { id == before.chains.size + i })
     and step.mode == before.then(step).mode
     and match step.event {
       :pressed(key) => are_ids_of(arrivals, step.added, [key])
@@ -201,13 +202,44 @@ pub fn History.waiting_after(self, count: Size) -> List<Size> {
 
 // Returns each key's fate, by its id.
 pub fn History.fates(self) -> List<Fate> {
+  claim result.size == @arrivals.size
+  claim every id, fate in result { is_fate_of(fate, id, @steps, @waiting) }
+
   var fates = List<Fate>()
   for index, step in @steps {
+    invariant fates.size == @situation(index).chains.size
+    invariant every id, fate in fates { is_fate_of(fate, id, @steps, @situation(index).ids) }
+
+    prove is_recorded(step, @situation(index), @arrivals)
+    prove @situation(index + 1) == @situation(index).then(step)
+    spec waiting = @situation(index).ids
+    spec later = @situation(index + 1).ids
+    prove every id in step.added + waiting[step.taken.size..] { later.has(id) }
+    spec first = fates.size
+    prove every id in first..first + step.added.size {
+      step.added[id - first] == id and step.added.has(id)
+    }
+
     fates.grow_by(step.added.size, Fate { added_by: index })
-    for id in step.taken { fates[id].taken_by = index }
+    prove every id, fate in fates { is_fate_of(fate, id, @steps, step.taken + later) }
+    for done, id in step.taken {
+      invariant fates.size == @situation(index + 1).chains.size
+      invariant every other, fate in fates {
+        is_fate_of(fate, other, @steps, step.taken[done..] + later)
+      }
+
+      fates[id].taken_by = index
+    }
   }
 
   fates
+}
+
+spec fn is_fate_of(fate: Fate, id: Size, steps: [Step], waiting: [Size]) -> Bool {
+  steps.get(fate.added_by) is some(adder) and adder.added.has(id) and match fate.taken_by {
+    some(index) => steps.get(index) is some(taker) and taker.taken.has(id)
+    none => waiting.has(id)
+  }
 }
 
 pub fn History.press(edit self, time: Duration, key: Keystroke) {
@@ -271,6 +303,7 @@ fn add_fed_keys(edit arrivals: List<Arrival>, fed: [Keystroke], feeder: Size) ->
   claim (old arrivals).is_prefix_of(arrivals) and arrivals.size == old arrivals.size + fed.size
   claim typed_keys(arrivals) == typed_keys(old arrivals)
   claim are_ids_of(arrivals, result, fed)
+  claim every i, id in result { id == old arrivals.size + i }
   claim every id in result { arrivals[id].fed_by == feeder }
   claim every id: Size {
     result.count(each => each == id) == if old arrivals.size <= id < arrivals.size { 1 } else { 0 }
@@ -281,6 +314,7 @@ fn add_fed_keys(edit arrivals: List<Arrival>, fed: [Keystroke], feeder: Size) ->
     invariant (old arrivals).is_prefix_of(arrivals) and arrivals.size == old arrivals.size + done
     invariant typed_keys(arrivals) == typed_keys(old arrivals)
     invariant are_ids_of(arrivals, added, fed[..done])
+    invariant every i, id in added { id == old arrivals.size + i }
     invariant every id in added { arrivals[id].fed_by == feeder }
     invariant every id: Size {
       added.count(each => each == id) == if old arrivals.size <= id < arrivals.size { 1 } else { 0 }
