@@ -5,11 +5,22 @@ import ./source { File, Line, Problem }
 pub type Names = List<Text> where not it.is_empty()
 pub type Timeout = Duration where it > 0ms
 
-pub data Editor {
-  layers: Names,  // The plugins, highest first. One needn't be loaded to be listed.
-  modes: Names,   // The editor starts in the first.
-  timeout: Timeout,
-  keymap: Keymap,
+pub type Editor {
+  pub readonly layers: Names,  // The plugins, highest first. One needn't be loaded to be listed.
+  pub readonly modes: Names,   // The editor starts in the first.
+  pub readonly timeout: Timeout,
+  pub readonly keymap: Keymap,
+}
+  // A binding's layer is the one place where its plugin is listed, whichever file it came from.
+  claim are_distinct(@layers)
+  claim every binding in @keymap.bindings {
+    binding.layer < @layers.size and @layers[binding.layer] == binding.plugin
+  }
+
+spec fn are_distinct(names: [Text]) -> Bool {
+  every j in 0..names.size {
+    every i in 0..j { names[i] != names[j] }
+  }
 }
 
 // The settings are found first, so that any file can have them.
@@ -37,6 +48,8 @@ fn setting(lines: [Line], name: Str) -> Line {
 }
 
 fn names(line: Line) -> Names {
+  claim if succeeds { result == line.words[1..] and are_distinct(result) }
+
   listed = copy line.words[1..]
   for index, name in listed {
     if listed[..index].has(name) { fail line.problem("{name} is listed twice") }
@@ -68,6 +81,8 @@ fn Editor.add_bindings(edit self, lines: [Line]) {
 }
 
 fn Editor.layer_named_by(self, line: Line) -> Size {
+  claim if succeeds { result < @layers.size and @layers[result] == line.words[1] }
+
   [_, name] = line.words else fail line.problem("expected `plugin NAME`")
   @layers.find(name) else fail line.problem("{name} isn't in the `layers` line")
 }

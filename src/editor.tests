@@ -1,3 +1,4 @@
+import ./helpers { Plugin, Rule, without_repeats }
 import ./keys
 
 const settings = "layers mine theirs core\nmodes normal insert\ntimeout 500ms\n"
@@ -40,6 +41,38 @@ test "a binding gets its plugin's declared layer, whichever file is first" {
   ]
 }
 
+test "every binding is loaded into its declared layer, however the files are split and ordered" (
+  rules: List<(Rule, u8)>,
+  ranks: (u8, u8, u8),
+  shift: u8,
+) {
+  declared = Plugin.all.sorted_by(plugin => [ranks.0, ranks.1, ranks.2][Int(plugin)])
+  var texts: List<Text> = [
+    "layers {declared.map(plugin => plugin.name).join(" ")}",
+    "modes normal insert",
+    "timeout 70ms",
+    "",
+  ]
+
+  var expected = List<Text>()
+  for rule in without_repeats(rules.map(pair => pair.0)) {
+    (plugin, mode, word) = (rule.plugin, rule.mode.name, rule.word.letters())
+    file = (rules.first_where(pair => pair.0 == rule)?.1 else 0) % texts.size
+    texts[file].add("\nplugin {plugin.name}\nbind {mode} {word} run command")
+    expected.push("{declared.find(plugin) else panic("it's declared")} {plugin.name} {mode} {word}")
+  }
+
+  files = List.filled_by(texts.size, i => File { name: "f", text: texts[(i + shift) % texts.size] })
+  for order in [files, files.reversed()] {
+    editor = load(order)
+    loaded = editor.keymap.bindings.map(binding => {
+      "{binding.layer} {binding.plugin} {binding.mode} {keys.written(binding.keys)}"
+    })
+
+    expect loaded.sorted() == expected.sorted() and editor.timeout == 70ms
+  }
+}
+
 test "whatever the order of the files would have to settle is refused" {
   expect problem_in([settings, "layers core mine"])
     == "f2:1: there's already a `layers` line, at f1:1"
@@ -48,6 +81,9 @@ test "whatever the order of the files would have to settle is refused" {
     "plugin mine\nbind normal <C-x> run a",
     "plugin mine\nbind normal <c-X> run b",
   ]) == "f3:2: mine already binds these keys, at f2:2"
+  expect problem_in([settings, "modes insert normal"])
+    == "f2:1: there's already a `modes` line, at f1:2"
+  expect problem_in([settings, "timeout 9ms"]) == "f2:1: there's already a `timeout` line, at f1:3"
   expect problem_in([settings, "plugin other"]) == "f2:1: other isn't in the `layers` line"
   expect problem_in(["{settings}plugin mine", "bind normal x run a"])
     == "f2:1: a `plugin` line has to come before this"
@@ -56,6 +92,7 @@ test "whatever the order of the files would have to settle is refused" {
 test "a setting that's missing or wrong is refused" {
   expect problem_in([""]) == "none of the files has a `layers` line"
   expect problem_in(["layers"]) == "f1:1: expected at least one name"
+  expect problem_in([settings.replace("500ms", "500 ms")]) == "f1:3: expected `timeout TIME`"
   expect problem_in(["layers a b a"]) == "f1:1: a is listed twice"
   expect problem_in([settings.replace("500", "0")]) == "f1:3: the timeout has to be at least 1ms"
 
