@@ -33,6 +33,7 @@ pub fn Expansion.admit(
 ) -> Runaway? {
   require longest >= 1
   claim @keys_left == if result is none { old @keys_left - fed_count } else { old @keys_left }
+  claim if result is some(:too_many_keys) { fed_count > old @keys_left }
 
   while @unfinished.last() is some(latest) and latest.behind_count > behind.size {
     _ = @unfinished.pop()

@@ -338,6 +338,9 @@ pub fn History.stop(edit self, time: Duration, binding: Binding, reason: Runaway
     if (old @arrivals)[id].fed_by is none { @waiting.has(id) }
   }
 
+  // And it leaves no fed key next in line.
+  claim if @waiting.first() is some(next) { @arrivals[next].fed_by is none }
+
   var count = binding.keys.size
   while count < @waiting.size and not @was_typed(@waiting[count]) { count += 1 }
 

@@ -118,6 +118,31 @@ test "a remapping that leads back to itself isn't stopped if it would end" {
     == "mine:a@0 mine:b@0 text:x@0 mine:b@0 text:x@0"
 }
 
+test "the same keys in another mode aren't taken for a loop" {
+  bindings =
+    "plugin mine;bind normal a feed ia;bind normal i run in then insert;bind insert a feed "
+  expect outcome(bindings + "x", "press a") == "mine:a@0 mine:i@0 mine:a@0 text:x@0"
+}
+
+test "a loop through two modes is stopped" {
+  bindings = "plugin mine;bind normal a feed ia;bind normal i run in then insert;"
+    + "bind insert a feed oa;bind insert o run out then normal"
+  expect outcome(bindings, "press az") == "mine:a@0 mine:i@0 mine:a@0 mine:o@0 loops:a@0 text:z@0"
+}
+
+test "a remapping that's stopped takes a pile of any size" {
+  pile = "x".repeat(each(1, 30, 999))
+  expect outcome("plugin mine;bind normal a feed a{pile}", "press az")
+    == "mine:a@0 loops:a{pile}@0 text:z@0"
+}
+
+test "the count of fed keys starts again after a hold" {
+  bindings = "plugin mine;bind normal a feed {"x".repeat(999)}b;bind normal bc run long;"
+    + "bind normal b feed {"y".repeat(1000)}"
+  played = played_with(bindings, "press a;wait 500ms")
+  expect played.steps.count(step => step.event is :passed) == 1999
+}
+
 test "each typed key may lead to 1,000 fed keys, and no more" {
   feeding = "plugin mine;bind normal aab run long;bind normal a feed b;bind normal b feed "
   expect played_with(feeding + "x".repeat(999), "press aax").steps
@@ -138,7 +163,7 @@ test "keys that keep doubling are stopped" {
 }
 
 test "keys may pile up for as long as a shortcut could still match them" {
-  pile = "b".repeat(each(1..8))
+  pile = "b".repeat(each(1..40))
   bindings = "plugin mine;bind normal a feed ab;bind normal a{pile} run done"
   expect outcome(bindings, "press a;wait 500ms").ends_with("mine:a{pile}@500")
 }
