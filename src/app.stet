@@ -139,6 +139,8 @@ pub fn App.toggle_layer(edit self, layer: Size) {
 }
 
 pub fn App.start_typing(edit self) {
+  claim @sequence.start_mode == @editor.modes[0] and @sequence.inputs.is_empty()
+
   @play(:typed, Frozen.of(Sequence { start_mode: @editor.modes[0] }))
   (@page, @is_typing, @recorded_until) = (:steps, true, none)
 }

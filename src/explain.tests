@@ -2,10 +2,10 @@ import ./helpers { editor_of, sequence_of }
 import ./player
 
 // Explains the last step of a sequence, with a slash between the lines.
-fn last_step(bindings: Str, lines: Str) -> Text {
+fn last_step(bindings: Str, lines: Str, before_end: Size = 0) -> Text {
   loaded = editor_of(bindings)
   played = player.play(loaded.keymap, loaded.timeout, sequence_of(lines))
-  step(played, played.steps.size - 1, loaded.keymap, loaded.timeout)
+  step(played, played.steps.size - 1 - before_end, loaded.keymap, loaded.timeout)
     .filter(line => not line.is_empty())
     .map(line => line.map(run => run.text).join(""))
     .join(" / ")
@@ -25,6 +25,19 @@ test "a winner is shown with its line, and what it beat" {
     == "mine takes gc and runs commit. / test.keys:8 / Hidden / theirs gcc by mine gc"
   expect last_step("plugin core;bind normal g run a;bind normal gg run b then insert", "press gg")
     == "core takes gg and runs b, then insert mode. / test.keys:6 / Lost out / core g runs a"
+}
+
+test "a timeout lists the shortcuts that it gave up on" {
+  expect last_step(clash, "press g;wait 500ms", before_end: 1)
+    == "No key came for 500ms, so nothing is held any longer. / Given up on / mine gc runs commit"
+      + " / theirs gg runs top / Hidden / theirs gcc by mine gc"
+}
+
+test "a binding that takes a fed key says where it came from" {
+  expect last_step(
+    "plugin core;bind normal a feed b;plugin mine;bind normal b run steal",
+    "press a",
+  ) == "mine takes b and runs steal. / test.keys:7 / Fed in by / 1. core a feeds b"
 }
 
 test "a fed key says where it came from" {

@@ -27,10 +27,27 @@ test "q quits, and the terminal is put back" {
   expect Stdout.out.contains("Step 0 of 2")
 }
 
-test "Ctrl-C isn't a success" {
+test "Ctrl-C isn't a success, and still quits while keys go to the editor" {
   run_as_written()
-  Stdin.after(1s, "\x03")
+  Stdin.after(1s, each("\x03", "t\x03"))
   expect main() == 130
+}
+
+test "the sequence is played with the timeout from the files" {
+  run_as_written()
+  Fs.files["a.keys"] = copy "layers mine core\nmodes normal\ntimeout 73ms".bytes
+  Fs.files["b.keys"] = copy "plugin mine\nbind normal xy run cut".bytes
+  Fs.files["c.seq"] = copy "press x\nwait 100ms".bytes
+  Stdin.after(1s, "q")
+  expect main() == 0 and Stdout.out.contains("73ms")
+}
+
+test "with no sequence, the editor starts in its first mode" {
+  run_as_written()
+  Env.arguments = ["a.keys"]
+  Fs.files["a.keys"] = copy "layers mine\nmodes roaming editing\ntimeout 500ms".bytes
+  Stdin.after(1s, "q")
+  expect main() == 0 and Stdout.out.contains("roaming") and not Stdout.out.contains("editing")
 }
 
 test "the terminal is put back after SIGTERM" {

@@ -1,7 +1,10 @@
 // A Session runs the view with no terminal.
 import extra/tui { Frame }
+import ./editor
 import ./helpers { editor_of, sequence_of }
+import ./source
 
+const up = "\x1b[A"
 const down = "\x1b[B"
 const right = "\x1b[C"
 const left = "\x1b[D"
@@ -20,9 +23,13 @@ fn render(edit session: ui.Session, edit app: App) -> Frame {
   session.render((edit provider) => with ui.View = edit provider { show(edit app) })
 }
 
-// Returns the screen after these keys are typed, with one space between its words.
 fn screen_after(lines: Str, typed: Str, timeout_ms: Int = 500) -> Text {
-  var app = app_with(lines, timeout_ms), session = ui.Session.new((140, 30))
+  screen_of(app_with(lines, timeout_ms), typed)
+}
+
+// Returns the screen after these keys are typed, with one space between its words.
+fn screen_of(start: App, typed: Str) -> Text {
+  var app = copy start, session = ui.Session.new((140, 30))
   session.send_keys(typed)
   render(edit session, edit app).text().words().list().join(" ")
 }
@@ -92,9 +99,7 @@ fn report_after(typed: Str) -> Text {
   clashes = "plugin core;bind insert j run down;bind normal dd run cut;"
     + "plugin theirs;bind normal dd run drop;bind normal xy run swap;"
     + "plugin mine;bind insert jk run leave;bind normal x feed {"z".repeat(1001)}"
-  var app = App.new(editor_of(clashes, 70), sequence_of("")), session = ui.Session.new((140, 60))
-  session.send_keys(right + right + typed)
-  render(edit session, edit app).text().words().list().join(" ")
+  screen_of(App.new(editor_of(clashes, 70), sequence_of("")), right + right + typed)
 }
 
 test "each row of the report has its own reason and demonstration" {
@@ -132,6 +137,34 @@ test "several plugins can be off at once, and each comes back alone" {
   expect screen_after("press gcc", end + "122").contains("│gcc │ │theirs │")
   expect screen_after("press gg", end + "12").contains("│gg │ │core │")
   expect screen_after("press gg", end + "123").contains("│g g │ │text text │")
+}
+
+test "a plugin that's off isn't blamed or named as a contender" {
+  screen = screen_after("press gc", "1" + end)
+  expect screen.contains("Still possible") and screen.contains("theirs gcc runs comment")
+  expect not screen.contains("Hidden")
+}
+
+test "each digit, and each row of the Plugins page, switches its own plugin" {
+  layer = each(0..9)
+  text = "layers p0 p1 p2 p3 p4 p5 p6 p7 p8\nmodes normal\ntimeout 9ms"
+  loaded = editor.load([source.File { name: "nine.keys", text }])
+  typed = each("{layer + 1}{right.repeat(3)}", "{right.repeat(3)}{down.repeat(layer)} ")
+  screen = screen_of(App.new(loaded, sequence_of("")), typed)
+  expect screen.contains("p{layer} (off)") and screen.count("(off)") == 1
+  expect screen.contains("[ ] p{layer}") and screen.count("[x]") == 8
+}
+
+test "the end of a long report, list of keys or chain can be reached" {
+  var lines = "plugin mine;bind normal g run steal;plugin core"
+  for number in 100..200 {
+    lines.add(";bind normal g{number} run a;bind normal z{number} feed z{100 + (number + 1) % 100}")
+  }
+
+  app = App.new(editor_of(lines), sequence_of("press z100<Esc>"))
+  expect screen_of(app, right + right + end).contains("core g199 hidden by mine g")
+  expect screen_of(app, right + end).contains("<Esc> typed text")
+  expect screen_of(app, end + up + up + "\t" + end).contains("101. core z100 feeds z101")
 }
 
 test "switching a plugin keeps the place in the sequence" {
@@ -180,6 +213,21 @@ test "typing goes by the timeout in the files" {
 test "each typed key starts the timeout again" {
   expect screen_after_timed([("1tg", 499ms), ("c", 499ms)]).contains("Waiting gc ")
   expect screen_after_timed([("1tg", 499ms), ("c", 500ms)]).contains("999ms c → text")
+}
+
+test "typing again starts a new sequence, at 0ms and in the first mode" {
+  screen = screen_after_timed([("ti\x14", 5s), ("tgc", 0ms)])
+  expect screen.contains("│gc │ │mine │") and screen.contains("│0ms press g")
+}
+
+test "typed keys keep their modifiers, and a paste is ignored" {
+  screen = screen_after("", "t\x1b[1;3D\x1b[1;2D\x17\x1b[200~gc\x1b[201~z")
+  expect screen.contains("│<A-Left> <S-Left> <C-w> z │")
+}
+
+test "typing is timed in whole milliseconds, so the times that are shown agree with the timeout" {
+  screen = screen_after_timed([("tz", 900us), ("g", 499_200us), ("c", 0ms)])
+  expect screen.contains("│z g c │ │text text text │") and screen.contains("500ms press c")
 }
 
 test "Ctrl-T stops the typing, and keeps what was typed to step through" {
