@@ -1,5 +1,7 @@
 // The record of a sequence as it's played: every key, and the step that took it. Keys can only be
 // added or taken through this module, which is what keeps them from going missing.
+part proofs/history
+
 import ./expansion { Runaway }
 import ./keymap { Binding }
 import ./keys { Keystroke }
@@ -62,6 +64,7 @@ pub type History {
     is_recorded(@steps[index], replay.after(@start_mode, @steps[..index]), @arrivals)
   }
 
+  // It also gives each key's chain of remappings.
   claim replay.after(@start_mode, @steps).chains.size == @arrivals.size
   claim every id in 0..@arrivals.size {
     is_linked(id, @arrivals[id], @steps, replay.after(@start_mode, @steps).chains)
@@ -84,34 +87,7 @@ spec fn are_ids_of(arrivals: [Arrival], ids: [Size], keys: [Keystroke]) -> Bool 
     and every i in 0..ids.size { ids[i] < arrivals.size and arrivals[ids[i]].key == keys[i] }
 }
 
-// A step takes the first of the keys that were waiting, and adds just what was typed or fed.
-spec fn is_recorded(step: Step, before: Situation, arrivals: [Arrival]) -> Bool {
-  are_ids_of(arrivals, before.ids, before.keys)
-    and (every id in before.ids { id < before.chains.size })
-    and step.taken.is_prefix_of(before.ids)
-    and (every i, id in step.added { id == before.chains.size + i })
-    and step.mode == before.then(step).mode
-    and match step.event {
-      :pressed(key) => are_ids_of(arrivals, step.added, [key])
-      :fired(binding) if binding.action is :feed(fed) => are_ids_of(arrivals, step.added, fed)
-      else => step.added.is_empty()
-    }
-}
-
-// A fed key's chain is that of an earlier key, and then the remapping that took that one.
-spec fn is_linked(id: Int, arrival: Arrival, steps: [Step], chains: [List<Binding>]) -> Bool {
-  0 <= id < chains.size and match arrival.fed_by {
-    none => chains[id].is_empty()
-    some(feeder) => steps.get(feeder) is some(step)
-      and step.event is :fired(binding)
-      and step.taken.first() is some(link)
-      and link < id
-      and chains[id] == chains[link] + [binding]
-  }
-}
-
-// No bystander is in a chain. Each remapping feeds the next one's first key, and the last feeds
-// this.
+// A chain has no bystander. Each remapping feeds the next one's first key, and the last feeds this.
 spec fn leads_to(chain: [Binding], key: Keystroke) -> Bool {
   last = chain.last() else return true
   last.action is :feed(fed) and fed.has(key) and leads_to(chain[..chain.size - 1], last.keys[0])
@@ -124,25 +100,8 @@ pub spec fn History.situation(self, count: Int) -> Situation {
 
 pub spec fn History.now(self) -> Situation { replay.after(@start_mode, @steps) }
 
-spec fn History.ends_with(self, time: Duration, event: Event) -> Bool {
-  @steps.last() is some(last) and last.time == time and last.event == event
-}
-
 spec fn times_taken(steps: [Step], id: Size) -> Int {
   steps.sum(step => step.taken.count(each => each == id))
-}
-
-spec fn count_typed(arrivals: [Arrival], ids: [Size]) -> Int {
-  ids.count(id => id < arrivals.size and arrivals[id].fed_by is none)
-}
-
-pub spec fn History.typed_waiting(self) -> Int { count_typed(@arrivals, @waiting) }
-
-// No typed key comes back, and if the first waiting key was typed, there's one fewer. This is part
-// of why playing ends.
-spec fn makes_progress(before: History, after: History) -> Bool {
-  after.typed_waiting()
-    <= before.typed_waiting() - count_typed(before.arrivals, before.waiting.first_items(1))
 }
 
 pub spec fn typed_keys(arrivals: [Arrival]) -> [Keystroke] {

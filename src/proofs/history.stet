@@ -1,0 +1,45 @@
+// Terms that carry the proofs about a History from one step to the next.
+part of history
+
+// A step takes the first of the keys that were waiting, and adds just what was typed or fed.
+spec fn is_recorded(step: Step, before: Situation, arrivals: [Arrival]) -> Bool {
+  are_ids_of(arrivals, before.ids, before.keys)
+    and (every id in before.ids { id < before.chains.size })
+    and step.taken.is_prefix_of(before.ids)
+    and (every i, id in step.added { id == before.chains.size + i })
+    and step.mode == before.then(step).mode
+    and match step.event {
+      :pressed(key) => are_ids_of(arrivals, step.added, [key])
+      :fired(binding) if binding.action is :feed(fed) => are_ids_of(arrivals, step.added, fed)
+      else => step.added.is_empty()
+    }
+}
+
+// A fed key's chain is that of an earlier key, and then the remapping that took that one.
+spec fn is_linked(id: Int, arrival: Arrival, steps: [Step], chains: [List<Binding>]) -> Bool {
+  0 <= id < chains.size and match arrival.fed_by {
+    none => chains[id].is_empty()
+    some(feeder) => steps.get(feeder) is some(step)
+      and step.event is :fired(binding)
+      and step.taken.first() is some(link)
+      and link < id
+      and chains[id] == chains[link] + [binding]
+  }
+}
+
+spec fn History.ends_with(self, time: Duration, event: Event) -> Bool {
+  @steps.last() is some(last) and last.time == time and last.event == event
+}
+
+spec fn count_typed(arrivals: [Arrival], ids: [Size]) -> Int {
+  ids.count(id => id < arrivals.size and arrivals[id].fed_by is none)
+}
+
+pub spec fn History.typed_waiting(self) -> Int { count_typed(@arrivals, @waiting) }
+
+// No typed key comes back, and if the first waiting key was typed, there's one fewer. This is part
+// of why playing ends.
+spec fn makes_progress(before: History, after: History) -> Bool {
+  after.typed_waiting()
+    <= before.typed_waiting() - count_typed(before.arrivals, before.waiting.first_items(1))
+}
