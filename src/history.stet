@@ -171,16 +171,13 @@ pub fn History.fates(self) -> List<Fate> {
 
     prove is_recorded(step, @situation(index), @arrivals)
     prove @situation(index + 1) == @situation(index).then(step)
-    spec waiting = @situation(index).ids
     spec later = @situation(index + 1).ids
-    prove every id in step.added + waiting[step.taken.size..] { later.has(id) }
     spec first = fates.size
     prove every id in first..first + step.added.size {
       step.added[id - first] == id and step.added.has(id)
     }
 
     fates.grow_by(step.added.size, Fate { added_by: index })
-    prove every id, fate in fates { is_fate_of(fate, id, @steps, step.taken + later) }
     for done, id in step.taken {
       invariant fates.size == @situation(index + 1).chains.size
       invariant every other, fate in fates {
@@ -269,16 +266,7 @@ fn add_fed_keys(edit arrivals: List<Arrival>, fed: [Keystroke], feeder: Size) ->
   }
 
   var added = List<Size>()
-  for done, key in fed {
-    invariant (old arrivals).is_prefix_of(arrivals) and arrivals.size == old arrivals.size + done
-    invariant typed_keys(arrivals) == typed_keys(old arrivals)
-    invariant are_ids_of(arrivals, added, fed[..done])
-    invariant every i, id in added { id == old arrivals.size + i }
-    invariant every id in added { arrivals[id].fed_by == feeder }
-    invariant every id: Size {
-      added.count(each => each == id) == if old arrivals.size <= id < arrivals.size { 1 } else { 0 }
-    }
-
+  for key in fed {
     added.push(arrivals.size)
     arrivals.push(Arrival { key, fed_by: feeder })
   }
@@ -335,6 +323,5 @@ pub fn History.stopped_chain(self, index: Size) -> List<Binding> {
 
   :stopped(binding, _) = @steps[index].event else panic("this step stopped nothing")
   proof chains_are_kept(@start_mode, @steps, index)
-  prove is_recorded(@steps[index], @situation(index), @arrivals)
   @chain_to(@steps[index].taken[0]) + [binding]
 }

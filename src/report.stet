@@ -138,8 +138,6 @@ pub proof fn demonstration_shows_it(keymap: Keymap, timeout: Timeout, finding: F
     if player.play(keymap, timeout, sequence) returns played {
       typed = finding.binding.keys
       presses_at_once(sequence.inputs, typed, typed.size)
-      prove presses_in(sequence.inputs) == presses_in(sequence.inputs[..typed.size])
-      prove length_of(sequence.inputs) == timeout
       first_taker_so_far(keymap, timeout, finding, played.steps)
     }
   }

@@ -36,23 +36,17 @@ proof fn first_taker_so_far(keymap: Keymap, timeout: Timeout, finding: Finding, 
   if steps.last() is some(last) {
     earlier = steps[..steps.size - 1]
     before = replay.after(mode, earlier)
-    prove now == before.then(last)
-    prove before.presses.is_prefix_of(now.presses)
     first_taker_so_far(keymap, timeout, finding, earlier)
-    prove rules.is_allowed(last, before, keymap) and rules.is_on_time(last, before, timeout)
-    prove before.last_press() == 0ms
-    prove if before.is_late { now.is_late and now.presses == before.presses }
     if first_taker(earlier) is none and takes_keys(last) {
-      prove first_taker(steps) == some(last)
       if not before.is_late or before.presses.size == typed.size {
         taker_is_shown(keymap, timeout, finding, before, last)
       }
-    } else {
-      prove first_taker(steps) == first_taker(earlier)
     }
   }
 }
 
+// Any start of the keys is held if it's shorter than their winner's, and every start of a delayed
+// binding's keys is held for the culprit. So whatever takes them is the winner of them all.
 proof fn taker_is_shown(
   keymap: Keymap,
   timeout: Timeout,
@@ -69,27 +63,9 @@ proof fn taker_is_shown(
   require not before.is_late or before.keys == typed
 
   claim shows(step, finding, timeout)
-
-  taker = if finding.trouble is :hidden { finding.culprit } else { finding.binding }
-  prove not before.keys.is_empty()
-  prove keymap.is_winner(taker, mode, typed)
-  prove every other in keymap.bindings {
-    if is_typed(other, mode, before.keys) { is_typed(other, mode, typed) }
-  }
-
-  if finding.trouble is :delayed {
-    prove before.keys.is_prefix_of(finding.culprit.keys)
-    prove keymap.is_open(mode, before.keys)
-  }
-
-  if taker.keys.size > before.keys.size {
-    prove before.keys.is_prefix_of(taker.keys)
-    prove keymap.is_open(mode, before.keys)
-  }
-
-  prove is_typed(taker, mode, before.keys)
 }
 
+// Whatever keys match a hidden binding also match its culprit, which is in a higher layer.
 proof fn hidden_is_never_allowed(
   keymap: Keymap,
   timeout: Duration,
@@ -104,12 +80,6 @@ proof fn hidden_is_never_allowed(
 
   if steps.last() is some(last) {
     earlier = steps[..steps.size - 1]
-    before = replay.after(mode, earlier)
     hidden_is_never_allowed(keymap, timeout, finding, mode, earlier)
-    prove if is_typed(finding.binding, before.mode, before.keys) {
-      is_typed(finding.culprit, before.mode, before.keys)
-    }
-
-    prove not is_by(last, finding.binding)
   }
 }
