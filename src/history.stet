@@ -114,7 +114,11 @@ pub fn History.mode(self) -> Str {
   if @steps.last() is some(step) { step.mode } else { @start_mode }
 }
 
-pub fn History.keys(self, ids: [Size]) -> List<Keystroke> { ids.map(id => @arrivals[id].key) }
+pub fn History.keys(self, ids: [Size]) -> List<Keystroke> {
+  require every id in ids { id < @arrivals.size }
+
+  ids.map(id => @arrivals[id].key)
+}
 
 pub fn History.was_typed(self, id: Size) -> Bool { @arrivals[id].fed_by is none }
 

@@ -14,6 +14,7 @@ spec fn presses(inputs: [Input]) -> [Keystroke] {
 // Keys that are still held when the sequence ends are left waiting.
 pub fn play(keymap: Keymap, timeout: Timeout, sequence: Sequence) -> History {
   claim terminates
+  claim never panics
 
   // Every press is in the history, whose own claim then accounts for it.
   claim typed_keys(result.arrivals) == presses(sequence.inputs)
