@@ -16,7 +16,8 @@
 4. A remapping can't hang the program. One that keeps expanding is stopped, its chain is shown, and
    the keys that I typed after it still count.
 5. The report lists a binding as hidden exactly when no keys can make it run, and its sequence shows
-   who takes those keys.
+   who takes those keys. It lists every delayed binding too.
+6. What the screen shows goes by the timeout in the files, and by just the plugins that are on.
 
 ## Other rules
 - A key that comes exactly at the timeout is too late. The timeout counts from the last typed key.
@@ -25,6 +26,8 @@
 - A key that nothing binds is text in every mode.
 - Keys that are held when the sequence ends stay waiting. End it with a `wait` to see the timeout.
 - A remapping that's stopped also takes the fed keys that are waiting behind it.
+- The count of 1,000 fed keys starts again after a hold, and whenever a typed key is next in line.
+- If a shortcut's keys came from different places, its chain follows the first of them.
 - A loop may go round a few times before it's stopped, since a longer shortcut could still end it.
 - A demonstration starts in its binding's mode. The report doesn't ask whether that mode can be
   reached.

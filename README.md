@@ -71,20 +71,48 @@ A key is a character, or one of `<Space>`, `<lt>` (for <), `<gt>`, `<Enter>`, `<
   than 1,000 fed keys.
 
 ## What's proved, and what's tested
-Proved, for any bindings and any sequence:
-- When a sequence has been played, each key that was typed or fed in has been taken by exactly one
-  binding, has passed as text, or is waiting.
-- Keys go only to the binding that wins them by the rule above, and the same bindings have the same
+These are proved for any bindings, timeout and sequence. The proofs begin once the files have been
+read, and stop at the values that the screen draws.
+
+**Playing**
+- Each key that was typed or fed in has been taken by exactly one binding, has passed as text, or is
+  waiting. The Keys page's record of which step added it and which took it is right, and so are the
+  mode and the waiting keys that are worked out for any step.
+- Keys go only to the binding that wins them by the rule above, and are text only if none matches.
+  A binding's layer is its plugin's place in the list of layers, and the same bindings have the same
   winner in whatever order they were loaded.
-- Keys are left waiting only if a longer shortcut could win. If they aren't held, no later key could
-  have changed the winner.
-- Playing always ends. A remapping that's stopped takes no typed key beyond its own shortcut.
-- The report calls a binding hidden exactly when no keys at all would make it the winner.
+- Until the timeout, keys are held exactly when a longer shortcut could still win. So if they're
+  taken before it, no later key could have changed the winner.
+- Held keys are let go just as the timeout ends, counting from the last typed key. None is given up
+  on sooner, or is still waiting later.
+- A remapping that runs feeds just its own keys, ahead of the waiting ones. Only `then` changes the
+  mode.
+- Playing always ends, without a panic. A remapping that's stopped takes no typed key beyond its own
+  shortcut.
+- A chain is exactly the remappings that led to its key, in order, and each feeds the next one's
+  first key.
+
+**The report**
+- A binding is listed as hidden exactly when no keys at all would make it the winner. No sequence
+  gives it a key.
+- A binding is listed as delayed exactly when it isn't hidden, and its keys begin a higher layer's
+  longer shortcut.
+- The binding that's blamed is the one that wins the hidden one's keys, or for a delay, such a
+  longer shortcut that isn't hidden itself.
+- In a demonstration, the first keys to be taken go to the binding that's blamed for hiding, or else
+  to the delayed binding, just as the timeout ends.
+
+**The screen's state**
+- The steps and the report are always those for the loaded timeout and the plugins that are on.
+  Switching a plugin off removes all of its bindings and no others, however many are off.
 
 Only tested:
-- Timeouts, which keys a remapping feeds and where, changes of mode, and that only a
-  real runaway is stopped. These are compared with a plain model.
-- The chains, the demonstrations, the delayed bindings, and which binding the report blames.
-- Reading the files, including giving each binding its plugin's layer.
-- The screen, including working out what was waiting at an earlier step. It's run on 5,000 bindings
-  and 20,000 keys, which take about a second to load.
+- That only a real runaway is stopped, and the reason that's given. The proofs would allow any
+  remapping to be stopped. This is compared with a plain model, and the limit of 1,000 has examples.
+- That the report lists nothing twice, and its order.
+- Reading the files, including the timeout, the layers and the spelling of keys.
+- Drawing: the wording of each step and chain, which step is selected, and what each key on your
+  keyboard does. That includes timing the keys that you type with `t`.
+- Speed. The program is run on 5,000 bindings and 20,000 keys, which take about a second to load.
+
+Indexes and ranges outside the player are checked at run time, where they aren't proved.
