@@ -106,5 +106,27 @@ def large():
         program.quit()
 
 
+def write_crowded(count):
+    """Writes this many bindings that all begin with <Space>. Half of them are hidden."""
+    words = ["".join(letters) for letters in itertools.product("abcdefghij", repeat=4)]
+    lines = ["layers upper lower", "modes normal", "timeout 500ms"]
+    for plugin in ["upper", "lower"]:
+        lines.append(f"plugin {plugin}")
+        lines += [f"bind normal <Space>{word} run command" for word in words[: count // 2]]
+    pathlib.Path("crowded.keys").write_text("\n".join(lines))
+
+
+def quick_typing():
+    """A shortcut that's typed in time isn't timed out while its rivals are being listed."""
+    write_crowded(12_000)
+    with Program("crowded.keys") as program:
+        program.expect("t", "Type some keys")
+        os.write(program.terminal, b" ")
+        time.sleep(0.02)
+        program.expect("abcdz", "z → text")
+        assert "<Space>abcd → upper" in program.screen(), program.screen()
+
+
 demo()
 large()
+quick_typing()
