@@ -63,6 +63,13 @@ class Program:
             if select.select([self.terminal], [], [], 1)[0]:
                 self.output += os.read(self.terminal, 1 << 16)
 
+    def work_for(self, keys, text):
+        """Returns the processor time that it takes to show the text. Other load doesn't count."""
+        clock = (~self.process.pid << 3) | 2  # Linux's id for the process's CPU clock.
+        before = time.clock_gettime(clock)
+        self.expect(keys, text)
+        return time.clock_gettime(clock) - before
+
     def quit(self):
         os.write(self.terminal, b"q")
         try:
@@ -113,6 +120,7 @@ def write_crowded(count):
     for plugin in ["upper", "lower"]:
         lines.append(f"plugin {plugin}")
         lines += [f"bind normal <Space>{word} run command" for word in words[: count // 2]]
+    lines.append("bind normal ! feed !")
     pathlib.Path("crowded.keys").write_text("\n".join(lines))
 
 
@@ -127,6 +135,27 @@ def quick_typing():
         assert "<Space>abcd → upper" in program.screen(), program.screen()
 
 
+def work_on_each_screen(count):
+    """Returns the work that it takes to reach every kind of step and every page."""
+    write_crowded(count)
+    pathlib.Path("crowded.seq").write_text("press <Space>\nwait 500ms\npress <Space>aaaa!")
+    with Program("crowded.keys", "--sequence", "crowded.seq") as program:
+        program.expect("", "Step 0 of")
+        steps = int(re.search(r"Step 0 of (\d+)", program.screen())[1])
+        tour = [(DOWN, f"Step {step} of") for step in range(1, steps + 1)]
+        tour += [(RIGHT, "Came from"), (RIGHT, "hidden by"), (RIGHT, "[x] upper")]
+        tour += [("t", "Type some keys"), (" ", "press <Space>")]
+        return {text: program.work_for(keys, text) for keys, text in tour}
+
+
+def scaling():
+    """With 16 times the bindings, no screen takes anything like 16 × 16 times the work."""
+    few, many = work_on_each_screen(500), work_on_each_screen(8000)
+    slow = {text: (few[text], many[text]) for text in few if many[text] > 48 * few[text] + 0.1}
+    assert not slow, f"seconds with 500 bindings and with 8,000: {slow}"
+
+
 demo()
 large()
+scaling()
 quick_typing()
