@@ -5,9 +5,16 @@ import ./expansion { Runaway, max_fed_keys }
 import ./history { History, Step }
 import ./keymap { Binding, Keymap }
 import ./keys
-import ./report
+import ./report { Finding }
 
-pub fn step(played: History, index: Size, keymap: Keymap, timeout: Duration) -> List<Caption> {
+// `findings` is the report on this keymap.
+pub fn step(
+  played: History,
+  index: Size,
+  keymap: Keymap,
+  findings: [Finding],
+  timeout: Duration,
+) -> List<Caption> {
   current = played.steps[index]
   mode = played.mode_after(index)
   waiting = played.keys(played.waiting_after(index))
@@ -19,11 +26,11 @@ pub fn step(played: History, index: Size, keymap: Keymap, timeout: Duration) -> 
     :held => {
       deadline = captions.time(current.time + timeout)
       [[strong(keys.written(waiting)), plain(" is held for a longer shortcut, until {deadline}.")]]
-        + contenders("Still possible", longer, keymap)
+        + contenders("Still possible", longer, findings)
     }
     :timed_out => {
       [[plain("No key came for {captions.time(timeout)}, so nothing is held any longer.")]]
-        + contenders("Given up on", longer, keymap)
+        + contenders("Given up on", longer, findings)
     }
     :passed => {
       [[strong(taken), plain(" passes through as text, since no {mode} binding matches.")]]
@@ -33,7 +40,7 @@ pub fn step(played: History, index: Size, keymap: Keymap, timeout: Duration) -> 
       beaten = keymap.bindings.filter(other => other != won and other.matches(mode, waiting))
       [[owner(won), plain(" takes "), strong(taken), plain(" and {captions.action(won)}.")]]
         + [[muted(won.source)]]
-        + contenders("Lost out", beaten + longer, keymap)
+        + contenders("Lost out", beaten + longer, findings)
         + origin(played, current)
     }
     :stopped(binding, reason) => {
@@ -55,11 +62,17 @@ fn section(title: Str, lines: [Caption]) -> List<Caption> {
   if lines.is_empty() { [] } else { [[], [muted(title)]] + lines }
 }
 
-// A hidden binding is set apart, since it never had a chance.
-fn contenders(title: Str, bindings: [Binding], keymap: Keymap) -> List<Caption> {
+// A hidden binding is set apart, since it never had a chance. This runs between keys that are being
+// timed, so it takes those from the report, and doesn't search the keymap for each one.
+fn contenders(title: Str, bindings: [Binding], findings: [Finding]) -> List<Caption> {
+  var hiders = Map<Binding, Binding>()
+  for found in findings {
+    if found.trouble is :hidden { hiders[found.binding] = found.culprit }
+  }
+
   var live = List<Caption>(), hidden = List<Caption>()
   for binding in bindings.sorted_by(binding => binding.listing_order()) {
-    if report.hider(keymap, binding) is some(culprit) {
+    if hiders.get(binding) is some(culprit) {
       hidden.push(captions.name(binding) + [plain(" by ")] + captions.name(culprit))
     } else {
       live.push(summary(binding))

@@ -5,7 +5,8 @@ import ./player
 fn last_step(bindings: Str, lines: Str, before_end: Size = 0) -> Text {
   loaded = editor_of(bindings)
   played = player.play(loaded.keymap, loaded.timeout, sequence_of(lines))
-  step(played, played.steps.size - 1 - before_end, loaded.keymap, loaded.timeout)
+  findings = report.findings(loaded.keymap)
+  step(played, played.steps.size - 1 - before_end, loaded.keymap, findings, loaded.timeout)
     .filter(line => not line.is_empty())
     .map(line => line.map(run => run.text).join(""))
     .join(" / ")

@@ -105,7 +105,9 @@ fn details(app: App) {
   if app.steps_done == 0 {
     lines.push([muted(hint(app))])
   } else {
-    lines.append(explain.step(app.history, app.steps_done - 1, app.keymap, app.editor.timeout))
+    lines.append(
+      explain.step(app.history, app.steps_done - 1, app.keymap, app.findings, app.editor.timeout)
+    )
   }
 
   // Each step's details begin at the top.
