@@ -235,6 +235,11 @@ test "Ctrl-T stops the typing, and keeps what was typed to step through" {
   expect screen_after("press z", "tgcc\x14\x1b").contains("press z")
 }
 
+test "the pause before Ctrl-T counts when a plugin is switched afterwards" {
+  screen = screen_after_timed([("tgc", 2s), ("\x14" + "1", 0ms)])
+  expect screen.contains("500ms timeout") and screen.contains("Waiting nothing")
+}
+
 test "the start says what to do next" {
   expect screen_after("", "").contains("Press t to type some")
   expect screen_after("press z", "").contains("Press ↓ to take a step")
