@@ -171,9 +171,14 @@ test "switching a plugin keeps the place in the sequence" {
   expect screen_after("press gcz", down.repeat(4) + "1").contains("gc is held")
 }
 
-// Types each group of keys, and then lets that much time pass.
 fn screen_after_timed(groups: [(Str, Duration)], timeout_ms: Int = 500) -> Text {
-  var app = app_with("press z", timeout_ms), session = ui.Session.new((140, 30))
+  var app = app_with("press z", timeout_ms)
+  type_timed(edit app, groups, (140, 30))
+}
+
+// Types each group of keys, and then lets that much time pass. Returns the last screen.
+fn type_timed(edit app: App, groups: [(Str, Duration)], size: (Int, Int)) -> Text {
+  var session = ui.Session.new(size)
   for (typed, pause) in groups {
     session.send_keys(typed)
     _ = render(edit session, edit app)
@@ -238,6 +243,36 @@ test "Ctrl-T stops the typing, and keeps what was typed to step through" {
 test "the pause before Ctrl-T counts when a plugin is switched afterwards" {
   screen = screen_after_timed([("tgc", 2s), ("\x14" + "1", 0ms)])
   expect screen.contains("500ms timeout") and screen.contains("Waiting nothing")
+}
+
+type Tenths = Int where 0 <= it <= 7
+
+test "what's typed plays as a file with the same timing would, whichever plugins are then on" (
+  moves: List<(helpers.Letter, Tenths)>,
+  switched_before: helpers.Plugin,
+  switched_after: helpers.Plugin,
+) {
+  // Which keys are held depends on each of these plugins.
+  loaded = editor_of(
+    "plugin mine;bind normal a run one;bind normal bb run two;"
+      + "plugin theirs;bind normal ab run three;bind normal c feed a;"
+      + "plugin core;bind normal abc run four;bind normal ca run five"
+  )
+
+  typed = moves.first_items(4)
+  (before, after) = ("{Int(switched_before) + 1}", "{Int(switched_after) + 1}")
+
+  var groups: List<(Str, Duration)> = [(before, 0ms), ("t", 1s)]
+  for (letter, pause) in typed { groups.push((letter.name, pause * 100ms)) }
+  groups.append([("\x14", 1s), (after, 0ms)])
+  var from_keyboard = App.new(loaded, sequence_of(""))
+  _ = type_timed(edit from_keyboard, groups, (10, 4))  // A small screen is quick to draw.
+
+  lines = typed.map(((letter, pause)) => "press {letter.name};wait {pause * 100}ms")
+  var from_file = App.new(loaded, sequence_of(lines.join(";")))
+  for plugin in [switched_before, switched_after] { from_file.toggle_layer(Int(plugin)) }
+
+  expect from_keyboard.history.steps == from_file.history.steps
 }
 
 test "the start says what to do next" {
