@@ -37,5 +37,5 @@
 - A mistake in a file is reported with its line, and the program exits with 1.
 - A comment takes a whole line, since # is also a key. Times are whole milliseconds.
 - Names of keys ignore case, and so does a letter with Ctrl. `<S-a>` is `A`.
-- Typing with `t` starts a new sequence in the first mode. Ctrl-T and Ctrl-C can't be typed into it,
-  and a paste is ignored.
+- Typing with `t` starts a new sequence in the first mode, which lasts from the first key until
+  Ctrl-T. Ctrl-T and Ctrl-C can't be typed into it, and a paste is ignored.

@@ -145,7 +145,11 @@ pub fn App.start_typing(edit self) {
   (@page, @is_typing, @recorded_until) = (:steps, true, none)
 }
 
-pub fn App.stop_typing(edit self) { @is_typing = false }
+// The last pause counts even if nothing is held, since keys may be once a plugin is switched.
+pub fn App.stop_typing(edit self, now: Duration) {
+  @record_pause(now)
+  @is_typing = false
+}
 
 pub fn App.type_key(edit self, key: Keystroke, now: Duration) {
   @record_pause(now)

@@ -9,7 +9,7 @@ pub fn show(edit app: App) {
   ui.intercept_keys(event => {
     match event {
       :key(:char('c'), :ctrl) => return false  // Ctrl-C still quits.
-      :key(:char('t'), :ctrl) => app.stop_typing()
+      :key(:char('t'), :ctrl) => app.stop_typing(ui.elapsed())
       :key(key, mods) if not mods.has_super => {
         app.type_key(Keystroke.new(key, mods.has_ctrl, mods.has_alt, mods.has_shift), ui.elapsed())
       }
