@@ -136,11 +136,18 @@ test "a remapping that's stopped takes a pile of any size" {
     == "mine:a@0 loops:a{pile}@0 text:z@0"
 }
 
-test "the count of fed keys starts again after a hold" {
+test "the count of fed keys goes on through a hold" {
   bindings = "plugin mine;bind normal a feed {"x".repeat(999)}b;bind normal bc run long;"
-    + "bind normal b feed {"y".repeat(1000)}"
-  played = played_with(bindings, "press a;wait 500ms")
-  expect played.steps.count(step => step.event is :passed) == 1999
+    + "bind normal b feed y"
+  expect outcome(bindings, "press a;wait 500ms").ends_with("text:x@0 too_many_keys:b@500")
+  expect outcome(bindings, "press az").ends_with("text:x@0 too_many_keys:b@0 text:z@0")
+}
+
+test "typed keys don't share one count because another plugin held them" {
+  other = each("", "plugin mine;bind normal abbz run long;")
+  bindings = "{other}plugin core;bind normal ab feed {"x".repeat(600)}a"
+  played = played_with(bindings, "press abb;wait 500ms")
+  expect played.steps.count(step => step.event is :passed) == 1201
 }
 
 test "each typed key may lead to 1,000 fed keys, and no more" {
