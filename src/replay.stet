@@ -12,6 +12,7 @@ pub spec data Situation {
   keys: List<Keystroke> = [],  // The same keys.
   presses: List<Press> = [],   // All that has been typed.
   is_late: Bool = false,       // Whether the timeout has passed since the last press.
+  fed_count: Int = 0,          // The keys fed in since a remapping last took a typed key.
 
   // For every key so far, by its id, the remappings that led to it.
   chains: List<List<Binding>> = [],
@@ -44,6 +45,7 @@ pub spec fn Situation.then(self, step: Step) -> Situation {
         ..self,
         ids: step.added + ids,
         keys: fed + keys,
+        fed_count: @fed_before(binding) + fed.size,
         chains: @chains + fed.map(_ => @next_chain() + [binding]),
       }
     }
@@ -51,6 +53,15 @@ pub spec fn Situation.then(self, step: Step) -> Situation {
 }
 
 pub spec fn Situation.last_press(self) -> Duration { @presses.last()?.time else 0ms }
+
+// Returns how many fed keys count against this remapping. None do if one of its own keys was typed.
+pub spec fn Situation.fed_before(self, binding: Binding) -> Int {
+  takes_typed = any id in @ids[..min(binding.keys.size, @ids.size)] {
+    id < @chains.size and @chains[id].is_empty()
+  }
+
+  if takes_typed { 0 } else { @fed_count }
+}
 
 // Returns the remappings that led to the first waiting key.
 pub spec fn Situation.next_chain(self) -> [Binding] {

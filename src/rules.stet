@@ -1,6 +1,6 @@
 // The rules that every step has to follow, for the player's claims. None of this runs.
 import ./history { Step }
-import ./keymap { Keymap }
+import ./keymap { Binding, Keymap }
 import ./replay { Situation }
 
 pub spec fn are_followed(
@@ -15,6 +15,7 @@ pub spec fn are_followed(
   are_followed(start_mode, earlier, keymap, timeout)
     and is_allowed(last, before, keymap)
     and is_on_time(last, before, timeout)
+    and keeps_to_limit(last, before)
 }
 
 // Keys go to no binding but their winner, and are text only if they have none. Neither happens
@@ -30,6 +31,19 @@ pub spec fn is_allowed(step: Step, before: Situation, keymap: Keymap) -> Bool {
       and keymap.is_winner(binding, mode, keys)
       and binding.action is :feed(_)
   }
+}
+
+// No typed key leads to more than 1,000 fed keys, and no remapping is said to unless it would.
+pub spec fn keeps_to_limit(step: Step, before: Situation) -> Bool {
+  match step.event {
+    :fired(binding) => not exceeds_limit(binding, before)
+    :stopped(binding, :too_many_keys) => exceeds_limit(binding, before)
+    :stopped(_, :loops) | :pressed(_) | :held | :timed_out | :passed => true
+  }
+}
+
+pub spec fn exceeds_limit(binding: Binding, before: Situation) -> Bool {
+  binding.action is :feed(fed) and before.fed_before(binding) + fed.size > 1000
 }
 
 // What a key sets off happens as it's pressed, or else just as the timeout ends.
