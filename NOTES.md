@@ -26,7 +26,7 @@
 - A key that nothing binds is text in every mode.
 - Keys that are held when the sequence ends stay waiting. End it with a `wait` to see the timeout.
 - A remapping that's stopped also takes the fed keys that are waiting behind it.
-- The count of 1,000 fed keys starts again after a hold, and whenever a typed key is next in line.
+- The count of 1,000 fed keys starts again whenever a remapping takes a typed key, and only then.
 - If a shortcut's keys came from different places, its chain follows the first of them.
 - A loop may go round a few times before it's stopped, since a longer shortcut could still end it.
 - A demonstration starts in its binding's mode. The report doesn't ask whether that mode can be

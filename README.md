@@ -89,6 +89,8 @@ read, and stop at the values that the screen draws.
   mode.
 - Playing always ends, without a panic. A remapping that's stopped takes no typed key beyond its own
   shortcut.
+- No typed key leads to more than 1,000 fed keys, and a remapping is stopped for that reason only
+  if it would go over.
 - A chain is exactly the remappings that led to its key, in order, and each feeds the next one's
   first key.
 
@@ -107,8 +109,8 @@ read, and stop at the values that the screen draws.
   Switching a plugin off removes all of its bindings and no others, however many are off.
 
 Only tested:
-- That only a real runaway is stopped, and the reason that's given. The proofs would allow any
-  remapping to be stopped. This is compared with a plain model, and the limit of 1,000 has examples.
+- That a remapping that's said to go on for ever really would. The proofs would allow any remapping
+  to be stopped for that reason. This is compared with a plain model.
 - That the report lists nothing twice, and its order.
 - Reading the files, including the timeout, the layers and the spelling of keys.
 - Drawing: the wording of each step and chain, which step is selected, and what each key on your

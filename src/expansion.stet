@@ -1,4 +1,5 @@
-// Watches the remappings that follow from one typed key, to tell when they won't end.
+// Watches the remappings that run between one press or timeout and the next, to tell when they
+// won't end.
 import ./keymap { Binding }
 import ./keys { Keystroke }
 
@@ -11,15 +12,13 @@ pub type Runaway = loops | too_many_keys
 // it has been taken yet.
 type Unfinished { binding: Binding, behind_count: Size, visible: List<Keystroke> }
 
-pub type Expansion {
-  pub readonly keys_left: Size = max_fed_keys,
-  unfinished: List<Unfinished> = [],
-}
+pub type Expansion { unfinished: List<Unfinished> = [] }
 
 pub fn Expansion.new() -> Expansion { Expansion {} }
 
-// Returns why this remapping mustn't feed its keys, or else records that it does. `behind` is the
-// keys that are waiting after its own, and `longest` is the size of the longest shortcut.
+// Returns why this remapping mustn't feed its keys, or else records that it does. `fed_count` is
+// how many one typed key would then have led to, `behind` is the keys that are waiting after its
+// own, and `longest` is the size of the longest shortcut.
 //
 // It isn't enough that a remapping leads back to itself, since a longer shortcut may match the keys
 // that it has piled up. But no lookup sees more than `longest - 1` of those. If they're the same as
@@ -27,13 +26,12 @@ pub fn Expansion.new() -> Expansion { Expansion {} }
 pub fn Expansion.admit(
   edit self,
   binding: Binding,
-  fed_count: Size,
+  fed_count: Int,
   behind: [Keystroke],
   longest: Size,
 ) -> Runaway? {
   require longest >= 1
-  claim @keys_left == if result is none { old @keys_left - fed_count } else { old @keys_left }
-  claim if result is some(:too_many_keys) { fed_count > old @keys_left }
+  claim if result is not some(:loops) { (result is none) == (fed_count <= max_fed_keys) }
 
   while @unfinished.last() is some(latest) and latest.behind_count > behind.size {
     _ = @unfinished.pop()
@@ -44,8 +42,7 @@ pub fn Expansion.admit(
     return :loops
   }
 
-  if fed_count > @keys_left { return :too_many_keys }
-  @keys_left -= fed_count
+  if fed_count > max_fed_keys { return :too_many_keys }
   @unfinished.push(Unfinished { binding, behind_count: behind.size, visible })
   none
 }

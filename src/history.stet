@@ -122,6 +122,13 @@ pub fn History.keys(self, ids: [Size]) -> List<Keystroke> {
 
 pub fn History.was_typed(self, id: Size) -> Bool { @arrivals[id].fed_by is none }
 
+// Whether one of the first `count` waiting keys was typed.
+pub fn History.has_typed_in(self, count: Size) -> Bool {
+  claim result == @now().has_typed_in(count)
+
+  @waiting.first_items(count).any(id => @was_typed(id))
+}
+
 // Returns the mode once this many steps were done.
 pub fn History.mode_after(self, count: Size) -> Str {
   require count <= @steps.size
@@ -226,7 +233,7 @@ pub fn History.time_out(edit self, time: Duration) {
 pub fn History.pass(edit self, time: Duration) {
   require not @waiting.is_empty()
   claim @ends_with(time, :passed)
-  claim makes_progress(old self, self)
+  claim makes_progress(old self, self, 1)
 
   @steps.push(Step { time, event: :passed, mode: @mode(), taken: [@waiting[0]] })
   @waiting.remove(0)
@@ -236,7 +243,7 @@ pub fn History.fire(edit self, time: Duration, binding: Binding) {
   // A binding only ever takes its own keys, in its own mode.
   proved require keymap.is_typed(binding, @mode(), @keys(@waiting))
   claim @ends_with(time, :fired(binding))
-  claim makes_progress(old self, self)
+  claim makes_progress(old self, self, binding.keys.size)
   claim typed_keys(@arrivals) == typed_keys(old @arrivals)
 
   mode: Text = if binding.action is :run(_, some(next)) { next } else { @mode() }
@@ -282,7 +289,7 @@ fn add_fed_keys(edit arrivals: List<Arrival>, fed: [Keystroke], feeder: Size) ->
 pub fn History.stop(edit self, time: Duration, binding: Binding, reason: Runaway) {
   proved require keymap.is_typed(binding, @mode(), @keys(@waiting))
   claim @ends_with(time, :stopped(binding, reason))
-  claim makes_progress(old self, self)
+  claim makes_progress(old self, self, binding.keys.size)
 
   // It takes no other key that the user typed.
   claim every id in (old @waiting)[binding.keys.size..] {

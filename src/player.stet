@@ -1,11 +1,14 @@
 // Plays a timed sequence of keys through a keymap.
 import ./editor { Timeout }
-import ./expansion { Expansion }
+import ./expansion { Expansion, max_fed_keys }
 import ./history { History, typed_keys }
 import ./keymap { Keymap }
 import ./keys { Keystroke }
 import ./rules { are_followed, can_last_until, is_at_rest }
 import ./sequence { Input, Sequence, length_of, presses_in }
+
+// How many keys have been fed in since a remapping last took a typed key.
+type FedCount = Int where 0 <= it <= max_fed_keys
 
 spec fn presses(inputs: [Input]) -> [Keystroke] {
   inputs.filter_map(input => if input is :press(key) { some(key) } else { none })
@@ -27,6 +30,7 @@ pub fn play(keymap: Keymap, timeout: Timeout, sequence: Sequence) -> History {
   claim can_last_until(result.now(), length_of(sequence.inputs), timeout)
 
   var played = History.new(sequence.start_mode), now = 0ms, last_press = 0ms
+  var fed_count: FedCount = 0
   for done, input in sequence.inputs {
     invariant typed_keys(played.arrivals) == presses(sequence.inputs[..done])
     invariant played.start_mode == sequence.start_mode
@@ -36,18 +40,19 @@ pub fn play(keymap: Keymap, timeout: Timeout, sequence: Sequence) -> History {
     invariant now == length_of(sequence.inputs[..done])
     invariant last_press == played.now().last_press() and 0ms <= last_press <= now
     invariant can_last_until(played.now(), now, timeout)
+    invariant fed_count == played.now().fed_count
 
     match input {
       :press(key) => {
         last_press = now
         played.press(now, key)
-        resolve(edit played, keymap, timeout, last_press, can_hold: true)
+        resolve(edit played, edit fed_count, keymap, timeout, last_press, can_hold: true)
       }
       :wait(pause) => {
         now += pause
         if not played.waiting.is_empty() and now - last_press >= timeout {
           played.time_out(last_press + timeout)
-          resolve(edit played, keymap, timeout, last_press, can_hold: false)
+          resolve(edit played, edit fed_count, keymap, timeout, last_press, can_hold: false)
         }
       }
     }
@@ -59,6 +64,7 @@ pub fn play(keymap: Keymap, timeout: Timeout, sequence: Sequence) -> History {
 // Takes waiting keys until there are none, or the rest have to be held.
 fn resolve(
   edit played: History,
+  edit fed_count: FedCount,
   keymap: Keymap,
   timeout: Timeout,
   last_press: Duration,
@@ -66,9 +72,11 @@ fn resolve(
 ) {
   proved require are_followed(played.start_mode, played.steps, keymap, timeout)
   proved require can_hold == not played.now().is_late and last_press == played.now().last_press()
+  proved require fed_count == played.now().fed_count
   claim terminates
   claim are_followed(played.start_mode, played.steps, keymap, timeout)
     and is_at_rest(played.now(), keymap)
+  claim fed_count == played.now().fed_count
   claim played.start_mode == old played.start_mode
   claim played.now().presses == (old played).now().presses
   claim can_hold == not played.now().is_late
@@ -77,15 +85,15 @@ fn resolve(
 
   time = if can_hold { last_press } else { last_press + timeout }
   var expansion = Expansion.new()
-  while played.waiting.first() is some(next) {
+  while not played.waiting.is_empty() {
     invariant typed_keys(played.arrivals) == typed_keys(old played.arrivals)
     invariant played.start_mode == old played.start_mode
     invariant are_followed(played.start_mode, played.steps, keymap, timeout)
     invariant can_hold == not played.now().is_late
     invariant played.now().presses == (old played).now().presses
-    decreases (played.typed_waiting(), expansion.keys_left, played.waiting.size)
+    invariant fed_count == played.now().fed_count
+    decreases (played.typed_waiting(), max_fed_keys - fed_count, played.waiting.size)
 
-    if played.was_typed(next) { expansion = Expansion.new() }
     waiting = played.keys(played.waiting)
     prove waiting == played.now().keys and played.mode() == played.now().mode
     match keymap.choose(played.mode(), waiting, can_hold) {
@@ -94,16 +102,18 @@ fn resolve(
         return played.hold(time)
       }
       :pass => played.pass(time)
-      :fire(binding) => {
+      :fire(binding) if binding.action is :feed(fed) => {
+        total = fed.size + if played.has_typed_in(binding.keys.size) { 0 } else { fed_count }
+        prove total == played.now().fed_before(binding) + fed.size
         behind = waiting[binding.keys.size..]
-        if binding.action is :feed(fed)
-            and expansion.admit(binding, fed.size, behind, keymap.longest_shortcut())
-              is some(reason) {
+        if expansion.admit(binding, total, behind, keymap.longest_shortcut()) is some(reason) {
           played.stop(time, binding, reason)
         } else {
           played.fire(time, binding)
+          fed_count = total
         }
       }
+      :fire(binding) => played.fire(time, binding)
     }
   }
 }

@@ -56,11 +56,12 @@ pub spec fn Situation.last_press(self) -> Duration { @presses.last()?.time else 
 
 // Returns how many fed keys count against this remapping. None do if one of its own keys was typed.
 pub spec fn Situation.fed_before(self, binding: Binding) -> Int {
-  takes_typed = any id in @ids[..min(binding.keys.size, @ids.size)] {
-    id < @chains.size and @chains[id].is_empty()
-  }
+  if @has_typed_in(binding.keys.size) { 0 } else { @fed_count }
+}
 
-  if takes_typed { 0 } else { @fed_count }
+// Whether one of the first `count` waiting keys was typed, so that no remapping led to it.
+pub spec fn Situation.has_typed_in(self, count: Size) -> Bool {
+  any id in @ids.first_items(count) { id < @chains.size and @chains[id].is_empty() }
 }
 
 // Returns the remappings that led to the first waiting key.

@@ -37,9 +37,9 @@ spec fn count_typed(arrivals: [Arrival], ids: [Size]) -> Int {
 
 pub spec fn History.typed_waiting(self) -> Int { count_typed(@arrivals, @waiting) }
 
-// No typed key comes back, and if the first waiting key was typed, there's one fewer. This is part
-// of why playing ends.
-spec fn makes_progress(before: History, after: History) -> Bool {
+// No typed key comes back, and if one of the first `count` waiting keys was typed, there are fewer.
+// This is part of why playing ends.
+spec fn makes_progress(before: History, after: History, count: Size) -> Bool {
   after.typed_waiting()
-    <= before.typed_waiting() - count_typed(before.arrivals, before.waiting.first_items(1))
+    <= before.typed_waiting() - if before.now().has_typed_in(count) { 1 } else { 0 }
 }
