@@ -10,6 +10,16 @@ test "two spellings of a key are the same key" {
   expect parse("<esc><c-W><S-a><a-c-x><gt><x><f1>") == parse("<Esc><C-w>A<C-A-x>>x<F1>")
 }
 
+test "letters of any alphabet follow the rules for Shift and Ctrl" {
+  (small, capital) = each(("a", "A"), ("é", "É"), ("ж", "Ж"), ("ω", "Ω"))
+  expect respelled("<S-{small}><S-{capital}><A-S-{small}>") == "{capital}{capital}<A-{capital}>"
+  expect respelled("<C-{capital}><C-S-{capital}>") == "<C-{small}><C-S-{small}>"
+}
+
+test "a key with no capital keeps its Shift" {
+  expect respelled("<S-ß><S-あ><S-1>") == "<S-ß><S-あ><S-1>"
+}
+
 test "case and modifiers otherwise make a different key" {
   words = ["a", "A", "<C-a>", "<C-S-a>", "<A-a>", "<A-A>", "<Tab>", "<S-Tab>"]
   expect words.map(word => respelled(word)) == words.map(word => "{word}")
