@@ -36,6 +36,6 @@
   that's in `layers` needn't be loaded.
 - A mistake in a file is reported with its line, and the program exits with 1.
 - A comment takes a whole line, since # is also a key. Times are whole milliseconds.
-- Names of keys ignore case, and so does a letter with Ctrl. `<S-a>` is `A`.
+- Names of keys ignore case, and so does a letter with Ctrl. `<S-a>` is `A`, in any alphabet.
 - Typing with `t` starts a new sequence in the first mode, which lasts from the first key until
   Ctrl-T. Ctrl-T and Ctrl-C can't be typed into it, and a paste is ignored.

@@ -1,4 +1,5 @@
 // Keys, and how they're written: `g`, `<Esc>`, `<C-w>` or `<A-S-Left>`.
+import unicode
 import extra/tui
 
 // One press of a key. Each has a single form, so two spellings of it compare as equal.
@@ -43,13 +44,13 @@ pub fn Keystroke.new(
   alt: Bool = false,
   shift: Bool = false,
 ) -> Keystroke {
-  if key is :char(letter) and letter is 'a'..='z' | 'A'..='Z' {
+  if key is :char(letter) and unicode.lower_char(letter) != unicode.upper_char(letter) {
     if ctrl {
-      return Keystroke { key: :char(letter.lower_ascii()), ctrl, alt, shift }
+      return Keystroke { key: :char(unicode.lower_char(letter)), ctrl, alt, shift }
     }
 
     if shift {
-      return Keystroke { key: :char(letter.upper_ascii()), ctrl, alt, shift: false }
+      return Keystroke { key: :char(unicode.upper_char(letter)), ctrl, alt, shift: false }
     }
   }
 
