@@ -120,6 +120,10 @@ test "a demonstration is played with just the plugins that are on" {
   expect report_after(end + "1\r").contains("theirs takes dd and runs drop.")
 }
 
+test "switching a plugin goes back to the report's first row" {
+  expect report_after(down + "33").contains("since a higher layer takes x first.")
+}
+
 test "with the other plugin off, the shortcut works and leaves the report" {
   switch_off = each("1", "{right.repeat(3)} {left.repeat(3)}")
   screen = screen_after("press gcc", end + switch_off)
