@@ -7,6 +7,19 @@
   `gcc` is hidden. Vim would wait for the second `c`.
 - **What becomes of the keys of a remapping that's stopped?** SPEC.md allows a key only three
   fates, and being dropped isn't one. So the binding that's stopped consumes them, and feeds nothing.
+  It also takes the fed keys behind it: if `s` feeds `l<Esc>` and `l` loops, `<Esc>` goes to `l`.
+  The alternative is to let those keys run.
+- **Should the report list a binding that's spoiled indirectly?** It lists only those whose own keys
+  are taken. It leaves out the demo's `<Space>/`, whose fed `gcc` goes to git-hunks, and the
+  bindings of a mode whose only way in is hidden.
+- **Should a plugin that's off be flagged on every page?** The line of layers is cut at the screen's
+  edge, which at 80 columns is after about five plugins. So the report can say "0 hidden" with no
+  sign, outside the Plugins page, that the sixth is off.
+- **Are `<C-i>` and `<Tab>` the same key, or `<S-1>` and `!`?** Here they're different, as are
+  `<C-m>` and `<Enter>`, so neither hides the other. But a terminal sends the second of each pair,
+  so the first can't be typed with `t`.
+- **Should a `#` after the names in `layers` or `modes` be refused?** It's read as one more name, and
+  so are the words after it.
 
 ## Rules that must always hold
 1. No key goes missing or is used twice. Each is consumed by one binding, passed through as text,
@@ -29,11 +42,13 @@
 - The count of 1,000 fed keys starts again whenever a remapping takes a typed key, and only then.
 - If a shortcut's keys came from different places, its chain follows the first of them.
 - A loop may go round a few times before it's stopped, since a longer shortcut could still end it.
+  How often depends on the longest shortcut of the plugins that are on, in any mode.
 - A demonstration starts in its binding's mode. The report doesn't ask whether that mode can be
   reached.
 - Whatever file order would have to settle is refused: a second `layers`, `modes` or `timeout` line,
   a plugin that isn't in `layers`, or a plugin that binds the same keys twice in a mode. A plugin
   that's in `layers` needn't be loaded.
+- Switching a plugin goes back to the first row of the Keys and Report pages.
 - A mistake in a file is reported with its line, and the program exits with 1.
 - A comment takes a whole line, since # is also a key. Times are whole milliseconds.
 - Names of keys ignore case, and so does a letter with Ctrl. `<S-a>` is `A`, in any alphabet.

@@ -89,8 +89,8 @@ read, and stop at the values that the screen draws.
   mode.
 - Playing always ends, without a panic. A remapping that's stopped takes no typed key beyond its own
   shortcut.
-- No typed key leads to more than 1,000 fed keys, and a remapping is stopped for that reason only
-  if it would go over.
+- At most 1,000 keys are fed in before a remapping takes another typed key. A remapping is stopped
+  for feeding too many only if it would go over that.
 - A chain is exactly the remappings that led to its key, in order, and each feeds the next one's
   first key.
 
@@ -111,10 +111,13 @@ read, and stop at the values that the screen draws.
 Only tested:
 - That a remapping that's said to go on for ever really would. The proofs would allow any remapping
   to be stopped for that reason. This is compared with a plain model.
+- That each hold is listed as a step of its own.
 - That the report lists nothing twice, and its order.
 - Reading the files, including the timeout, the layers and the spelling of keys.
 - Drawing: the wording of each step and chain, which step is selected, and what each key on your
   keyboard does. That includes timing the keys that you type with `t`.
 - Speed. The program is run on 5,000 bindings and 20,000 keys, which take about a second to load.
+  Each key that you type with `t` replays those before it, and that delay can throw off the timing.
+  With 5,000 bindings it's about 60ms after 900 keys, and 800ms after ten runaways of 1,000 keys.
 
 Indexes and ranges outside the player are checked at run time, where they aren't proved.
