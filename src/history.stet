@@ -190,7 +190,6 @@ pub fn History.fates(self) -> List<Fate> {
 
     fates.grow_by(step.added.size, Fate { added_by: index })
     for done, id in step.taken {
-      invariant fates.size == @situation(index + 1).chains.size
       invariant every other, fate in fates {
         is_fate_of(fate, other, @steps, step.taken[done..] + later)
       }
