@@ -121,7 +121,10 @@ test "a demonstration is played with just the plugins that are on" {
 }
 
 test "switching a plugin goes back to the report's first row" {
-  expect report_after(down + "33").contains("since a higher layer takes x first.")
+  both = "bind normal a run one;bind normal b run two"
+  app = App.new(editor_of("plugin mine;{both};plugin core;{both}"), sequence_of(""))
+  expect screen_of(app, right + right + down).contains("press b,")
+  expect screen_of(app, right + right + down + "2").contains("press a,")
 }
 
 test "with the other plugin off, the shortcut works and leaves the report" {
