@@ -1,23 +1,9 @@
 # Notes
 
 ## Open questions
-- **Does a higher layer's short shortcut beat a lower layer's longer one?** SPEC.md says that the
-  winner follows the layer order, and also that keys are held while a longer shortcut is possible.
-  Here the layer comes first: if a higher layer binds `gc`, it runs at once, and a lower layer's
-  `gcc` is hidden. Vim would wait for the second `c`.
-- **What becomes of the keys of a remapping that's stopped?** SPEC.md allows a key only three
-  fates, and being dropped isn't one. So the binding that's stopped consumes them, and feeds nothing.
-  It also takes the fed keys behind it: if `s` feeds `l<Esc>` and `l` loops, `<Esc>` goes to `l`.
-  The alternative is to let those keys run.
-- **Should the report list a binding that's spoiled indirectly?** It lists only those whose own keys
-  are taken. It leaves out the demo's `<Space>/`, whose fed `gcc` goes to git-hunks, and the
-  bindings of a mode whose only way in is hidden.
 - **Should a plugin that's off be flagged on every page?** The line of layers is cut at the screen's
   edge, which at 80 columns is after about five plugins. So the report can say "0 hidden" with no
   sign, outside the Plugins page, that the sixth is off.
-- **Are `<C-i>` and `<Tab>` the same key, or `<S-1>` and `!`?** Here they're different, as are
-  `<C-m>` and `<Enter>`, so neither hides the other. But a terminal sends the second of each pair,
-  so the first can't be typed with `t`.
 - **Should a `#` after the names in `layers` or `modes` be refused?** It's read as one more name, and
   so are the words after it.
 
@@ -33,16 +19,19 @@
 6. What the screen shows goes by the timeout in the files, and by just the plugins that are on.
 
 ## Other rules
+- A higher layer's short shortcut beats a lower layer's longer one, at once.
 - A key that comes exactly at the timeout is too late. The timeout counts from the last typed key.
 - After a timeout nothing waits again, not even the keys that a remapping then feeds in.
 - Fed keys go ahead of the waiting ones, and any plugin may take or remap them.
 - A key that nothing binds is text in every mode.
 - Keys that are held when the sequence ends stay waiting. End it with a `wait` to see the timeout.
-- A remapping that's stopped also takes the fed keys that are waiting behind it.
+- A remapping that's stopped consumes its keys and feeds nothing. It also takes the fed keys that
+  are waiting behind it: if `s` feeds `l<Esc>` and `l` loops, `<Esc>` goes to `l`.
 - The count of 1,000 fed keys starts again whenever a remapping takes a typed key, and only then.
 - If a shortcut's keys came from different places, its chain follows the first of them.
 - A loop may go round a few times before it's stopped, since a longer shortcut could still end it.
   How often depends on the longest shortcut of the plugins that are on, in any mode.
+- For now, the report lists only bindings whose own keys are taken.
 - A demonstration starts in its binding's mode. The report doesn't ask whether that mode can be
   reached.
 - Whatever file order would have to settle is refused: a second `layers`, `modes` or `timeout` line,
@@ -52,5 +41,7 @@
 - A mistake in a file is reported with its line, and the program exits with 1.
 - A comment takes a whole line, since # is also a key. Times are whole milliseconds.
 - Names of keys ignore case, and so does a letter with Ctrl. `<S-a>` is `A`, in any alphabet.
+- `<C-i>` and `<Tab>` are different keys, as are the other pairs that a terminal can't tell apart,
+  so neither hides the other.
 - Typing with `t` starts a new sequence in the first mode, which lasts from the first key until
   Ctrl-T. Ctrl-T and Ctrl-C can't be typed into it, and a paste is ignored.

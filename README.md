@@ -53,6 +53,9 @@ A key is a character, or one of `<Space>`, `<lt>` (for <), `<gt>`, `<Enter>`, `<
 `<Esc>`, `<Up>`, `<Down>`, `<Left>`, `<Right>`, `<Home>`, `<End>`, `<PageUp>`, `<PageDown>`,
 `<Insert>`, `<Del>` and `<F1>` to `<F35>`. For Ctrl, Alt and Shift, write `<C-w>` or `<A-S-Left>`.
 
+`<C-i>` and `<Tab>` are different keys here, and so are other such pairs, like `<C-m>` and `<Enter>`,
+or `<S-1>` and `!`. A terminal sends the second of each pair, so the first can't be typed with `t`.
+
 ## The sequence
 `start` is optional, and so is the whole file. Time passes only in a `wait`.
 
@@ -65,8 +68,12 @@ A key is a character, or one of `<Space>`, `<lt>` (for <), `<gt>`, `<Enter>`, `<
 - Of the current mode's bindings that match the first waiting keys, the highest layer wins, and
   within it the longest. If none matches, one key passes through as text.
 - Keys are held while a longer shortcut could still win, until the timeout passes with no new key.
+- **Vim differs here.** If a higher layer binds `gc` and a lower one binds `gcc`, then `gc` runs at
+  once. Vim would wait for the second `c`.
 - A binding is *hidden* if a higher layer binds its keys or a prefix of them. It's *delayed* if its
   keys begin a higher layer's longer shortcut.
+- The report lists only bindings whose own keys are taken. It leaves out one whose fed keys go
+  astray, such as the demo's `<Space>/`, and those of a mode whose only way in is hidden.
 - A remapping is stopped once it's sure to repeat for ever, or if one typed key would lead to more
   than 1,000 fed keys.
 
