@@ -14,14 +14,14 @@ import termios
 import time
 
 DEMO = pathlib.Path(__file__).resolve().parent.parent / "demo"
-ROWS, COLUMNS = 30, 120
 DOWN, RIGHT, END = "\x1b[B", "\x1b[C", "\x1b[F"
 
 
 class Program:
-    def __init__(self, *arguments):
+    def __init__(self, *arguments, columns=120, rows=30):
+        self.columns, self.rows = columns, rows
         self.terminal, child = pty.openpty()
-        fcntl.ioctl(child, termios.TIOCSWINSZ, struct.pack("HHHH", ROWS, COLUMNS, 0, 0))
+        fcntl.ioctl(child, termios.TIOCSWINSZ, struct.pack("HHHH", rows, columns, 0, 0))
         self.process = subprocess.Popen(
             [os.environ["PROGRAM"], *arguments],
             stdin=child,
@@ -41,7 +41,7 @@ class Program:
 
     def screen(self):
         """Plays the output so far, which only moves the cursor, erases and writes."""
-        cells = [[" "] * COLUMNS for _ in range(ROWS)]
+        cells = [[" "] * self.columns for _ in range(self.rows)]
         row = column = 0
         pattern = r"\x1b\[([?0-9;]*)([A-Za-z])|([^\x1b])"
         for numbers, command, char in re.findall(pattern, self.output.decode(errors="ignore")):
@@ -49,8 +49,8 @@ class Program:
                 row, column = (int(number) - 1 for number in numbers.split(";"))
             elif command == "K":
                 start = 0 if numbers == "2" else column
-                cells[row][start:] = " " * (COLUMNS - start)
-            elif char and column < COLUMNS:
+                cells[row][start:] = " " * (self.columns - start)
+            elif char and column < self.columns:
                 cells[row][column] = char
                 column += 1
         return "\n".join("".join(line) for line in cells)
@@ -63,12 +63,26 @@ class Program:
             if select.select([self.terminal], [], [], 1)[0]:
                 self.output += os.read(self.terminal, 1 << 16)
 
+    def settle(self):
+        """Reads until nothing has been drawn for half a second."""
+        while select.select([self.terminal], [], [], 0.5)[0]:
+            self.output += os.read(self.terminal, 1 << 16)
+
     def work_for(self, keys, text):
         """Returns the processor time that it takes to show the text. Other load doesn't count."""
         clock = (~self.process.pid << 3) | 2  # Linux's id for the process's CPU clock.
         before = time.clock_gettime(clock)
         self.expect(keys, text)
         return time.clock_gettime(clock) - before
+
+    def last_steps_after(self, first, pause, second, text, count):
+        """Types two keys, and waits for the text. Returns the last steps' times and words."""
+        os.write(self.terminal, first.encode())
+        time.sleep(pause)
+        self.expect(second, text)
+        self.settle()
+        steps = re.findall(r"^│ *(\d+)ms +(.*?) *[┃│]", self.screen(), re.MULTILINE)[-count:]
+        return [int(ms) for ms, _ in steps], [words for _, words in steps]
 
     def quit(self):
         os.write(self.terminal, b"q")
@@ -135,6 +149,27 @@ def quick_typing():
         assert "<Space>abcd → upper" in program.screen(), program.screen()
 
 
+def typing_after_long_remappings():
+    """Thirty keys that each feed 1,000 don't change the timing of the shortcut that follows."""
+    words = ["".join(letters) for letters in itertools.product("abcdefghijklmnopqr", repeat=3)]
+    lines = ["layers git", "modes normal", "timeout 500ms", "plugin git"]
+    lines += ["bind normal gc run git.commit", f"bind normal x feed {'p' * 1000}"]
+    lines += [f"bind normal <Space>{word} run command" for word in words[:5000]]
+    pathlib.Path("feeding.keys").write_text("\n".join(lines))
+
+    with Program("feeding.keys", columns=80, rows=24) as program:
+        program.expect("", "Press t")
+        program.expect("t" + "x" * 30, "Step 30060 of 30060")
+
+        times, steps = program.last_steps_after("g", 0.1, "c", "press c", count=4)
+        assert steps == ["press g", "hold", "press c", "gc → git"], program.screen()
+        assert times[2] - times[0] < 200, program.screen()
+
+        times, steps = program.last_steps_after("g", 0.7, "c", "c → text", count=6)
+        assert steps == ["press g", "hold", "timeout", "g → text", "press c", "c → text"], steps
+        assert times[2] - times[0] == 500, program.screen()
+
+
 def work_on_each_screen(count):
     """Returns the work that it takes to reach every kind of step and every page."""
     write_crowded(count)
@@ -159,3 +194,4 @@ demo()
 large()
 scaling()
 quick_typing()
+typing_after_long_remappings()
