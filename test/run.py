@@ -17,6 +17,10 @@ DEMO = pathlib.Path(__file__).resolve().parent.parent / "demo"
 DOWN, RIGHT, END = "\x1b[B", "\x1b[C", "\x1b[F"
 
 
+def click(column, row):
+    return f"\x1b[<0;{column + 1};{row + 1}M\x1b[<0;{column + 1};{row + 1}m"
+
+
 class Program:
     def __init__(self, *arguments, columns=120, rows=30):
         self.columns, self.rows = columns, rows
@@ -63,24 +67,28 @@ class Program:
             if select.select([self.terminal], [], [], 1)[0]:
                 self.output += os.read(self.terminal, 1 << 16)
 
-    def settle(self):
-        """Reads until nothing has been drawn for half a second."""
-        while select.select([self.terminal], [], [], 0.5)[0]:
+    def settle(self, seconds):
+        """Reads until nothing has been drawn for this long."""
+        while select.select([self.terminal], [], [], seconds)[0]:
             self.output += os.read(self.terminal, 1 << 16)
 
-    def work_for(self, keys, text):
-        """Returns the processor time that it takes to show the text. Other load doesn't count."""
+    def processor_time(self):
+        """Other load doesn't count."""
         clock = (~self.process.pid << 3) | 2  # Linux's id for the process's CPU clock.
-        before = time.clock_gettime(clock)
+        return time.clock_gettime(clock)
+
+    def work_for(self, keys, text):
+        """Returns the processor time that it takes to show the text."""
+        before = self.processor_time()
         self.expect(keys, text)
-        return time.clock_gettime(clock) - before
+        return self.processor_time() - before
 
     def last_steps_after(self, first, pause, second, text, count):
         """Types two keys, and waits for the text. Returns the last steps' times and words."""
         os.write(self.terminal, first.encode())
         time.sleep(pause)
         self.expect(second, text)
-        self.settle()
+        self.settle(0.5)
         steps = re.findall(r"^│ *(\d+)ms +(.*?) *[┃│]", self.screen(), re.MULTILINE)[-count:]
         return [int(ms) for ms, _ in steps], [words for _, words in steps]
 
@@ -190,8 +198,41 @@ def scaling():
     assert not slow, f"seconds with 500 bindings and with 8,000: {slow}"
 
 
+def work_on_each_key(count):
+    """Returns the work that each kind of key takes, on each page, after many keys were typed."""
+    lines = ["layers core", "modes normal", "timeout 200ms", "plugin core"]
+    lines += ["bind normal gc run commit", "bind normal f feed gc", "bind normal l feed l"]
+    lines += [f"bind normal x feed {'p' * 1000}"]
+    pathlib.Path("typed.keys").write_text("\n".join(lines))
+
+    with Program("typed.keys") as program:
+        program.expect("", "Press t")
+        program.expect("t", "Type some keys")
+        program.expect("zzzzzx" * count, f"Step {count * 1012} of")
+
+        work = {}
+        for page, title in [("Steps", "you typed"), ("Keys", "Came from"), ("Report", "0 hidden")]:
+            program.expect(click(program.screen().index(f" {page} ") + 1, 0), title)
+            for keys in ["z", "gc", "f", "l", "g"]:  # The last is held until it times out.
+                before = program.processor_time()
+                for key in keys * 10:
+                    os.write(program.terminal, key.encode())
+                    program.settle(0.02)
+                program.settle(0.3)
+                work[page, keys] = program.processor_time() - before
+        return work
+
+
+def long_typing():
+    """No key takes more work for coming after half a million steps than after 1,000."""
+    few, many = work_on_each_key(1), work_on_each_key(500)
+    slow = {kind: (few[kind], many[kind]) for kind in few if many[kind] > 2 * few[kind] + 0.02}
+    assert not slow, f"seconds for ten of each, after a little typing and after a lot: {slow}"
+
+
 demo()
 large()
 scaling()
 quick_typing()
 typing_after_long_remappings()
+long_typing()
