@@ -17,6 +17,8 @@
 5. The report lists a binding as hidden exactly when no keys can make it run, and its sequence shows
    who takes those keys. It lists every delayed binding too.
 6. What the screen shows goes by the timeout in the files, and by just the plugins that are on.
+7. What I type plays just as a file with the same keys and timing would, however much I typed
+   before. What I typed earlier doesn't change a key's recorded time, or slow the answer to it.
 
 ## Other rules
 - A higher layer's short shortcut beats a lower layer's longer one, at once.
@@ -37,7 +39,8 @@
 - Whatever file order would have to settle is refused: a second `layers`, `modes` or `timeout` line,
   a plugin that isn't in `layers`, or a plugin that binds the same keys twice in a mode. A plugin
   that's in `layers` needn't be loaded.
-- Switching a plugin goes back to the first row of the Keys and Report pages.
+- Switching a plugin replays the whole sequence, even a typed one, and goes back to the first row
+  of the Keys and Report pages.
 - A mistake in a file is reported with its line, and the program exits with 1.
 - A comment takes a whole line, since # is also a key. Times are whole milliseconds.
 - Names of keys ignore case, and so does a letter with Ctrl. `<S-a>` is `A`, in any alphabet.

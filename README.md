@@ -114,6 +114,7 @@ read, and stop at the values that the screen draws.
 **The screen's state**
 - The steps and the report are always those for the loaded timeout and the plugins that are on.
   Switching a plugin off removes all of its bindings and no others, however many are off.
+- Keys that you type with `t` give the same steps as a file with those keys and their recorded times.
 
 Only tested:
 - That a remapping that's said to go on for ever really would. The proofs would allow any remapping
@@ -124,7 +125,7 @@ Only tested:
 - Drawing: the wording of each step and chain, which step is selected, and what each key on your
   keyboard does. That includes timing the keys that you type with `t`.
 - Speed. The program is run on 5,000 bindings and 20,000 keys, which take about a second to load.
-  Each key that you type with `t` replays those before it, and that delay can throw off the timing.
-  With 5,000 bindings it's about 60ms after 900 keys, and 800ms after ten runaways of 1,000 keys.
+  A key that you type with `t` takes no more work after half a million steps than after a thousand.
 
-Indexes and ranges outside the player are checked at run time, where they aren't proved.
+Indexes and ranges outside the player are checked at run time, where they aren't proved. If such a
+check fails, the program ends.

@@ -1,9 +1,8 @@
 // The state of the interface, and what the user can do to it. It knows nothing about the screen.
 import ./editor { Editor }
-import ./history { Fate, History }
-import ./keymap { Keymap }
+import ./history { Fate, are_fates }
 import ./keys { Keystroke }
-import ./player
+import ./player { Player }
 import ./report { Finding }
 import ./sequence { Input, Sequence }
 
@@ -21,18 +20,15 @@ pub table Origin | title: Str {
   typed          | "Steps of what you typed"
 }
 
-// The large parts are frozen, since the whole state is copied before each event.
 pub type App {
-  pub readonly editor: Frozen<Editor>,
+  pub readonly editor: Editor,
   pub readonly layers_off: Set<Size> = Set(),
-  pub readonly keymap: Frozen<Keymap>,  // The editor's, without the layers that are off.
-  pub readonly findings: Frozen<List<Finding>>,
+  pub readonly findings: List<Finding>,
 
-  loaded: Frozen<Sequence>,
-  sequence: Frozen<Sequence>,
+  loaded: Sequence,
   pub readonly origin: Origin = :loaded,
-  pub readonly history: Frozen<History>,
-  pub readonly fates: Frozen<List<Fate>>,
+  pub readonly player: Player,  // Its keymap is the editor's, without the layers that are off.
+  pub readonly fates: List<Fate>,
   pub readonly steps_done: Size = 0,
 
   pub readonly is_typing: Bool = false,
@@ -45,65 +41,60 @@ pub type App {
   pub selected_layer: Size = 0,
 }
   // What's shown is never stale, and comes from the files' bindings and timeout.
-  claim @keymap.value == @editor.keymap.without(@layers_off)
-  claim @findings.value == report.findings(@keymap)
-  claim @history.value == player.play(@keymap, @editor.timeout, @sequence)
-  claim @fates.value == @history.fates()
-  claim if @origin is :loaded { @sequence == @loaded }
-  claim @steps_done <= @history.steps.size
+  claim @player.keymap == @editor.keymap.without(@layers_off) and @player.timeout == @editor.timeout
+  claim @findings == report.findings(@player.keymap)
+  claim @player.is_repeatable()
+  claim are_fates(@fates, @player.history.start_mode, @player.history.steps)
+  claim if @origin is :loaded { @player.sequence == @loaded }
+  claim @steps_done <= @player.history.steps.size
 
   claim every method { @editor == old @editor and @loaded == old @loaded }
   claim every method except [toggle_layer] { identical(@layers_off, old @layers_off) }
 
 pub fn App.new(take editor: Editor, take sequence: Sequence) -> App {
-  claim result.editor.value == old editor and result.sequence.value == old sequence
+  claim result.editor == old editor and result.player.sequence == old sequence
   claim result.origin is :loaded and result.layers_off.is_empty()
 
-  keymap = editor.keymap.without(Set())
-  played = player.play(keymap, editor.timeout, sequence)
-  loaded = Frozen.of(sequence)
+  played = player.play(editor.keymap.without(Set()), editor.timeout, sequence)
   App {
-    findings: Frozen.of(report.findings(keymap)),
-    keymap: Frozen.of(keymap),
-    editor: Frozen.of(editor),
-    sequence: loaded,
-    loaded,
-    fates: Frozen.of(played.fates()),
-    history: Frozen.of(played),
+    findings: report.findings(played.keymap),
+    editor,
+    loaded: sequence,
+    fates: played.history.fates(),
+    player: played,
   }
 }
 
-fn App.play(edit self, origin: Origin, take sequence: Frozen<Sequence>) {
+fn App.play(edit self, origin: Origin, sequence: Sequence) {
   proved require if origin is :loaded { sequence == @loaded }
 
-  played = player.play(@keymap, @editor.timeout, sequence)
-  (@origin, @sequence) = (origin, sequence)
-  (@fates, @history) = (Frozen.of(played.fates()), Frozen.of(played))
+  @player = player.play(@player.keymap, @editor.timeout, sequence)
+  (@origin, @fates) = (origin, @player.history.fates())
   (@steps_done, @selected_key) = (0, 0)
 }
 
 pub fn App.go_to(edit self, steps_done: Size) {
-  require steps_done <= @history.steps.size
+  require steps_done <= @player.history.steps.size
 
   @steps_done = steps_done
 }
 
 // Shows the step that took this key, or the last step if it's still waiting.
 pub fn App.go_to_key(edit self, id: Size) {
-  @go_to(if @fates[id].taken_by is some(index) { index + 1 } else { @history.steps.size })
+  @go_to(if @fates[id].taken_by is some(index) { index + 1 } else { @player.history.steps.size })
   @page = :steps
 }
 
 // Plays a finding's sequence, and shows the step that takes its first key.
 pub fn App.demonstrate(edit self, finding: Size) {
-  claim @sequence.value == (old @findings)[finding].demonstration(@editor.timeout)
+  claim @player.sequence == (old @findings)[finding].demonstration(@editor.timeout)
 
-  @play(:demonstration, Frozen.of(@findings[finding].demonstration(@editor.timeout)))
+  @play(:demonstration, @findings[finding].demonstration(@editor.timeout))
   @go_to_key(0)
 }
 
 pub fn App.return_to_loaded(edit self) {
-  claim @sequence == @loaded
+  claim @player.sequence == @loaded
 
   @play(:loaded, @loaded)
 }
@@ -115,7 +106,7 @@ pub fn App.toggle_layer(edit self, layer: Size) {
     @layers_off.has(other) == ((old @layers_off).has(other) != (other == layer))
   }
 
-  claim @sequence == old @sequence
+  claim @player.sequence == old @player.sequence
 
   if @layers_off.has(layer) {
     _ = @layers_off.swap_remove(layer)
@@ -123,15 +114,15 @@ pub fn App.toggle_layer(edit self, layer: Size) {
     _ = @layers_off.add(layer)
   }
 
-  @keymap = Frozen.of(@editor.keymap.without(@layers_off))
-  @findings = Frozen.of(report.findings(@keymap))
+  keymap = @editor.keymap.without(@layers_off)
+  @findings = report.findings(keymap)
   @selected_finding = 0
 
-  var presses_left = @history.steps[..@steps_done].count(step => step.event is :pressed(_))
-  played = player.play(@keymap, @editor.timeout, @sequence)
-  (@fates, @history) = (Frozen.of(played.fates()), Frozen.of(played))
+  var presses_left = @player.history.steps[..@steps_done].count(step => step.event is :pressed(_))
+  @player = player.play(keymap, @editor.timeout, @player.sequence)
+  @fates = @player.history.fates()
   (@steps_done, @selected_key) = (0, 0)
-  for step in @history.steps {
+  for step in @player.history.steps {
     if step.event is :pressed(_) { presses_left -= 1 }
     if presses_left < 0 { break }
     @steps_done += 1
@@ -139,9 +130,9 @@ pub fn App.toggle_layer(edit self, layer: Size) {
 }
 
 pub fn App.start_typing(edit self) {
-  claim @sequence.start_mode == @editor.modes[0] and @sequence.inputs.is_empty()
+  claim @player.sequence.start_mode == @editor.modes[0] and @player.sequence.inputs.is_empty()
 
-  @play(:typed, Frozen.of(Sequence { start_mode: @editor.modes[0] }))
+  @play(:typed, Sequence { start_mode: @editor.modes[0] })
   (@page, @is_typing, @recorded_until) = (:steps, true, none)
 }
 
@@ -163,9 +154,12 @@ pub fn App.record_pause(edit self, now: Duration) {
   @recorded_until = until
 }
 
+// This runs between keys that are being timed, so it plays only what's new.
 fn App.record(edit self, input: Input) {
-  claim @sequence.inputs == old @sequence.inputs + [input]
+  claim @player.sequence.inputs == old @player.sequence.inputs + [input]
 
-  @play(:typed, Frozen.of(Sequence { ..@sequence.value, inputs: @sequence.inputs + [input] }))
-  @go_to(@history.steps.size)
+  known_steps = @player.history.steps.size
+  @player.add(input)
+  @player.history.update_fates(edit @fates, known_steps)
+  (@origin, @steps_done, @selected_key) = (:typed, @player.history.steps.size, 0)
 }

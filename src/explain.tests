@@ -4,7 +4,7 @@ import ./player
 // Explains the last step of a sequence, with a slash between the lines.
 fn last_step(bindings: Str, lines: Str, before_end: Size = 0) -> Text {
   loaded = editor_of(bindings)
-  played = player.play(loaded.keymap, loaded.timeout, sequence_of(lines))
+  played = player.play(loaded.keymap, loaded.timeout, sequence_of(lines)).history
   findings = report.findings(loaded.keymap)
   step(played, played.steps.size - 1 - before_end, loaded.keymap, findings, loaded.timeout)
     .filter(line => not line.is_empty())

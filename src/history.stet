@@ -143,6 +143,14 @@ pub fn History.waiting_after(self, count: Size) -> List<Size> {
   claim result == @situation(count).ids
   claim are_ids_of(@arrivals, result, @situation(count).keys)
 
+  // It works from the nearer end, so the latest step is quick to show however many came before it.
+  if count <= @steps.size / 2 { @waiting_from_start(count) } else { @waiting_from_end(count) }
+}
+
+fn History.waiting_from_start(self, count: Size) -> List<Size> {
+  require count <= @steps.size
+  claim result == @situation(count).ids
+
   var queue = Deque<Size>()
   for done, step in @steps[..count] {
     invariant queue.items() == @situation(done).ids
@@ -170,16 +178,59 @@ pub fn History.waiting_after(self, count: Size) -> List<Size> {
   queue.map(id => id)
 }
 
+// Undoes each step after the first `count`.
+fn History.waiting_from_end(self, count: Size) -> List<Size> {
+  require count <= @steps.size
+  claim result == @situation(count).ids
+
+  var queue = Deque<Size>()
+  for id in @waiting { queue.push_back(id) }
+  for index in reverse count..@steps.size {
+    invariant queue.items() == @situation(index).ids
+
+    step = @steps[index]
+    prove is_recorded(step, @situation(index), @arrivals)
+    prove @situation(index + 1) == @situation(index).then(step)
+    spec rest = @situation(index).ids[step.taken.size..]
+    if step.event is :pressed(_) {
+      _ = queue.pop_back()
+    } else {
+      for popped, _ in step.added {
+        invariant queue.items() == step.added[popped..] + rest
+
+        _ = queue.pop_front()
+      }
+    }
+
+    for left, id in reverse step.taken {
+      invariant queue.items() == step.taken[left..] + rest
+
+      queue.push_front(id)
+    }
+  }
+
+  queue.map(id => id)
+}
+
 // Returns each key's fate, by its id.
 pub fn History.fates(self) -> List<Fate> {
-  claim result.size == @arrivals.size
-  claim every id, fate in result { is_fate_of(fate, id, @steps, @waiting) }
+  claim result.size == @arrivals.size and are_fates(result, @start_mode, @steps)
 
   var fates = List<Fate>()
-  for index, step in @steps {
+  @update_fates(edit fates, 0)
+  fates
+}
+
+// Brings up to date the fates that were right when there were only `known_steps` steps.
+pub fn History.update_fates(self, edit fates: List<Fate>, known_steps: Size) {
+  proved require known_steps <= @steps.size and are_fates(fates, @start_mode, @steps[..known_steps])
+  claim are_fates(fates, @start_mode, @steps)
+
+  for index in known_steps..@steps.size {
     invariant fates.size == @situation(index).chains.size
     invariant every id, fate in fates { is_fate_of(fate, id, @steps, @situation(index).ids) }
 
+    step = @steps[index]
     prove is_recorded(step, @situation(index), @arrivals)
     prove @situation(index + 1) == @situation(index).then(step)
     spec later = @situation(index + 1).ids
@@ -197,8 +248,12 @@ pub fn History.fates(self) -> List<Fate> {
       fates[id].taken_by = index
     }
   }
+}
 
-  fates
+// Every key of these steps has its fate, which names the steps that really added it and took it.
+pub spec fn are_fates(fates: [Fate], start_mode: Str, steps: [Step]) -> Bool {
+  now = replay.after(start_mode, steps)
+  fates.size == now.chains.size and every id, fate in fates { is_fate_of(fate, id, steps, now.ids) }
 }
 
 spec fn is_fate_of(fate: Fate, id: Size, steps: [Step], waiting: [Size]) -> Bool {

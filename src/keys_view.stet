@@ -26,7 +26,7 @@ pub fn show(edit app: App) {
 }
 
 fn cell(app: App, id: Size, column: Size) -> Caption {
-  played = app.history
+  played = app.player.history
   fate = app.fates[id]
   adder = played.steps[fate.added_by]
   match column {

@@ -87,7 +87,7 @@ fn Model.settle(edit self, tick: Int, is_late: Bool, edit log: Deque<Text>) {
 fn check_against_model(rules: [Rule], moves: [Move]) {
   loaded = editor_with(rules)
   lines = moves.map(move => "press {move.letter.name};wait {move.pause * 100}ms").join(";")
-  played = player.play(loaded.keymap, loaded.timeout, sequence_of(lines))
+  played = player.play(loaded.keymap, loaded.timeout, sequence_of(lines)).history
 
   var log = Deque<Text>()
   for step in played.steps {

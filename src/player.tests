@@ -3,7 +3,7 @@ import ./keys
 
 fn played_with(bindings: Str, lines: Str, timeout_ms: Int = 500) -> History {
   loaded = editor_of(bindings, timeout_ms)
-  play(loaded.keymap, loaded.timeout, sequence_of(lines))
+  play(loaded.keymap, loaded.timeout, sequence_of(lines)).history
 }
 
 // Says who took which keys and when, and which are left.
@@ -184,7 +184,7 @@ test "looking back at any step, each key so far is taken or waiting, once" (
     "press {word.letters()};wait {if pauses { 500 } else { 0 }}ms"
   })
 
-  played = play(loaded.keymap, loaded.timeout, sequence_of(lines.join(";")))
+  played = play(loaded.keymap, loaded.timeout, sequence_of(lines.join(";"))).history
   var added = List<Size>(), taken = List<Size>()
   for index, step in played.steps {
     expect played.waiting_after(index).first_items(step.taken.size) == step.taken

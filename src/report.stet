@@ -130,7 +130,7 @@ pub proof fn demonstration_shows_it(keymap: Keymap, timeout: Timeout, finding: F
 
   claim if finding.demonstration(timeout) returns sequence {
     if player.play(keymap, timeout, sequence) returns played {
-      first_taker(played.steps) is some(step) and shows(step, finding, timeout)
+      first_taker(played.history.steps) is some(step) and shows(step, finding, timeout)
     }
   }
 
@@ -138,7 +138,7 @@ pub proof fn demonstration_shows_it(keymap: Keymap, timeout: Timeout, finding: F
     if player.play(keymap, timeout, sequence) returns played {
       typed = finding.binding.keys
       presses_at_once(sequence.inputs, typed, typed.size)
-      first_taker_so_far(keymap, timeout, finding, played.steps)
+      first_taker_so_far(keymap, timeout, finding, played.history.steps)
     }
   }
 }
@@ -154,11 +154,11 @@ pub proof fn hidden_never_runs(
   require findings(keymap).has(finding) and finding.trouble is :hidden
 
   claim if player.play(keymap, timeout, sequence) returns played {
-    every step in played.steps { not is_by(step, finding.binding) }
+    every step in played.history.steps { not is_by(step, finding.binding) }
   }
 
   if player.play(keymap, timeout, sequence) returns played {
-    hidden_is_never_allowed(keymap, timeout, finding, played.start_mode, played.steps)
+    hidden_is_never_allowed(keymap, timeout, finding, sequence.start_mode, played.history.steps)
   }
 }
 

@@ -74,7 +74,8 @@ test "a demonstration is the binding's keys and then a pause" {
 test "each demonstration shows what the report says" (rules: List<Rule>) {
   loaded = editor_with(without_repeats(rules))
   for finding in findings(loaded.keymap) {
-    played = player.play(loaded.keymap, loaded.timeout, finding.demonstration(loaded.timeout))
+    played =
+      player.play(loaded.keymap, loaded.timeout, finding.demonstration(loaded.timeout)).history
     first = played.steps.first_where(step => not step.taken.is_empty()) else panic("nothing ran")
     match finding.trouble {
       :hidden => {

@@ -12,7 +12,11 @@ pub fn show(edit app: App) {
   ui.panel("Who took the keys so far", () => tape(app))
   ui.row(height: :fill, () => {
     ui.panel(app.origin.title, width: :fill, () => step_list(edit app))
-    ui.panel("Step {app.steps_done} of {app.history.steps.size}", width: :fill, () => details(app))
+    ui.panel(
+      "Step {app.steps_done} of {app.player.history.steps.size}",
+      width: :fill,
+      () => details(app),
+    )
   })
 }
 
@@ -23,7 +27,7 @@ data Group { keys: Run, taker: Run }
 fn tape(app: App) {
   ui.canvas(height: :fixed(2), (edit frame) => {
     var groups = List<Group>(), room = frame.columns + group_gap
-    waiting = captions.keys_of(app.history, app.history.waiting_after(app.steps_done))
+    waiting = captions.keys_of(app.player.history, app.player.history.waiting_after(app.steps_done))
     if not waiting.is_empty() {
       style = captions.waiting_style
       groups.push(Group {
@@ -34,8 +38,8 @@ fn tape(app: App) {
       room -= groups[0].width()
     }
 
-    for step in reverse app.history.steps[..app.steps_done] {
-      group = group_for(app.history, step) else continue
+    for step in reverse app.player.history.steps[..app.steps_done] {
+      group = group_for(app.player.history, step) else continue
       room -= group.width()
       if room < 0 and not groups.is_empty() { break }
       groups.push(group)
@@ -68,7 +72,7 @@ fn group_for(played: History, step: Step) -> Group? {
 
 // The first row stands for the start, before any step.
 fn step_list(edit app: App) {
-  played = app.history
+  played = app.player.history
   time_width = captions.time(played.steps.last()?.time else 0ms).size
   selected = ui.list("steps", played.steps.size + 1, app.steps_done, row => {
     time = if row == 0 { 0ms } else { played.steps[row - 1].time }
@@ -88,9 +92,9 @@ fn step_list(edit app: App) {
 }
 
 fn details(app: App) {
-  waiting = captions.keys_of(app.history, app.history.waiting_after(app.steps_done))
+  waiting = captions.keys_of(app.player.history, app.player.history.waiting_after(app.steps_done))
   var lines: List<Caption> = [
-    [muted("Mode    "), strong(app.history.mode_after(app.steps_done))],
+    [muted("Mode    "), strong(app.player.history.mode_after(app.steps_done))],
     [
       muted("Waiting "),
       if waiting.is_empty() {
@@ -106,7 +110,13 @@ fn details(app: App) {
     lines.push([muted(hint(app))])
   } else {
     lines.append(
-      explain.step(app.history, app.steps_done - 1, app.keymap, app.findings, app.editor.timeout)
+      explain.step(
+        app.player.history,
+        app.steps_done - 1,
+        app.player.keymap,
+        app.findings,
+        app.editor.timeout,
+      )
     )
   }
 
@@ -118,6 +128,6 @@ fn details(app: App) {
 
 fn hint(app: App) -> Str {
   if app.is_typing { return "Type some keys." }
-  if app.history.steps.is_empty() { return "There are no keys yet. Press t to type some." }
+  if app.player.history.steps.is_empty() { return "There are no keys yet. Press t to type some." }
   "Press ↓ to take a step. If a step's details don't fit here, press Tab to scroll them."
 }

@@ -20,8 +20,8 @@ pub fn show(edit app: App) {
   })
 
   // Each key changes the timer's name, which starts it again.
-  is_holding = not app.history.waiting.is_empty()
-  if is_holding and ui.after("timeout {app.history.steps.size}", app.editor.timeout) {
+  is_holding = not app.player.history.waiting.is_empty()
+  if is_holding and ui.after("timeout {app.player.history.steps.size}", app.editor.timeout) {
     app.record_pause(ui.elapsed())
   }
 

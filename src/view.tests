@@ -279,7 +279,8 @@ test "what's typed plays as a file with the same timing would, whichever plugins
   var from_file = App.new(loaded, sequence_of(lines.join(";")))
   for plugin in [switched_before, switched_after] { from_file.toggle_layer(Int(plugin)) }
 
-  expect from_keyboard.history.steps == from_file.history.steps
+  expect from_keyboard.player.history.steps == from_file.player.history.steps
+  expect from_keyboard.fates == from_file.fates
 }
 
 test "the start says what to do next" {
