@@ -72,6 +72,9 @@ class Program:
         while select.select([self.terminal], [], [], seconds)[0]:
             self.output += os.read(self.terminal, 1 << 16)
 
+    def step_count(self):
+        return int(re.search(r"Step \d+ of (\d+)", self.screen())[1])
+
     def processor_time(self):
         """Other load doesn't count."""
         clock = (~self.process.pid << 3) | 2  # Linux's id for the process's CPU clock.
@@ -83,12 +86,13 @@ class Program:
         self.expect(keys, text)
         return self.processor_time() - before
 
-    def last_steps_after(self, first, pause, second, text, count):
-        """Types two keys, and waits for the text. Returns the last steps' times and words."""
+    def last_steps_after(self, first, pause, second, added, count):
+        """Types keys that should add this many steps. Returns the last steps' times and words."""
+        total = self.step_count() + added
         os.write(self.terminal, first.encode())
         time.sleep(pause)
-        self.expect(second, text)
-        self.settle(0.5)
+        self.expect(second, f"Step {total} of {total}")
+        self.settle(0.1)
         steps = re.findall(r"^│ *(\d+)ms +(.*?) *[┃│]", self.screen(), re.MULTILINE)[-count:]
         return [int(ms) for ms, _ in steps], [words for _, words in steps]
 
@@ -168,14 +172,19 @@ def typing_after_long_remappings():
     with Program("feeding.keys", columns=80, rows=24) as program:
         program.expect("", "Press t")
         program.expect("t" + "x" * 30, "Step 30060 of 30060")
+        program.settle(0.1)
 
-        times, steps = program.last_steps_after("g", 0.1, "c", "press c", count=4)
+        times, steps = program.last_steps_after("g", 0.1, "c", added=4, count=4)
         assert steps == ["press g", "hold", "press c", "gc → git"], program.screen()
         assert times[2] - times[0] < 200, program.screen()
 
-        times, steps = program.last_steps_after("g", 0.7, "c", "c → text", count=6)
+        times, steps = program.last_steps_after("g", 0.7, "c", added=6, count=6)
         assert steps == ["press g", "hold", "timeout", "g → text", "press c", "c → text"], steps
         assert times[2] - times[0] == 500, program.screen()
+
+        # Nor do they if the screen has had no time to settle.
+        times, steps = program.last_steps_after("x" * 30 + "g", 0.1, "c", added=30064, count=4)
+        assert steps == ["press g", "hold", "press c", "gc → git"], program.screen()
 
 
 def work_on_each_screen(count):
@@ -184,8 +193,7 @@ def work_on_each_screen(count):
     pathlib.Path("crowded.seq").write_text("press <Space>\nwait 500ms\npress <Space>aaaa!")
     with Program("crowded.keys", "--sequence", "crowded.seq") as program:
         program.expect("", "Step 0 of")
-        steps = int(re.search(r"Step 0 of (\d+)", program.screen())[1])
-        tour = [(DOWN, f"Step {step} of") for step in range(1, steps + 1)]
+        tour = [(DOWN, f"Step {step} of") for step in range(1, program.step_count() + 1)]
         tour += [(RIGHT, "Came from"), (RIGHT, "hidden by"), (RIGHT, "[x] upper")]
         tour += [("t", "Type some keys"), (" ", "press <Space>")]
         return {text: program.work_for(keys, text) for keys, text in tour}
