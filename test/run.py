@@ -206,6 +206,29 @@ def scaling():
     assert not slow, f"seconds with 500 bindings and with 8,000: {slow}"
 
 
+def work_on_fed_keys(count):
+    """Returns the work that a burst of long remappings takes, for each thing that they can feed."""
+    write_crowded(count)
+    lines = ["plugin lower", "bind normal r run command", "bind normal m feed z"]
+    lines += [f"bind normal {key.upper()} feed {key * 500}" for key in "zrm"]
+    pathlib.Path("fed.keys").write_text("\n".join(lines))
+    with Program("crowded.keys", "fed.keys") as program:
+        program.expect("", "Press t")
+        program.expect("t", "Type some keys")
+        work, total = {}, 0
+        for key, steps in [("Z", 502), ("R", 502), ("M", 1002)]:
+            total += 30 * steps
+            work[key] = program.work_for(key * 30, f"Step {total} of")
+        return work
+
+
+def long_remappings():
+    """A fed key takes no more work for there being 16 times the bindings on other keys."""
+    few, many = work_on_fed_keys(500), work_on_fed_keys(8000)
+    slow = {key: (few[key], many[key]) for key in few if many[key] > 2 * few[key] + 0.03}
+    assert not slow, f"seconds with 500 bindings and with 8,000: {slow}"
+
+
 def work_on_each_key(count):
     """Returns the work that each kind of key takes, on each page, after many keys were typed."""
     lines = ["layers core", "modes normal", "timeout 200ms", "plugin core"]
@@ -243,4 +266,5 @@ large()
 scaling()
 quick_typing()
 typing_after_long_remappings()
+long_remappings()
 long_typing()
