@@ -126,6 +126,8 @@ Only tested:
   keyboard does. That includes timing the keys that you type with `t`.
 - Speed. The program is run on 5,000 bindings and 20,000 keys, which take about a second to load.
   A key that you type with `t` takes no more work after half a million steps than after a thousand.
+  A key is timed when it's read, so one that arrives while another is being played is timed late.
+  Playing 1,000 fed keys takes about 3ms, or 80ms if 5,000 bindings begin with each of them.
 
 Indexes and ranges outside the player are checked at run time, where they aren't proved. If such a
 check fails, the program ends.

@@ -41,7 +41,8 @@ pub type App {
   pub selected_layer: Size = 0,
 }
   // What's shown is never stale, and comes from the files' bindings and timeout.
-  claim @player.keymap == @editor.keymap.without(@layers_off) and @player.timeout == @editor.timeout
+  claim identical(@player.keymap, @editor.keymap.without(@layers_off))
+  claim @player.timeout == @editor.timeout
   claim @findings == report.findings(@player.keymap)
   claim @player.is_repeatable()
   claim are_fates(@fates, @player.history.start_mode, @player.history.steps)

@@ -65,6 +65,8 @@ fn section(title: Str, lines: [Caption]) -> List<Caption> {
 // A hidden binding is set apart, since it never had a chance. This runs between keys that are being
 // timed, so it takes those from the report, and doesn't search the keymap for each one.
 fn contenders(title: Str, bindings: [Binding], findings: [Finding]) -> List<Caption> {
+  if bindings.is_empty() { return [] }
+
   var hiders = Map<Binding, Binding>()
   for found in findings {
     if found.trouble is :hidden { hiders[found.binding] = found.culprit }

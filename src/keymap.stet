@@ -16,12 +16,30 @@ pub data Binding {
   source: Text,  // The file and line that it came from.
 }
 
-pub type Keymap { pub readonly bindings: List<Binding> = [] }
+// One typed key can lead to 1,000 lookups while the next is being timed, so a lookup mustn't visit
+// every binding.
+pub type Keymap {
+  pub readonly bindings: List<Binding> = [],
+  pub readonly longest_shortcut: Size = 0,
+  by_first_key: Map<Keystroke, List<Binding>> = Map(),
+}
   // There's never a tie for the order of the files to break.
   claim every a in @bindings {
     every b in @bindings {
       if a.layer == b.layer and a.mode == b.mode and a.keys == b.keys { a == b }
     }
+  }
+
+  claim every binding in @bindings { binding.keys.size <= @longest_shortcut }
+  claim @longest_shortcut == 0
+    or any binding in @bindings { binding.keys.size == @longest_shortcut }
+
+  claim every binding in @bindings {
+    @by_first_key.get(binding.keys[0]) is some(group) and group.has(binding)
+  }
+
+  claim every _, group in @by_first_key {
+    every binding in group { @bindings.has(binding) }
   }
 
 pub data AlreadyBound { source: Text }
@@ -39,6 +57,8 @@ pub fn Keymap.add(edit self, take binding: Binding) {
     }
   }
 
+  @longest_shortcut = max(@longest_shortcut, binding.keys.size)
+  @by_first_key.get_or_insert(binding.keys[0], []).push(binding)
   @bindings.push(binding)
 }
 
@@ -48,14 +68,23 @@ pub fn Keymap.without(self, layers: Set<Size>) -> Keymap {
     result.bindings.has(binding) == (@bindings.has(binding) and not layers.has(binding.layer))
   }
 
-  Keymap { bindings: @bindings.filter(binding => not layers.has(binding.layer)) }
+  bindings = @bindings.filter(binding => not layers.has(binding.layer))
+  Keymap {
+    longest_shortcut: bindings.map(binding => binding.keys.size).max() else 0,
+    by_first_key: bindings.group_by(binding => binding.keys[0]),
+    bindings,
+  }
 }
 
-pub fn Keymap.longest_shortcut(self) -> Size {
-  claim every binding in @bindings { binding.keys.size <= result }
-  claim result == 0 or any binding in @bindings { binding.keys.size == result }
+// Returns all the bindings that could match these keys, or begin with them.
+fn Keymap.candidates(self, keys: [Keystroke]) -> [Binding] {
+  claim every binding in result { @bindings.has(binding) }
+  claim every binding in @bindings {
+    if keys.is_empty() or binding.keys[0] == keys[0] { result.has(binding) }
+  }
 
-  @bindings.map(binding => binding.keys.size).max() else 0
+  first = keys.first() else return @bindings
+  @by_first_key.get(first) else []
 }
 
 fn begins_with(keys: [Keystroke], start: [Keystroke]) -> Bool {
@@ -118,7 +147,17 @@ pub fn Keymap.winner(self, mode: Str, keys: [Keystroke]) -> Binding? {
   claim if result is some(won) { @is_winner(won, mode, keys) }
 
   var best: Binding? = none
-  for binding in @bindings {
+  candidates = @candidates(keys)
+  prove every binding in @bindings {
+    if is_typed(binding, mode, keys) { candidates.has(binding) }
+  }
+
+  for done, binding in candidates {
+    invariant if best is some(leader) { @bindings.has(leader) and is_typed(leader, mode, keys) }
+    invariant every other in candidates[..done] {
+      if is_typed(other, mode, keys) { best is some(leader) and not other.outranks(leader) }
+    }
+
     if not binding.matches(mode, keys) { continue }
     if best is some(leader) and not binding.outranks(leader) { continue }
     best = binding
@@ -137,7 +176,7 @@ pub fn Keymap.choose(self, mode: Str, keys: [Keystroke], can_hold: Bool) -> Choi
   }
 
   best = @winner(mode, keys)
-  is_open = can_hold and @bindings.any(longer => {
+  is_open = can_hold and @candidates(keys).any(longer => {
     longer.extends(mode, keys) and if best is some(leader) { longer.outranks(leader) } else { true }
   })
 

@@ -51,12 +51,14 @@ fn Player.new(keymap: Keymap, timeout: Timeout, start_mode: Str) -> Player {
 pub fn play(keymap: Keymap, timeout: Timeout, sequence: Sequence) -> Player {
   claim terminates
   claim never panics
-  claim result.keymap == keymap and result.timeout == timeout and result.sequence == sequence
+  claim identical(result.keymap, keymap)
+    and result.timeout == timeout
+    and result.sequence == sequence
   claim result.is_repeatable()
 
   var player = Player.new(keymap, timeout, sequence.start_mode)
   for done, input in sequence.inputs {
-    invariant player.keymap == keymap and player.timeout == timeout
+    invariant identical(player.keymap, keymap) and player.timeout == timeout
     invariant player.sequence.start_mode == sequence.start_mode
     invariant player.sequence.inputs == sequence.inputs[..done]
     invariant player.is_repeatable()
@@ -71,7 +73,7 @@ pub fn play(keymap: Keymap, timeout: Timeout, sequence: Sequence) -> Player {
 pub fn Player.add(edit self, input: Input) {
   claim terminates
   claim never panics
-  claim @keymap == old @keymap and @timeout == old @timeout
+  claim identical(@keymap, old @keymap) and @timeout == old @timeout
   claim @sequence.start_mode == old @sequence.start_mode
   claim @sequence.inputs == old @sequence.inputs + [input]
   claim (old @history.steps).is_prefix_of(@history.steps)
@@ -97,12 +99,13 @@ pub fn Player.add(edit self, input: Input) {
 pub proof fn typing_matches_a_file(typed: Player) {
   require typed.is_repeatable()
 
-  claim play(typed.keymap, typed.timeout, typed.sequence) == typed
+  claim play(typed.keymap, typed.timeout, typed.sequence).history == typed.history
 }
 
 // Whether starting again, and adding the same inputs, would give this very player.
 pub spec fn Player.is_repeatable(self) -> Bool {
-  in_turn(@keymap, @timeout, @sequence.start_mode, @sequence.inputs) == self
+  in_turn(@keymap, @timeout, @sequence.start_mode, @sequence.inputs) is some(again)
+    and identical(again, self)
 }
 
 spec fn in_turn(keymap: Keymap, timeout: Timeout, start_mode: Str, inputs: [Input]) -> Player? {
@@ -163,7 +166,7 @@ fn resolve(
         total = fed.size + if played.has_typed_in(binding.keys.size) { 0 } else { fed_count }
         prove total == played.now().fed_before(binding) + fed.size
         behind = waiting[binding.keys.size..]
-        if expansion.admit(binding, total, behind, keymap.longest_shortcut()) is some(reason) {
+        if expansion.admit(binding, total, behind, keymap.longest_shortcut) is some(reason) {
           played.stop(time, binding, reason)
         } else {
           played.fire(time, binding)
