@@ -302,3 +302,45 @@ test "no keys or clicks at any size make the screen panic" (
     _ = render(edit session, edit app)
   }
 }
+
+// Loads a whole file, in which a semicolon ends a line.
+fn app_from(file: Str, lines: Str = "") -> App {
+  loaded = editor.load([source.File { name: "test.keys", text: file.replace(";", "\n") }])
+  App.new(loaded, sequence_of(lines))
+}
+
+// Returns the screen after these keys are typed, just as it's drawn.
+fn drawn(start: App, typed: Str, size: (Int, Int) = (80, 24)) -> Text {
+  var app = copy start, session = ui.Session.new(size)
+  session.send_keys(typed)
+  render(edit session, edit app).text()
+}
+
+test "every page says that the sixth of eight plugins is off" {
+  app = app_from(
+    "layers vim-surround vim-commentary vim-fugitive telescope which-key git-hunks quick-comment"
+      + " editor;modes normal;timeout 500ms;plugin git-hunks;bind normal gc run git.commit;"
+      + "plugin quick-comment;bind normal gcc run comment.line"
+  )
+
+  page = right.repeat(each(0..4))
+  expect drawn(app, "6" + page).contains("1 plugin off: git-hunks")
+  expect drawn(app, "66" + page) == drawn(app, page) and not drawn(app, page).contains(" off")
+
+  report = drawn(app, "6" + right + right)
+  expect report.contains("Among the plugins that are on, none") and not report.contains("gcc")
+  expect drawn(app, "66" + right + right).contains("quick-comment gcc")
+}
+
+test "every page counts five long-named plugins that are off, and so does typing" {
+  names = "abcdefghijkl".char_list().map(letter => "{letter}".repeat(25))
+  app = app_from("layers {names.join(" ")};modes normal;timeout 500ms")
+  switch_off = right.repeat(3) + end + " {up}".repeat(5)
+  screen = drawn(app, switch_off + each("", left, left + left, left.repeat(3), "t", "tz"))
+  expect screen.contains("5 plugins off: {names[7]}, {names[8]}, jjj") and screen.contains("j…")
+}
+
+test "with every plugin on, an empty report speaks for them all" {
+  app = app_from("layers a b;modes normal;timeout 500ms")
+  expect drawn(app, right + right).contains("No plugin gets in the way of another's bindings.")
+}
