@@ -344,3 +344,32 @@ test "with every plugin on, an empty report speaks for them all" {
   app = app_from("layers a b;modes normal;timeout 500ms")
   expect drawn(app, right + right).contains("No plugin gets in the way of another's bindings.")
 }
+
+type NameSize = Int where 1 <= it <= 40
+type ScreenWidth = Int where 6 <= it <= 100
+type ScreenHeight = Int where 1 <= it <= 24
+
+test "whatever is pressed, at any size, no page is shown without the count of plugins that are off" (
+  name_size: NameSize,
+  size: (ScreenWidth, ScreenHeight),
+  switched: List<u8>,
+  choices: List<u8>,
+) {
+  names = "abcdefghijkl".char_list().map(letter => "{letter}".repeat(name_size))
+  binds = names.map(name => "plugin {name};bind normal x run cut").join(";")
+  var app = app_from("layers {names.join(" ")};modes normal;timeout 500ms;{binds}", "press x")
+  for layer in switched.first_items(12) { app.toggle_layer(layer % names.size) }
+
+  var session = ui.Session.new((size.0, size.1))
+  for choice in choices.first_items(8) + [0] {
+    screen = render(edit session, edit app).text()
+    count = app.layers_off.size
+    signs = ["{count} off", "{count.with_noun("plugin", "plugins")} off"]
+    has_sign = screen.lines().any(line => signs.any(sign => line.trim().starts_with(sign)))
+    if count == 0 { expect not screen.contains(" off") }
+    if count > 0 and screen.contains("╭") { expect has_sign }
+
+    events = session.active_events()
+    session.send_event(events[choice % events.size])
+  }
+}
