@@ -1,9 +1,6 @@
 # Notes
 
 ## Open questions
-- **Should a plugin that's off be flagged on every page?** The line of layers is cut at the screen's
-  edge, which at 80 columns is after about five plugins. So the report can say "0 hidden" with no
-  sign, outside the Plugins page, that the sixth is off.
 - **Should a `#` after the names in `layers` or `modes` be refused?** It's read as one more name, and
   so are the words after it.
 
@@ -19,6 +16,7 @@
 6. What the screen shows goes by the timeout in the files, and by just the plugins that are on.
 7. What I type plays just as a file with the same keys and timing would, however much I typed
    before. What I typed earlier doesn't change a key's recorded time, or slow the answer to it.
+8. No page shows me an answer with a plugin off without telling me that one is off.
 
 ## Other rules
 - A higher layer's short shortcut beats a lower layer's longer one, at once.

@@ -31,6 +31,9 @@ press 1 to switch git-hunks off, and ↓ twice to see `gcc` work.
 | Esc | Goes back to the sequence from the file |
 | q, Ctrl-C | Quits |
 
+While any plugin is off, a line above every page says how many are, and names those that fit. An
+empty report then says that it speaks only of the plugins that are on.
+
 ## Files of bindings
 Give any number, in any order. Between them they need one each of `layers`, `modes` and `timeout`.
 

@@ -18,7 +18,13 @@ pub fn show(edit app: App) {
   hidden = app.findings.count(finding => finding.trouble is :hidden)
   ui.panel("{hidden} hidden, {app.findings.size - hidden} delayed", height: :fill, () => {
     if app.findings.is_empty() {
-      return ui.text("No plugin gets in the way of another's bindings.")
+      who = if app.layers_off.is_empty() {
+        "No plugin"
+      } else {
+        "Among the plugins that are on, none"
+      }
+
+      return ui.text("{who} gets in the way of another's bindings.")
     }
 
     selected = ui.table_list(

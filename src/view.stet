@@ -1,5 +1,6 @@
 // What the screen shows, and what each key does.
 import extra/term_ui as ui
+import extra/tui
 import ./app { App, Page }
 import ./captions { Caption, muted, strong }
 import ./keys_view
@@ -13,6 +14,7 @@ import ./typing
 pub fn show(edit app: App) {
   title_bar(edit app)
   layer_order(app)
+  if not app.layers_off.is_empty() { plugins_off(app) }
   match app.page {
     :steps => steps_view.show(edit app)
     :keys => keys_view.show(edit app)
@@ -69,4 +71,15 @@ fn layer_order(app: App) {
   }
 
   ui.styled_text(line, wraps: false)
+}
+
+// The line of layers may be cut before a plugin that's off, so this has a line of its own.
+fn plugins_off(app: App) {
+  count = app.layers_off.size
+  names = app.layers_off.keys().sorted().map(layer => app.editor.layers[layer]).join(", ")
+  lead = " {count.with_noun("plugin", "plugins")} off: "
+  ui.canvas(height: :fixed(1), (edit frame) => {
+    sign = if lead.size < frame.columns { lead + names } else { "{count} off" }
+    frame.put(0, 0, tui.truncate(sign, frame.columns), captions.waiting_style)
+  })
 }
