@@ -373,3 +373,42 @@ test "whatever is pressed, at any size, no page is shown without the count of pl
     session.send_event(events[choice % events.size])
   }
 }
+
+const treesitter = "layers nvim-treesitter-textobjects nvim-treesitter-refactor;"
+  + "modes normal operator-pending operator-visual;timeout 500ms;"
+  + "plugin nvim-treesitter-textobjects;"
+  + "bind operator-pending <Space><C-w> run select;bind operator-visual <Space><C-w> run select;"
+  + "plugin nvim-treesitter-refactor;"
+  + "bind operator-pending <Space><C-w>h run left;bind operator-visual <Space><C-w>h run left;"
+  + "bind operator-pending <Space><C-w>l run right;bind normal <C-S-PageDown> run refactor.next"
+
+// Returns the words of each row that has this text, in the screen's leftmost panel.
+fn rows_with(screen: Str, text: Str) -> List<List<Text>> {
+  screen.lines()
+    .filter_map(line => line.replace("┃", "").split_text("│").get(1).map(row => "{row}"))
+    .filter(row => row.contains(text))
+    .map(row => row.words().map(word => "{word}"))
+}
+
+test "the report keeps modes and keys whole, and shortens long plugins' names" {
+  rows = rows_with(drawn(app_from(treesitter), right + right), "hidden by")
+  expect rows.map(row => "{row[0]} {row[2]} {row[6]}") == [
+    "operator-pending <Space><C-w>h <Space><C-w>",
+    "operator-pending <Space><C-w>l <Space><C-w>",
+    "operator-visual <Space><C-w>h <Space><C-w>",
+  ]
+
+  expect rows.all(row => [row[1], row[5]].all(name => {
+    name.starts_with("nvim-tr") and name.ends_with("…")
+  }))
+}
+
+test "the Keys page and the steps show a long key whole" {
+  app = app_from(treesitter, "press <C-S-PageDown>")
+  expect rows_with(drawn(app, right), "typed").map(row => row.join(" "))
+    == ["0ms <C-S-PageDown> typed nvim-treesitter-r… <C-S-PageDown> runs refactor.next"]
+
+  feeding = app_from("{treesitter};bind normal x feed <C-S-PageDown>", "press x")
+  expect rows_with(drawn(feeding, ""), "→").map(row => row.join(" "))
+    == ["0ms x → nvim-tree… ↻ <C-S-PageDown>", "0ms <C-S-PageDown> → nvim-treesitt…"]
+}
