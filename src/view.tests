@@ -412,3 +412,59 @@ test "the Keys page and the steps show a long key whole" {
   expect rows_with(drawn(feeding, ""), "→").map(row => row.join(" "))
     == ["0ms x → nvim-tree… ↻ <C-S-PageDown>", "0ms <C-S-PageDown> → nvim-treesitt…"]
 }
+
+// `whole` is the row with nothing cut or padded. A word that begins with P or Q is a plugin's name,
+// and a last word that begins with F is what a binding feeds or runs.
+fn check_row(shown: [Text], whole: Str, room: Int) {
+  words = whole.words().list()
+  expect shown.size == words.size
+
+  (excess, last) = (whole.char_count() - room, words[words.size - 1])
+  spare_in_names = words.sum(word => if word[0] is 'P' | 'Q' { max(word.size - 8, 0) } else { 0 })
+  spare_in_action = if last[0] == 'F' { last.size - 1 } else { 0 }
+
+  for i, word in words {
+    is_whole = shown[i] == word
+    expect is_whole or (shown[i].strip_suffix("…") is some(start) and word.starts_with(start))
+    match word[0] {
+      'P' | 'Q' => {
+        expect is_whole or (excess > 0 and shown[i].char_count() >= 8)
+        if excess >= spare_in_names { expect shown[i].char_count() <= 8 }
+      }
+      'F' if i == words.size - 1 => expect is_whole or excess > spare_in_names
+      else => expect is_whole or excess > spare_in_names + spare_in_action
+    }
+  }
+}
+
+type WordSize = Int where 1 <= it <= 30
+type WideScreen = Int where 80 <= it <= 130
+
+test "a row is cut only if it's too long, first in plugins' names, and last in keys and modes" (
+  names: (WordSize, WordSize),
+  sizes: (WordSize, WordSize, WordSize, WordSize),
+  columns: WideScreen,
+) {
+  (upper, lower) = ("P".repeat(names.0), "Q".repeat(names.1))
+  (mode, short, fed) = ("m".repeat(sizes.0), "k".repeat(sizes.1), "F".repeat(sizes.2))
+  long = short + "j".repeat(sizes.3)
+  app = app_from(
+    "layers {upper} {lower};modes normal {mode};timeout 500ms;"
+      + "plugin {upper};bind {mode} {short} run a;bind normal {short} feed {fed};"
+      + "plugin {lower};bind {mode} {long} run b;bind normal {fed} run FFFFFFFFFF",
+    "press {short}",
+  )
+
+  // A panel's border and a list's scroll bar take three columns.
+  report = drawn(app, right + right, (columns, 24))
+  whole = "{mode} {lower} {long} hidden by {upper} {short}"
+  check_row(rows_with(report, "hidden by")[0], whole, columns - 3)
+
+  feeding = rows_with(drawn(app, right, (columns, 8)), "typed")[0]
+  check_row(feeding, "0ms k typed {upper} {short} feeds {fed}", columns - 3)
+  running = rows_with(drawn(app, right + end, (columns, 8)), "↻")[0]
+  check_row(running, "0ms F ↻ {upper} {lower} {fed} runs FFFFFFFFFF", columns - 3)
+
+  steps = drawn(app, end, (columns / 2 * 2, 12))
+  check_row(rows_with(steps, "→")[0], "0ms   {short} → {upper} ↻ {fed}", columns / 2 - 3)
+}
