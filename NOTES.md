@@ -39,6 +39,9 @@
   that's in `layers` needn't be loaded.
 - Switching a plugin replays the whole sequence, even a typed one, and goes back to the first row
   of the Keys and Report pages.
+- A row of the Report, the Keys page or the steps is cut only if it's too long by itself. It gives up
+  its padding first, then plugins' names down to eight columns, then what a binding feeds or runs,
+  and last its keys and modes. Each cut is marked with `…`.
 - A mistake in a file is reported with its line, and the program exits with 1.
 - A comment takes a whole line, since # is also a key. Times are whole milliseconds.
 - Names of keys ignore case, and so does a letter with Ctrl. `<S-a>` is `A`, in any alphabet.

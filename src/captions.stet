@@ -3,6 +3,7 @@ import extra/tui { Color, Run, Style }
 import ./history { History, Step }
 import ./keymap { Binding }
 import ./keys
+import ./rows { Cell, Piece, wording }
 
 pub type Caption = List<Run>
 
@@ -27,38 +28,54 @@ pub fn keys_of(played: History, ids: [Size]) -> Text { keys.written(played.keys(
 
 pub fn time(elapsed: Duration) -> Text { "{elapsed.ms()}ms" }
 
-pub fn headline(played: History, step: Step) -> Caption {
-  taken = keys_of(played, step.taken)
+pub fn keys_piece(run: Run) -> Piece { Piece { run, kind: :keys } }
+
+pub fn owner_piece(binding: Binding) -> Piece { Piece { run: owner(binding), kind: :plugin } }
+
+fn action_piece(text: Str) -> Piece { Piece { run: plain(text), kind: :action } }
+
+pub fn headline(played: History, step: Step) -> Cell {
+  (taken, added) = (keys_of(played, step.taken), keys_of(played, step.added))
+  handover = [wording("  "), keys_piece(plain(taken)), wording(" → ")]
   match step.event {
-    :pressed(_) => [plain("press "), strong(keys_of(played, step.added))]
-    :held => [Run { text: "  hold", style: waiting_style }]
-    :timed_out => [Run { text: "timeout", style: waiting_style }]
-    :passed => [plain("  {taken} → text")]
+    :pressed(_) => [wording("press "), keys_piece(strong(added))]
+    :held => [Piece { run: Run { text: "  hold", style: waiting_style } }]
+    :timed_out => [Piece { run: Run { text: "timeout", style: waiting_style } }]
+    :passed => handover + [wording("text")]
     :fired(binding) if binding.action is :feed(_) => {
-      [plain("  {taken} → "), owner(binding), plain(" ↻ {keys_of(played, step.added)}")]
+      handover + [owner_piece(binding), wording(" ↻ "), action_piece(added)]
     }
-    :fired(binding) => [plain("  {taken} → "), owner(binding)]
+    :fired(binding) => handover + [owner_piece(binding)]
     :stopped(binding, _) => {
       [
-        Run { text: "  stop ", style: alarm_style },
-        plain("{keys.written(binding.keys)} → "),
-        owner(binding),
+        Piece { run: Run { text: "  stop ", style: alarm_style } },
+        keys_piece(plain(keys.written(binding.keys))),
+        wording(" → "),
+        owner_piece(binding),
       ]
     }
   }
 }
 
-pub fn name(binding: Binding) -> Caption {
-  [owner(binding), strong(" {keys.written(binding.keys)}")]
+pub fn name(binding: Binding) -> Cell {
+  [owner_piece(binding), wording(" "), keys_piece(strong(keys.written(binding.keys)))]
 }
 
 // Such as "editor jk feeds <Esc>".
-pub fn summary(binding: Binding) -> Caption { name(binding) + [plain(" {action(binding)}")] }
+pub fn summary(binding: Binding) -> Cell { name(binding) + [wording(" ")] + action(binding) }
 
-pub fn action(binding: Binding) -> Text {
+pub fn action(binding: Binding) -> Cell {
   match binding.action {
-    :run(command, none) => "runs {command}"
-    :run(command, some(mode)) => "runs {command}, then {mode} mode"
-    :feed(fed) => "feeds {keys.written(fed)}"
+    :run(command, none) => [wording("runs "), action_piece(command)]
+    :run(command, some(mode)) => {
+      [
+        wording("runs "),
+        action_piece(command),
+        wording(", then "),
+        keys_piece(plain(mode)),
+        wording(" mode"),
+      ]
+    }
+    :feed(fed) => [wording("feeds "), action_piece(keys.written(fed))]
   }
 }

@@ -6,6 +6,7 @@ import ./history { History, Step }
 import ./keymap { Binding, Keymap }
 import ./keys
 import ./report { Finding }
+import ./rows { whole }
 
 // `findings` is the report on this keymap.
 pub fn step(
@@ -38,7 +39,8 @@ pub fn step(
     }
     :fired(won) => {
       beaten = keymap.bindings.filter(other => other != won and other.matches(mode, waiting))
-      [[owner(won), plain(" takes "), strong(taken), plain(" and {captions.action(won)}.")]]
+      action = whole(captions.action(won))
+      [[owner(won), plain(" takes "), strong(taken), plain(" and ")] + action + [plain(".")]]
         + [[muted(won.source)]]
         + contenders("Lost out", beaten + longer, findings)
         + origin(played, current)
@@ -75,9 +77,9 @@ fn contenders(title: Str, bindings: [Binding], findings: [Finding]) -> List<Capt
   var live = List<Caption>(), hidden = List<Caption>()
   for binding in bindings.sorted_by(binding => binding.listing_order()) {
     if hiders.get(binding) is some(culprit) {
-      hidden.push(captions.name(binding) + [plain(" by ")] + captions.name(culprit))
+      hidden.push(whole(captions.name(binding)) + [plain(" by ")] + whole(captions.name(culprit)))
     } else {
-      live.push(summary(binding))
+      live.push(whole(summary(binding)))
     }
   }
 
@@ -89,5 +91,5 @@ fn origin(played: History, taker: Step) -> List<Caption> {
 }
 
 fn numbered(chain: [Binding]) -> List<Caption> {
-  List.filled_by(chain.size, i => [muted("{i + 1}. ")] + summary(chain[i]))
+  List.filled_by(chain.size, i => [muted("{i + 1}. ")] + whole(summary(chain[i])))
 }

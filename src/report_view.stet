@@ -6,13 +6,7 @@ import ./captions { Caption, muted, plain, strong }
 import ./editor { Timeout }
 import ./keys
 import ./report { Finding }
-
-const columns = [
-  ui.TableColumn { title: "Mode", width: :fixed(8) },
-  ui.TableColumn { title: "Binding" },
-  ui.TableColumn { title: "Is", width: :fixed(10) },
-  ui.TableColumn { title: "" },
-]
+import ./rows { Cell, Column, Piece, whole }
 
 pub fn show(edit app: App) {
   hidden = app.findings.count(finding => finding.trouble is :hidden)
@@ -27,35 +21,50 @@ pub fn show(edit app: App) {
       return ui.text("{who} gets in the way of another's bindings.")
     }
 
-    selected = ui.table_list(
-      "findings",
-      columns,
-      app.findings.size,
-      app.selected_finding,
-      (row, column) => {
-        ui.styled_text(cell(app.findings[row], column), wraps: false)
-      },
-    )
+    ui.with_size((width, _) => {
+      room = width - rows.scroll_bar_width
+      app.selected_finding = rows.table_list(
+        "findings",
+        columns(app.editor.modes, room),
+        room,
+        app.findings.size,
+        app.selected_finding,
+        row => cells(app.findings[row]),
+      )
 
-    app.selected_finding = selected
-    ui.separator()
-    for line in details(app.findings[selected], app.editor.timeout) { ui.styled_text(line) }
-    if ui.is_pressed(:enter, help: "step through it") { app.demonstrate(selected) }
+      ui.separator()
+      for line in details(app.findings[app.selected_finding], app.editor.timeout) {
+        ui.styled_text(line)
+      }
+    })
+
+    if ui.is_pressed(:enter, help: "step through it") { app.demonstrate(app.selected_finding) }
   })
 }
 
-fn cell(finding: Finding, column: Size) -> Caption {
+// The two bindings share the room that the other columns and the gaps leave.
+fn columns(modes: [Text], room: Int) -> List<Column> {
+  mode_width = max(8, modes.map(mode => tui.display_width(mode)).max() else 0)
+  [
+    Column { title: "Mode", width: mode_width },
+    Column { title: "Binding", width: (room - mode_width - 13) / 2 },
+    Column { title: "Is", width: 10 },
+    Column {},
+  ]
+}
+
+fn cells(finding: Finding) -> List<Cell> {
   style = match finding.trouble {
     :hidden => captions.alarm_style
     :delayed => captions.waiting_style
   }
 
-  match column {
-    0 => [plain(finding.binding.mode)]
-    1 => captions.name(finding.binding)
-    2 => [Run { text: "{finding.trouble.name} by", style }]
-    else => captions.name(finding.culprit)
-  }
+  [
+    [captions.keys_piece(plain(finding.binding.mode))],
+    captions.name(finding.binding),
+    [Piece { run: Run { text: "{finding.trouble.name} by", style } }],
+    captions.name(finding.culprit),
+  ]
 }
 
 fn details(finding: Finding, timeout: Timeout) -> List<Caption> {
@@ -70,8 +79,8 @@ fn details(finding: Finding, timeout: Timeout) -> List<Caption> {
 
   [
     [plain(reason)],
-    [plain("  ")] + captions.summary(binding) + [muted("  {binding.source}")],
-    [plain("  ")] + captions.summary(culprit) + [muted("  {culprit.source}")],
+    [plain("  ")] + whole(captions.summary(binding)) + [muted("  {binding.source}")],
+    [plain("  ")] + whole(captions.summary(culprit)) + [muted("  {culprit.source}")],
     [muted("To see it: "), strong(finding.demonstration(timeout).lines().join(", "))],
   ]
 }

@@ -5,13 +5,18 @@ import ./app { App }
 import ./captions { Caption, muted, strong }
 import ./explain
 import ./history { History, Step }
+import ./rows { Cell, Column, Piece }
 
 const group_gap = 2
 
 pub fn show(edit app: App) {
   ui.panel("Who took the keys so far", () => tape(app))
   ui.row(height: :fill, () => {
-    ui.panel(app.origin.title, width: :fill, () => step_list(edit app))
+    ui.panel(
+      app.origin.title,
+      width: :fill,
+      () => ui.with_size((width, _) => step_list(edit app, width - rows.scroll_bar_width)),
+    )
     ui.panel(
       "Step {app.steps_done} of {app.player.history.steps.size}",
       width: :fill,
@@ -71,21 +76,20 @@ fn group_for(played: History, step: Step) -> Group? {
 }
 
 // The first row stands for the start, before any step.
-fn step_list(edit app: App) {
+fn step_list(edit app: App, room: Int) {
   played = app.player.history
   time_width = captions.time(played.steps.last()?.time else 0ms).size
+  columns = [Column { width: time_width, is_right_aligned: true }, Column {}]
   selected = ui.list("steps", played.steps.size + 1, app.steps_done, row => {
     time = if row == 0 { 0ms } else { played.steps[row - 1].time }
-    headline: Caption = if row == 0 {
-      [muted("start")]
+    headline: Cell = if row == 0 {
+      [Piece { run: muted("start") }]
     } else {
       captions.headline(played, played.steps[row - 1])
     }
 
-    ui.styled_text(
-      [muted(captions.time(time).pad_start(time_width) + " ")] + headline,
-      wraps: false,
-    )
+    cells: List<Cell> = [[Piece { run: muted(captions.time(time)) }], headline]
+    ui.styled_text(rows.fit(cells, columns, room), wraps: false)
   })
 
   app.go_to(selected)
