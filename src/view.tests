@@ -468,3 +468,17 @@ test "a row is cut only if it's too long, first in plugins' names, and last in k
   steps = drawn(app, end, (columns / 2 * 2, 12))
   check_row(rows_with(steps, "→")[0], "0ms   {short} → {upper} ↻ {fed}", columns / 2 - 3)
 }
+
+test "the details of two long remappings leave the report's rows in view" {
+  app = app_from(
+    "layers a b;modes normal;timeout 500ms;plugin a;bind normal x feed {"p".repeat(900)};"
+      + "plugin b;bind normal x feed {"q".repeat(900)};bind normal xy run command"
+  )
+
+  screen = drawn(app, right + right)
+  expect rows_with(screen, "hidden by").map(row => row.join(" "))
+    == ["normal b x hidden by a x", "normal b xy hidden by a x"]
+  expect screen.contains("q…") and screen.contains("test.keys:7")
+  expect screen.contains("p…") and screen.contains("test.keys:5")
+  expect screen.contains("To see it: start normal, press x, wait 500ms")
+}
