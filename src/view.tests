@@ -482,3 +482,51 @@ test "the details of two long remappings leave the report's rows in view" {
   expect screen.contains("p…") and screen.contains("test.keys:5")
   expect screen.contains("To see it: start normal, press x, wait 500ms")
 }
+
+type Length = tiny | modest | long | huge
+
+table size_of(length: Length) -> Size {
+  :tiny   => 1
+  :modest => 25
+  :long   => 140
+  :huge   => 1000
+}
+
+type FindingCount = Int where 1 <= it <= 7
+
+test "at 80x24 the report shows five rows, both places and the demonstration, whatever is long" (
+  count: FindingCount,
+  lengths: (Length, Length, Length, Length),
+  is_hidden: Bool,
+  switched: Bool,
+) {
+  (name, folder, own, fed) = lengths
+  (upper, lower) = ("P".repeat(size_of(name)), "Q".repeat(size_of(name)))
+  (word, feed) = ("k".repeat(size_of(own)), "feed {"z".repeat(size_of(fed))}")
+  (upper_end, lower_end) = if is_hidden { ("", "j") } else { ("j", "") }
+  var text = "layers {upper} {lower} spare\nmodes normal\ntimeout 500ms"
+  for number in 0..count {
+    text.add("\nplugin {upper}\nbind normal {number}{word}{upper_end} {feed}")
+    text.add("\nplugin {lower}\nbind normal {number}{word}{lower_end} {feed}")
+  }
+
+  loaded = editor.load([source.File { name: "{"d".repeat(size_of(folder))}/a.keys", text }])
+  typed = if switched { "3" } else { "" }
+  screen = drawn(App.new(loaded, sequence_of("")), typed + right + right)
+  expect rows_with(screen, " by ").size >= min(count, 5)
+
+  unwrapped = screen.replace("│", "").words().list().join("")
+  expect unwrapped.contains("/a.keys:5") and unwrapped.contains("/a.keys:7")
+  expect unwrapped.contains("Toseeit:startnormal,press0k") and unwrapped.contains(",wait500ms")
+}
+
+test "the report's details are whole if there's room for them" {
+  fed = "p".repeat(900)
+  app = app_from(
+    "layers a b;modes normal;timeout 500ms;plugin a;bind normal x feed {fed};"
+      + "plugin b;bind normal x run command"
+  )
+
+  screen = drawn(app, right + right, (80, 40))
+  expect screen.replace("│", "").words().list().join("").contains("feeds{fed}test.keys:5")
+}
