@@ -42,6 +42,9 @@
 - A row of the Report, the Keys page or the steps is cut only if it's too long by itself. It gives up
   its padding first, then plugins' names down to eight columns, then what a binding feeds or runs,
   and last its keys and modes. Each cut is marked with `…`.
+- At 80x24 the Report shows five rows, or all if there are fewer. If the details would crowd those
+  out, each gets one line: long keys lose their end, and a long path its start, so both bindings'
+  files and lines stay in view.
 - A mistake in a file is reported with its line, and the program exits with 1.
 - A comment takes a whole line, since # is also a key. Times are whole milliseconds.
 - Names of keys ignore case, and so does a letter with Ctrl. `<S-a>` is `A`, in any alphabet.

@@ -6,7 +6,9 @@ import ./captions { Caption, muted, plain, strong }
 import ./editor { Timeout }
 import ./keys
 import ./report { Finding }
-import ./rows { Cell, Column, Piece, whole }
+import ./rows { Cell, Column, Piece, whole, wording }
+
+const least_rows = 5
 
 pub fn show(edit app: App) {
   hidden = app.findings.count(finding => finding.trouble is :hidden)
@@ -21,7 +23,7 @@ pub fn show(edit app: App) {
       return ui.text("{who} gets in the way of another's bindings.")
     }
 
-    ui.with_size((width, _) => {
+    ui.with_size((width, height) => {
       room = width - rows.scroll_bar_width
       app.selected_finding = rows.table_list(
         "findings",
@@ -33,9 +35,11 @@ pub fn show(edit app: App) {
       )
 
       ui.separator()
-      for line in details(app.findings[app.selected_finding], app.editor.timeout) {
-        ui.styled_text(line)
-      }
+
+      // The table's header and the separator take a line each.
+      lines_left = height - min(app.findings.size, least_rows) - 2
+      finding = app.findings[app.selected_finding]
+      for line in details(finding, app.editor.timeout, width, lines_left) { ui.styled_text(line) }
     })
 
     if ui.is_pressed(:enter, help: "step through it") { app.demonstrate(app.selected_finding) }
@@ -67,20 +71,70 @@ fn cells(finding: Finding) -> List<Cell> {
   ]
 }
 
-fn details(finding: Finding, timeout: Timeout) -> List<Caption> {
-  (binding, culprit) = (finding.binding, finding.culprit)
-  reason = match finding.trouble {
-    :hidden if culprit.keys == binding.keys =>
-      "It can never run, since a higher layer binds the same keys."
-    :hidden => "It can never run, since a higher layer takes {keys.written(culprit.keys)} first."
-    :delayed =>
-      "It waits up to {captions.time(timeout)}, in case a higher layer's longer shortcut follows."
+// They're whole if that takes no more than `height` lines, and otherwise each part gets one line.
+fn details(finding: Finding, timeout: Timeout, width: Size, height: Int) -> List<Caption> {
+  (why, how) = (reason(finding, timeout), demonstration(finding, timeout))
+  var full: List<Caption> = [whole(why)], cut: List<Caption> = [rows.shorten(why, width)]
+  for binding in [finding.binding, finding.culprit] {
+    summary = [wording("  ")] + captions.summary(binding)
+    full.push(whole(summary) + [muted("  {binding.source}")])
+
+    // The row above may have shortened the plugin's name, so here it counts as much as the keys.
+    with_name = summary.map(piece => if piece.kind is :plugin {
+      captions.keys_piece(piece.run)
+    } else {
+      piece
+    })
+
+    cut.push(rows.shorten(with_name, width))
+    cut.push([muted("    {end_of(binding.source, width - 4)}")])
   }
 
-  [
-    [plain(reason)],
-    [plain("  ")] + whole(captions.summary(binding)) + [muted("  {binding.source}")],
-    [plain("  ")] + whole(captions.summary(culprit)) + [muted("  {culprit.source}")],
-    [muted("To see it: "), strong(finding.demonstration(timeout).lines().join(", "))],
-  ]
+  full.push(whole(how))
+  cut.push(rows.shorten(how, width))
+  if line_count(full, width) <= max(height, line_count(cut, width)) { full } else { cut }
+}
+
+fn reason(finding: Finding, timeout: Timeout) -> Cell {
+  match finding.trouble {
+    :hidden if finding.culprit.keys == finding.binding.keys => [
+      wording("It can never run, since a higher layer binds the same keys."),
+    ]
+    :hidden => [
+      wording("It can never run, since a higher layer takes "),
+      captions.keys_piece(plain(keys.written(finding.culprit.keys))),
+      wording(" first."),
+    ]
+    :delayed => {
+      limit = captions.time(timeout)
+      [wording("It waits up to {limit}, in case a higher layer's longer shortcut follows.")]
+    }
+  }
+}
+
+fn demonstration(finding: Finding, timeout: Timeout) -> Cell {
+  var pieces: Cell = [Piece { run: muted("To see it: ") }]
+  for index, line in finding.demonstration(timeout).lines() {
+    if index > 0 { pieces.push(Piece { run: strong(", ") }) }
+    pieces.push(captions.keys_piece(strong(line)))
+  }
+
+  pieces
+}
+
+fn line_count(lines: [Caption], width: Size) -> Int {
+  lines.sum(line => tui.wrap(line, width).size)
+}
+
+// A long path loses its start, which keeps the file's name and the line's number.
+fn end_of(place: Str, room: Int) -> Text {
+  if tui.display_width(place) <= room { return place }
+
+  var kept = ""
+  for char in reverse place.char_list() {
+    if tui.display_width("…{char}{kept}") > room { break }
+    kept = "{char}{kept}"
+  }
+
+  "…{kept}"
 }

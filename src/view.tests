@@ -530,3 +530,14 @@ test "the report's details are whole if there's room for them" {
   screen = drawn(app, right + right, (80, 40))
   expect screen.replace("│", "").words().list().join("").contains("feeds{fed}test.keys:5")
 }
+
+test "the report keeps five rows as the details grow a line at a time" {
+  fed = "p".repeat(78 * each(1..14))
+  hidden = List.filled_by(6, i => "bind normal x{i} run command").join(";")
+  app = app_from(
+    "layers a b c;modes normal;timeout 500ms;plugin a;bind normal x feed {fed};plugin b;{hidden}"
+  )
+
+  screen = drawn(app, each("", "3") + right + right)
+  expect rows_with(screen, "hidden by").size >= 5 and screen.contains("press x0, wait 500ms")
+}
