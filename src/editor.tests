@@ -118,3 +118,10 @@ test "a mistake in a binding is refused, with its place" {
 test "no text makes loading panic" (text: Text) {
   _ = problem_in([settings, "plugin mine\n{each("", "bind normal ", "bind normal x feed ")}{text}"])
 }
+
+test "a # can still be inside a name, or be a key" {
+  text = "layers c# editor\nmodes normal\ntimeout 500ms\nplugin c#\nbind normal # run search.back"
+  editor = load([File { name: "f", text }])
+  expect editor.layers == ["c#", "editor"]
+  expect editor.keymap.bindings.map(binding => keys.written(binding.keys)) == ["#"]
+}

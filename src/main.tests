@@ -73,3 +73,16 @@ test "a file that's missing is reported" {
   Stdin.after(1s, "q")
   expect main() == 1 and Log.lines.any(line => line.contains("a.keys"))
 }
+
+test "a comment after the layers or the modes is refused" {
+  (text, place) = each(
+    ("layers mine core # highest first\nmodes normal", "a.keys:1"),
+    ("layers mine core\nmodes normal insert #two", "a.keys:2"),
+  )
+
+  Fs.files["a.keys"] = copy "{text}\ntimeout 500ms".bytes
+  Stdin.after(1s, "q")
+  expect main() == 1
+  expect Log.lines
+    == ["keystroke: {place}: a name can't begin with #. A comment takes a whole line"]
+}
