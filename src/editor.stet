@@ -17,6 +17,13 @@ pub type Editor {
     binding.layer < @layers.size and @layers[binding.layer] == binding.plugin
   }
 
+  // No part of a comment is taken for a plugin or a mode.
+  claim has_no_comment(@layers) and has_no_comment(@modes)
+
+spec fn has_no_comment(names: [Text]) -> Bool {
+  every name in names { not name.starts_with("#") }
+}
+
 spec fn are_distinct(names: [Text]) -> Bool {
   every j in 0..names.size {
     every i in 0..j { names[i] != names[j] }
@@ -48,7 +55,9 @@ fn setting(lines: [Line], name: Str) -> Line {
 }
 
 fn names(line: Line) -> Names {
-  claim if succeeds { result == line.words[1..] and are_distinct(result) }
+  claim if succeeds {
+    result == line.words[1..] and are_distinct(result) and has_no_comment(result)
+  }
 
   listed = copy line.words[1..]
   for index, name in listed {
