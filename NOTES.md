@@ -1,8 +1,7 @@
 # Notes
 
 ## Open questions
-- **Should a `#` after the names in `layers` or `modes` be refused?** It's read as one more name, and
-  so are the words after it.
+None.
 
 ## Rules that must always hold
 1. No key goes missing or is used twice. Each is consumed by one binding, passed through as text,
@@ -46,7 +45,9 @@
   out, each gets one line: long keys lose their end, and a long path its start, so both bindings'
   files and lines stay in view.
 - A mistake in a file is reported with its line, and the program exits with 1.
-- A comment takes a whole line, since # is also a key. Times are whole milliseconds.
+- A comment takes a whole line, since # is also a key. So a name in `layers` or `modes` that begins
+  with # is refused.
+- Times are whole milliseconds.
 - Names of keys ignore case, and so does a letter with Ctrl. `<S-a>` is `A`, in any alphabet.
 - `<C-i>` and `<Tab>` are different keys, as are the other pairs that a terminal can't tell apart,
   so neither hides the other.

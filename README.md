@@ -51,6 +51,7 @@ Give any number, in any order. Between them they need one each of `layers`, `mod
     bind normal <Space>/  feed gcc
 
 `run` names a command, and `then` switches the mode. `feed` is a remapping, whose keys go back in.
+A comment takes a whole line, and a name in `layers` or `modes` can't begin with `#`.
 
 A key is a character, or one of `<Space>`, `<lt>` (for <), `<gt>`, `<Enter>`, `<Tab>`, `<BS>`,
 `<Esc>`, `<Up>`, `<Down>`, `<Left>`, `<Right>`, `<Home>`, `<End>`, `<PageUp>`, `<PageDown>`,

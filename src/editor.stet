@@ -17,7 +17,7 @@ pub type Editor {
     binding.layer < @layers.size and @layers[binding.layer] == binding.plugin
   }
 
-  // No part of a comment is taken for a plugin or a mode.
+  // A comment is never taken for more plugins or modes.
   claim has_no_comment(@layers) and has_no_comment(@modes)
 
 spec fn has_no_comment(names: [Text]) -> Bool {
@@ -61,6 +61,10 @@ fn names(line: Line) -> Names {
 
   listed = copy line.words[1..]
   for index, name in listed {
+    if name.starts_with("#") {
+      fail line.problem("a name can't begin with #. A comment takes a whole line")
+    }
+
     if listed[..index].has(name) { fail line.problem("{name} is listed twice") }
   }
 
