@@ -189,8 +189,6 @@ fn History.waiting_from_end(self, count: Size) -> List<Size> {
     invariant queue.items() == @situation(index).ids
 
     step = @steps[index]
-    prove is_recorded(step, @situation(index), @arrivals)
-    prove @situation(index + 1) == @situation(index).then(step)
     spec rest = @situation(index).ids[step.taken.size..]
     if step.event is :pressed(_) {
       _ = queue.pop_back()

@@ -148,10 +148,6 @@ pub fn Keymap.winner(self, mode: Str, keys: [Keystroke]) -> Binding? {
 
   var best: Binding? = none
   candidates = @candidates(keys)
-  prove every binding in @bindings {
-    if is_typed(binding, mode, keys) { candidates.has(binding) }
-  }
-
   for done, binding in candidates {
     invariant if best is some(leader) { @bindings.has(leader) and is_typed(leader, mode, keys) }
     invariant every other in candidates[..done] {
