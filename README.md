@@ -127,8 +127,9 @@ Only tested:
 - That the report lists nothing twice, and its order.
 - Reading the files, including the timeout, the layers and the spelling of keys.
 - Drawing: the wording of each step and chain, which step is selected, and what each key on your
-  keyboard does. That includes timing the keys that you type with `t`.
-- Speed. The program is run on 5,000 bindings and 20,000 keys, which take about a second to load.
+  keyboard does. That includes timing the keys that you type with `t`, the sign that a plugin is
+  off, and what's cut from a row or from the report's details when they don't fit.
+- Speed. The program is run on 5,000 bindings and 20,000 keys, which take under a second to load.
   A key that you type with `t` takes no more work after half a million steps than after a thousand.
   A key is timed when it's read, so one that arrives while another is being played is timed late.
   Playing 1,000 fed keys takes about 3ms, or 80ms if 5,000 bindings begin with each of them.
