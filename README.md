@@ -49,8 +49,10 @@ Give any number, in any order. Between them they need one each of `layers`, `mod
     plugin quick-comment
     bind normal gcc       run  comment.line
     bind normal <Space>/  feed gcc
+    bind normal n         send nzz
 
 `run` names a command, and `then` switches the mode. `feed` is a remapping, whose keys go back in.
+So is `send`, but only the *base* may take its keys. That's the last name in `layers`.
 A comment takes a whole line, and a name in `layers` or `modes` can't begin with `#`.
 
 A key is a character, or one of `<Space>`, `<lt>` (for <), `<gt>`, `<Enter>`, `<Tab>`, `<BS>`,
@@ -72,6 +74,9 @@ or `<S-1>` and `!`. A terminal sends the second of each pair, so the first can't
 - Of the current mode's bindings that match the first waiting keys, the highest layer wins, and
   within it the longest. If none matches, one key passes through as text.
 - Keys are held while a longer shortcut could still win, until the timeout passes with no new key.
+- No shortcut but the base's can include a sent key, in any position, or hold one. The base's may mix
+  sent, fed and typed keys, and what it then feeds is open to every plugin. A sent key that the base
+  doesn't take is text, also when the base is off or isn't loaded.
 - **Vim differs here.** If a higher layer binds `gc` and a lower one binds `gcc`, then `gc` runs at
   once. Vim would wait for the second `c`.
 - A binding is *hidden* if a higher layer binds its keys or a prefix of them. It's *delayed* if its
@@ -79,7 +84,7 @@ or `<S-1>` and `!`. A terminal sends the second of each pair, so the first can't
 - The report lists only bindings whose own keys are taken. It leaves out one whose fed keys go
   astray, such as the demo's `<Space>/`, and those of a mode whose only way in is hidden.
 - A remapping is stopped once it's sure to repeat for ever, or if one typed key would lead to more
-  than 1,000 fed keys.
+  than 1,000 fed or sent keys.
 
 ## What's proved, and what's tested
 These are proved for any bindings, timeout and sequence. The proofs begin once the files have been

@@ -42,7 +42,7 @@ pub fn headline(played: History, step: Step) -> Cell {
     :held => [Piece { run: Run { text: "  hold", style: waiting_style } }]
     :timed_out => [Piece { run: Run { text: "timeout", style: waiting_style } }]
     :passed => handover + [wording("text")]
-    :fired(binding) if binding.action is :feed(_) => {
+    :fired(binding) if binding.action is :feed(_, _) => {
       handover + [owner_piece(binding), wording(" ↻ "), action_piece(added)]
     }
     :fired(binding) => handover + [owner_piece(binding)]
@@ -76,6 +76,6 @@ pub fn action(binding: Binding) -> Cell {
         wording(" mode"),
       ]
     }
-    :feed(fed) => [wording("feeds "), action_piece(keys.written(fed))]
+    :feed(fed, _) => [wording("feeds "), action_piece(keys.written(fed))]
   }
 }

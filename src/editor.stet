@@ -17,6 +17,9 @@ pub type Editor {
     binding.layer < @layers.size and @layers[binding.layer] == binding.plugin
   }
 
+  // The base is the last name, whether or not it's loaded.
+  claim @keymap.base == @layers.size - 1
+
   // A comment is never taken for more plugins or modes.
   claim has_no_comment(@layers) and has_no_comment(@modes)
 
@@ -34,11 +37,12 @@ spec fn are_distinct(names: [Text]) -> Bool {
 pub fn load(files: [File]) -> Editor {
   lines_by_file = files.map(file => file.lines())
   all_lines = lines_by_file.flat_map(lines => lines)
+  layers = names(setting(all_lines, "layers"))
   var editor = Editor {
-    layers: names(setting(all_lines, "layers")),
+    layers,
     modes: names(setting(all_lines, "modes")),
     timeout: timeout(setting(all_lines, "timeout")),
-    keymap: Keymap.new(),
+    keymap: Keymap.new(base: layers.size - 1),
   }
 
   for lines in lines_by_file { editor.add_bindings(lines) }
@@ -104,9 +108,11 @@ fn Editor.binding_on(self, line: Line, layer: Size) -> Binding {
   action: Action = match line.words {
     [_, _, _, "run", command] => :run(command, none)
     [_, _, _, "run", command, "then", mode] => :run(command, line.mode(mode, @modes))
-    [_, _, _, "feed", word] => :feed(line.keys(word))
+    [_, _, _, "feed", word] => :feed(line.keys(word), :anyone)
+    [_, _, _, "send", word] => :feed(line.keys(word), :base)
     else => fail line.problem(
-      "expected `bind MODE KEYS run COMMAND [then MODE]` or `bind MODE KEYS feed KEYS`"
+      "expected `bind MODE KEYS run COMMAND [then MODE]`, `bind MODE KEYS feed KEYS`"
+        + " or `bind MODE KEYS send KEYS`"
     )
   }
 

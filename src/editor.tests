@@ -27,7 +27,7 @@ test "a binding gets its plugin's declared layer, whichever file is first" {
       layer: 0,
       mode: "insert",
       keys: keys.parse("#k"),
-      action: :feed(keys.parse("<Esc>")),
+      action: :feed(keys.parse("<Esc>"), :anyone),
       source: "mine:4",
     },
     Binding {
@@ -108,6 +108,8 @@ test "a mistake in a binding is refused, with its place" {
     ("bind normal x feed <Ecs>", "there's no key <Ecs>"),
     ("bind normal <x run a", "<x has no closing >. For the < key, write <lt>"),
     ("bind normal d d run a", "expected `bind MODE KEYS run COMMAND"),
+    ("bind normal Y send", "expected `bind MODE KEYS run COMMAND"),
+    ("bind normal Y send y$ then normal", "expected `bind MODE KEYS run COMMAND"),
     ("bind normal \x1b run a", "there's a control character here"),
     ("map normal x run a", "expected layers, modes, timeout, plugin or bind"),
   )

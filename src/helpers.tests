@@ -12,12 +12,33 @@ pub fn sequence_of(lines: Str) -> Sequence {
   sequence.load(File { name: "test.seq", text: lines.replace(";", "\n") }, ["normal", "insert"])
 }
 
+// Each plugin's bindings are listed as in "Y feed y$, ds", where keys by themselves run a command.
+// The editor always has six of its own.
+pub fn vim_with(vimrc: Str, surround: Str = "", base: Str = "") -> Editor {
+  settings = "layers vimrc surround editor\nmodes normal\ntimeout 500ms"
+  var files: List<File> = [File { name: "vim.keys", text: settings }]
+  lists: List<(Text, Text)> = [
+    ("vimrc", vimrc),
+    ("surround", surround),
+    ("editor", "n, zz, ;, :, dw, y$, {base}"),
+  ]
+  for (plugin, list) in lists {
+    lines = list.split_text(", ").filter(item => not item.is_empty()).map(item => {
+      "bind normal {item}{if item.has(' ') { "" } else { " run command" }}"
+    })
+
+    files.push(File { name: "{plugin}.keys", text: "plugin {plugin}\n{lines.join("\n")}" })
+  }
+
+  editor.load(files)
+}
+
 // For generated tests. With so few letters and layers, the bindings often collide.
 pub type Letter = a | b | c
 pub type Mode = normal | insert
 pub type Plugin = mine | theirs | core
 pub type Word = one(Letter) | two(Letter, Letter) | three(Letter, Letter, Letter)
-pub type Effect = stay | switch(Mode) | feed(Word)
+pub type Effect = stay | switch(Mode) | feed(Word) | send(Word)
 pub data Rule { plugin: Plugin, mode: Mode, word: Word, effect: Effect }
 
 pub fn Word.letters(self) -> Text {
@@ -44,6 +65,7 @@ pub fn editor_with(rules: [Rule]) -> Editor {
       :stay => "run command"
       :switch(mode) => "run command then {mode.name}"
       :feed(word) => "feed {word.letters()}"
+      :send(word) => "send {word.letters()}"
     }
 
     "plugin {rule.plugin.name};bind {rule.mode.name} {rule.word.letters()} {action}"

@@ -11,6 +11,7 @@ import ./replay { Situation, chains_are_kept }
 pub data Arrival {
   key: Keystroke,
   fed_by: Size?,  // The step whose remapping fed it in, or none if it was typed.
+  is_sent: Bool = false,
 }
 
 pub type Event =
@@ -90,7 +91,7 @@ spec fn are_ids_of(arrivals: [Arrival], ids: [Size], keys: [Keystroke]) -> Bool 
 // A chain has no bystander. Each remapping feeds the next one's first key, and the last feeds this.
 spec fn leads_to(chain: [Binding], key: Keystroke) -> Bool {
   last = chain.last() else return true
-  last.action is :feed(fed) and fed.has(key) and leads_to(chain[..chain.size - 1], last.keys[0])
+  last.action is :feed(fed, _) and fed.has(key) and leads_to(chain[..chain.size - 1], last.keys[0])
 }
 
 // Returns the situation once this many steps were done.
@@ -127,6 +128,14 @@ pub fn History.has_typed_in(self, count: Size) -> Bool {
   claim result == @now().has_typed_in(count)
 
   @waiting.first_items(count).any(id => @was_typed(id))
+}
+
+// Returns the position of the first of these keys that was sent.
+pub fn History.first_sent(self, ids: [Size]) -> Size? {
+  require every id in ids { id < @arrivals.size }
+  claim result == @now().first_sent_of(ids)
+
+  ids.find_where(id => @arrivals[id].is_sent)
 }
 
 // Returns the mode once this many steps were done.
@@ -300,7 +309,9 @@ pub fn History.fire(edit self, time: Duration, binding: Binding) {
 
   mode: Text = if binding.action is :run(_, some(next)) { next } else { @mode() }
   var added = List<Size>()
-  if binding.action is :feed(fed) { added = add_fed_keys(edit @arrivals, fed, @steps.size) }
+  if binding.action is :feed(fed, takers) {
+    added = add_fed_keys(edit @arrivals, fed, @steps.size, is_sent: takers is :base)
+  }
 
   prove count_typed(@arrivals, added) == 0
   taken = copy @waiting[..binding.keys.size]
@@ -318,12 +329,20 @@ pub fn History.fire(edit self, time: Duration, binding: Binding) {
 }
 
 // Returns the ids of the new keys.
-fn add_fed_keys(edit arrivals: List<Arrival>, fed: [Keystroke], feeder: Size) -> List<Size> {
+fn add_fed_keys(
+  edit arrivals: List<Arrival>,
+  fed: [Keystroke],
+  feeder: Size,
+  is_sent: Bool,
+) -> List<Size> {
   claim (old arrivals).is_prefix_of(arrivals) and arrivals.size == old arrivals.size + fed.size
   claim typed_keys(arrivals) == typed_keys(old arrivals)
   claim are_ids_of(arrivals, result, fed)
   claim every i, id in result { id == old arrivals.size + i }
-  claim every id in result { arrivals[id].fed_by == feeder }
+  claim every id in result {
+    arrivals[id].fed_by == feeder and arrivals[id].is_sent == is_sent
+  }
+
   claim every id: Size {
     result.count(each => each == id) == if old arrivals.size <= id < arrivals.size { 1 } else { 0 }
   }
@@ -331,7 +350,7 @@ fn add_fed_keys(edit arrivals: List<Arrival>, fed: [Keystroke], feeder: Size) ->
   var added = List<Size>()
   for key in fed {
     added.push(arrivals.size)
-    arrivals.push(Arrival { key, fed_by: feeder })
+    arrivals.push(Arrival { key, fed_by: feeder, is_sent })
   }
 
   added

@@ -3,9 +3,12 @@ import ./keys { Keystroke }
 
 pub type Keys = List<Keystroke> where not it.is_empty()
 
+// Who may take a remapping's keys. Those that are for the base alone are said to be sent.
+pub type Takers = anyone | base
+
 pub type Action =
   | run(command: Text, next_mode: Text?)
-  | feed(Keys)  // A remapping. These keys go back in, ahead of any that are waiting.
+  | feed(Keys, Takers)  // A remapping. These keys go back in, ahead of any that are waiting.
 
 pub data Binding {
   plugin: Text,
@@ -19,6 +22,7 @@ pub data Binding {
 // One typed key can lead to 1,000 lookups while the next is being timed, so a lookup mustn't visit
 // every binding.
 pub type Keymap {
+  pub readonly base: Size,  // The one layer that may take sent keys. It needn't have any bindings.
   pub readonly bindings: List<Binding> = [],
   pub readonly longest_shortcut: Size = 0,
   by_first_key: Map<Keystroke, List<Binding>> = Map(),
@@ -46,10 +50,11 @@ pub data AlreadyBound { source: Text }
 
 pub type Choice = hold | fire(Binding) | pass
 
-pub fn Keymap.new() -> Keymap { Keymap {} }
+pub fn Keymap.new(base: Size) -> Keymap { Keymap { base } }
 
 pub fn Keymap.add(edit self, take binding: Binding) {
   claim @bindings == if succeeds { old @bindings + [old binding] } else { old @bindings }
+  claim @base == old @base
 
   for other in @bindings {
     if other.layer == binding.layer and other.mode == binding.mode and other.keys == binding.keys {
@@ -64,12 +69,14 @@ pub fn Keymap.add(edit self, take binding: Binding) {
 
 // Returns the keymap as it would be if these plugins weren't installed.
 pub fn Keymap.without(self, layers: Set<Size>) -> Keymap {
+  claim result.base == @base
   claim every binding: Binding {
     result.bindings.has(binding) == (@bindings.has(binding) and not layers.has(binding.layer))
   }
 
   bindings = @bindings.filter(binding => not layers.has(binding.layer))
   Keymap {
+    base: @base,
     longest_shortcut: bindings.map(binding => binding.keys.size).max() else 0,
     by_first_key: bindings.group_by(binding => binding.keys[0]),
     bindings,
@@ -101,6 +108,13 @@ pub fn Binding.extends(self, mode: Str, keys: [Keystroke]) -> Bool {
   keys.size < @keys.size and begins_with(@keys, keys) and @mode == mode
 }
 
+// Only the base's shortcuts may include a sent key. Here and below, `first_sent` is the position of
+// the first waiting key that was sent, if any was.
+pub fn Keymap.may_take(self, binding: Binding, first_sent: Size?) -> Bool {
+  position = first_sent else return true
+  binding.keys.size <= position or binding.layer == @base
+}
+
 // This has no ties, so a list that's sorted by it doesn't depend on the order of the files.
 pub fn Binding.listing_order(self) -> (Size, Text, Text) { (@layer, @mode, keys.written(@keys)) }
 
@@ -115,46 +129,73 @@ pub spec fn is_typed(binding: Binding, mode: Str, keys: [Keystroke]) -> Bool {
     and every i in 0..binding.keys.size { binding.keys[i] == keys[i] }
 }
 
+// And they use this in place of `Keymap.may_take`.
+pub spec fn Keymap.is_barred(self, binding: Binding, first_sent: Size?) -> Bool {
+  binding.layer != @base and first_sent is some(position) and position < binding.keys.size
+}
+
+pub spec fn Keymap.competes(
+  self,
+  binding: Binding,
+  mode: Str,
+  keys: [Keystroke],
+  first_sent: Size?,
+) -> Bool {
+  is_typed(binding, mode, keys) and not @is_barred(binding, first_sent)
+}
+
 // Whether this binding gets the first of these keys, if no more are coming. The highest layer wins,
 // and within it the longest shortcut.
-pub spec fn Keymap.is_winner(self, won: Binding, mode: Str, keys: [Keystroke]) -> Bool {
-  @bindings.has(won) and is_typed(won, mode, keys) and every other in @bindings {
-    if is_typed(other, mode, keys) {
+pub spec fn Keymap.is_winner(
+  self,
+  won: Binding,
+  mode: Str,
+  keys: [Keystroke],
+  first_sent: Size?,
+) -> Bool {
+  @bindings.has(won) and @competes(won, mode, keys, first_sent) and every other in @bindings {
+    if @competes(other, mode, keys, first_sent) {
       won.layer < other.layer or (won.layer == other.layer and won.keys.size >= other.keys.size)
     }
   }
 }
 
-pub spec fn Keymap.is_unbound(self, mode: Str, keys: [Keystroke]) -> Bool {
-  every binding in @bindings { not is_typed(binding, mode, keys) }
+pub spec fn Keymap.is_unbound(self, mode: Str, keys: [Keystroke], first_sent: Size?) -> Bool {
+  every binding in @bindings { not @competes(binding, mode, keys, first_sent) }
 }
 
 // Whether these keys begin a longer shortcut, in a layer that's no lower than any that they match.
-pub spec fn Keymap.is_open(self, mode: Str, keys: [Keystroke]) -> Bool {
+pub spec fn Keymap.is_open(self, mode: Str, keys: [Keystroke], first_sent: Size?) -> Bool {
   any longer in @bindings {
     longer.mode == mode
       and keys.size < longer.keys.size
       and keys.is_prefix_of(longer.keys)
+      and not @is_barred(longer, first_sent)
       and every other in @bindings {
-        if is_typed(other, mode, keys) { longer.layer <= other.layer }
+        if @competes(other, mode, keys, first_sent) { longer.layer <= other.layer }
       }
   }
 }
 
 // Returns the binding that gets the first of these keys, if no more are coming.
-pub fn Keymap.winner(self, mode: Str, keys: [Keystroke]) -> Binding? {
-  claim (result is none) == @is_unbound(mode, keys)
-  claim if result is some(won) { @is_winner(won, mode, keys) }
+pub fn Keymap.winner(self, mode: Str, keys: [Keystroke], first_sent: Size?) -> Binding? {
+  claim (result is none) == @is_unbound(mode, keys, first_sent)
+  claim if result is some(won) { @is_winner(won, mode, keys, first_sent) }
 
   var best: Binding? = none
   candidates = @candidates(keys)
   for done, binding in candidates {
-    invariant if best is some(leader) { @bindings.has(leader) and is_typed(leader, mode, keys) }
-    invariant every other in candidates[..done] {
-      if is_typed(other, mode, keys) { best is some(leader) and not other.outranks(leader) }
+    invariant if best is some(leader) {
+      @bindings.has(leader) and @competes(leader, mode, keys, first_sent)
     }
 
-    if not binding.matches(mode, keys) { continue }
+    invariant every other in candidates[..done] {
+      if @competes(other, mode, keys, first_sent) {
+        best is some(leader) and not other.outranks(leader)
+      }
+    }
+
+    if not binding.matches(mode, keys) or not @may_take(binding, first_sent) { continue }
     if best is some(leader) and not binding.outranks(leader) { continue }
     best = binding
   }
@@ -163,46 +204,71 @@ pub fn Keymap.winner(self, mode: Str, keys: [Keystroke]) -> Binding? {
 }
 
 // Decides what happens to the keys that are waiting. `can_hold` is false once they've timed out.
-pub fn Keymap.choose(self, mode: Str, keys: [Keystroke], can_hold: Bool) -> Choice {
-  claim (result is :hold) == (can_hold and @is_open(mode, keys))
+pub fn Keymap.choose(
+  self,
+  mode: Str,
+  keys: [Keystroke],
+  first_sent: Size?,
+  can_hold: Bool,
+) -> Choice {
+  claim (result is :hold) == (can_hold and @is_open(mode, keys, first_sent))
   claim match result {
     :hold => can_hold
-    :fire(binding) => @winner(mode, keys) == some(binding)
-    :pass => @winner(mode, keys) is none
+    :fire(binding) => @winner(mode, keys, first_sent) == some(binding)
+    :pass => @winner(mode, keys, first_sent) is none
   }
 
-  best = @winner(mode, keys)
+  best = @winner(mode, keys, first_sent)
   is_open = can_hold and @candidates(keys).any(longer => {
-    longer.extends(mode, keys) and if best is some(leader) { longer.outranks(leader) } else { true }
+    longer.extends(mode, keys)
+      and @may_take(longer, first_sent)
+      and if best is some(leader) { longer.outranks(leader) } else { true }
   })
 
   if is_open { :hold } else if best is some(leader) { :fire(leader) } else { :pass }
 }
 
 // The same bindings have the same winner, in whatever order they were loaded.
-pub proof fn load_order_is_ignored(a: Keymap, b: Keymap, mode: Str, keys: [Keystroke]) {
+pub proof fn load_order_is_ignored(
+  a: Keymap,
+  b: Keymap,
+  mode: Str,
+  keys: [Keystroke],
+  first_sent: Size?,
+) {
   require every binding in a.bindings { b.bindings.has(binding) }
   require every binding in b.bindings { a.bindings.has(binding) }
 
-  claim a.winner(mode, keys) == b.winner(mode, keys)
+  claim a.winner(mode, keys, first_sent) == b.winner(mode, keys, first_sent)
 }
 
 // No shortcut is cut short. If keys aren't held, nothing typed after them would change who wins.
-pub proof fn nothing_is_decided_early(keymap: Keymap, mode: Str, keys: [Keystroke], count: Size) {
+pub proof fn nothing_is_decided_early(
+  keymap: Keymap,
+  mode: Str,
+  keys: [Keystroke],
+  first_sent: Size?,
+  count: Size,
+) {
   require count <= keys.size
-  require keymap.choose(mode, keys[..count], true) is not :hold
+  require keymap.choose(mode, keys[..count], first_sent, true) is not :hold
 
-  claim keymap.winner(mode, keys) == keymap.winner(mode, keys[..count])
+  claim keymap.winner(mode, keys, first_sent) == keymap.winner(mode, keys[..count], first_sent)
 }
 
 // Keys aren't held for nothing. A longer shortcut would win if the user finished typing one.
-pub proof fn holding_has_a_purpose(keymap: Keymap, mode: Str, keys: [Keystroke]) {
-  require keymap.choose(mode, keys, true) is :hold
+pub proof fn holding_has_a_purpose(
+  keymap: Keymap,
+  mode: Str,
+  keys: [Keystroke],
+  first_sent: Size?,
+) {
+  require keymap.choose(mode, keys, first_sent, true) is :hold
 
   claim any longer in keymap.bindings {
     keys.size < longer.keys.size
       and longer.keys[..keys.size] == keys
-      and keymap.winner(mode, longer.keys) is some(won)
+      and keymap.winner(mode, longer.keys, first_sent) is some(won)
       and won.keys.size > keys.size
   }
 }

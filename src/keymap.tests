@@ -10,7 +10,7 @@ fn binding(layer: Size, word: Str, mode: Str = "normal") -> Binding {
 }
 
 fn keymap_of(bindings: [Binding]) -> Keymap {
-  var keymap = Keymap.new()
+  var keymap = Keymap.new(base: 1)
   for each_binding in bindings { keymap.add(each_binding) }
   keymap
 }
@@ -18,8 +18,8 @@ fn keymap_of(bindings: [Binding]) -> Keymap {
 // Tries the bindings in both orders.
 fn choice(bindings: [Binding], word: Str, can_hold: Bool = true) -> Choice {
   typed = keys.parse(word)
-  chosen = keymap_of(bindings).choose("normal", typed, can_hold)
-  expect keymap_of(bindings.reversed()).choose("normal", typed, can_hold) == chosen
+  chosen = keymap_of(bindings).choose("normal", typed, none, can_hold)
+  expect keymap_of(bindings.reversed()).choose("normal", typed, none, can_hold) == chosen
   chosen
 }
 

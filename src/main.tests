@@ -86,3 +86,12 @@ test "a comment after the layers or the modes is refused" {
   expect Log.lines
     == ["keystroke: {place}: a name can't begin with #. A comment takes a whole line"]
 }
+
+test "a send with no keys, or with a mode after them, is refused" {
+  Fs.files["b.keys"] = copy "plugin mine\nbind normal Y send{each("", " y$ then normal")}".bytes
+  Stdin.after(1s, "q")
+  expect main() == 1
+  expect Log.lines is [line]
+    and line.starts_with("keystroke: b.keys:2: expected")
+    and line.ends_with("or `bind MODE KEYS send KEYS`")
+}

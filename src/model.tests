@@ -9,7 +9,8 @@ data Move { letter: Letter, pause: Ticks }
 
 const timeout_ticks = 5
 
-// `queue` is the waiting keys, of which the first `fed` came from remappings.
+// `queue` is the waiting keys, of which the first `fed` came from remappings. A sent key is a
+// capital, which only the base reads as its letter.
 data Model { rules: List<Rule>, mode: Mode = :normal, queue: Text = "", fed: Int = 0 }
 
 type Verdict = hold | text | rule(Rule)
@@ -19,12 +20,11 @@ fn Model.verdict(self, is_late: Bool) -> Verdict {
   for plugin in Plugin.all {
     own = @rules.filter(rule => rule.plugin == plugin and rule.mode == @mode)
     words = own.map(rule => rule.word.letters())
-    if not is_late and words.any(word => word != @queue and word.starts_with(@queue)) {
-      return :hold
-    }
+    seen: Text = if plugin is :core { @queue.lower_ascii() } else { @queue }
+    if not is_late and words.any(word => word != seen and word.starts_with(seen)) { return :hold }
 
     for size in reverse 1..=min(3, @queue.size) {
-      if words.find(@queue[..size]) is some(index) { return :rule(own[index]) }
+      if words.find(seen[..size]) is some(index) { return :rule(own[index]) }
     }
   }
 
@@ -32,7 +32,7 @@ fn Model.verdict(self, is_late: Bool) -> Verdict {
 }
 
 fn Model.remove(edit self, count: Int) -> Text {
-  taken = copy @queue[..count]
+  taken = @queue[..count].lower_ascii()
   @queue = copy @queue[count..]
   @fed = max(@fed - count, 0)
   taken
@@ -47,6 +47,10 @@ fn Model.apply(edit self, verdict: Verdict) -> Text {
     :switch(mode) => @mode = mode
     :feed(word) => {
       @queue = word.letters() + @queue
+      @fed += word.letters().size
+    }
+    :send(word) => {
+      @queue = word.letters().upper_ascii() + @queue
       @fed += word.letters().size
     }
   }
@@ -75,7 +79,7 @@ fn Model.settle(edit self, tick: Int, is_late: Bool, edit log: Deque<Text>) {
     if verdict is :hold { return }
 
     entry = log.pop_front() else "nothing"
-    if entry.contains("stopped") and verdict is :rule(rule) and rule.effect is :feed(_) {
+    if entry.contains("stopped") and verdict is :rule(rule) and rule.effect is :feed(_) | :send(_) {
       expect @runs_away(is_late)
       expect entry == "{tick * 100} stopped {@remove(max(@fed, rule.word.letters().size))}"
     } else {
@@ -113,7 +117,7 @@ fn check_against_model(rules: [Rule], moves: [Move]) {
 
   expect log.is_empty()
   expect played.mode() == model.mode.name
-  expect keys.written(played.keys(played.waiting)) == model.queue
+  expect keys.written(played.keys(played.waiting)) == model.queue.lower_ascii()
 }
 
 test "the player agrees with the model, whichever way round the bindings are loaded" (
@@ -149,5 +153,28 @@ test "the player agrees with the model on every small pair of remappings" {
 
   for first in rules {
     for second in rules { check_against_model(without_repeats([first, second]), moves) }
+  }
+}
+
+test "the player agrees with the model when the base's remappings both feed and send" {
+  words: List<helpers.Word> = [:one(:a), :one(:c), :two(:a, :b), :two(:c, :b), :two(:b, :a)]
+  effects = words.flat_map(word => [helpers.Effect.feed(word), :send(word)])
+  start = Rule { plugin: :core, mode: :normal, word: :one(:c), effect: each(effects) }
+  way_out = Rule { plugin: :mine, mode: :normal, word: :two(:a, :b), effect: :stay }
+  for first in effects {
+    for second in effects {
+      rules = [
+        start,
+        way_out,
+        Rule { ..start, word: :two(:c, :b), effect: first },
+        Rule { ..start, word: :two(:a, :b), effect: second },
+      ]
+
+      check_against_model(rules, [
+        Move { letter: :c, pause: 5 },
+        Move { letter: :c, pause: 0 },
+        Move { letter: :b, pause: 5 },
+      ])
+    }
   }
 }

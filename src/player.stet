@@ -156,17 +156,19 @@ fn resolve(
 
     waiting = played.keys(played.waiting)
     prove waiting == played.now().keys and played.mode() == played.now().mode
-    match keymap.choose(played.mode(), waiting, can_hold) {
+    match keymap.choose(played.mode(), waiting, played.first_sent(played.waiting), can_hold) {
       :hold => {
         prove rules.should_hold(played.now(), keymap)
         return played.hold(time)
       }
       :pass => played.pass(time)
-      :fire(binding) if binding.action is :feed(fed) => {
+      :fire(binding) if binding.action is :feed(fed, _) => {
         total = fed.size + if played.has_typed_in(binding.keys.size) { 0 } else { fed_count }
         prove total == played.now().fed_before(binding) + fed.size
         behind = waiting[binding.keys.size..]
-        if expansion.admit(binding, total, behind, keymap.longest_shortcut) is some(reason) {
+        first_sent = played.first_sent(played.waiting[binding.keys.size..])
+        if expansion.admit(binding, total, behind, first_sent, keymap.longest_shortcut)
+            is some(reason) {
           played.stop(time, binding, reason)
         } else {
           played.fire(time, binding)

@@ -1,4 +1,4 @@
-import ./helpers { editor_of, sequence_of }
+import ./helpers { editor_of, sequence_of, vim_with }
 import ./keys
 
 fn played_with(bindings: Str, lines: Str, timeout_ms: Int = 500) -> History {
@@ -6,9 +6,17 @@ fn played_with(bindings: Str, lines: Str, timeout_ms: Int = 500) -> History {
   play(loaded.keymap, loaded.timeout, sequence_of(lines)).history
 }
 
-// Says who took which keys and when, and which are left.
 fn outcome(bindings: Str, lines: Str, timeout_ms: Int = 500) -> Text {
-  played = played_with(bindings, lines, timeout_ms)
+  described(played_with(bindings, lines, timeout_ms))
+}
+
+fn outcome_in(loaded: editor.Editor, lines: Str, layers_off: [Size] = []) -> Text {
+  keymap = loaded.keymap.without(Set.of(layers_off))
+  described(play(keymap, loaded.timeout, sequence_of(lines)).history)
+}
+
+// Says who took which keys and when, and which are left.
+fn described(played: History) -> Text {
   var parts = List<Text>()
   for step in played.steps {
     taken = "{keys.written(played.keys(step.taken))}@{step.time.ms()}"
@@ -194,4 +202,61 @@ test "looking back at any step, each key so far is taken or waiting, once" (
   }
 
   expect played.waiting_after(played.steps.size) == played.waiting
+}
+
+test "sent keys go to the base, so a remapping can use its own keys or swap two" {
+  loaded = vim_with("n send nzz, ; send :, : send ;", surround: each("", "zz"))
+  expect outcome_in(loaded, "press n") == "vimrc:n@0 editor:n@0 editor:zz@0"
+  expect outcome_in(loaded, "press :") == "vimrc::@0 editor:;@0"
+}
+
+test "sent keys are text if the base is off or isn't loaded" {
+  expect outcome_in(vim_with("n send nzz", surround: "zz"), "press n", layers_off: [2])
+    == "vimrc:n@0 text:n@0 text:z@0 text:z@0"
+  expect outcome("plugin mine;bind normal a send b;plugin theirs;bind normal b run c", "press a")
+    == "mine:a@0 text:b@0"
+}
+
+test "a sent key is held for the base's shortcuts alone" {
+  loaded = vim_with("D send d, S send s", surround: "ds, dw, s, ss")
+  expect outcome_in(loaded, "press D;wait 499ms") == "vimrc:D@0 waiting:d"
+  expect outcome_in(loaded, "press D;wait 100ms;press w") == "vimrc:D@0 editor:dw@100"
+  expect outcome_in(loaded, "press D;wait 500ms") == "vimrc:D@0 text:d@500"
+  expect outcome_in(loaded, "press S") == "vimrc:S@0 text:s@0"
+  expect outcome_in(vim_with("D send d", surround: "ds, dw, s"), "press D;wait 100ms;press s")
+    == "vimrc:D@0 text:d@100 surround:s@100"
+}
+
+test "any plugin may take what the base feeds, but not with a sent key behind it" {
+  loaded = vim_with("x send qb", surround: "a, ab, b{each("", ", abc")}", base: "q feed a")
+  expect outcome_in(loaded, "press x") == "vimrc:x@0 editor:q@0 surround:a@0 text:b@0"
+  expect outcome_in(loaded, "press qb!") == "editor:q@0 surround:ab@0 text:!@0"
+}
+
+test "a shortcut of the base may mix fed, sent and typed keys" {
+  loaded = vim_with("x send qb", surround: "abc", base: "q feed a, abc")
+  expect outcome_in(loaded, "press x;wait 9ms;press c") == "vimrc:x@0 editor:q@0 editor:abc@9"
+}
+
+test "a remapping that's stopped takes the sent keys behind it" {
+  loaded = vim_with("x send qb", surround: "a feed a", base: "q feed a, k send k")
+  expect outcome_in(loaded, "press xn") == "vimrc:x@0 editor:q@0 surround:a@0 loops:ab@0 editor:n@0"
+  expect outcome_in(loaded, "press k") == "editor:k@0 loops:k@0"
+}
+
+test "sent keys count towards the 1,000" {
+  expect outcome_in(vim_with("x feed y", "y send {"p".repeat(999)}"), "press x").count("text:p")
+    == 999
+  expect outcome_in(vim_with("x feed y", "y send {"p".repeat(1000)}"), "press x")
+    == "vimrc:x@0 too_many_keys:y@0"
+}
+
+test "keys that come round again aren't a loop if they were sent only one of the times" {
+  sent_first = vim_with("x send qb", surround: "ab", base: "q feed a, ab feed qb")
+  expect outcome_in(sent_first, "press x")
+    == "vimrc:x@0 editor:q@0 editor:ab@0 editor:q@0 surround:ab@0"
+
+  fed_first = vim_with("x feed qb", surround: "ab send qb", base: "q feed a, ab")
+  expect outcome_in(fed_first, "press x")
+    == "vimrc:x@0 editor:q@0 surround:ab@0 editor:q@0 editor:ab@0"
 }

@@ -41,7 +41,7 @@ pub spec fn Situation.then(self, step: Step) -> Situation {
     :passed | :stopped(_, _) => Situation { ..self, ids, keys }
     :fired(binding) => match binding.action {
       :run(_, next_mode) => Situation { ..self, ids, keys, mode: next_mode else @mode }
-      :feed(fed) => Situation {
+      :feed(fed, _) => Situation {
         ..self,
         ids: step.added + ids,
         keys: fed + keys,
@@ -63,6 +63,21 @@ pub spec fn Situation.fed_before(self, binding: Binding) -> Int {
 pub spec fn Situation.has_typed_in(self, count: Size) -> Bool {
   any id in @ids.first_items(count) { id < @chains.size and @chains[id].is_empty() }
 }
+
+// A key was sent if the last remapping that led to it is a `send`, whatever came before that.
+pub spec fn ends_in_send(chain: [Binding]) -> Bool {
+  chain.last() is some(last) and last.action is :feed(_, :base)
+}
+
+pub spec fn Situation.is_sent(self, id: Size) -> Bool {
+  id < @chains.size and ends_in_send(@chains[id])
+}
+
+pub spec fn Situation.first_sent_of(self, ids: [Size]) -> Size? {
+  ids.find_where(id => @is_sent(id))
+}
+
+pub spec fn Situation.first_sent(self) -> Size? { @first_sent_of(@ids) }
 
 // Returns the remappings that led to the first waiting key.
 pub spec fn Situation.next_chain(self) -> [Binding] {

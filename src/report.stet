@@ -35,16 +35,16 @@ pub spec fn is_true(finding: Finding, keymap: Keymap) -> Bool {
     and keymap.bindings.has(culprit)
     and culprit.layer < binding.layer
     and match finding.trouble {
-      :hidden => keymap.is_winner(culprit, binding.mode, binding.keys)
-      :delayed => keymap.is_winner(binding, binding.mode, binding.keys)
+      :hidden => keymap.is_winner(culprit, binding.mode, binding.keys, none)
+      :delayed => keymap.is_winner(binding, binding.mode, binding.keys, none)
         and delays(culprit, binding)
-        and keymap.is_winner(culprit, culprit.mode, culprit.keys)
+        and keymap.is_winner(culprit, culprit.mode, culprit.keys, none)
     }
 }
 
 // Returns the binding that takes this one's keys, if one does.
 pub fn hider(keymap: Keymap, binding: Binding) -> Binding? {
-  won = try keymap.winner(binding.mode, binding.keys)
+  won = try keymap.winner(binding.mode, binding.keys, none)
   if won.layer < binding.layer { won } else { none }
 }
 
@@ -166,12 +166,12 @@ pub proof fn hidden_never_runs(
 pub proof fn hidden_never_wins(keymap: Keymap, binding: Binding, mode: Str, typed: [Keystroke]) {
   require hider(keymap, binding) is not none
 
-  claim keymap.winner(mode, typed) != some(binding)
+  claim keymap.winner(mode, typed, none) != some(binding)
 }
 
 // No dead binding goes unreported. One that isn't hidden wins its own keys.
 pub proof fn the_rest_can_win(keymap: Keymap, binding: Binding) {
   require keymap.bindings.has(binding) and hider(keymap, binding) is none
 
-  claim keymap.winner(binding.mode, binding.keys) == some(binding)
+  claim keymap.winner(binding.mode, binding.keys, none) == some(binding)
 }

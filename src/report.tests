@@ -80,7 +80,9 @@ test "each demonstration shows what the report says" (rules: List<Rule>) {
     match finding.trouble {
       :hidden => {
         expect first.event == :fired(finding.culprit)
-        expect played.steps.all(step => step.event != :fired(finding.binding))
+        for step in played.steps.filter(step => step.event == :fired(finding.binding)) {
+          expect finding.binding.plugin == "core" and played.first_sent(step.taken) is not none
+        }
       }
       :delayed => expect first.event == :fired(finding.binding) and first.time == loaded.timeout
     }

@@ -21,15 +21,16 @@ pub spec fn are_followed(
 // Keys go to no binding but their winner, and are text only if they have none. Neither happens
 // while they should be held.
 pub spec fn is_allowed(step: Step, before: Situation, keymap: Keymap) -> Bool {
-  (mode, keys) = (before.mode, before.keys)
+  (mode, keys, first_sent) = (before.mode, before.keys, before.first_sent())
   match step.event {
     :pressed(_) => is_at_rest(before, keymap)
     :held | :timed_out => should_hold(before, keymap)
-    :passed => not is_at_rest(before, keymap) and keymap.is_unbound(mode, keys)
-    :fired(binding) => not should_hold(before, keymap) and keymap.is_winner(binding, mode, keys)
+    :passed => not is_at_rest(before, keymap) and keymap.is_unbound(mode, keys, first_sent)
+    :fired(binding) =>
+      not should_hold(before, keymap) and keymap.is_winner(binding, mode, keys, first_sent)
     :stopped(binding, _) => not should_hold(before, keymap)
-      and keymap.is_winner(binding, mode, keys)
-      and binding.action is :feed(_)
+      and keymap.is_winner(binding, mode, keys, first_sent)
+      and binding.action is :feed(_, _)
   }
 }
 
@@ -43,7 +44,7 @@ pub spec fn keeps_to_limit(step: Step, before: Situation) -> Bool {
 }
 
 pub spec fn exceeds_limit(binding: Binding, before: Situation) -> Bool {
-  binding.action is :feed(fed) and before.fed_before(binding) + fed.size > 1000
+  binding.action is :feed(fed, _) and before.fed_before(binding) + fed.size > 1000
 }
 
 // What a key sets off happens as it's pressed, or else just as the timeout ends.
@@ -68,7 +69,7 @@ pub spec fn can_last_until(situation: Situation, time: Duration, timeout: Durati
 pub spec fn should_hold(situation: Situation, keymap: Keymap) -> Bool {
   not situation.keys.is_empty()
     and not situation.is_late
-    and keymap.is_open(situation.mode, situation.keys)
+    and keymap.is_open(situation.mode, situation.keys, situation.first_sent())
 }
 
 pub spec fn is_at_rest(situation: Situation, keymap: Keymap) -> Bool {

@@ -10,21 +10,23 @@ spec fn is_recorded(step: Step, before: Situation, arrivals: [Arrival]) -> Bool 
     and step.mode == before.then(step).mode
     and match step.event {
       :pressed(key) => are_ids_of(arrivals, step.added, [key])
-      :fired(binding) if binding.action is :feed(fed) => are_ids_of(arrivals, step.added, fed)
+      :fired(binding) if binding.action is :feed(fed, _) => are_ids_of(arrivals, step.added, fed)
       else => step.added.is_empty()
     }
 }
 
 // A fed key's chain is that of an earlier key, and then the remapping that took that one.
 spec fn is_linked(id: Int, arrival: Arrival, steps: [Step], chains: [List<Binding>]) -> Bool {
-  0 <= id < chains.size and match arrival.fed_by {
-    none => chains[id].is_empty()
-    some(feeder) => steps.get(feeder) is some(step)
-      and step.event is :fired(binding)
-      and step.taken.first() is some(link)
-      and link < id
-      and chains[id] == chains[link] + [binding]
-  }
+  0 <= id < chains.size
+    and arrival.is_sent == replay.ends_in_send(chains[id])
+    and match arrival.fed_by {
+      none => chains[id].is_empty()
+      some(feeder) => steps.get(feeder) is some(step)
+        and step.event is :fired(binding)
+        and step.taken.first() is some(link)
+        and link < id
+        and chains[id] == chains[link] + [binding]
+    }
 }
 
 spec fn History.ends_with(self, time: Duration, event: Event) -> Bool {
