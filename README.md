@@ -31,6 +31,8 @@ press 1 to switch git-hunks off, and ↓ twice to see `gcc` work.
 | Esc | Goes back to the sequence from the file |
 | q, Ctrl-C | Quits |
 
+Keys that a remapping fed are marked with `↻`, and those that it sent with `⇒`.
+
 While any plugin is off, a line above every page says how many are, and names those that fit. An
 empty report then says that it speaks only of the plugins that are on.
 

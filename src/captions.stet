@@ -1,7 +1,7 @@
 // Styled words for keys, plugins and steps. A plugin has the same color wherever it appears.
 import extra/tui { Color, Run, Style }
 import ./history { History, Step }
-import ./keymap { Binding }
+import ./keymap { Binding, Takers }
 import ./keys
 import ./rows { Cell, Piece, wording }
 
@@ -24,6 +24,17 @@ pub fn plugin(text: Str, layer: Size) -> Run {
 
 pub fn owner(binding: Binding) -> Run { plugin(binding.plugin, binding.layer) }
 
+// The sign of a remapping's keys.
+pub table mark(takers: Takers) -> Str {
+  :anyone => "↻"
+  :base   => "⇒"
+}
+
+pub table verb(takers: Takers) -> Str {
+  :anyone => "feeds"
+  :base   => "sends"
+}
+
 pub fn keys_of(played: History, ids: [Size]) -> Text { keys.written(played.keys(ids)) }
 
 pub fn time(elapsed: Duration) -> Text { "{elapsed.ms()}ms" }
@@ -42,8 +53,8 @@ pub fn headline(played: History, step: Step) -> Cell {
     :held => [Piece { run: Run { text: "  hold", style: waiting_style } }]
     :timed_out => [Piece { run: Run { text: "timeout", style: waiting_style } }]
     :passed => handover + [wording("text")]
-    :fired(binding) if binding.action is :feed(_, _) => {
-      handover + [owner_piece(binding), wording(" ↻ "), action_piece(added)]
+    :fired(binding) if binding.action is :feed(_, takers) => {
+      handover + [owner_piece(binding), wording(" {mark(takers)} "), action_piece(added)]
     }
     :fired(binding) => handover + [owner_piece(binding)]
     :stopped(binding, _) => {
@@ -76,6 +87,6 @@ pub fn action(binding: Binding) -> Cell {
         wording(" mode"),
       ]
     }
-    :feed(fed, _) => [wording("feeds "), action_piece(keys.written(fed))]
+    :feed(fed, takers) => [wording("{verb(takers)} "), action_piece(keys.written(fed))]
   }
 }

@@ -1,12 +1,15 @@
-import ./helpers { editor_of, sequence_of }
+import ./helpers { editor_of, sequence_of, vim_with }
 import ./player
 
-// Explains the last step of a sequence, with a slash between the lines.
 fn last_step(bindings: Str, lines: Str, before_end: Size = 0) -> Text {
-  loaded = editor_of(bindings)
+  last_step_in(editor_of(bindings), lines, before_end)
+}
+
+// Explains the last step of a sequence, with a slash between the lines.
+fn last_step_in(loaded: Editor, lines: Str, before_end: Size = 0) -> Text {
   played = player.play(loaded.keymap, loaded.timeout, sequence_of(lines)).history
   findings = report.findings(loaded.keymap)
-  step(played, played.steps.size - 1 - before_end, loaded.keymap, findings, loaded.timeout)
+  step(played, played.steps.size - 1 - before_end, loaded.keymap, findings, loaded)
     .filter(line => not line.is_empty())
     .map(line => line.map(run => run.text).join(""))
     .join(" / ")
@@ -77,5 +80,52 @@ test "a remapping that's stopped shows its chain" {
       + " / 1. mine s feeds a / 2. mine a feeds bx / 3. core b feeds a / 4. mine a feeds bx"
   expect last_step("plugin mine;bind normal s feed {"x".repeat(1001)}", "press s").starts_with(
     "Stopped: one key led to more than 1,000. / mine takes s and feeds nothing. / Chain"
+  )
+}
+
+test "only the base's shortcuts are still possible for a sent key, even if they're hidden" {
+  loaded = vim_with("D send d", surround: "ds, dw, s")
+  only_base = "Only the base, editor, could take the sent d."
+  expect last_step_in(loaded, "press D")
+    .ends_with("500ms. / {only_base} / Still possible / editor dw runs command")
+  expect last_step_in(loaded, "press D;wait 500ms", before_end: 1)
+    .ends_with("any longer. / {only_base} / Given up on / editor dw runs command")
+  expect last_step_in(loaded, "press Dw")
+    == "editor takes dw and runs command. / editor.keys:6 / {only_base}"
+      + " / Fed in by / 1. vimrc D sends d"
+  expect last_step_in(loaded, "press Ds") == "surround takes s and runs command. / surround.keys:4"
+}
+
+test "text says so if it was sent, or if a sent key kept a binding from taking it" {
+  loaded = vim_with("x send qb, X send qc", surround: "ab", base: "q feed a")
+  expect last_step_in(loaded, "press x").starts_with(
+    "b passes through as text, since no normal binding matches."
+      + " / Only the base, editor, could take the sent b. / Fed in by"
+  )
+  expect last_step_in(loaded, "press x", before_end: 1).starts_with(
+    "a passes through as text, since no normal binding that matches may take it."
+      + " / Only the base, editor, could take the sent b. / Fed in by"
+  )
+  expect not last_step_in(loaded, "press X", before_end: 1).contains("Only the base")
+}
+
+test "a step says that a binding is hidden only if the report's culprit may take the keys" {
+  barred = vim_with("x send qb", surround: "a, ab", base: "q feed a, ab")
+  expect last_step_in(barred, "press x", before_end: 1)
+    .contains("/ Lost out / editor ab runs command / Fed")
+
+  loaded = vim_with("x send qb", surround: "a", base: "q feed a, ab")
+  expect last_step_in(loaded, "press x", before_end: 1)
+    == "surround takes a and runs command. / surround.keys:2 / Hidden / editor ab by surround a"
+      + " / Fed in by / 1. vimrc x sends qb / 2. editor q feeds a"
+}
+
+test "sends are shown in the chain of a remapping that's stopped" {
+  loaded = vim_with("x send qb", surround: "a feed a", base: "q feed a, k send k")
+  expect last_step_in(loaded, "press x").contains(
+    "surround takes ab and feeds nothing. / Chain / 1. vimrc x sends qb / 2. editor q feeds a / 3."
+  )
+  expect last_step_in(loaded, "press k").contains(
+    "editor takes k and sends nothing. / Only the base, editor, could take the sent k. / Chain"
   )
 }

@@ -3,7 +3,7 @@
 part proofs/history
 
 import ./expansion { Runaway }
-import ./keymap { Binding }
+import ./keymap { Binding, Takers }
 import ./keys { Keystroke }
 import ./replay { Situation, chains_are_kept }
 
@@ -11,7 +11,7 @@ import ./replay { Situation, chains_are_kept }
 pub data Arrival {
   key: Keystroke,
   fed_by: Size?,  // The step whose remapping fed it in, or none if it was typed.
-  is_sent: Bool = false,
+  takers: Takers = :anyone,
 }
 
 pub type Event =
@@ -135,7 +135,7 @@ pub fn History.first_sent(self, ids: [Size]) -> Size? {
   require every id in ids { id < @arrivals.size }
   claim result == @now().first_sent_of(ids)
 
-  ids.find_where(id => @arrivals[id].is_sent)
+  ids.find_where(id => @arrivals[id].takers is :base)
 }
 
 // Returns the mode once this many steps were done.
@@ -310,7 +310,7 @@ pub fn History.fire(edit self, time: Duration, binding: Binding) {
   mode: Text = if binding.action is :run(_, some(next)) { next } else { @mode() }
   var added = List<Size>()
   if binding.action is :feed(fed, takers) {
-    added = add_fed_keys(edit @arrivals, fed, @steps.size, is_sent: takers is :base)
+    added = add_fed_keys(edit @arrivals, fed, @steps.size, takers)
   }
 
   prove count_typed(@arrivals, added) == 0
@@ -333,14 +333,14 @@ fn add_fed_keys(
   edit arrivals: List<Arrival>,
   fed: [Keystroke],
   feeder: Size,
-  is_sent: Bool,
+  takers: Takers,
 ) -> List<Size> {
   claim (old arrivals).is_prefix_of(arrivals) and arrivals.size == old arrivals.size + fed.size
   claim typed_keys(arrivals) == typed_keys(old arrivals)
   claim are_ids_of(arrivals, result, fed)
   claim every i, id in result { id == old arrivals.size + i }
   claim every id in result {
-    arrivals[id].fed_by == feeder and arrivals[id].is_sent == is_sent
+    arrivals[id].fed_by == feeder and arrivals[id].takers == takers
   }
 
   claim every id: Size {
@@ -350,7 +350,7 @@ fn add_fed_keys(
   var added = List<Size>()
   for key in fed {
     added.push(arrivals.size)
-    arrivals.push(Arrival { key, fed_by: feeder, is_sent })
+    arrivals.push(Arrival { key, fed_by: feeder, takers })
   }
 
   added

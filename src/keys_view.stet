@@ -42,8 +42,8 @@ fn cells(app: App, id: Size) -> List<Cell> {
   [
     [Piece { run: muted(captions.time(adder.time)) }],
     [keys_piece(strong(played.arrivals[id].key.written()))],
-    if adder.event is :fired(feeder) {
-      [wording("↻ "), captions.owner_piece(feeder)]
+    if adder.event is :fired(feeder) and feeder.action is :feed(_, takers) {
+      [wording("{captions.mark(takers)} "), captions.owner_piece(feeder)]
     } else {
       [Piece { run: muted("typed") }]
     },

@@ -71,7 +71,13 @@ fn group_for(played: History, step: Step) -> Group? {
     :stopped(binding, _) => Run { text: "{binding.plugin} (stopped)", style: captions.alarm_style }
   }
 
-  mark = if played.was_typed(step.taken[0]) { "" } else { "↻ " }
+  first = step.taken[0]
+  mark: Text = if played.was_typed(first) {
+    ""
+  } else {
+    "{captions.mark(played.arrivals[first].takers)} "
+  }
+
   Group { keys: strong(mark + captions.keys_of(played, step.taken)), taker }
 }
 
@@ -119,7 +125,7 @@ fn details(app: App) {
         app.steps_done - 1,
         app.player.keymap,
         app.findings,
-        app.editor.timeout,
+        app.editor,
       )
     )
   }

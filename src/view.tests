@@ -1,7 +1,7 @@
 // A Session runs the view with no terminal.
 import extra/tui { Frame }
 import ./editor
-import ./helpers { editor_of, sequence_of }
+import ./helpers { editor_of, sequence_of, vim_with }
 import ./source
 
 const up = "\x1b[A"
@@ -73,6 +73,24 @@ test "the Keys page says where each key came from and who has it" {
   expect screen.contains("0ms c ↻ theirs mine gc runs commit │ │ 0ms c ↻ theirs text")
   expect screen.contains("0ms a ↻ mine theirs a stopped")
   expect screen.contains("7ms g typed still waiting")
+}
+
+test "sent keys have their own mark in the steps, above who took them and on the Keys page" {
+  app = App.new(vim_with("n send nzz, x send qb", base: "q feed a"), sequence_of("press nx"))
+  expect rows_with(drawn(app, ""), "→").map(row => row[1..].join(" ")) == [
+    "n → vimrc ⇒ nzz",
+    "n → editor",
+    "zz → editor",
+    "x → vimrc ⇒ qb",
+    "q → editor ↻ a",
+    "a → text",
+    "b → text",
+  ]
+
+  expect screen_of(app, end).contains("│n ⇒ n ⇒ zz x ⇒ q ↻ a ⇒ b │")
+  keys_page = screen_of(app, right)
+  expect keys_page.contains("n typed vimrc n sends nzz │ │ 0ms n ⇒ vimrc editor n runs")
+  expect keys_page.contains("a ↻ editor text")
 }
 
 test "Enter on a key goes to the step that took it" {

@@ -18,7 +18,7 @@ spec fn is_recorded(step: Step, before: Situation, arrivals: [Arrival]) -> Bool 
 // A fed key's chain is that of an earlier key, and then the remapping that took that one.
 spec fn is_linked(id: Int, arrival: Arrival, steps: [Step], chains: [List<Binding>]) -> Bool {
   0 <= id < chains.size
-    and arrival.is_sent == replay.ends_in_send(chains[id])
+    and (arrival.takers is :base) == replay.ends_in_send(chains[id])
     and match arrival.fed_by {
       none => chains[id].is_empty()
       some(feeder) => steps.get(feeder) is some(step)
