@@ -43,7 +43,7 @@ pub type App {
   // What's shown is never stale, and comes from the files' bindings and timeout.
   claim identical(@player.keymap, @editor.keymap.without(@layers_off))
   claim @player.timeout == @editor.timeout
-  claim @findings == report.findings(@player.keymap)
+  claim @findings == report.findings(@player.keymap, @editor.timeout)
   claim @player.is_repeatable()
   claim are_fates(@fates, @player.history.start_mode, @player.history.steps)
   claim if @origin is :loaded { @player.sequence == @loaded }
@@ -58,7 +58,7 @@ pub fn App.new(take editor: Editor, take sequence: Sequence) -> App {
 
   played = player.play(editor.keymap.without(Set()), editor.timeout, sequence)
   App {
-    findings: report.findings(played.keymap),
+    findings: report.findings(played.keymap, editor.timeout),
     editor,
     loaded: sequence,
     fates: played.history.fates(),
@@ -86,12 +86,13 @@ pub fn App.go_to_key(edit self, id: Size) {
   @page = :steps
 }
 
-// Plays a finding's sequence, and shows the step that takes its first key.
+// Plays a finding's sequence, and shows the step that went wrong, or else that takes its first key.
 pub fn App.demonstrate(edit self, finding: Size) {
   claim @player.sequence == (old @findings)[finding].demonstration(@editor.timeout)
 
   @play(:demonstration, @findings[finding].demonstration(@editor.timeout))
-  @go_to_key(0)
+  if @findings[finding].step is some(index) { @go_to(index + 1) } else { @go_to_key(0) }
+  @page = :steps
 }
 
 pub fn App.return_to_loaded(edit self) {
@@ -116,7 +117,7 @@ pub fn App.toggle_layer(edit self, layer: Size) {
   }
 
   keymap = @editor.keymap.without(@layers_off)
-  @findings = report.findings(keymap)
+  @findings = report.findings(keymap, @editor.timeout)
   @selected_finding = 0
 
   var presses_left = @player.history.steps[..@steps_done].count(step => step.event is :pressed(_))

@@ -8,7 +8,7 @@ fn last_step(bindings: Str, lines: Str, before_end: Size = 0) -> Text {
 // Explains the last step of a sequence, with a slash between the lines.
 fn last_step_in(loaded: Editor, lines: Str, before_end: Size = 0) -> Text {
   played = player.play(loaded.keymap, loaded.timeout, sequence_of(lines)).history
-  findings = report.findings(loaded.keymap)
+  findings = report.findings(loaded.keymap, loaded.timeout)
   step(played, played.steps.size - 1 - before_end, loaded.keymap, findings, loaded)
     .filter(line => not line.is_empty())
     .map(line => line.map(run => run.text).join(""))

@@ -1,4 +1,4 @@
-// Finds the bindings that another plugin gets in the way of.
+// Finds the bindings that another plugin gets in the way of, and the remappings that run away.
 part proofs/report
 
 import ./editor { Timeout }
@@ -9,12 +9,20 @@ import ./player
 import ./replay { Press, Situation }
 import ./rules
 import ./sequence { Input, Sequence, length_of, presses_in }
+import ./trial
 
+// The report lists these in this order.
 pub type Trouble =
-  | hidden   // It can never run, since a higher layer binds its keys or a prefix of them.
+  | hidden   // It can't be typed, since a higher layer binds its keys or a prefix of them.
+  | runaway  // It's a remapping, and something is stopped in its trial.
   | delayed  // It runs, but only once another plugin's longer shortcut has been ruled out.
 
-pub data Finding { trouble: Trouble, binding: Binding, culprit: Binding }
+pub data Finding {
+  trouble: Trouble,
+  binding: Binding,
+  culprit: Binding,
+  step: Size? = none,  // If a trial found it, the step that went wrong.
+}
 
 // Whether `other` is a higher layer's longer shortcut, which begins with this binding's keys.
 spec fn delays(other: Binding, binding: Binding) -> Bool {
@@ -36,6 +44,7 @@ pub spec fn is_true(finding: Finding, keymap: Keymap) -> Bool {
     and culprit.layer < binding.layer
     and match finding.trouble {
       :hidden => keymap.is_winner(culprit, binding.mode, binding.keys, none)
+      :runaway => false
       :delayed => keymap.is_winner(binding, binding.mode, binding.keys, none)
         and delays(culprit, binding)
         and keymap.is_winner(culprit, culprit.mode, culprit.keys, none)
@@ -62,8 +71,8 @@ fn delayer(keymap: Keymap, binding: Binding) -> Binding? {
     .min_by(other => other.listing_order())
 }
 
-// Hidden bindings come first, and then the highest layers.
-pub fn findings(keymap: Keymap) -> List<Finding> {
+// Within each kind of trouble, the highest layers come first.
+pub fn findings(keymap: Keymap, timeout: Timeout) -> List<Finding> {
   claim every binding in keymap.bindings {
     (hider(keymap, binding) is not none)
       == any found in result { found.trouble is :hidden and found.binding == binding }
@@ -76,9 +85,15 @@ pub fn findings(keymap: Keymap) -> List<Finding> {
 
   claim every found in result { is_true(found, keymap) }
 
-  keymap.bindings
-    .filter_map(binding => finding_for(keymap, binding))
-    .sorted_by(finding => (finding.trouble is :delayed, finding.binding.listing_order()))
+  clashes = keymap.bindings.filter_map(binding => finding_for(keymap, binding))
+  tried = keymap.bindings.filter(binding => is_tried(keymap, binding))
+  (clashes + tried.filter_map(remapping => trial.run(keymap, timeout, remapping))).sorted_by(
+    finding => (Int(finding.trouble), finding.binding.listing_order())
+  )
+}
+
+fn is_tried(keymap: Keymap, binding: Binding) -> Bool {
+  binding.action is :feed(_, _) and hider(keymap, binding) is none
 }
 
 fn finding_for(keymap: Keymap, binding: Binding) -> Finding? {
@@ -95,11 +110,8 @@ fn finding_for(keymap: Keymap, binding: Binding) -> Finding? {
   Finding { trouble: :delayed, binding, culprit: try delayer(keymap, binding) }
 }
 
-// Types the binding's keys in its mode, and then waits out the timeout.
 pub fn Finding.demonstration(self, timeout: Timeout) -> Sequence {
-  var inputs = @binding.keys.map(key => Input.press(key))
-  inputs.push(:wait(timeout))
-  Sequence { start_mode: @binding.mode, inputs }
+  trial.sequence_for(@binding, timeout)
 }
 
 spec fn takes_keys(step: Step) -> Bool { step.event is :passed | :fired(_) | :stopped(_, _) }
@@ -120,13 +132,14 @@ spec fn is_by(step: Step, binding: Binding) -> Bool {
 spec fn shows(step: Step, finding: Finding, timeout: Duration) -> Bool {
   match finding.trouble {
     :hidden => is_by(step, finding.culprit)
+    :runaway => false
     :delayed => is_by(step, finding.binding) and step.time == timeout
   }
 }
 
 // When a demonstration is played, the first step that takes any keys shows what the report says.
 pub proof fn demonstration_shows_it(keymap: Keymap, timeout: Timeout, finding: Finding) {
-  require findings(keymap).has(finding)
+  require findings(keymap, timeout).has(finding)
 
   claim if finding.demonstration(timeout) returns sequence {
     if player.play(keymap, timeout, sequence) returns played {
@@ -151,7 +164,7 @@ pub proof fn hidden_never_runs(
   finding: Finding,
   sequence: Sequence,
 ) {
-  require findings(keymap).has(finding) and finding.trouble is :hidden
+  require findings(keymap, timeout).has(finding) and finding.trouble is :hidden
 
   claim if player.play(keymap, timeout, sequence) returns played {
     every step in played.history.steps { not is_by(step, finding.binding) }

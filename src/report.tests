@@ -1,4 +1,4 @@
-import ./helpers { Rule, editor_of, editor_with, without_repeats }
+import ./helpers { Rule, editor_of, editor_with, vim_with, without_repeats }
 import ./player
 import ./keys
 
@@ -10,7 +10,13 @@ fn described(found: [Finding]) -> List<Text> {
   })
 }
 
-fn report_on(lines: Str) -> List<Text> { described(findings(editor_of(lines).keymap)) }
+fn findings_in(loaded: editor.Editor) -> List<Finding> { findings(loaded.keymap, loaded.timeout) }
+
+fn report_on(lines: Str) -> List<Text> { described(findings_in(editor_of(lines))) }
+
+fn vim_report(vimrc: Str, surround: Str = "", base: Str = "") -> List<Text> {
+  described(findings_in(vim_with(vimrc, surround, base)))
+}
 
 test "a binding is hidden by its keys or a prefix in a higher layer" {
   lines =
@@ -51,7 +57,8 @@ test "the report lists each binding that's hidden or delayed, once" (rules: List
     }
   }
 
-  listed = findings(editor_with(distinct).keymap).map(finding => {
+  clashes = findings_in(editor_with(distinct)).filter(found => found.trouble is :hidden | :delayed)
+  listed = clashes.map(finding => {
     binding = finding.binding
     "{binding.plugin} {binding.mode} {keys.written(binding.keys)} {finding.trouble.name}"
   })
@@ -67,13 +74,13 @@ test "a plugin's own prefixes, and other modes, aren't reported" {
 
 test "a demonstration is the binding's keys and then a pause" {
   loaded = editor_of("plugin core;bind insert jk run a;plugin mine;bind insert j run b")
-  expect findings(loaded.keymap)[0].demonstration(loaded.timeout).lines()
+  expect findings_in(loaded)[0].demonstration(loaded.timeout).lines()
     == ["start insert", "press jk", "wait 500ms"]
 }
 
 test "each demonstration shows what the report says" (rules: List<Rule>) {
   loaded = editor_with(without_repeats(rules))
-  for finding in findings(loaded.keymap) {
+  for finding in findings_in(loaded) {
     played =
       player.play(loaded.keymap, loaded.timeout, finding.demonstration(loaded.timeout)).history
     first = played.steps.first_where(step => not step.taken.is_empty()) else panic("nothing ran")
@@ -84,6 +91,7 @@ test "each demonstration shows what the report says" (rules: List<Rule>) {
           expect finding.binding.plugin == "core" and played.first_sent(step.taken) is not none
         }
       }
+      :runaway => expect finding.step is some(index) and played.steps[index].event is :stopped(_, _)
       :delayed => expect first.event == :fired(finding.binding) and first.time == loaded.timeout
     }
   }
@@ -91,6 +99,42 @@ test "each demonstration shows what the report says" (rules: List<Rule>) {
 
 test "the report is the same whichever way round the bindings are loaded" (rules: List<Rule>) {
   distinct = without_repeats(rules)
-  expect described(findings(editor_with(distinct).keymap))
-    == described(findings(editor_with(distinct.reversed()).keymap))
+  expect described(findings_in(editor_with(distinct)))
+    == described(findings_in(editor_with(distinct.reversed())))
+}
+
+test "a remapping is runaway if anything is stopped in its trial" {
+  expect vim_report("x send qb", surround: "a feed a", base: "q feed a, k send k") == [
+    "vimrc:x runaway by surround:a",
+    "surround:a runaway by surround:a",
+    "editor:k runaway by editor:k",
+    "editor:q runaway by surround:a",
+  ]
+}
+
+test "a runaway blames the last remapping of another plugin in the chain, or else itself" {
+  expect vim_report("x feed a, l feed l", surround: "a feed b, b feed l")
+    .has("vimrc:x runaway by surround:b")
+  expect vim_report("x feed al, l feed l", surround: "a feed b").has("vimrc:x runaway by vimrc:x")
+  expect vim_report("x feed a", surround: "a feed {"p".repeat(1000)}")
+    == ["vimrc:x runaway by surround:a"]
+}
+
+test "a trial starts in its remapping's mode, and waits out the timeout" {
+  expect report_on("plugin mine;bind insert a feed a;bind insert ab run long")
+    == ["mine:a runaway by mine:a"]
+}
+
+test "a hidden remapping isn't tried, and a delayed one is" {
+  expect vim_report("a feed a, bc", surround: "a feed a, b feed b") == [
+    "surround:a hidden by vimrc:a",
+    "vimrc:a runaway by vimrc:a",
+    "surround:b runaway by surround:b",
+    "surround:b delayed by vimrc:bc",
+  ]
+}
+
+test "sending cures a remapping that feeds its own keys, or swaps two" {
+  expect vim_report("n send nzz, ; send :, : send ;")
+    == ["editor:: hidden by vimrc::", "editor:; hidden by vimrc:;", "editor:n hidden by vimrc:n"]
 }

@@ -1,18 +1,22 @@
-// The bindings that are hidden or delayed, each with a sequence that demonstrates it.
+// The bindings that are in trouble, each with a sequence that demonstrates it.
 import extra/term_ui as ui
 import extra/tui { Run }
 import ./app { App }
 import ./captions { Caption, muted, plain, strong }
 import ./editor { Timeout }
+import ./keymap { Binding }
 import ./keys
-import ./report { Finding }
+import ./report { Finding, Trouble }
 import ./rows { Cell, Column, Piece, whole, wording }
 
 const least_rows = 5
 
 pub fn show(edit app: App) {
-  hidden = app.findings.count(finding => finding.trouble is :hidden)
-  ui.panel("{hidden} hidden, {app.findings.size - hidden} delayed", height: :fill, () => {
+  counts = Trouble.all.map(trouble => {
+    "{app.findings.count(finding => finding.trouble == trouble)} {trouble.name}"
+  })
+
+  ui.panel(counts.join(", "), height: :fill, () => {
     if app.findings.is_empty() {
       who = if app.layers_off.is_empty() {
         "No plugin"
@@ -59,7 +63,7 @@ fn columns(modes: [Text], room: Int) -> List<Column> {
 
 fn cells(finding: Finding) -> List<Cell> {
   style = match finding.trouble {
-    :hidden => captions.alarm_style
+    :hidden | :runaway => captions.alarm_style
     :delayed => captions.waiting_style
   }
 
@@ -75,7 +79,9 @@ fn cells(finding: Finding) -> List<Cell> {
 fn details(finding: Finding, timeout: Timeout, width: Size, height: Int) -> List<Caption> {
   (why, how) = (reason(finding, timeout), demonstration(finding, timeout))
   var full: List<Caption> = [whole(why)], cut: List<Caption> = [rows.shorten(why, width)]
-  for binding in [finding.binding, finding.culprit] {
+  var bindings: List<Binding> = [finding.binding]
+  bindings.push_unique(finding.culprit)
+  for binding in bindings {
     summary = [wording("  ")] + captions.summary(binding)
     full.push(whole(summary) + [muted("  {binding.source}")])
 
@@ -104,6 +110,12 @@ fn reason(finding: Finding, timeout: Timeout) -> Cell {
       wording("It can never run, since a higher layer takes "),
       captions.keys_piece(plain(keys.written(finding.culprit.keys))),
       wording(" first."),
+    ]
+    :runaway if finding.culprit == finding.binding => [
+      wording("It runs away and is stopped, with no other plugin in the chain."),
+    ]
+    :runaway => [
+      wording("It runs away and is stopped, with another plugin's remapping in the chain."),
     ]
     :delayed => {
       limit = captions.time(timeout)

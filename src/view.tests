@@ -100,7 +100,7 @@ test "Enter on a key goes to the step that took it" {
 
 test "the report lists a hidden binding, with a sequence that shows it" {
   screen = screen_after("", right + right)
-  expect screen.contains("1 hidden, 0 delayed")
+  expect screen.contains("1 hidden, 2 runaway, 0 delayed")
   expect screen.contains("normal theirs gcc hidden by mine gc")
   expect screen.contains("To see it: start normal, press gcc, wait 500ms")
 }
@@ -124,17 +124,18 @@ test "each row of the report has its own reason and demonstration" {
   (row, reason, shown) = each(
     (0, "since a higher layer takes x first.", "mine takes x and feeds nothing."),
     (1, "since a higher layer binds the same keys.", "theirs takes dd and runs drop."),
-    (2, "It waits up to 70ms,", "core takes j and runs down."),
+    (2, "with no other plugin in the chain.", "Stopped: one key led to more than 1,000."),
+    (3, "It waits up to 70ms,", "core takes j and runs down."),
   )
 
-  expect report_after("").contains("2 hidden, 1 delayed")
+  expect report_after("").contains("2 hidden, 1 runaway, 1 delayed")
   expect report_after("").contains("insert core j delayed by mine jk")
   expect report_after(down.repeat(row)).contains(reason)
   expect report_after(down.repeat(row) + "\r").contains(shown)
 }
 
 test "a demonstration is played with just the plugins that are on" {
-  expect report_after("1").contains("1 hidden, 0 delayed")
+  expect report_after("1").contains("1 hidden, 0 runaway, 0 delayed")
   expect report_after(end + "1\r").contains("theirs takes dd and runs drop.")
 }
 
@@ -187,7 +188,7 @@ test "the end of a long report, list of keys or chain can be reached" {
   }
 
   app = App.new(editor_of(lines), sequence_of("press z100<Esc>"))
-  expect screen_of(app, right + right + end).contains("core g199 hidden by mine g")
+  expect screen_of(app, right + right + end).contains("core z199 runaway by core z199")
   expect screen_of(app, right + end).contains("<Esc> typed text")
   expect screen_of(app, end + up + up + "\t" + end).contains("101. core z100 feeds z101")
 }
@@ -558,4 +559,28 @@ test "the report keeps five rows as the details grow a line at a time" {
 
   screen = drawn(app, each("", "3") + right + right)
   expect rows_with(screen, "hidden by").size >= 5 and screen.contains("press x0, wait 500ms")
+}
+
+fn vim_app(vimrc: Str, surround: Str = "", base: Str = "") -> App {
+  App.new(vim_with(vimrc, surround, base), sequence_of(""))
+}
+
+// Returns the words of the screen at 80x24, after these keys are typed on the Report page.
+fn report_of(app: App, typed: Str = "") -> Text {
+  drawn(app, right + right + typed).words().list().join(" ")
+}
+
+test "a runaway row gives both places and the trial, and Enter goes to the stop" {
+  app = vim_app("x send qb", surround: "a feed a", base: "q feed a")
+  screen = report_of(app)
+  expect screen.contains("normal vimrc x runaway by surround a")
+  expect screen.contains(
+    "│It runs away and is stopped, with another plugin's remapping in the chain. │"
+      + " │ vimrc x sends qb vimrc.keys:2 │ │ surround a feeds a surround.keys:2 │"
+      + " │To see it: start normal, press x, wait 500ms │"
+  )
+  expect report_of(app, down).count("surround.keys:2") == 1
+
+  stop = report_of(app, "\r")
+  expect stop.contains("Step 5 of 5") and stop.contains("Stopped: this would go on for ever.")
 }

@@ -1,0 +1,26 @@
+// Tries a remapping by itself, to see what becomes of the keys that it feeds.
+import ./editor { Timeout }
+import ./history { History }
+import ./keymap { Binding, Keymap }
+import ./player
+import ./report { Finding }
+import ./sequence { Input, Sequence }
+
+// Types the binding's keys in its mode, and then waits out the timeout.
+pub fn sequence_for(binding: Binding, timeout: Timeout) -> Sequence {
+  var inputs = binding.keys.map(key => Input.press(key))
+  inputs.push(:wait(timeout))
+  Sequence { start_mode: binding.mode, inputs }
+}
+
+pub fn run(keymap: Keymap, timeout: Timeout, remapping: Binding) -> Finding? {
+  played = player.play(keymap, timeout, sequence_for(remapping, timeout)).history
+  runaway(played, remapping)
+}
+
+fn runaway(played: History, remapping: Binding) -> Finding? {
+  step = try played.steps.find_where(step => step.event is :stopped(_, _))
+  chain = played.stopped_chain(step)
+  culprit = chain.last_where(link => link.layer != remapping.layer) else remapping
+  Finding { trouble: :runaway, binding: remapping, culprit, step }
+}
