@@ -203,6 +203,42 @@ pub fn Keymap.winner(self, mode: Str, keys: [Keystroke], first_sent: Size?) -> B
   best
 }
 
+// Whether `other` is below the taker and at least as long, and could have had these keys.
+pub spec fn Keymap.contests(
+  self,
+  other: Binding,
+  taker: Binding,
+  keys: [Keystroke],
+  first_sent: Size?,
+) -> Bool {
+  other.layer > taker.layer
+    and other.keys.size >= taker.keys.size
+    and @competes(other, taker.mode, keys, first_sent)
+}
+
+// Returns the highest binding that contests these keys with their taker, and then the longest.
+pub fn Keymap.loser(self, taker: Binding, keys: [Keystroke], first_sent: Size?) -> Binding? {
+  claim (result is none)
+    == every other in @bindings { not @contests(other, taker, keys, first_sent) }
+  claim if result is some(lost) {
+    @bindings.has(lost) and @contests(lost, taker, keys, first_sent) and every other in @bindings {
+      if @contests(other, taker, keys, first_sent) {
+        lost.layer < other.layer
+          or (lost.layer == other.layer and lost.keys.size >= other.keys.size)
+      }
+    }
+  }
+
+  @candidates(keys)
+    .filter(other => {
+      other.layer > taker.layer
+        and other.keys.size >= taker.keys.size
+        and other.matches(taker.mode, keys)
+        and @may_take(other, first_sent)
+    })
+    .min_by(other => (other.layer, -other.keys.size))
+}
+
 // Decides what happens to the keys that are waiting. `can_hold` is false once they've timed out.
 pub fn Keymap.choose(
   self,

@@ -13,15 +13,17 @@ import ./trial
 
 // The report lists these in this order.
 pub type Trouble =
-  | hidden   // It can't be typed, since a higher layer binds its keys or a prefix of them.
-  | runaway  // It's a remapping, and something is stopped in its trial.
-  | delayed  // It runs, but only once another plugin's longer shortcut has been ruled out.
+  | hidden    // It can't be typed, since a higher layer binds its keys or a prefix of them.
+  | runaway   // It's a remapping, and something is stopped in its trial.
+  | diverted  // It's a remapping, and in its trial another plugin wins keys from a lower binding.
+  | delayed   // It runs, but only once another plugin's longer shortcut has been ruled out.
 
 pub data Finding {
   trouble: Trouble,
   binding: Binding,
   culprit: Binding,
-  step: Size? = none,  // If a trial found it, the step that went wrong.
+  step: Size? = none,      // If a trial found it, the step that went wrong.
+  loser: Binding? = none,  // If it's diverted, the binding that the culprit took the keys from.
 }
 
 // Whether `other` is a higher layer's longer shortcut, which begins with this binding's keys.
@@ -44,7 +46,7 @@ pub spec fn is_true(finding: Finding, keymap: Keymap) -> Bool {
     and culprit.layer < binding.layer
     and match finding.trouble {
       :hidden => keymap.is_winner(culprit, binding.mode, binding.keys, none)
-      :runaway => false
+      :runaway | :diverted => false
       :delayed => keymap.is_winner(binding, binding.mode, binding.keys, none)
         and delays(culprit, binding)
         and keymap.is_winner(culprit, culprit.mode, culprit.keys, none)
@@ -132,7 +134,7 @@ spec fn is_by(step: Step, binding: Binding) -> Bool {
 spec fn shows(step: Step, finding: Finding, timeout: Duration) -> Bool {
   match finding.trouble {
     :hidden => is_by(step, finding.culprit)
-    :runaway => false
+    :runaway | :diverted => false
     :delayed => is_by(step, finding.binding) and step.time == timeout
   }
 }

@@ -92,6 +92,8 @@ test "each demonstration shows what the report says" (rules: List<Rule>) {
         }
       }
       :runaway => expect finding.step is some(index) and played.steps[index].event is :stopped(_, _)
+      :diverted =>
+        expect finding.step is some(index) and played.steps[index].event == :fired(finding.culprit)
       :delayed => expect first.event == :fired(finding.binding) and first.time == loaded.timeout
     }
   }
@@ -137,4 +139,36 @@ test "a hidden remapping isn't tried, and a delayed one is" {
 test "sending cures a remapping that feeds its own keys, or swaps two" {
   expect vim_report("n send nzz, ; send :, : send ;")
     == ["editor:: hidden by vimrc::", "editor:; hidden by vimrc:;", "editor:n hidden by vimrc:n"]
+}
+
+test "a remapping is diverted if another plugin wins its keys, unless it sends them" {
+  hidden = "editor:y$ hidden by surround:y"
+  expect vim_report("Y feed y$", surround: "y") == [hidden, "vimrc:Y diverted by surround:y"]
+  expect findings_in(vim_with("Y feed y$", surround: "y"))[1].loser?.source == "editor.keys:7"
+  expect vim_report("Y send y$", surround: "y") == [hidden]
+}
+
+test "a remapping isn't diverted by its own plugin, or from a shorter binding" {
+  expect vim_report("Qq, n, m feed n, S feed ys", surround: "ys, Q feed n", base: "y") == [
+    "editor:n hidden by vimrc:n",
+    "surround:Q diverted by vimrc:n",
+    "surround:Q delayed by vimrc:Qq",
+    "editor:y delayed by surround:ys",
+  ]
+}
+
+test "a remapping isn't diverted if nobody else matches the keys and may take them" {
+  expect vim_report("x send qb", surround: "a, ab, b", base: "q feed a").is_empty()
+  expect vim_report("a", surround: "ab, x send qb", base: "q feed a")
+    == ["surround:ab hidden by vimrc:a"]
+}
+
+test "the binding that lost is the highest, and then the longest" {
+  found = findings_in(vim_with("a", surround: "a, ab", base: "abc, x feed abc"))
+  expect found.filter_map(finding => finding.loser?.source) == ["surround.keys:3"]
+}
+
+test "the first diverter is blamed, and a runaway isn't also listed as diverted" {
+  expect vim_report("x feed zzn", surround: "n, zz")[2..] == ["vimrc:x diverted by surround:zz"]
+  expect vim_report("x feed nx", surround: "n")[1..] == ["vimrc:x runaway by vimrc:x"]
 }

@@ -55,15 +55,15 @@ fn columns(modes: [Text], room: Int) -> List<Column> {
   mode_width = max(8, modes.map(mode => tui.display_width(mode)).max() else 0)
   [
     Column { title: "Mode", width: mode_width },
-    Column { title: "Binding", width: (room - mode_width - 13) / 2 },
-    Column { title: "Is", width: 10 },
+    Column { title: "Binding", width: (room - mode_width - 14) / 2 },
+    Column { title: "Is", width: 11 },
     Column {},
   ]
 }
 
 fn cells(finding: Finding) -> List<Cell> {
   style = match finding.trouble {
-    :hidden | :runaway => captions.alarm_style
+    :hidden | :runaway | :diverted => captions.alarm_style
     :delayed => captions.waiting_style
   }
 
@@ -79,10 +79,8 @@ fn cells(finding: Finding) -> List<Cell> {
 fn details(finding: Finding, timeout: Timeout, width: Size, height: Int) -> List<Caption> {
   (why, how) = (reason(finding, timeout), demonstration(finding, timeout))
   var full: List<Caption> = [whole(why)], cut: List<Caption> = [rows.shorten(why, width)]
-  var bindings: List<Binding> = [finding.binding]
-  bindings.push_unique(finding.culprit)
-  for binding in bindings {
-    summary = [wording("  ")] + captions.summary(binding)
+  for (label, binding) in involved(finding) {
+    summary = [Piece { run: muted("  {label}") }] + captions.summary(binding)
     full.push(whole(summary) + [muted("  {binding.source}")])
 
     // The row above may have shortened the plugin's name, so here it counts as much as the keys.
@@ -101,6 +99,14 @@ fn details(finding: Finding, timeout: Timeout, width: Size, height: Int) -> List
   if line_count(full, width) <= max(height, line_count(cut, width)) { full } else { cut }
 }
 
+// Returns the bindings that the details name, each with its label.
+fn involved(finding: Finding) -> List<(Text, Binding)> {
+  var bindings: List<(Text, Binding)> = [("", finding.binding)]
+  if finding.culprit != finding.binding { bindings.push(("", finding.culprit)) }
+  if finding.loser is some(loser) { bindings.push(("Lost out: ", loser)) }
+  bindings
+}
+
 fn reason(finding: Finding, timeout: Timeout) -> Cell {
   match finding.trouble {
     :hidden if finding.culprit.keys == finding.binding.keys => [
@@ -116,6 +122,9 @@ fn reason(finding: Finding, timeout: Timeout) -> Cell {
     ]
     :runaway => [
       wording("It runs away and is stopped, with another plugin's remapping in the chain."),
+    ]
+    :diverted => [
+      wording("It's diverted, since another plugin takes keys that a lower binding matches."),
     ]
     :delayed => {
       limit = captions.time(timeout)

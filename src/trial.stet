@@ -15,7 +15,7 @@ pub fn sequence_for(binding: Binding, timeout: Timeout) -> Sequence {
 
 pub fn run(keymap: Keymap, timeout: Timeout, remapping: Binding) -> Finding? {
   played = player.play(keymap, timeout, sequence_for(remapping, timeout)).history
-  runaway(played, remapping)
+  runaway(played, remapping) else diversion(keymap, played, remapping)
 }
 
 fn runaway(played: History, remapping: Binding) -> Finding? {
@@ -23,4 +23,17 @@ fn runaway(played: History, remapping: Binding) -> Finding? {
   chain = played.stopped_chain(step)
   culprit = chain.last_where(link => link.layer != remapping.layer) else remapping
   Finding { trouble: :runaway, binding: remapping, culprit, step }
+}
+
+fn diversion(keymap: Keymap, played: History, remapping: Binding) -> Finding? {
+  for index, step in played.steps {
+    :fired(culprit) = step.event else continue
+    if culprit.layer == remapping.layer { continue }
+
+    waiting = played.waiting_after(index)
+    loser = keymap.loser(culprit, played.keys(waiting), played.first_sent(waiting)) else continue
+    return Finding { trouble: :diverted, binding: remapping, culprit, step: index, loser }
+  }
+
+  none
 }

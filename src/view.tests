@@ -100,7 +100,7 @@ test "Enter on a key goes to the step that took it" {
 
 test "the report lists a hidden binding, with a sequence that shows it" {
   screen = screen_after("", right + right)
-  expect screen.contains("1 hidden, 2 runaway, 0 delayed")
+  expect screen.contains("1 hidden, 2 runaway, 1 diverted, 0 delayed")
   expect screen.contains("normal theirs gcc hidden by mine gc")
   expect screen.contains("To see it: start normal, press gcc, wait 500ms")
 }
@@ -128,14 +128,14 @@ test "each row of the report has its own reason and demonstration" {
     (3, "It waits up to 70ms,", "core takes j and runs down."),
   )
 
-  expect report_after("").contains("2 hidden, 1 runaway, 1 delayed")
+  expect report_after("").contains("2 hidden, 1 runaway, 0 diverted, 1 delayed")
   expect report_after("").contains("insert core j delayed by mine jk")
   expect report_after(down.repeat(row)).contains(reason)
   expect report_after(down.repeat(row) + "\r").contains(shown)
 }
 
 test "a demonstration is played with just the plugins that are on" {
-  expect report_after("1").contains("1 hidden, 0 runaway, 0 delayed")
+  expect report_after("1").contains("1 hidden, 0 runaway, 0 diverted, 0 delayed")
   expect report_after(end + "1\r").contains("theirs takes dd and runs drop.")
 }
 
@@ -583,4 +583,39 @@ test "a runaway row gives both places and the trial, and Enter goes to the stop"
 
   stop = report_of(app, "\r")
   expect stop.contains("Step 5 of 5") and stop.contains("Stopped: this would go on for ever.")
+}
+
+test "a diverted row names the binding that lost, and Enter goes to the step that diverted it" {
+  app = vim_app("Qq, n, m feed n, S feed ys", surround: "ys, Q feed n", base: "y")
+  screen = report_of(app, down)
+  expect screen.contains("1 hidden, 0 runaway, 1 diverted, 2 delayed")
+  expect screen.contains("normal surround Q diverted by vimrc n")
+  expect screen.contains(
+    "│ surround Q feeds n surround.keys:3 │ │ vimrc n runs command vimrc.keys:3 │"
+      + " │ Lost out: editor n runs command editor.keys:2 │"
+      + " │To see it: start normal, press Q, wait 500ms │"
+  )
+
+  step = report_of(app, down + "\r")
+  expect step.contains("500ms n → vimrc") and step.contains("vimrc takes n and runs command.")
+}
+
+const demo_files: [(Str, Str)] = embed "../demo/"
+
+test "the demo's report has every kind of row, and none with git-hunks off" {
+  files = demo_files
+    .filter(((name, _)) => name.ends_with(".keys"))
+    .map(((name, text)) => source.File { name, text })
+  app = App.new(editor.load(files), sequence_of(""))
+  expect report_of(app).contains("3 hidden, 2 runaway, 1 diverted, 1 delayed")
+  expect rows_with(drawn(app, right + right), " by ")[3..6].map(row => row[1..].join(" ")) == [
+    "git-hunks <C-n> runaway by quick-comment ]c",
+    "quick-comment ]c runaway by git-hunks <C-n>",
+    "quick-comment <Space>/ diverted by git-hunks gc",
+  ]
+
+  expect report_of(app, down.repeat(5)).contains("Lost out: quick-comment gcc runs comment.line")
+  step = report_of(app, down.repeat(5) + "\r")
+  expect step.contains("gc → git-hunks") and step.contains("git-hunks takes gc")
+  expect report_of(app, "1").contains("0 hidden, 0 runaway, 0 diverted, 0 delayed")
 }
