@@ -22,10 +22,10 @@ press 1 to switch git-hunks off, and ↓ twice to see `gcc` work.
 
 | Key | What it does |
 |-|-|
-| ← → | Changes the page: Steps, Keys (who ended up with each), Report (hidden and delayed bindings) or Plugins |
+| ← → | Changes the page: Steps, Keys (who ended up with each), Report (bindings that are in trouble) or Plugins |
 | ↑ ↓, Home, End, Page Up, Page Down | Moves through the steps or rows |
 | Tab | Moves to a step's details, to scroll them |
-| Enter | Goes to the step that took a key, or plays a report row's demonstration |
+| Enter | Goes to the step that took a key, or plays a report row's demonstration or trial |
 | 1 to 9, or Space on the Plugins page | Switches a plugin off or on |
 | t | Sends your own keys to the editor, with their real timing, until Ctrl-T |
 | Esc | Goes back to the sequence from the file |
@@ -83,10 +83,26 @@ or `<S-1>` and `!`. A terminal sends the second of each pair, so the first can't
   once. Vim would wait for the second `c`.
 - A binding is *hidden* if a higher layer binds its keys or a prefix of them. It's *delayed* if its
   keys begin a higher layer's longer shortcut.
-- The report lists only bindings whose own keys are taken. It leaves out one whose fed keys go
-  astray, such as the demo's `<Space>/`, and those of a mode whose only way in is hidden.
+- Sent keys can still run a hidden binding of the base. So while any `send` is on, its details say
+  just that it can't be typed, and name the first remapping whose trial runs it, if one does.
 - A remapping is stopped once it's sure to repeat for ever, or if one typed key would lead to more
   than 1,000 fed or sent keys.
+
+## Trials
+The report tries every remapping that isn't hidden, with the plugins that are on. Its *trial* starts
+in its mode, presses its keys at once, and waits out the timeout.
+- It's *runaway* if anything is stopped. The report blames the last remapping of another plugin in
+  the first stop's chain, or else the one that was tried.
+- Otherwise it's *diverted* if another plugin's binding takes keys while a binding below that one,
+  and at least as long, also matches and may take them. In the demo, `<Space>/` is diverted by
+  git-hunks' `gc`, and quick-comment's `gcc` loses. If the keys are meant for the base, the cure is
+  to write `send` for `feed`.
+
+Enter plays the trial, at the step that went wrong.
+
+The report can't know what an author meant, so a diverted remapping may be doing just what she
+wanted. It also misses fed keys that a longer shortcut swallows, trouble that needs more typing, and
+modes that can't be reached.
 
 ## What's proved, and what's tested
 These are proved for any bindings, timeout and sequence. The proofs begin once the files have been

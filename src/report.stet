@@ -22,8 +22,9 @@ pub data Finding {
   trouble: Trouble,
   binding: Binding,
   culprit: Binding,
-  step: Size? = none,      // If a trial found it, the step that went wrong.
-  loser: Binding? = none,  // If it's diverted, the binding that the culprit took the keys from.
+  step: Size? = none,       // If a trial found it, the step that went wrong.
+  loser: Binding? = none,   // If it's diverted, the binding that the culprit took the keys from.
+  runner: Binding? = none,  // If it's hidden, the first remapping whose trial runs it even so.
 }
 
 // Whether `other` is a higher layer's longer shortcut, which begins with this binding's keys.
@@ -59,6 +60,11 @@ pub fn hider(keymap: Keymap, binding: Binding) -> Binding? {
   if won.layer < binding.layer { won } else { none }
 }
 
+// Whether sent keys might run this binding, even if it's hidden.
+pub fn may_get_sent_keys(keymap: Keymap, binding: Binding) -> Bool {
+  binding.layer == keymap.base and keymap.bindings.any(other => other.action is :feed(_, :base))
+}
+
 // Returns a longer shortcut of a higher layer, which this binding's keys are held for.
 fn delayer(keymap: Keymap, binding: Binding) -> Binding? {
   claim (result is none) == every other in keymap.bindings { not delays(other, binding) }
@@ -87,9 +93,11 @@ pub fn findings(keymap: Keymap, timeout: Timeout) -> List<Finding> {
 
   claim every found in result { is_true(found, keymap) }
 
-  clashes = keymap.bindings.filter_map(binding => finding_for(keymap, binding))
   tried = keymap.bindings.filter(binding => is_tried(keymap, binding))
-  (clashes + tried.filter_map(remapping => trial.run(keymap, timeout, remapping))).sorted_by(
+  trials = tried.map(remapping => trial.run(keymap, timeout, remapping))
+  runners = trial.first_runners(trials)
+  clashes = keymap.bindings.filter_map(binding => finding_for(keymap, binding, runners))
+  (clashes + trials.filter_map(done => done.finding)).sorted_by(
     finding => (Int(finding.trouble), finding.binding.listing_order())
   )
 }
@@ -98,7 +106,7 @@ fn is_tried(keymap: Keymap, binding: Binding) -> Bool {
   binding.action is :feed(_, _) and hider(keymap, binding) is none
 }
 
-fn finding_for(keymap: Keymap, binding: Binding) -> Finding? {
+fn finding_for(keymap: Keymap, binding: Binding, runners: Map<Binding, Binding>) -> Finding? {
   claim (hider(keymap, binding) is not none) == (result?.trouble is some(:hidden))
   claim is_delayed(keymap, binding) == (result?.trouble is some(:delayed))
   claim if result is some(found) {
@@ -106,7 +114,7 @@ fn finding_for(keymap: Keymap, binding: Binding) -> Finding? {
   }
 
   if hider(keymap, binding) is some(culprit) {
-    return Finding { trouble: :hidden, binding, culprit }
+    return Finding { trouble: :hidden, binding, culprit, runner: runners.get(binding) }
   }
 
   Finding { trouble: :delayed, binding, culprit: try delayer(keymap, binding) }

@@ -172,3 +172,12 @@ test "the first diverter is blamed, and a runaway isn't also listed as diverted"
   expect vim_report("x feed zzn", surround: "n, zz")[2..] == ["vimrc:x diverted by surround:zz"]
   expect vim_report("x feed nx", surround: "n")[1..] == ["vimrc:x runaway by vimrc:x"]
 }
+
+test "of the trials that run a hidden binding, the first by layer and keys is named" {
+  found = findings_in(vim_with("n, Y send n, X feed a", surround: "a send n"))
+  expect found.size == 1 and found[0].runner?.source == "vimrc.keys:4"
+}
+
+test "a trial that runs away can still run a hidden binding" {
+  expect findings_in(vim_with("k send k", base: "k send k"))[0].runner?.source == "vimrc.keys:2"
+}

@@ -4,7 +4,7 @@ import extra/tui { Run }
 import ./app { App }
 import ./captions { Caption, muted, plain, strong }
 import ./editor { Timeout }
-import ./keymap { Binding }
+import ./keymap { Binding, Keymap }
 import ./keys
 import ./report { Finding, Trouble }
 import ./rows { Cell, Column, Piece, whole, wording }
@@ -43,7 +43,8 @@ pub fn show(edit app: App) {
       // The table's header and the separator take a line each.
       lines_left = height - min(app.findings.size, least_rows) - 2
       finding = app.findings[app.selected_finding]
-      for line in details(finding, app.editor.timeout, width, lines_left) { ui.styled_text(line) }
+      lines = details(finding, app.player.keymap, app.editor.timeout, width, lines_left)
+      for line in lines { ui.styled_text(line) }
     })
 
     if ui.is_pressed(:enter, help: "step through it") { app.demonstrate(app.selected_finding) }
@@ -76,8 +77,14 @@ fn cells(finding: Finding) -> List<Cell> {
 }
 
 // They're whole if that takes no more than `height` lines, and otherwise each part gets one line.
-fn details(finding: Finding, timeout: Timeout, width: Size, height: Int) -> List<Caption> {
-  (why, how) = (reason(finding, timeout), demonstration(finding, timeout))
+fn details(
+  finding: Finding,
+  keymap: Keymap,
+  timeout: Timeout,
+  width: Size,
+  height: Int,
+) -> List<Caption> {
+  (why, how) = (reason(finding, keymap, timeout), demonstration(finding, timeout))
   var full: List<Caption> = [whole(why)], cut: List<Caption> = [rows.shorten(why, width)]
   for (label, binding) in involved(finding) {
     summary = [Piece { run: muted("  {label}") }] + captions.summary(binding)
@@ -104,16 +111,19 @@ fn involved(finding: Finding) -> List<(Text, Binding)> {
   var bindings: List<(Text, Binding)> = [("", finding.binding)]
   if finding.culprit != finding.binding { bindings.push(("", finding.culprit)) }
   if finding.loser is some(loser) { bindings.push(("Lost out: ", loser)) }
+  if finding.runner is some(runner) { bindings.push(("Run by: ", runner)) }
   bindings
 }
 
-fn reason(finding: Finding, timeout: Timeout) -> Cell {
+fn reason(finding: Finding, keymap: Keymap, timeout: Timeout) -> Cell {
+  may_run = report.may_get_sent_keys(keymap, finding.binding)
+  verdict = if may_run { "It can't be typed" } else { "It can never run" }
   match finding.trouble {
     :hidden if finding.culprit.keys == finding.binding.keys => [
-      wording("It can never run, since a higher layer binds the same keys."),
+      wording("{verdict}, since a higher layer binds the same keys."),
     ]
     :hidden => [
-      wording("It can never run, since a higher layer takes "),
+      wording("{verdict}, since a higher layer takes "),
       captions.keys_piece(plain(keys.written(finding.culprit.keys))),
       wording(" first."),
     ]

@@ -6,6 +6,12 @@ import ./player
 import ./report { Finding }
 import ./sequence { Input, Sequence }
 
+pub data Trial {
+  remapping: Binding,
+  finding: Finding?,
+  run_by_sent_keys: Set<Binding>,  // Of the bindings that ran, only these can be hidden ones.
+}
+
 // Types the binding's keys in its mode, and then waits out the timeout.
 pub fn sequence_for(binding: Binding, timeout: Timeout) -> Sequence {
   var inputs = binding.keys.map(key => Input.press(key))
@@ -13,9 +19,34 @@ pub fn sequence_for(binding: Binding, timeout: Timeout) -> Sequence {
   Sequence { start_mode: binding.mode, inputs }
 }
 
-pub fn run(keymap: Keymap, timeout: Timeout, remapping: Binding) -> Finding? {
+pub fn run(keymap: Keymap, timeout: Timeout, remapping: Binding) -> Trial {
   played = player.play(keymap, timeout, sequence_for(remapping, timeout)).history
-  runaway(played, remapping) else diversion(keymap, played, remapping)
+  finding = runaway(played, remapping) else diversion(keymap, played, remapping)
+  Trial { remapping, finding, run_by_sent_keys: run_by_sent_keys(played) }
+}
+
+// For each binding that sent keys run, returns the first remapping in whose trial they do.
+pub fn first_runners(trials: [Trial]) -> Map<Binding, Binding> {
+  var runners = Map<Binding, Binding>()
+  for trial in trials {
+    for binding in trial.run_by_sent_keys {
+      edit first = runners.get_or_insert(binding, trial.remapping)
+      if trial.remapping.listing_order() < first.listing_order() { first = trial.remapping }
+    }
+  }
+
+  runners
+}
+
+fn run_by_sent_keys(played: History) -> Set<Binding> {
+  var bindings = Set<Binding>()
+  for step in played.steps {
+    if step.event is :fired(binding) and played.first_sent(step.taken) is not none {
+      _ = bindings.add(binding)
+    }
+  }
+
+  bindings
 }
 
 fn runaway(played: History, remapping: Binding) -> Finding? {

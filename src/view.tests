@@ -619,3 +619,54 @@ test "the demo's report has every kind of row, and none with git-hunks off" {
   expect step.contains("gc → git-hunks") and step.contains("git-hunks takes gc")
   expect report_of(app, "1").contains("0 hidden, 0 runaway, 0 diverted, 0 delayed")
 }
+
+test "a hidden binding of the base names the remapping whose trial runs it" {
+  screen = report_of(vim_app("n send nzz, ; send :, : send ;"), down)
+  expect screen.contains("3 hidden, 0 runaway, 0 diverted, 0 delayed")
+  expect screen.contains(
+    "│It can't be typed, since a higher layer binds the same keys. │"
+      + " │ editor ; runs command editor.keys:4 │ │ vimrc ; sends : vimrc.keys:3 │"
+      + " │ Run by: vimrc : sends ; vimrc.keys:4 │"
+  )
+
+  cured = report_of(vim_app("Y send y$", surround: "y"))
+  expect cured.contains("It can't be typed, since a higher layer takes y first.")
+  expect cured.contains("Run by: vimrc Y sends y$") and not cured.contains("never")
+}
+
+test "a hidden binding can never run, unless it's the base's and a send is on" {
+  (typed, verdict, shown) = each(
+    ("", "It can never run, since", "press a,"),
+    (down, "It can't be typed, since", "press n,"),
+    ("2", "It can never run, since", "press n,"),
+  )
+
+  screen = report_of(vim_app("n, a", surround: "a{each(", x", "")} send zz"), typed)
+  expect screen.contains(verdict) and screen.contains(shown) and not screen.contains("Run by")
+}
+
+test "at 80x24 a trial's details leave five rows, and keep every place, whatever is long" (
+  lengths: (Length, Length, Length),
+  switched: Bool,
+) {
+  (name, folder, command) = lengths
+  (upper, lower) = ("P".repeat(size_of(name)), "Q".repeat(size_of(name)))
+  (word, run) = ("k".repeat(90), "run {"F".repeat(size_of(command))}")
+  text = "layers {upper} spare {lower};modes normal;timeout 500ms;"
+    + "plugin {upper};bind normal n {run};bind normal l feed l;"
+    + "plugin {lower};bind normal n {run};bind normal 1{word} send n{word};"
+    + "bind normal 2{word} feed l{word};bind normal 3{word} feed n{word};bind normal 4 feed n"
+  file = source.File { name: "{"d".repeat(size_of(folder))}/a.keys", text: text.replace(";", "\n") }
+  app = App.new(editor.load([file]), sequence_of(""))
+
+  typed = if switched { "2" } else { "" }
+  places: List<(Size, List<Int>)> = [(0, [8, 5, 9]), (2, [10, 6]), (3, [11, 5, 8])]
+  for (row, lines) in places {
+    screen = drawn(app, typed + right + right + down.repeat(row))
+    expect rows_with(screen, " by ").size == 5
+
+    unwrapped = screen.replace("│", "").words().list().join("")
+    expect lines.all(line => unwrapped.contains("/a.keys:{line}"))
+    expect unwrapped.contains("Toseeit:startnormal,press") and unwrapped.contains(",wait500ms")
+  }
+}
