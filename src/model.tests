@@ -1,8 +1,10 @@
-// Compares the player with a plain model, which works on letters, tries the layers from the top,
-// and lets time pass in ticks of 100ms. It calls nothing of the player's.
+// Compares the player and the trials with a plain model, which works on letters, tries the layers
+// from the top, and lets time pass in ticks of 100ms. It calls nothing of theirs.
 import ./helpers { Letter, Mode, Plugin, Rule, editor_with, sequence_of, without_repeats }
+import ./keymap { Binding }
 import ./keys
 import ./player
+import ./report
 
 type Ticks = Int where 0 <= it <= 6
 data Move { letter: Letter, pause: Ticks }
@@ -177,4 +179,81 @@ test "the player agrees with the model when the base's remappings both feed and 
       ])
     }
   }
+}
+
+fn rule_name(rule: Rule) -> Text { "{rule.plugin.name} {rule.mode.name} {rule.word.letters()}" }
+
+fn name_of(binding: Binding) -> Text {
+  "{binding.plugin} {binding.mode} {keys.written(binding.keys)}"
+}
+
+// Returns the rule that would have had at least as many keys, without the taker's layer or above.
+fn Model.loser(self, taker: Rule) -> Rule? {
+  below = Model { ..self, rules: @rules.filter(rule => Int(rule.plugin) > Int(taker.plugin)) }
+  :rule(next) = below.verdict(is_late: true) else return none
+  if next.word.letters().size >= taker.word.letters().size { next } else { none }
+}
+
+// Returns each rule that runs in a trial and what loses to it, or none if the trial doesn't end.
+fn trial_of(rules: [Rule], tried: Rule) -> List<(Rule, Rule?)>? {
+  var model = Model { rules, mode: tried.mode }, takers = List<(Rule, Rule?)>()
+  letters = tried.word.letters()
+  for pressed in 0..=letters.size {
+    is_late = pressed == letters.size
+    if not is_late { model.queue.add(letters[pressed..pressed + 1]) }
+    loop {
+      verdict = model.verdict(is_late)
+      if verdict is :hold { break }
+      if verdict is :rule(rule) { takers.push((rule, model.loser(rule))) }
+      if takers.size > 300 { return none }
+      _ = model.apply(verdict)
+    }
+  }
+
+  takers
+}
+
+fn check_trials(rules: [Rule]) {
+  var expected = List<Text>(), runs = List<(Text, Text)>(), runaways = List<Text>()
+  for tried in rules.sorted_by(rule => (Int(rule.plugin), rule_name(rule))) {
+    own_keys = Model { rules, mode: tried.mode, queue: tried.word.letters() }
+    if tried.effect is :stay | :switch(_) or own_keys.verdict(true) != :rule(tried) { continue }
+
+    name = rule_name(tried)
+    takers = trial_of(rules, tried) else {
+      runaways.push(name)
+      continue
+    }
+
+    for (taker, _) in takers { runs.push((rule_name(taker), name)) }
+    for (taker, loser) in takers {
+      if taker.plugin != tried.plugin and loser is some(lost) {
+        expected.push("{name} by {rule_name(taker)} from {rule_name(lost)}")
+        break
+      }
+    }
+  }
+
+  loaded = editor_with(rules)
+  found = report.findings(loaded.keymap, loaded.timeout)
+  expect found.filter(row => row.trouble is :runaway).map(row => name_of(row.binding)) == runaways
+  diverted = found.filter(row => row.trouble is :diverted).map(row => {
+    "{name_of(row.binding)} by {name_of(row.culprit)} from {row.loser.map(name_of) else "none"}"
+  })
+
+  expect diverted == expected
+
+  // The model doesn't say what runs before a runaway is stopped.
+  for row in found.filter(row => row.trouble is :hidden) {
+    runner = row.runner.map(name_of)
+    if runner is some(name) and runaways.has(name) { continue }
+    expect runner == runs.first_where(run => run.0 == name_of(row.binding)).map(run => run.1)
+  }
+}
+
+test "the report's trials agree with the model" (rules: List<Rule>) {
+  check_trials(without_repeats(rules))
+
+  // In one mode they meet more often.
+  check_trials(without_repeats(rules.map(rule => Rule { ..rule, mode: :normal })))
 }
