@@ -20,12 +20,12 @@ pub data Binding {
 }
 
 // One typed key can lead to 1,000 lookups while the next is being timed, so a lookup mustn't visit
-// every binding.
+// every binding. And each trial's player keeps a keymap, so a copy shares its bindings.
 pub type Keymap {
   pub readonly base: Size,  // The one layer that may take sent keys. It needn't have any bindings.
-  pub readonly bindings: List<Binding> = [],
+  pub readonly bindings: Frozen<List<Binding>>,
   pub readonly longest_shortcut: Size = 0,
-  by_first_key: Map<Keystroke, List<Binding>> = Map(),
+  by_first_key: Frozen<Map<Keystroke, List<Binding>>>,
 }
   // There's never a tie for the order of the files to break.
   claim every a in @bindings {
@@ -50,10 +50,13 @@ pub data AlreadyBound { source: Text }
 
 pub type Choice = hold | fire(Binding) | pass
 
-pub fn Keymap.new(base: Size) -> Keymap { Keymap { base } }
+pub fn Keymap.new(base: Size) -> Keymap {
+  Keymap { base, bindings: Frozen.of(List()), by_first_key: Frozen.of(Map()) }
+}
 
 pub fn Keymap.add(edit self, take binding: Binding) {
-  claim @bindings == if succeeds { old @bindings + [old binding] } else { old @bindings }
+  claim @bindings.value
+    == if succeeds { old @bindings.value + [old binding] } else { old @bindings.value }
   claim @base == old @base
 
   for other in @bindings {
@@ -63,8 +66,8 @@ pub fn Keymap.add(edit self, take binding: Binding) {
   }
 
   @longest_shortcut = max(@longest_shortcut, binding.keys.size)
-  @by_first_key.get_or_insert(binding.keys[0], []).push(binding)
-  @bindings.push(binding)
+  @by_first_key.edit_value(groups => groups.get_or_insert(binding.keys[0], []).push(binding))
+  @bindings.edit_value(bindings => bindings.push(binding))
 }
 
 // Returns the keymap as it would be if these plugins weren't installed.
@@ -78,8 +81,8 @@ pub fn Keymap.without(self, layers: Set<Size>) -> Keymap {
   Keymap {
     base: @base,
     longest_shortcut: bindings.map(binding => binding.keys.size).max() else 0,
-    by_first_key: bindings.group_by(binding => binding.keys[0]),
-    bindings,
+    by_first_key: Frozen.of(bindings.group_by(binding => binding.keys[0])),
+    bindings: Frozen.of(bindings),
   }
 }
 

@@ -139,6 +139,24 @@ def large():
         program.quit()
 
 
+def many_trials():
+    """With 2,500 remappings among 5,000 shortcuts, loading and switching each take under 2s."""
+    words = ["".join(letters) for letters in itertools.product("abcdefghijklmnopqr", repeat=3)]
+    actions = itertools.cycle(["run command", "feed nzz", "run command", "send nzz"])
+    lines = ["layers vimrc surround editor", "modes normal", "timeout 500ms", "plugin editor"]
+    lines += [f"bind normal {keys} run command" for keys in "n zz ; : dw y$".split()]
+    lines.append("plugin vimrc")
+    lines += [f"bind normal <Space>{word} {next(actions)}" for word in words[:5000]]
+    pathlib.Path("trials.keys").write_text("\n".join(lines))
+
+    with Program("trials.keys", columns=80, rows=24) as program:
+        program.expect("", "Press t")
+        loading = program.processor_time()
+        program.expect(RIGHT * 2, "0 hidden, 0 runaway, 0 diverted, 0 delayed")
+        switching = program.work_for("2", "Among the plugins that are on, none")
+        assert loading < 2 and switching < 2, f"{loading}s to load, and {switching}s to switch"
+
+
 def write_crowded(count):
     """Writes this many bindings that all begin with <Space>. Half of them are hidden."""
     words = ["".join(letters) for letters in itertools.product("abcdefghij", repeat=4)]
@@ -263,6 +281,7 @@ def long_typing():
 
 demo()
 large()
+many_trials()
 scaling()
 quick_typing()
 typing_after_long_remappings()
