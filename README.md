@@ -73,8 +73,8 @@ or `<S-1>` and `!`. A terminal sends the second of each pair, so the first can't
     press c<Esc>
 
 ## Who gets a key
-- Of the current mode's bindings that match the first waiting keys, the highest layer wins, and
-  within it the longest. If none matches, one key passes through as text.
+- Of the current mode's bindings that match the first waiting keys and may take them, the highest
+  layer wins, and within it the longest. If there's none, one key passes through as text.
 - Keys are held while a longer shortcut could still win, until the timeout passes with no new key.
 - No shortcut but the base's can include a sent key, in any position, or hold one. The base's may mix
   sent, fed and typed keys, and what it then feeds is open to every plugin. A sent key that the base
@@ -106,15 +106,17 @@ modes that can't be reached.
 
 ## What's proved, and what's tested
 These are proved for any bindings, timeout and sequence. The proofs begin once the files have been
-read, and stop at the values that the screen draws.
+read, and stop at the values that the screen draws. What's said of fed keys covers sent ones too.
 
 **Playing**
 - Each key that was typed or fed in has been taken by exactly one binding, has passed as text, or is
   waiting. The Keys page's record of which step added it and which took it is right, and so are the
   mode and the waiting keys that are worked out for any step.
-- Keys go only to the binding that wins them by the rule above, and are text only if none matches.
-  A binding's layer is its plugin's place in the list of layers, and the same bindings have the same
-  winner in whatever order they were loaded.
+- Keys go only to the binding that wins them by the rule above, and are text only if none matches
+  and may take them. A binding's layer is its plugin's place in the list of layers, and the same
+  bindings have the same winner in whatever order they were loaded.
+- No sent key is part of a shortcut of any plugin but the base, or is held for one. The base is the
+  last of the layers.
 - Until the timeout, keys are held exactly when a longer shortcut could still win. So if they're
   taken before it, no later key could have changed the winner.
 - Held keys are let go just as the timeout ends, counting from the last typed key. None is given up
@@ -129,14 +131,18 @@ read, and stop at the values that the screen draws.
   first key.
 
 **The report**
-- A binding is listed as hidden exactly when no keys at all would make it the winner. No sequence
-  gives it a key.
+- A binding is listed as hidden exactly when no keys would make it the winner, unless it's the
+  base's and one of them was sent. If it isn't the base's, or no `send` is on, no sequence gives it
+  a key.
 - A binding is listed as delayed exactly when it isn't hidden, and its keys begin a higher layer's
   longer shortcut.
 - The binding that's blamed is the one that wins the hidden one's keys, or for a delay, such a
   longer shortcut that isn't hidden itself.
 - In a demonstration, the first keys to be taken go to the binding that's blamed for hiding, or else
   to the delayed binding, just as the timeout ends.
+- A remapping is listed as runaway or diverted exactly when it isn't hidden, and its trial shows
+  that by the rules above. The row has the first step that went wrong, and blames the binding that
+  those rules name.
 
 **The screen's state**
 - The steps and the report are always those for the loaded timeout and the plugins that are on.
@@ -148,6 +154,8 @@ Only tested:
   to be stopped for that reason. This is compared with a plain model.
 - That each hold is listed as a step of its own.
 - That the report lists nothing twice, and its order.
+- That a trial presses the right keys in the right mode, which binding a diverted row says has lost,
+  and which remapping a hidden row says runs it. These are compared with the plain model too.
 - Reading the files, including the timeout, the layers and the spelling of keys.
 - Drawing: the wording of each step and chain, which step is selected, and what each key on your
   keyboard does. That includes timing the keys that you type with `t`, the sign that a plugin is
@@ -156,6 +164,8 @@ Only tested:
   A key that you type with `t` takes no more work after half a million steps than after a thousand.
   A key is timed when it's read, so one that arrives while another is being played is timed late.
   Playing 1,000 fed keys takes about 3ms, or 80ms if 5,000 bindings begin with each of them.
+  The trials are played on loading, and whenever a plugin is switched. 2,500 short ones among 5,000
+  bindings take about half a second in all, and one that feeds 1,000 keys adds about 7ms.
 
 Indexes and ranges outside the player are checked at run time, where they aren't proved. If such a
 check fails, the program ends.

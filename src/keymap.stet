@@ -275,6 +275,7 @@ pub proof fn load_order_is_ignored(
   keys: [Keystroke],
   first_sent: Size?,
 ) {
+  require a.base == b.base
   require every binding in a.bindings { b.bindings.has(binding) }
   require every binding in b.bindings { a.bindings.has(binding) }
 

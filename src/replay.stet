@@ -74,7 +74,7 @@ pub spec fn Situation.is_sent(self, id: Size) -> Bool {
 }
 
 pub spec fn Situation.first_sent_of(self, ids: [Size]) -> Size? {
-  ids.find_where(id => @is_sent(id))
+  Size.of(try ids.find_where(id => @is_sent(id)))
 }
 
 pub spec fn Situation.first_sent(self) -> Size? { @first_sent_of(@ids) }

@@ -38,8 +38,8 @@ spec fn is_delayed(keymap: Keymap, binding: Binding) -> Bool {
   hider(keymap, binding) is none and any other in keymap.bindings { delays(other, binding) }
 }
 
-// Nobody is blamed wrongly. The culprit is a higher layer's binding that really wins the keys, or
-// one that they're held for and that could then run.
+// Nobody is wrongly blamed for hiding or delaying. The culprit is a higher layer's binding that
+// really wins the keys, or one that they're held for and that could then run.
 pub spec fn is_true(finding: Finding, keymap: Keymap) -> Bool {
   (binding, culprit) = (finding.binding, finding.culprit)
   keymap.bindings.has(binding)
@@ -91,15 +91,63 @@ pub fn findings(keymap: Keymap, timeout: Timeout) -> List<Finding> {
       == any found in result { found.trouble is :delayed and found.binding == binding }
   }
 
-  claim every found in result { is_true(found, keymap) }
+  claim every found in result {
+    if found.trouble is :hidden | :delayed { is_true(found, keymap) }
+  }
+
+  // A remapping is listed as runaway or diverted only if its trial shows it, and whenever it does.
+  claim every found in result {
+    if found.trouble is :runaway | :diverted {
+      keymap.bindings.has(found.binding)
+        and found.binding.action is :feed(_, _)
+        and hider(keymap, found.binding) is none
+        and trial.trouble_in(trial.play(keymap, timeout, found.binding), keymap, found.binding)
+          == found.trouble
+        and trial.is_fair(found, trial.play(keymap, timeout, found.binding), keymap)
+    }
+  }
+
+  claim every binding in keymap.bindings {
+    if binding.action is :feed(_, _) and hider(keymap, binding) is none {
+      if trial.trouble_in(trial.play(keymap, timeout, binding), keymap, binding) is some(trouble) {
+        any found in result { found.trouble == trouble and found.binding == binding }
+      }
+    }
+  }
 
   tried = keymap.bindings.filter(binding => is_tried(keymap, binding))
   trials = tried.map(remapping => trial.run(keymap, timeout, remapping))
+  shown = trials.filter_map(done => done.finding)
+  prove every i, binding in tried {
+    trials[i].finding?.trouble
+        == trial.trouble_in(trial.play(keymap, timeout, binding), keymap, binding)
+      and if trials[i].finding is some(found) { found.binding == binding and shown.has(found) }
+  }
+
+  prove every binding in keymap.bindings {
+    if binding.action is :feed(_, _) and hider(keymap, binding) is none { tried.has(binding) }
+  }
+
+  prove every binding in tried {
+    if trial.trouble_in(trial.play(keymap, timeout, binding), keymap, binding) is some(trouble) {
+      any found in shown { found.trouble == trouble and found.binding == binding }
+    }
+  }
+
   runners = trial.first_runners(trials)
   clashes = keymap.bindings.filter_map(binding => finding_for(keymap, binding, runners))
-  (clashes + trials.filter_map(done => done.finding)).sorted_by(
-    finding => (Int(finding.trouble), finding.binding.listing_order())
-  )
+  listed = (clashes + shown).sorted_by(found => (Int(found.trouble), found.binding.listing_order()))
+  prove every done in trials {
+    if done.finding is some(found) { listed.has(found) }
+  }
+
+  prove every binding in tried {
+    if trial.trouble_in(trial.play(keymap, timeout, binding), keymap, binding) is some(trouble) {
+      any found in listed { found.trouble == trouble and found.binding == binding }
+    }
+  }
+
+  listed
 }
 
 fn is_tried(keymap: Keymap, binding: Binding) -> Bool {
@@ -149,7 +197,7 @@ spec fn shows(step: Step, finding: Finding, timeout: Duration) -> Bool {
 
 // When a demonstration is played, the first step that takes any keys shows what the report says.
 pub proof fn demonstration_shows_it(keymap: Keymap, timeout: Timeout, finding: Finding) {
-  require findings(keymap, timeout).has(finding)
+  require findings(keymap, timeout).has(finding) and finding.trouble is :hidden | :delayed
 
   claim if finding.demonstration(timeout) returns sequence {
     if player.play(keymap, timeout, sequence) returns played {
@@ -167,7 +215,7 @@ pub proof fn demonstration_shows_it(keymap: Keymap, timeout: Timeout, finding: F
 }
 
 // No sequence at all, with any timing or remappings, gives a key to a binding that's listed as
-// hidden.
+// hidden, if its details say that it can never run.
 pub proof fn hidden_never_runs(
   keymap: Keymap,
   timeout: Timeout,
@@ -175,6 +223,7 @@ pub proof fn hidden_never_runs(
   sequence: Sequence,
 ) {
   require findings(keymap, timeout).has(finding) and finding.trouble is :hidden
+  require not may_get_sent_keys(keymap, finding.binding)
 
   claim if player.play(keymap, timeout, sequence) returns played {
     every step in played.history.steps { not is_by(step, finding.binding) }
@@ -185,11 +234,20 @@ pub proof fn hidden_never_runs(
   }
 }
 
-// Nobody is told to fix a binding that works. No keys in any mode would run a hidden one.
-pub proof fn hidden_never_wins(keymap: Keymap, binding: Binding, mode: Str, typed: [Keystroke]) {
+// Nobody is told to fix a binding that works. No keys in any mode would run a hidden one, unless
+// it's the base's and one of them was sent.
+pub proof fn hidden_never_wins(
+  keymap: Keymap,
+  binding: Binding,
+  mode: Str,
+  typed: [Keystroke],
+  first_sent: Size?,
+) {
   require hider(keymap, binding) is not none
 
-  claim keymap.winner(mode, typed, none) != some(binding)
+  claim if keymap.winner(mode, typed, first_sent) == some(binding) {
+    binding.layer == keymap.base and first_sent is some(position) and position < binding.keys.size
+  }
 }
 
 // No dead binding goes unreported. One that isn't hidden wins its own keys.

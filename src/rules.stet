@@ -34,6 +34,29 @@ pub spec fn is_allowed(step: Step, before: Situation, keymap: Keymap) -> Bool {
   }
 }
 
+// No sent key is part of a shortcut of any plugin but the base, or is held for one.
+pub proof fn sent_keys_are_for_the_base(
+  step: Step,
+  before: Situation,
+  keymap: Keymap,
+  position: Size,
+) {
+  require is_allowed(step, before, keymap)
+  require position < before.ids.size and before.ids.size == before.keys.size
+  require before.is_sent(before.ids[position])
+
+  claim match step.event {
+    :fired(taker) | :stopped(taker, _) => taker.layer == keymap.base or taker.keys.size <= position
+    :pressed(_) | :held | :timed_out => any longer in keymap.bindings {
+      longer.layer == keymap.base
+        and longer.mode == before.mode
+        and before.keys.size < longer.keys.size
+        and before.keys.is_prefix_of(longer.keys)
+    }
+    :passed => true
+  }
+}
+
 // No typed key leads to more than 1,000 fed keys, and no remapping is said to unless it would.
 pub spec fn keeps_to_limit(step: Step, before: Situation) -> Bool {
   match step.event {

@@ -45,3 +45,16 @@ spec fn makes_progress(before: History, after: History, count: Size) -> Bool {
   after.typed_waiting()
     <= before.typed_waiting() - if before.now().has_typed_in(count) { 1 } else { 0 }
 }
+
+// Looking back at a step, the keys that were waiting for it are just as sent as they were then.
+pub proof fn sent_keys_stay_sent(played: History, index: Int) {
+  require 0 <= index < played.steps.size
+
+  claim played.now().first_sent_of(played.situation(index).ids)
+    == played.situation(index).first_sent()
+
+  chains_are_kept(played.start_mode, played.steps, index)
+  before = played.situation(index)
+  prove is_recorded(played.steps[index], before, played.arrivals)
+  prove every id in before.ids { played.now().is_sent(id) == before.is_sent(id) }
+}

@@ -17,6 +17,14 @@ proof fn presses_at_once(inputs: [Input], typed: [Keystroke], count: Int) {
   if count > 0 { presses_at_once(inputs, typed, count - 1) }
 }
 
+spec fn has_none_sent(now: Situation) -> Bool {
+  every chain in now.chains { not replay.ends_in_send(chain) }
+}
+
+spec fn has_no_send(keymap: Keymap) -> Bool {
+  every binding in keymap.bindings { binding.action is not :feed(_, :base) }
+}
+
 // Until something takes a key, all that was pressed is waiting. The first taker is the right one,
 // unless the timeout came before the last key, which the whole demonstration rules out.
 proof fn first_taker_so_far(keymap: Keymap, timeout: Timeout, finding: Finding, steps: [Step]) {
@@ -29,7 +37,7 @@ proof fn first_taker_so_far(keymap: Keymap, timeout: Timeout, finding: Finding, 
   require is_burst(now.presses, typed)
 
   claim match first_taker(steps) {
-    none => now.mode == mode and now.keys == typed[..now.presses.size]
+    none => now.mode == mode and now.keys == typed[..now.presses.size] and has_none_sent(now)
     some(step) => shows(step, finding, timeout) or (now.is_late and now.presses.size < typed.size)
   }
 
@@ -61,6 +69,7 @@ proof fn taker_is_shown(
   require rules.is_allowed(step, before, keymap) and rules.is_on_time(step, before, timeout)
   require before.mode == mode and before.keys.is_prefix_of(typed) and before.last_press() == 0ms
   require not before.is_late or before.keys == typed
+  require before.first_sent() is none
 
   claim shows(step, finding, timeout)
 }
@@ -74,9 +83,11 @@ proof fn hidden_is_never_allowed(
   steps: [Step],
 ) {
   require is_true(finding, keymap) and finding.trouble is :hidden
+  require finding.binding.layer != keymap.base or has_no_send(keymap)
   require rules.are_followed(mode, steps, keymap, timeout)
 
   claim every step in steps { not is_by(step, finding.binding) }
+  claim if has_no_send(keymap) { has_none_sent(replay.after(mode, steps)) }
 
   if steps.last() is some(last) {
     earlier = steps[..steps.size - 1]
