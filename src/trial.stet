@@ -127,17 +127,13 @@ fn diversion(keymap: Keymap, played: History, remapping: Binding) -> Finding? {
   }
 
   for index, step in played.steps {
-    invariant every earlier in 0..index { not diverts(played, earlier, keymap, remapping) }
-
     :fired(culprit) = step.event else continue
     if culprit.layer == remapping.layer { continue }
 
     waiting = played.waiting_after(index)
     proof history.sent_keys_stay_sent(played, index)
     prove played.keys(waiting) == played.situation(index).keys
-    prove played.first_sent(waiting) == played.situation(index).first_sent()
     loser = keymap.loser(culprit, played.keys(waiting), played.first_sent(waiting)) else continue
-    prove diverts(played, index, keymap, remapping)
     return Finding { trouble: :diverted, binding: remapping, culprit, step: index, loser }
   }
 

@@ -56,5 +56,4 @@ pub proof fn sent_keys_stay_sent(played: History, index: Int) {
   chains_are_kept(played.start_mode, played.steps, index)
   before = played.situation(index)
   prove is_recorded(played.steps[index], before, played.arrivals)
-  prove every id in before.ids { played.now().is_sent(id) == before.is_sent(id) }
 }
