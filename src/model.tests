@@ -187,11 +187,14 @@ fn name_of(binding: Binding) -> Text {
   "{binding.plugin} {binding.mode} {keys.written(binding.keys)}"
 }
 
-// Returns the rule that would have had at least as many keys, without the taker's layer or above.
+// Returns the winner among the rules that are below the taker and at least as long.
 fn Model.loser(self, taker: Rule) -> Rule? {
-  below = Model { ..self, rules: @rules.filter(rule => Int(rule.plugin) > Int(taker.plugin)) }
-  :rule(next) = below.verdict(is_late: true) else return none
-  if next.word.letters().size >= taker.word.letters().size { next } else { none }
+  rules = @rules.filter(rule => {
+    Int(rule.plugin) > Int(taker.plugin) and rule.word.letters().size >= taker.word.letters().size
+  })
+
+  rivals = Model { ..self, rules }
+  if rivals.verdict(is_late: true) is :rule(next) { next } else { none }
 }
 
 // Returns each rule that runs in a trial and what loses to it, or none if the trial doesn't end.

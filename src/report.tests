@@ -168,6 +168,11 @@ test "the binding that lost is the highest, and then the longest" {
   expect found.filter_map(finding => finding.loser?.source) == ["surround.keys:3"]
 }
 
+test "a shorter binding between them doesn't keep a lower one from losing" {
+  found = findings_in(vim_with("acc", surround: "ac", base: "acc, x feed acc"))
+  expect found.filter_map(finding => finding.loser?.plugin) == ["editor"]
+}
+
 test "the first diverter is blamed, and a runaway isn't also listed as diverted" {
   expect vim_report("x feed zzn", surround: "n, zz")[2..] == ["vimrc:x diverted by surround:zz"]
   expect vim_report("x feed nx", surround: "n")[1..] == ["vimrc:x runaway by vimrc:x"]
