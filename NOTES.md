@@ -41,9 +41,9 @@ None.
   How often depends on the longest shortcut of the plugins that are on, in any mode.
 - The report's rows come in the order hidden, runaway, diverted, delayed, and then by layer, mode
   and keys. A remapping that's runaway or diverted, and also delayed, has both rows.
-- A runaway remapping blames the last remapping of another plugin in the first stop's chain, counting
-  the stopped one, or else itself. A diverted one blames the first binding that diverts it, and of
-  those that lost, names the highest and then the longest. Enter goes to that step of the trial.
+- A runaway remapping blames the last remapping of another plugin in the first stop's chain,
+  counting the stopped one, or else itself. A diverted one blames the first binding that diverts it,
+  and of those that lost, names the highest and then the longest. Enter goes to that step.
 - While any `send` is on, even a hidden one, the details of a hidden binding of the base say that it
   can't be typed. They name the first remapping, by layer, mode and keys, whose trial runs it. A
   remapping that's only stopped in a trial hasn't run.
