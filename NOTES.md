@@ -1,7 +1,11 @@
 # Notes
 
 ## Open questions
-None.
+- Can one plugin make an exception to another's `*` binding? The ticket says that a binding for a
+  named mode takes the place of a `*` binding with the same keys, and doesn't say whose. Here it has
+  to be the same plugin's. Otherwise a lower layer could beat a higher one, against rule 2, and a
+  plugin could take another's keys with no row in the report, against rule 5. So between plugins the
+  higher layer wins, and the lower binding is listed as hidden in that mode.
 
 ## Rules that must always hold
 1. No key goes missing or is used twice. Each is consumed by one binding, passed through as text,
@@ -19,6 +23,8 @@ None.
 8. No page shows me an answer with a plugin off without telling me that one is off.
 9. No sent key is part of a shortcut of any plugin but the base, or is held for one.
 10. A remapping is listed as runaway or diverted exactly when its trial shows it.
+11. In each mode where a `*` binding applies, it behaves just as if it had been written for that
+    mode. It applies in every mode in which its plugin doesn't bind the same keys by name.
 
 ## Other rules
 - A higher layer's short shortcut beats a lower layer's longer one, at once.
@@ -50,8 +56,12 @@ None.
 - A demonstration starts in its binding's mode. The report doesn't ask whether that mode can be
   reached.
 - Whatever file order would have to settle is refused: a second `layers`, `modes` or `timeout` line,
-  a plugin that isn't in `layers`, or a plugin that binds the same keys twice in a mode. A plugin
-  that's in `layers` needn't be loaded.
+  a plugin that isn't in `layers`, or a plugin that binds the same keys twice in a mode, or twice for
+  `*`. A plugin that's in `layers` needn't be loaded.
+- A `*` line that has an exception in every mode does nothing. It still counts once on the Plugins
+  page, and a second one with its keys is still refused.
+- Only a `*` by itself, where a mode is expected, means every mode. A plugin, a command or a key can
+  be `*`, and a mode's name can contain one.
 - Switching a plugin replays the whole sequence, even a typed one, and goes back to the first row
   of the Keys and Report pages.
 - A row of the Report, the Keys page or the steps is cut only if it's too long by itself. It gives up
