@@ -1,5 +1,5 @@
 // An invented editor, and how it's loaded from files of bindings. README.md describes the format.
-import ./keymap { Action, Binding, Keymap, Keys }
+import ./keymap { Action, Binding, Keymap, Keys, every_mode }
 import ./source { File, Line, Problem }
 
 pub type Names = List<Text> where not it.is_empty()
@@ -23,6 +23,8 @@ pub type Editor {
   // A comment is never taken for more plugins or modes.
   claim has_no_comment(@layers) and has_no_comment(@modes)
 
+  claim not @modes.has(every_mode)
+
 spec fn has_no_comment(names: [Text]) -> Bool {
   every name in names { not name.starts_with("#") }
 }
@@ -40,7 +42,7 @@ pub fn load(files: [File]) -> Editor {
   layers = names(setting(all_lines, "layers"))
   var editor = Editor {
     layers,
-    modes: names(setting(all_lines, "modes")),
+    modes: mode_names(setting(all_lines, "modes")),
     timeout: timeout(setting(all_lines, "timeout")),
     keymap: Keymap.new(base: layers.size - 1),
   }
@@ -73,6 +75,15 @@ fn names(line: Line) -> Names {
   }
 
   Names.of(listed) else fail line.problem("expected at least one name")
+}
+
+fn mode_names(line: Line) -> Names {
+  listed = names(line)
+  if listed.has(every_mode) {
+    fail line.problem("a mode can't be named *. In a `bind` line, that stands for every mode")
+  }
+
+  listed
 }
 
 fn timeout(line: Line) -> Timeout {

@@ -10,6 +10,9 @@ pub type Action =
   | run(command: Text, next_mode: Text?)
   | feed(Keys, Takers)  // A remapping. These keys go back in, ahead of any that are waiting.
 
+// What a `bind` line has in place of a mode, to bind its keys in all of them.
+pub const every_mode = "*"
+
 pub data Binding {
   plugin: Text,
   layer: Size,  // The plugin's position in the declared order, in which 0 is the highest.

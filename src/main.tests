@@ -95,3 +95,20 @@ test "a send with no keys, or with a mode after them, is refused" {
     and line.starts_with("keystroke: b.keys:2: expected")
     and line.ends_with("or `bind MODE KEYS send KEYS`")
 }
+
+test "* is refused as the name of a mode" {
+  not_a_mode = "* isn't one of the modes: normal"
+  (file, text, message) = each(
+    (
+      "a.keys",
+      "layers mine\nmodes normal *\ntimeout 500ms",
+      "a mode can't be named *. In a `bind` line, that stands for every mode",
+    ),
+    ("b.keys", "plugin mine\nbind normal x run edit.cut then *", not_a_mode),
+    ("c.seq", "\nstart *", not_a_mode),
+  )
+
+  Fs.files[file] = copy text.bytes
+  Stdin.after(1s, "q")
+  expect main() == 1 and Log.lines == ["keystroke: {file}:2: {message}"]
+}
