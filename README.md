@@ -57,6 +57,19 @@ Give any number, in any order. Between them they need one each of `layers`, `mod
 So is `send`, but only the *base* may take its keys. That's the last name in `layers`.
 A comment takes a whole line, and a name in `layers` or `modes` can't begin with `#`.
 
+`bind *` binds the keys in every mode on the `modes` line, with `run`, `feed` or `send`.
+
+    plugin editor
+    bind *      <C-s>  run  file.save
+    bind insert <C-s>  run  file.finish then normal
+
+The second line is an *exception*: the same plugin binds the same keys for a named mode, which takes
+the place of the `*` binding there. It can come first, or be in another file. Longer and shorter
+shortcuts aren't exceptions, and nor is another plugin's binding, since the layers decide between
+those. Wherever a `*` binding applies, it's played, shown and reported as if it had been written for
+that mode, though the Plugins page counts its line once. `*` isn't itself a mode, so it's refused in
+`modes`, after `then` and after `start`.
+
 A key is a character, or one of `<Space>`, `<lt>` (for <), `<gt>`, `<Enter>`, `<Tab>`, `<BS>`,
 `<Esc>`, `<Up>`, `<Down>`, `<Left>`, `<Right>`, `<Home>`, `<End>`, `<PageUp>`, `<PageDown>`,
 `<Insert>`, `<Del>` and `<F1>` to `<F35>`. For Ctrl, Alt and Shift, write `<C-w>` or `<A-S-Left>`.

@@ -9,7 +9,8 @@ pub type Editor {
   pub readonly layers: Names,  // The plugins, highest first. One needn't be loaded to be listed.
   pub readonly modes: Names,   // The editor starts in the first.
   pub readonly timeout: Timeout,
-  pub readonly keymap: Keymap,
+  pub readonly written: Keymap,  // One binding for each `bind` line, whose mode may be `*`.
+  pub readonly keymap: Keymap,   // The bindings that act in each mode.
 }
   // A binding's layer is the one place where its plugin is listed, whichever file it came from.
   claim are_distinct(@layers)
@@ -40,15 +41,12 @@ pub fn load(files: [File]) -> Editor {
   lines_by_file = files.map(file => file.lines())
   all_lines = lines_by_file.flat_map(lines => lines)
   layers = names(setting(all_lines, "layers"))
-  var editor = Editor {
-    layers,
-    modes: mode_names(setting(all_lines, "modes")),
-    timeout: timeout(setting(all_lines, "timeout")),
-    keymap: Keymap.new(base: layers.size - 1),
-  }
+  modes = mode_names(setting(all_lines, "modes"))
+  limit = timeout(setting(all_lines, "timeout"))
 
-  for lines in lines_by_file { editor.add_bindings(lines) }
-  editor
+  var written = Keymap.new(base: layers.size - 1)
+  for lines in lines_by_file { add_bindings(edit written, lines, layers, modes) }
+  Editor { layers, modes, timeout: limit, keymap: written.spread_over(modes), written }
 }
 
 // A second line is refused, since otherwise the order of the files would choose between them.
@@ -91,16 +89,16 @@ fn timeout(line: Line) -> Timeout {
   Timeout.of(line.duration(word)) else fail line.problem("the timeout has to be at least 1ms")
 }
 
-fn Editor.add_bindings(edit self, lines: [Line]) {
+fn add_bindings(edit written: Keymap, lines: [Line], layers: [Text], modes: [Text]) {
   var current_layer: Size? = none
   for line in lines {
     match line.words[0] {
       "layers" | "modes" | "timeout" => {}
-      "plugin" => current_layer = @layer_named_by(line)
+      "plugin" => current_layer = layer_named_by(line, layers)
       "bind" => {
         layer = current_layer else fail line.problem("a `plugin` line has to come before this")
-        @keymap.add(@binding_on(line, layer)) catch keymap.AlreadyBound(other) {
-          fail line.problem("{@layers[layer]} already binds these keys, at {other.source}")
+        written.add(binding_on(line, layer, layers, modes)) catch keymap.AlreadyBound(other) {
+          fail line.problem("{layers[layer]} already binds these keys, at {other.source}")
         }
       }
       else => fail line.problem("expected layers, modes, timeout, plugin or bind")
@@ -108,17 +106,17 @@ fn Editor.add_bindings(edit self, lines: [Line]) {
   }
 }
 
-fn Editor.layer_named_by(self, line: Line) -> Size {
-  claim if succeeds { result < @layers.size and @layers[result] == line.words[1] }
+fn layer_named_by(line: Line, layers: [Text]) -> Size {
+  claim if succeeds { result < layers.size and layers[result] == line.words[1] }
 
   [_, name] = line.words else fail line.problem("expected `plugin NAME`")
-  @layers.find(name) else fail line.problem("{name} isn't in the `layers` line")
+  layers.find(name) else fail line.problem("{name} isn't in the `layers` line")
 }
 
-fn Editor.binding_on(self, line: Line, layer: Size) -> Binding {
+fn binding_on(line: Line, layer: Size, layers: [Text], modes: [Text]) -> Binding {
   action: Action = match line.words {
     [_, _, _, "run", command] => :run(command, none)
-    [_, _, _, "run", command, "then", mode] => :run(command, line.mode(mode, @modes))
+    [_, _, _, "run", command, "then", mode] => :run(command, line.mode(mode, modes))
     [_, _, _, "feed", word] => :feed(line.keys(word), :anyone)
     [_, _, _, "send", word] => :feed(line.keys(word), :base)
     else => fail line.problem(
@@ -128,9 +126,9 @@ fn Editor.binding_on(self, line: Line, layer: Size) -> Binding {
   }
 
   Binding {
-    plugin: @layers[layer],
+    plugin: layers[layer],
     layer,
-    mode: line.mode(line.words[1], @modes),
+    mode: if line.words[1] == every_mode { every_mode } else { line.mode(line.words[1], modes) },
     keys: line.keys(line.words[2]),
     action,
     source: line.place,

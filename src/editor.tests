@@ -127,3 +127,57 @@ test "a # can still be inside a name, or be a key" {
   expect editor.layers == ["c#", "editor"]
   expect editor.keymap.bindings.map(binding => keys.written(binding.keys)) == ["#"]
 }
+
+// Returns each binding that acts, with the line that it came from. Each text is a file.
+fn bindings_in(texts: [Str]) -> List<Text> {
+  files = texts.map(text => File { name: "f", text }) + [File { name: "settings", text: settings }]
+  load(files).keymap.bindings
+    .sorted_by(binding => binding.listing_order())
+    .map(binding => "{binding.plugin} {binding.mode} {keys.written(binding.keys)} {binding.source}")
+}
+
+test "a * line binds its keys in every mode" {
+  action = each("run a", "run a then insert", "feed b", "send b")
+  expect bindings_in(["plugin mine\nbind * * {action}"])
+    == ["mine insert * f:2", "mine normal * f:2"]
+}
+
+test "an exception takes the place of a * line, in either order and from any file" {
+  (general, exception) =
+    ("plugin mine\nbind * <C-s> run a", "plugin mine\n\nbind insert <c-S> run b")
+  expect bindings_in(each([general, exception], [exception, general]))
+    == ["mine insert <C-s> f:3", "mine normal <C-s> f:2"]
+}
+
+test "a longer or a shorter shortcut isn't an exception" {
+  expect bindings_in(["plugin mine\nbind * gc run a\nbind insert g run b\nbind normal gcc run c"])
+    == ["mine insert g f:3", "mine insert gc f:2", "mine normal gc f:2", "mine normal gcc f:4"]
+}
+
+test "another plugin's binding isn't an exception, whether it's higher or lower" {
+  expect bindings_in([
+    "plugin theirs\nbind * x run a",
+    "plugin mine\nbind insert x run b\nplugin core\nbind normal x run c",
+  ]) == ["mine insert x f:2", "theirs insert x f:2", "theirs normal x f:2", "core normal x f:4"]
+}
+
+test "a second * line with the same keys is refused, even if neither would apply anywhere" {
+  exceptions = each("", "plugin mine\nbind normal <C-x> run c\nbind insert <C-x> run d")
+  expect problem_in([
+    "{settings}{exceptions}",
+    "plugin mine\nbind * <C-x> run a",
+    "plugin mine\nbind * <c-X> feed b",
+  ]) == "f3:2: mine already binds these keys, at f2:2"
+}
+
+test "a second exception is refused, and the first is named" {
+  expect problem_in([
+    settings,
+    "plugin mine\nbind * x run a\nbind insert x run b\nbind insert x run c",
+  ]) == "f2:4: mine already binds these keys, at f2:3"
+}
+
+test "a * can still be a plugin or a command, or be inside a mode's name" {
+  text = "layers *\nmodes normal *help*\ntimeout 500ms\nplugin *\nbind *help* q run *"
+  expect load([File { name: "f", text }]).keymap.bindings.map(binding => binding.mode) == ["*help*"]
+}

@@ -80,9 +80,29 @@ pub fn Keymap.without(self, layers: Set<Size>) -> Keymap {
     result.bindings.has(binding) == (@bindings.has(binding) and not layers.has(binding.layer))
   }
 
-  bindings = @bindings.filter(binding => not layers.has(binding.layer))
+  indexed(@base, @bindings.filter(binding => not layers.has(binding.layer)))
+}
+
+// Returns the keymap as it would be if each `*` binding had been written for every mode in which
+// its plugin doesn't bind the same keys by name. Nothing that plays or reports has to know of `*`.
+pub fn Keymap.spread_over(self, modes: [Text]) -> Keymap {
+  var named = @bindings.filter(binding => binding.mode != every_mode)
+  exceptions = Set.of(named.map(binding => (binding.layer, binding.mode, binding.keys)))
+  for general in @bindings {
+    if general.mode != every_mode { continue }
+    for mode in modes {
+      if not exceptions.has((general.layer, mode, general.keys)) {
+        named.push(Binding { ..general, mode })
+      }
+    }
+  }
+
+  indexed(@base, named)
+}
+
+fn indexed(base: Size, take bindings: List<Binding>) -> Keymap {
   Keymap {
-    base: @base,
+    base,
     longest_shortcut: bindings.map(binding => binding.keys.size).max() else 0,
     by_first_key: Frozen.of(bindings.group_by(binding => binding.keys[0])),
     bindings: Frozen.of(bindings),

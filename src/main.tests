@@ -112,3 +112,11 @@ test "* is refused as the name of a mode" {
   Stdin.after(1s, "q")
   expect main() == 1 and Log.lines == ["keystroke: {file}:2: {message}"]
 }
+
+test "a second * line with the same keys is refused" {
+  Fs.files["b.keys"] =
+    copy "plugin core\nbind * <Esc> run edit.leave then normal\nbind * <Esc> run edit.cancel".bytes
+  Stdin.after(1s, "q")
+  expect main() == 1
+  expect Log.lines == ["keystroke: b.keys:3: core already binds these keys, at b.keys:2"]
+}

@@ -670,3 +670,10 @@ test "at 80x24 a trial's details leave five rows, and keep every place, whatever
     expect unwrapped.contains("Toseeit:startnormal,press") and unwrapped.contains(",wait500ms")
   }
 }
+
+test "the Plugins page counts a * line once, in however many modes it applies" {
+  lines = "plugin mine;bind * x run a;plugin theirs;bind * y run a;bind insert y run b;"
+    + "plugin core;bind * z run a;bind insert z run b;bind normal z run c"
+  expect screen_of(App.new(editor_of(lines), sequence_of("")), right.repeat(3))
+    .contains("mine 1 binding │ │[x] theirs 2 bindings │ │[x] core 3 bindings │")
+}
