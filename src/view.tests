@@ -2,6 +2,7 @@
 import extra/tui { Frame }
 import ./editor
 import ./helpers { editor_of, sequence_of, vim_with }
+import ./sequence
 import ./source
 
 const up = "\x1b[A"
@@ -676,4 +677,126 @@ test "the Plugins page counts a * line once, in however many modes it applies" {
     + "plugin core;bind * z run a;bind insert z run b;bind normal z run c"
   expect screen_of(App.new(editor_of(lines), sequence_of("")), right.repeat(3))
     .contains("mine 1 binding │ │[x] theirs 2 bindings │ │[x] core 3 bindings │")
+}
+
+// The editor always has three bindings of its own. Each text is another file, in which a semicolon
+// ends a line.
+fn modal_app(texts: [Str], lines: Str = "", modes: Str = "normal insert visual") -> App {
+  base = "layers vimrc git editor;modes {modes};timeout 500ms;plugin editor;"
+    + "bind normal i run edit.insert then insert;bind normal v run edit.select then visual;"
+    + "bind * <Esc> run edit.leave then normal"
+  var files: List<source.File> = [
+    source.File { name: "editor.keys", text: base.replace(";", "\n") },
+  ]
+  for text in texts {
+    files.push(source.File { name: "more.keys", text: text.replace(";", "\n") })
+  }
+
+  loaded = editor.load(files)
+  file = source.File { name: "test.seq", text: lines.replace(";", "\n") }
+  App.new(loaded, sequence.load(file, loaded.modes))
+}
+
+fn lines_with(app: App, typed: Str, text: Str) -> List<Text> {
+  rows_with(drawn(app, typed), text).map(row => row.join(" "))
+}
+
+fn report_rows(app: App, typed: Str = "") -> List<Text> {
+  lines_with(app, typed + right + right, " by ")
+}
+
+test "a * binding runs in every mode, and gives the same line in each" {
+  app = modal_app([], "press i<Esc>v<Esc><Esc>")
+  expect lines_with(app, "", "→")
+    == ["i", "<Esc>", "v", "<Esc>", "<Esc>"].map(key => "0ms {key} → editor")
+  for index, (mode, line) in [
+    ("insert", 5),
+    ("normal", 7),
+    ("visual", 6),
+    ("normal", 7),
+    ("normal", 7),
+  ] {
+    screen = drawn(app, down.repeat(2 * index + 2))
+    expect screen.contains("Mode    {mode}") and screen.contains("editor.keys:{line}")
+  }
+
+  expect lines_with(app, right.repeat(3), "[x] editor") == ["[x] editor 3 bindings"]
+  expect report_of(app).contains("No plugin gets in the way")
+}
+
+test "a * binding runs in a mode that's added later" {
+  app = modal_app([], "start replace;press <Esc>", modes: "normal insert visual replace")
+  expect drawn(app, "").contains("Mode    replace")
+  expect screen_of(app, end).contains("editor takes <Esc> and runs edit.leave")
+}
+
+test "an exception runs in its mode, and isn't a row of the report" {
+  general = "plugin vimrc;bind * <C-s> run file.save"
+  exception = "plugin vimrc;bind insert <C-s> run file.finish then normal"
+  files: List<Str> = each([general, exception], [exception, general])
+  joined = files.join(";")
+  app = modal_app(if each(true, false) { files } else { [joined] }, "press i<C-s><C-s>v<C-s>")
+
+  commands = rows_with(drawn(app, right, (120, 24)), "vimrc").map(row => row[6])
+  expect commands == ["file.finish,", "file.save", "file.save"]
+  expect report_of(app).contains("No plugin gets in the way")
+  expect lines_with(app, right.repeat(3), "[x] vimrc") == ["[x] vimrc 2 bindings"]
+}
+
+test "a * remapping holds and feeds in each mode, and delays a binding in just one" {
+  files: List<Str> = ["plugin vimrc;bind * jk feed <Esc>;plugin git;bind normal j run hunk.next"]
+  app = modal_app(files, "start insert;press j;wait 100ms;press k")
+  expect lines_with(app, "", "→") == ["100ms jk → vimrc ↻ <Esc>", "100ms <Esc> → editor"]
+  expect drawn(app, end).contains("Mode    normal")
+  expect report_rows(app) == ["normal git j delayed by vimrc jk"]
+
+  expect lines_with(modal_app(files, "start visual;press j;wait 900ms"), "", "0ms")
+    == ["0ms start", "0ms press j", "0ms hold", "500ms timeout", "500ms j → text"]
+}
+
+test "a * binding can be hidden in just one mode, where its demonstration starts" {
+  files: List<Str> = ["plugin git;bind * gs run git.status;plugin vimrc;bind visual g run go.to"]
+  app = modal_app(files, "start {each("normal", "insert")};press gs")
+  expect screen_of(app, end).contains("git takes gs and runs git.status.")
+  expect report_rows(app) == ["visual git gs hidden by vimrc g"]
+  expect report_of(app).contains("git gs runs git.status more.keys:2")
+  expect report_of(app).contains("To see it: start visual, press gs")
+
+  step = report_of(app, "\r")
+  expect step.contains("Mode visual") and step.contains("vimrc takes g and runs go.to.")
+  expect report_of(app, "1").contains("Among the plugins that are on, none")
+}
+
+test "a * binding that hides another has a row for each mode" {
+  app = modal_app(["plugin git;bind * <Esc> run git.close"], "press <Esc>")
+  expect report_rows(app)
+    == ["insert", "normal", "visual"].map(mode => "{mode} editor <Esc> hidden by git <Esc>")
+  expect report_of(app, "2").contains("Among the plugins that are on, none")
+  expect screen_of(app, "2" + end).contains("editor takes <Esc> and runs edit.leave")
+}
+
+test "a * remapping is tried in each mode" {
+  git = "plugin git;bind insert q feed Q"
+  app = modal_app(["plugin vimrc;bind * Q feed q", git], "press Q")
+  expect lines_with(app, "", "→") == ["0ms Q → vimrc ↻ q", "0ms q → text"]
+  expect report_rows(app) == ["insert vimrc Q runaway by git q", "insert git q runaway by vimrc Q"]
+  expect report_of(modal_app(["plugin vimrc;bind * Q send q", git]))
+    .contains("No plugin gets in the way")
+}
+
+test "the key * can be bound in every mode" {
+  mode = each("normal", "insert", "visual")
+  app = modal_app(["plugin editor;bind * * run search.word"], "start {mode};press *")
+  expect screen_of(app, end).contains("editor takes * and runs search.word.")
+}
+
+test "between plugins the layers decide, whichever of them wrote *" {
+  lower = modal_app(["plugin vimrc;bind * i run mine"], "press i")
+  expect lines_with(lower, "", "→") == ["0ms i → vimrc"]
+  expect report_rows(lower) == ["normal editor i hidden by vimrc i"]
+
+  higher = modal_app(["plugin git;bind insert <Esc> send <Esc>"], "start insert;press <Esc>")
+  expect lines_with(higher, "", "→") == ["0ms <Esc> → git ⇒ <Esc>", "0ms <Esc> → editor"]
+  expect report_rows(higher) == ["insert editor <Esc> hidden by git <Esc>"]
+  expect lines_with(higher, "2", "→") == ["0ms <Esc> → editor"]
 }
