@@ -1,4 +1,4 @@
-import ./helpers { Plugin, Rule, without_repeats }
+import ./helpers { Plugin, Rule, without_repeats, written_out }
 import ./keys
 
 const settings = "layers mine theirs core\nmodes normal insert\ntimeout 500ms\n"
@@ -54,13 +54,17 @@ test "every binding is loaded into its declared layer, however the files are spl
     "",
   ]
 
-  var expected = List<Text>()
-  for rule in without_repeats(rules.map(pair => pair.0)) {
-    (plugin, mode, word) = (rule.plugin, rule.mode.name, rule.word.letters())
+  distinct = without_repeats(rules.map(pair => pair.0))
+  for rule in distinct {
+    (plugin, mode, word) = (rule.plugin, rule.mode_word(), rule.word.letters())
     file = (rules.first_where(pair => pair.0 == rule)?.1 else 0) % texts.size
     texts[file].add("\nplugin {plugin.name}\nbind {mode} {word} run command")
-    expected.push("{declared.find(plugin) else panic("it's declared")} {plugin.name} {mode} {word}")
   }
+
+  expected = written_out(distinct).map(rule => {
+    layer = declared.find(rule.plugin) else panic("it's declared")
+    "{layer} {rule.plugin.name} {rule.mode_word()} {rule.word.letters()}"
+  })
 
   files = List.filled_by(texts.size, i => File { name: "f", text: texts[(i + shift) % texts.size] })
   for order in [files, files.reversed()] {

@@ -39,7 +39,9 @@ pub type Mode = normal | insert
 pub type Plugin = mine | theirs | core
 pub type Word = one(Letter) | two(Letter, Letter) | three(Letter, Letter, Letter)
 pub type Effect = stay | switch(Mode) | feed(Word) | send(Word)
-pub data Rule { plugin: Plugin, mode: Mode, word: Word, effect: Effect }
+pub data Rule { plugin: Plugin, mode: Mode?, word: Word, effect: Effect }  // No mode stands for *.
+
+pub fn Rule.mode_word(self) -> Text { @mode?.name else "*" }
 
 pub fn Word.letters(self) -> Text {
   match self {
@@ -59,6 +61,21 @@ pub fn without_repeats(rules: [Rule]) -> List<Rule> {
   kept
 }
 
+// Returns the rules that act in this mode, as they'd be written for it.
+pub fn acting_in(rules: [Rule], mode: Mode) -> List<Rule> {
+  named = rules.filter(rule => rule.mode == mode)
+  general = rules.filter(rule => {
+    rule.mode is none
+      and not named.any(other => (other.plugin, other.word) == (rule.plugin, rule.word))
+  })
+
+  named + general.map(rule => Rule { ..rule, mode })
+}
+
+pub fn written_out(rules: [Rule]) -> List<Rule> {
+  Mode.all.flat_map(mode => acting_in(rules, mode))
+}
+
 pub fn editor_with(rules: [Rule]) -> Editor {
   lines = rules.map(rule => {
     action: Text = match rule.effect {
@@ -68,7 +85,7 @@ pub fn editor_with(rules: [Rule]) -> Editor {
       :send(word) => "send {word.letters()}"
     }
 
-    "plugin {rule.plugin.name};bind {rule.mode.name} {rule.word.letters()} {action}"
+    "plugin {rule.plugin.name};bind {rule.mode_word()} {rule.word.letters()} {action}"
   })
 
   editor_of(lines.join(";"))

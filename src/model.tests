@@ -1,6 +1,8 @@
 // Compares the player and the trials with a plain model, which works on letters, tries the layers
 // from the top, and lets time pass in ticks of 100ms. It calls nothing of theirs.
-import ./helpers { Letter, Mode, Plugin, Rule, editor_with, sequence_of, without_repeats }
+import ./helpers {
+  Letter, Mode, Plugin, Rule, acting_in, editor_with, sequence_of, without_repeats,
+}
 import ./keymap { Binding }
 import ./keys
 import ./player
@@ -20,7 +22,7 @@ type Verdict = hold | text | rule(Rule)
 fn Model.verdict(self, is_late: Bool) -> Verdict {
   if @queue.is_empty() { return :hold }
   for plugin in Plugin.all {
-    own = @rules.filter(rule => rule.plugin == plugin and rule.mode == @mode)
+    own = acting_in(@rules, @mode).filter(rule => rule.plugin == plugin)
     words = own.map(rule => rule.word.letters())
     seen: Text = if plugin is :core { @queue.lower_ascii() } else { @queue }
     if not is_late and words.any(word => word != seen and word.starts_with(seen)) { return :hold }
@@ -181,7 +183,9 @@ test "the player agrees with the model when the base's remappings both feed and 
   }
 }
 
-fn rule_name(rule: Rule) -> Text { "{rule.plugin.name} {rule.mode.name} {rule.word.letters()}" }
+fn rule_name(rule: Rule) -> Text {
+  "{rule.plugin.name} {rule.mode_word()} {rule.word.letters()}"
+}
 
 fn name_of(binding: Binding) -> Text {
   "{binding.plugin} {binding.mode} {keys.written(binding.keys)}"
@@ -198,8 +202,8 @@ fn Model.loser(self, taker: Rule) -> Rule? {
 }
 
 // Returns each rule that runs in a trial and what loses to it, or none if the trial doesn't end.
-fn trial_of(rules: [Rule], tried: Rule) -> List<(Rule, Rule?)>? {
-  var model = Model { rules, mode: tried.mode }, takers = List<(Rule, Rule?)>()
+fn trial_of(rules: [Rule], tried: Rule, mode: Mode) -> List<(Rule, Rule?)>? {
+  var model = Model { rules, mode }, takers = List<(Rule, Rule?)>()
   letters = tried.word.letters()
   for pressed in 0..=letters.size {
     is_late = pressed == letters.size
@@ -218,12 +222,13 @@ fn trial_of(rules: [Rule], tried: Rule) -> List<(Rule, Rule?)>? {
 
 fn check_trials(rules: [Rule]) {
   var expected = List<Text>(), runs = List<(Text, Text)>(), runaways = List<Text>()
-  for tried in rules.sorted_by(rule => (Int(rule.plugin), rule_name(rule))) {
-    own_keys = Model { rules, mode: tried.mode, queue: tried.word.letters() }
+  for tried in helpers.written_out(rules).sorted_by(rule => (Int(rule.plugin), rule_name(rule))) {
+    mode = tried.mode else panic("it's written out")
+    own_keys = Model { rules, mode, queue: tried.word.letters() }
     if tried.effect is :stay | :switch(_) or own_keys.verdict(true) != :rule(tried) { continue }
 
     name = rule_name(tried)
-    takers = trial_of(rules, tried) else {
+    takers = trial_of(rules, tried, mode) else {
       runaways.push(name)
       continue
     }

@@ -1,4 +1,4 @@
-import ./helpers { Rule, editor_of, editor_with, vim_with, without_repeats }
+import ./helpers { Rule, editor_of, editor_with, vim_with, without_repeats, written_out }
 import ./player
 import ./keys
 
@@ -44,16 +44,17 @@ test "a binding of any length is delayed, by the highest layer that could still 
 
 test "the report lists each binding that's hidden or delayed, once" (rules: List<Rule>) {
   distinct = without_repeats(rules)
+  acting = written_out(distinct)
   var expected = List<Text>()
-  for rule in distinct {
+  for rule in acting {
     word = rule.word.letters()
-    above = distinct
+    above = acting
       .filter(other => Int(other.plugin) < Int(rule.plugin) and other.mode == rule.mode)
       .map(other => other.word.letters())
     if above.any(other => word.starts_with(other)) {
-      expected.push("{rule.plugin.name} {rule.mode.name} {word} hidden")
+      expected.push("{rule.plugin.name} {rule.mode_word()} {word} hidden")
     } else if above.any(other => other.starts_with(word)) {
-      expected.push("{rule.plugin.name} {rule.mode.name} {word} delayed")
+      expected.push("{rule.plugin.name} {rule.mode_word()} {word} delayed")
     }
   }
 

@@ -1,7 +1,7 @@
 // A Session runs the view with no terminal.
 import extra/tui { Frame }
 import ./editor
-import ./helpers { editor_of, sequence_of, vim_with }
+import ./helpers { Rule, Word, editor_of, editor_with, sequence_of, vim_with }
 import ./sequence
 import ./source
 
@@ -799,4 +799,29 @@ test "between plugins the layers decide, whichever of them wrote *" {
   expect lines_with(higher, "", "→") == ["0ms <Esc> → git ⇒ <Esc>", "0ms <Esc> → editor"]
   expect report_rows(higher) == ["insert editor <Esc> hidden by git <Esc>"]
   expect lines_with(higher, "2", "→") == ["0ms <Esc> → editor"]
+}
+
+test "the steps, the keys and the report are drawn as if each * line were written out" (
+  rules: List<Rule>,
+  words: List<Word>,
+  moves: u8,
+) {
+  // Half of the rules also get a * line, so that exceptions are common.
+  general =
+    rules.first_items(rules.size / 2).map(rule => Rule { ..rule, mode: none, effect: :stay })
+  distinct = helpers.without_repeats(rules + general)
+  played = sequence_of(words.first_items(5).map(word => "press {word.letters()}").join(";"))
+  short = App.new(editor_with(distinct), played)
+  long = App.new(editor_with(helpers.written_out(distinct)), played)
+
+  switch = each("", "1")
+  for page in ["", right, right + right] {
+    typed = switch + page + down.repeat(moves % 16)
+    expect without_places(drawn(short, typed, (140, 40)))
+      == without_places(drawn(long, typed, (140, 40)))
+  }
+}
+
+fn without_places(screen: Str) -> List<Text> {
+  screen.words().filter(word => not word.contains("test.keys:")).map(word => "{word}")
 }
