@@ -23,12 +23,13 @@ pub data Binding {
 }
 
 // One typed key can lead to 1,000 lookups while the next is being timed, so a lookup mustn't visit
-// every binding. And each trial's player keeps a keymap, so a copy shares its bindings.
+// every binding, nor the same `*` line once for each mode. And each trial's player keeps a keymap,
+// so a copy shares its bindings.
 pub type Keymap {
   pub readonly base: Size,  // The one layer that may take sent keys. It needn't have any bindings.
   pub readonly bindings: Frozen<List<Binding>>,
   pub readonly longest_shortcut: Size = 0,
-  by_first_key: Frozen<Map<Keystroke, List<Binding>>>,
+  by_first_key: Frozen<Map<(Text, Keystroke), List<Binding>>>,  // The Text is the mode.
 }
   // There's never a tie for the order of the files to break.
   claim every a in @bindings {
@@ -42,7 +43,7 @@ pub type Keymap {
     or any binding in @bindings { binding.keys.size == @longest_shortcut }
 
   claim every binding in @bindings {
-    @by_first_key.get(binding.keys[0]) is some(group) and group.has(binding)
+    @by_first_key.get((binding.mode, binding.keys[0])) is some(group) and group.has(binding)
   }
 
   claim every _, group in @by_first_key {
@@ -69,7 +70,9 @@ pub fn Keymap.add(edit self, take binding: Binding) {
   }
 
   @longest_shortcut = max(@longest_shortcut, binding.keys.size)
-  @by_first_key.edit_value(groups => groups.get_or_insert(binding.keys[0], []).push(binding))
+  @by_first_key.edit_value(
+    groups => groups.get_or_insert((binding.mode, binding.keys[0]), []).push(binding)
+  )
   @bindings.edit_value(bindings => bindings.push(binding))
 }
 
@@ -86,38 +89,35 @@ pub fn Keymap.without(self, layers: Set<Size>) -> Keymap {
 // Returns the keymap as it would be if each `*` binding had been written for every mode in which
 // its plugin doesn't bind the same keys by name. Nothing that plays or reports has to know of `*`.
 pub fn Keymap.spread_over(self, modes: [Text]) -> Keymap {
-  var named = @bindings.filter(binding => binding.mode != every_mode)
+  general = @bindings.filter(binding => binding.mode == every_mode)
+  named = @bindings.filter(binding => binding.mode != every_mode)
   exceptions = Set.of(named.map(binding => (binding.layer, binding.mode, binding.keys)))
-  for general in @bindings {
-    if general.mode != every_mode { continue }
-    for mode in modes {
-      if not exceptions.has((general.layer, mode, general.keys)) {
-        named.push(Binding { ..general, mode })
-      }
-    }
-  }
-
-  indexed(@base, named)
+  spread = modes
+    .flat_map(mode => general.map(binding => Binding { ..binding, mode }))
+    .filter(binding => not exceptions.has((binding.layer, binding.mode, binding.keys)))
+  indexed(@base, named + spread)
 }
 
 fn indexed(base: Size, take bindings: List<Binding>) -> Keymap {
   Keymap {
     base,
     longest_shortcut: bindings.map(binding => binding.keys.size).max() else 0,
-    by_first_key: Frozen.of(bindings.group_by(binding => binding.keys[0])),
+    by_first_key: Frozen.of(bindings.group_by(binding => (binding.mode, binding.keys[0]))),
     bindings: Frozen.of(bindings),
   }
 }
 
-// Returns all the bindings that could match these keys, or begin with them.
-fn Keymap.candidates(self, keys: [Keystroke]) -> [Binding] {
+// Returns all the bindings that could match these keys in this mode, or begin with them.
+pub fn Keymap.candidates(self, mode: Str, keys: [Keystroke]) -> [Binding] {
   claim every binding in result { @bindings.has(binding) }
   claim every binding in @bindings {
-    if keys.is_empty() or binding.keys[0] == keys[0] { result.has(binding) }
+    if keys.is_empty() or (binding.mode == mode and binding.keys[0] == keys[0]) {
+      result.has(binding)
+    }
   }
 
   first = keys.first() else return @bindings
-  @by_first_key.get(first) else []
+  @by_first_key.get((mode, first)) else []
 }
 
 fn begins_with(keys: [Keystroke], start: [Keystroke]) -> Bool {
@@ -209,7 +209,7 @@ pub fn Keymap.winner(self, mode: Str, keys: [Keystroke], first_sent: Size?) -> B
   claim if result is some(won) { @is_winner(won, mode, keys, first_sent) }
 
   var best: Binding? = none
-  candidates = @candidates(keys)
+  candidates = @candidates(mode, keys)
   for done, binding in candidates {
     invariant if best is some(leader) {
       @bindings.has(leader) and @competes(leader, mode, keys, first_sent)
@@ -255,7 +255,7 @@ pub fn Keymap.loser(self, taker: Binding, keys: [Keystroke], first_sent: Size?) 
     }
   }
 
-  @candidates(keys)
+  @candidates(taker.mode, keys)
     .filter(other => {
       other.layer > taker.layer
         and other.keys.size >= taker.keys.size
@@ -281,7 +281,7 @@ pub fn Keymap.choose(
   }
 
   best = @winner(mode, keys, first_sent)
-  is_open = can_hold and @candidates(keys).any(longer => {
+  is_open = can_hold and @candidates(mode, keys).any(longer => {
     longer.extends(mode, keys)
       and @may_take(longer, first_sent)
       and if best is some(leader) { longer.outranks(leader) } else { true }

@@ -74,7 +74,7 @@ fn delayer(keymap: Keymap, binding: Binding) -> Binding? {
     }
   }
 
-  keymap.bindings
+  keymap.candidates(binding.mode, binding.keys)
     .filter(other => other.layer < binding.layer and other.extends(binding.mode, binding.keys))
     .min_by(other => other.listing_order())
 }

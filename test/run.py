@@ -157,6 +157,30 @@ def many_trials():
         assert loading < 2 and switching < 2, f"{loading}s to load, and {switching}s to switch"
 
 
+def work_on_every_mode(count):
+    """Returns the work that it takes to load 2,000 `*` lines in this many modes, and to switch."""
+    words = ["".join(letters) for letters in itertools.product("abcdefghijklm", repeat=3)]
+    actions = itertools.cycle(["run command", "feed nzz", "run command", "send nzz"])
+    modes = " ".join(f"mode{number}" for number in range(count))
+    lines = ["layers vimrc git editor", f"modes {modes}", "timeout 500ms", "plugin editor"]
+    lines += ["bind * <Space>aaa run command", "plugin vimrc"]
+    lines += [f"bind * <Space>{word} {next(actions)}" for word in words[:2000]]
+    pathlib.Path("modes.keys").write_text("\n".join(lines))
+
+    with Program("modes.keys", columns=80, rows=24) as program:
+        program.expect("", "Press t")
+        program.expect(RIGHT * 2, f"{count} hidden, 0 runaway, 0 diverted, 0 delayed")
+        program.expect(RIGHT, "vimrc  2,000 bindings")
+        program.expect("2", "1 plugin off")
+        return program.processor_time()
+
+
+def many_modes():
+    """With 16 times the modes, `*` lines take nothing like 16 × 16 times the work."""
+    few, many = work_on_every_mode(1), work_on_every_mode(16)
+    assert many < 48 * few + 0.1, f"{few}s with one mode, and {many}s with 16"
+
+
 def write_crowded(count):
     """Writes this many bindings that all begin with <Space>. Half of them are hidden."""
     words = ["".join(letters) for letters in itertools.product("abcdefghij", repeat=4)]
@@ -282,6 +306,7 @@ def long_typing():
 demo()
 large()
 many_trials()
+many_modes()
 scaling()
 quick_typing()
 typing_after_long_remappings()
