@@ -121,6 +121,13 @@ modes that can't be reached.
 These are proved for any bindings, timeout and sequence. The proofs begin once the files have been
 read, and stop at the values that the screen draws. What's said of fed keys covers sent ones too.
 
+**Binding in every mode**
+- The bindings that are played and reported on are exactly those written for a named mode, and a
+  copy of each `*` binding for every mode in which its plugin has no exception. A copy differs only
+  in its mode, so all that follows covers it too. No mode is named `*`.
+- In every mode, a `*` line's keys are won by its own plugin's binding of them, or by a higher
+  layer. A lower one can't win them.
+
 **Playing**
 - Each key that was typed or fed in has been taken by exactly one binding, has passed as text, or is
   waiting. The Keys page's record of which step added it and which took it is right, and so are the
@@ -169,16 +176,19 @@ Only tested:
 - That the report lists nothing twice, and its order.
 - That a trial presses the right keys in the right mode, which binding a diverted row says has lost,
   and which remapping a hidden row says runs it. These are compared with the plain model too.
-- Reading the files, including the timeout, the layers and the spelling of keys.
+- Reading the files, including the timeout, the layers, the spelling of keys and which lines are
+  refused.
 - Drawing: the wording of each step and chain, which step is selected, and what each key on your
   keyboard does. That includes timing the keys that you type with `t`, the sign that a plugin is
-  off, and what's cut from a row or from the report's details when they don't fit.
+  off, the Plugins page's counts, and what's cut from a row or from the report's details when they
+  don't fit.
 - Speed. The program is run on 5,000 bindings and 20,000 keys, which take under a second to load.
   A key that you type with `t` takes no more work after half a million steps than after a thousand.
   A key is timed when it's read, so one that arrives while another is being played is timed late.
   Playing 1,000 fed keys takes about 3ms, or 80ms if 5,000 bindings begin with each of them.
   The trials are played on loading, and whenever a plugin is switched. 2,500 short ones among 5,000
   bindings take about half a second in all, and one that feeds 1,000 keys adds about 7ms.
+  A `*` line counts once for each mode, so those 5,000 take about 4s as `*` lines in six modes.
 
 Indexes and ranges outside the player are checked at run time, where they aren't proved. If such a
 check fails, the program ends.

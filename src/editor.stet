@@ -14,9 +14,7 @@ pub type Editor {
 }
   // A binding's layer is the one place where its plugin is listed, whichever file it came from.
   claim are_distinct(@layers)
-  claim every binding in @keymap.bindings {
-    binding.layer < @layers.size and @layers[binding.layer] == binding.plugin
-  }
+  claim are_placed(@keymap.bindings, @layers)
 
   // The base is the last name, whether or not it's loaded.
   claim @keymap.base == @layers.size - 1
@@ -24,7 +22,17 @@ pub type Editor {
   // A comment is never taken for more plugins or modes.
   claim has_no_comment(@layers) and has_no_comment(@modes)
 
+  // `*` isn't a mode. A binding that's written for it acts as if it had been written for each one.
   claim not @modes.has(every_mode)
+  claim every binding: Binding {
+    @keymap.bindings.has(binding) == @written.puts_in_force(binding, @modes)
+  }
+
+spec fn are_placed(bindings: [Binding], layers: [Text]) -> Bool {
+  every binding in bindings {
+    binding.layer < layers.size and layers[binding.layer] == binding.plugin
+  }
+}
 
 spec fn has_no_comment(names: [Text]) -> Bool {
   every name in names { not name.starts_with("#") }
@@ -45,7 +53,12 @@ pub fn load(files: [File]) -> Editor {
   limit = timeout(setting(all_lines, "timeout"))
 
   var written = Keymap.new(base: layers.size - 1)
-  for lines in lines_by_file { add_bindings(edit written, lines, layers, modes) }
+  for lines in lines_by_file {
+    invariant are_placed(written.bindings, layers)
+
+    add_bindings(edit written, lines, layers, modes)
+  }
+
   Editor { layers, modes, timeout: limit, keymap: written.spread_over(modes), written }
 }
 
@@ -90,6 +103,9 @@ fn timeout(line: Line) -> Timeout {
 }
 
 fn add_bindings(edit written: Keymap, lines: [Line], layers: [Text], modes: [Text]) {
+  proved require are_placed(written.bindings, layers)
+  claim are_placed(written.bindings, layers) and written.base == old written.base
+
   var current_layer: Size? = none
   for line in lines {
     match line.words[0] {
@@ -132,5 +148,19 @@ fn binding_on(line: Line, layer: Size, layers: [Text], modes: [Text]) -> Binding
     keys: line.keys(line.words[2]),
     action,
     source: line.place,
+  }
+}
+
+// No mode is left without a `*` line's shortcut, and no lower plugin can take it away.
+pub proof fn every_mode_is_covered(editor: Editor, general: Binding, mode: Text) {
+  require editor.written.bindings.has(general) and general.mode == "*" and editor.modes.has(mode)
+
+  claim editor.keymap.winner(mode, general.keys, none) is some(won)
+    and (won.layer < general.layer or (won.layer == general.layer and won.keys == general.keys))
+
+  spec own = Binding { ..general, mode }
+  prove editor.keymap.bindings.has(own) == editor.written.puts_in_force(own, editor.modes)
+  prove any acting in editor.keymap.bindings {
+    acting.layer == general.layer and acting.mode == mode and acting.keys == general.keys
   }
 }

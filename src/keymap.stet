@@ -32,11 +32,7 @@ pub type Keymap {
   by_first_key: Frozen<Map<(Text, Keystroke), List<Binding>>>,  // The Text is the mode.
 }
   // There's never a tie for the order of the files to break.
-  claim every a in @bindings {
-    every b in @bindings {
-      if a.layer == b.layer and a.mode == b.mode and a.keys == b.keys { a == b }
-    }
-  }
+  claim has_no_ties(@bindings)
 
   claim every binding in @bindings { binding.keys.size <= @longest_shortcut }
   claim @longest_shortcut == 0
@@ -49,6 +45,14 @@ pub type Keymap {
   claim every _, group in @by_first_key {
     every binding in group { @bindings.has(binding) }
   }
+
+spec fn has_no_ties(bindings: [Binding]) -> Bool {
+  every a in bindings {
+    every b in bindings {
+      if a.layer == b.layer and a.mode == b.mode and a.keys == b.keys { a == b }
+    }
+  }
+}
 
 pub data AlreadyBound { source: Text }
 
@@ -89,16 +93,54 @@ pub fn Keymap.without(self, layers: Set<Size>) -> Keymap {
 // Returns the keymap as it would be if each `*` binding had been written for every mode in which
 // its plugin doesn't bind the same keys by name. Nothing that plays or reports has to know of `*`.
 pub fn Keymap.spread_over(self, modes: [Text]) -> Keymap {
+  proved require not modes.has(every_mode)
+  claim result.base == @base
+  claim every binding: Binding {
+    result.bindings.has(binding) == @puts_in_force(binding, modes)
+  }
+
   general = @bindings.filter(binding => binding.mode == every_mode)
   named = @bindings.filter(binding => binding.mode != every_mode)
   exceptions = Set.of(named.map(binding => (binding.layer, binding.mode, binding.keys)))
-  spread = modes
-    .flat_map(mode => general.map(binding => Binding { ..binding, mode }))
-    .filter(binding => not exceptions.has((binding.layer, binding.mode, binding.keys)))
+  copies = modes.flat_map(mode => general.map(binding => Binding { ..binding, mode }))
+  prove every made in copies {
+    modes.has(made.mode) and @bindings.has(Binding { ..made, mode: every_mode })
+  }
+
+  prove every mode in modes {
+    every binding in general { copies.has(Binding { ..binding, mode }) }
+  }
+
+  prove every made: Binding {
+    if modes.has(made.mode) and general.has(Binding { ..made, mode: every_mode }) {
+      copies.has(made)
+    }
+  }
+
+  spread = copies.filter(binding => not exceptions.has((binding.layer, binding.mode, binding.keys)))
+  prove has_no_ties(copies)
+  prove every other in named { exceptions.has((other.layer, other.mode, other.keys)) }
+  prove every made in copies {
+    if @puts_in_force(made, modes) { named.has(made) or spread.has(made) }
+  }
+
   indexed(@base, named + spread)
 }
 
+// Whether this binding was written for its mode, or else for `*` with no exception in that mode.
+pub spec fn Keymap.puts_in_force(self, binding: Binding, modes: [Text]) -> Bool {
+  if @bindings.has(binding) { return binding.mode != "*" }
+  modes.has(binding.mode)
+    and @bindings.has(Binding { ..binding, mode: "*" })
+    and not any other in @bindings {
+      other.layer == binding.layer and other.mode == binding.mode and other.keys == binding.keys
+    }
+}
+
 fn indexed(base: Size, take bindings: List<Binding>) -> Keymap {
+  proved require has_no_ties(bindings)
+  claim result.base == base and result.bindings.value == old bindings
+
   Keymap {
     base,
     longest_shortcut: bindings.map(binding => binding.keys.size).max() else 0,
