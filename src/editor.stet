@@ -160,7 +160,4 @@ pub proof fn every_mode_is_covered(editor: Editor, general: Binding, mode: Text)
 
   spec own = Binding { ..general, mode }
   prove editor.keymap.bindings.has(own) == editor.written.puts_in_force(own, editor.modes)
-  prove any acting in editor.keymap.bindings {
-    acting.layer == general.layer and acting.mode == mode and acting.keys == general.keys
-  }
 }

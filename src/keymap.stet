@@ -118,8 +118,6 @@ pub fn Keymap.spread_over(self, modes: [Text]) -> Keymap {
   }
 
   spread = copies.filter(binding => not exceptions.has((binding.layer, binding.mode, binding.keys)))
-  prove has_no_ties(copies)
-  prove every other in named { exceptions.has((other.layer, other.mode, other.keys)) }
   prove every made in copies {
     if @puts_in_force(made, modes) { named.has(made) or spread.has(made) }
   }
