@@ -126,7 +126,7 @@ read, and stop at the values that the screen draws. What's said of fed keys cove
   copy of each `*` binding for every mode in which its plugin has no exception. A copy differs only
   in its mode, so all that follows covers it too. No mode is named `*`.
 - In every mode, a `*` line's keys are won by its own plugin's binding of them, or by a higher
-  layer. A lower one can't win them.
+  layer. A lower one can't win them, unless it's the base and one of them was sent.
 
 **Playing**
 - Each key that was typed or fed in has been taken by exactly one binding, has passed as text, or is
