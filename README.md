@@ -126,15 +126,17 @@ read, and stop at the values that the screen draws. What's said of fed keys cove
   copy of each `*` binding for every mode in which its plugin has no exception. A copy differs only
   in its mode, so all that follows covers it too. No mode is named `*`.
 - In every mode, a `*` line's keys are won by its own plugin's binding of them, or by a higher
-  layer. A lower one can't win them, unless it's the base and one of them was sent.
+  layer, as long as its plugin is on and none of the keys was sent.
 
 **Playing**
 - Each key that was typed or fed in has been taken by exactly one binding, has passed as text, or is
   waiting. The Keys page's record of which step added it and which took it is right, and so are the
   mode and the waiting keys that are worked out for any step.
-- Keys go only to the binding that wins them by the rule above, and are text only if none matches
-  and may take them. A binding's layer is its plugin's place in the list of layers, and the same
-  bindings have the same winner in whatever order they were loaded.
+- Keys go to the binding that wins them under "Who gets a key", and are text only if there's none.
+  The one exception is a remapping that's stopped. It also takes the fed keys that are waiting
+  behind its shortcut, but never the typed ones.
+- A binding's layer is its plugin's place in the list of layers, and the same bindings have the same
+  winner in whatever order they were loaded.
 - No sent key is part of a shortcut of any plugin but the base, or is held for one. The base is the
   last of the layers.
 - Until the timeout, keys are held exactly when a longer shortcut could still win. So if they're
@@ -143,23 +145,21 @@ read, and stop at the values that the screen draws. What's said of fed keys cove
   on sooner, or is still waiting later.
 - A remapping that runs feeds just its own keys, ahead of the waiting ones. Only `then` changes the
   mode.
-- Playing always ends, without a panic. A remapping that's stopped takes no typed key beyond its own
-  shortcut.
+- Playing always ends, without a panic.
 - At most 1,000 keys are fed in before a remapping takes another typed key. A remapping is stopped
   for feeding too many only if it would go over that.
 - A chain is exactly the remappings that led to its key, in order, and each feeds the next one's
   first key.
 
 **The report**
-- A binding is listed as hidden exactly when no keys would make it the winner, unless it's the
-  base's and one of them was sent. If it isn't the base's, or no `send` is on, no sequence gives it
-  a key.
+- A binding is listed as hidden exactly when no typed keys would make it the winner. No sequence
+  then gives it a key, unless it belongs to the base and a `send` is on.
 - A binding is listed as delayed exactly when it isn't hidden, and its keys begin a higher layer's
   longer shortcut.
-- The binding that's blamed is the one that wins the hidden one's keys, or for a delay, such a
-  longer shortcut that isn't hidden itself.
-- In a demonstration, the first keys to be taken go to the binding that's blamed for hiding, or else
-  to the delayed binding, just as the timeout ends.
+- A hidden row blames the binding that wins the hidden one's keys. In its demonstration, the blamed
+  binding is the first to take any keys.
+- A delayed row blames a longer shortcut that causes the delay and isn't hidden itself. In its
+  demonstration, the delayed binding is the first to take any keys, just as the timeout ends.
 - A remapping is listed as runaway or diverted exactly when it isn't hidden, and its trial shows
   that by the rules above. The row has the first step that went wrong, and blames the binding that
   those rules name.
@@ -167,21 +167,24 @@ read, and stop at the values that the screen draws. What's said of fed keys cove
 **The screen's state**
 - The steps and the report are always those for the loaded timeout and the plugins that are on.
   Switching a plugin off removes all of its bindings and no others, however many are off.
-- Keys that you type with `t` give the same steps as a file with those keys and their recorded times.
+- The keys and times that are recorded when you type with `t` give the same steps as they would in
+  a file.
 
 Only tested:
 - That a remapping that's said to go on for ever really would. The proofs would allow any remapping
-  to be stopped for that reason. This is compared with a plain model.
+  to be stopped for that reason, and so to be listed as runaway. This is compared with a plain
+  model.
 - That each hold is listed as a step of its own.
 - That the report lists nothing twice, and its order.
-- That a trial presses the right keys in the right mode, which binding a diverted row says has lost,
-  and which remapping a hidden row says runs it. These are compared with the plain model too.
+- That a trial presses the right keys in the right mode and waits out the timeout, which binding a
+  diverted row says has lost, and which remapping a hidden row says runs it. These are compared with
+  the plain model too.
+- That `t` records the keys that you really typed, at the times when you typed them.
 - Reading the files, including the timeout, the layers, the spelling of keys and which lines are
   refused.
 - Drawing: the wording of each step and chain, which step is selected, and what each key on your
-  keyboard does. That includes timing the keys that you type with `t`, the sign that a plugin is
-  off, the Plugins page's counts, and what's cut from a row or from the report's details when they
-  don't fit.
+  keyboard does. That includes the sign that a plugin is off, the Plugins page's counts, and what's
+  cut from a row or from the report's details when they don't fit.
 - Speed. The program is run on 5,000 bindings and 20,000 keys, which take under a second to load.
   A key that you type with `t` takes no more work after half a million steps than after a thousand.
   A key is timed when it's read, so one that arrives while another is being played is timed late.
