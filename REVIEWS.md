@@ -58,3 +58,85 @@ I tried each of these. The first four are gaps that README.md or NOTES.md names.
   scrolling the details of a remapping that feeds 900 keys.
 - Size. 5,000 `*` lines in six modes loaded in 3s, and 3,000 trials that each feed 1,000 keys in 2s.
   40,000 bindings took 13s.
+
+## 2027-01-07, a second look
+This looked where the review above didn't: at what follows a stop, a step's details, the Keys page,
+keys of other alphabets, and the terminal. Two bugs, both with unusual keys. I found none in who
+wins a key that has been read. The program hasn't changed, so the bug and the questions above stand.
+
+### Bug 1: a key that's an accent or a vowel mark isn't drawn, so its shortcut looks like another
+Thai and Hindi keyboards have such keys, and README.md says that "a key is a character". Below,
+`{0E48}` and `{0E49}` stand for those characters, which are Thai tone marks. Write the characters
+themselves in the files.
+
+    layers thai editor
+    modes insert
+    timeout 500ms
+    plugin thai
+    bind insert {0E48}า run tone.fix
+    bind insert {0E49}  run tone.two
+    plugin editor
+    bind insert {0E49}  run other
+
+Load that with the sequence `press {0E49}{0E48}`, and press End.
+
+**The right answer:** each key can be seen and told from the others. SPEC.md says that a key that
+hasn't been taken is "still visibly waiting", and rule 1 in NOTES.md says that it's shown so.
+
+**What the program did:** it played them rightly, but left the keys out of what it drew.
+- The details say `Waiting` with nothing after it, and " is held for a longer shortcut".
+- "Still possible" says `thai า runs tone.fix`. That's a one-key shortcut, which nobody bound.
+- Both presses are listed as just `press`, and the Keys page's Key column is blank for both.
+- The report's row is `insert  editor  hidden by  thai`, with no keys. Only "To see it" has the key.
+
+Neither mark is written to the terminal on the Steps or Keys page, so it isn't the font. A key typed
+with `t` is blank too, for each of the nine Thai, Hindi, Arabic and Hebrew marks of no width that I
+tried. `é`, `漢` and Hindi's U+093E are drawn.
+
+### Bug 2: with `t`, Alt-] and a quick digit lose every key until you pause for about a second
+    layers editor
+    modes normal
+    timeout 500ms
+    plugin editor
+    bind normal <A-]> run tab.next
+    bind normal gc    run git.commit
+
+Load that and press `t`. Type Alt-] (the bytes `ESC ]`), `1` 30ms later, and then `gc` ten times
+with 200ms between keys.
+
+**The right answer:** `<A-]>` runs, `1` is text, and each `gc` runs. A file with that timing plays
+so, and rule 7 says that typing plays just as a file would. Rule 1 says that no key goes missing.
+Even if the first two keys can't be told from a terminal's own message, the twenty after them can.
+
+**What the program did:** it recorded none of the 22 keys, and gave no warning. The screen stayed at
+"Step 0 of 0" and "Type some keys". Keys 600ms apart were lost too, and a key after a pause of 1.2s
+was recorded.
+
+Alt-Shift-P does the same. Each happened three times out of three with the digit at 30ms and at
+45ms, and never at 70ms, so it takes fast fingers or a connection that bunches keys. Alt-[ and a
+quick `1` lose both and the next key, and Alt-Shift-O and `1` lose both. Alt-[ and a quick `c` are
+recorded as `<S-Right>`. The review above saw Esc and a key become Alt, but there nothing is lost.
+
+### For the owner to decide
+- **Should a second `--sequence` be refused?** `-s one.seq -s two.seq` plays only the second, and
+  says nothing. A second `timeout` line is refused so that order never settles anything.
+- **Should a file whose lines end in a lone CR be refused?** If it begins with a comment, all of it
+  is taken for that comment. Its plugin has 0 bindings, and the report says that nothing clashes.
+- **Should two spellings of an accented letter be one key?** A binding of `e` and U+0301 looks like
+  `é`, but it's two keys, so `press é` is text. Likewise `❤️` is two keys, and the second is blank.
+
+### What I tried
+- 999 random keymaps, heavy in `feed` and `send`, in the built program, against a new model that
+  goes on past each stop. All 26,331 steps agreed, with their mode, waiting keys, chains and rivals,
+  and so did the Keys page. The model took the place of each stop from the program, and checked its
+  reason: of 1,262 stops, none that was called endless ended within 6,000 more steps. Each of 1,641
+  runaway rows blamed the right binding, and Enter went to the right step.
+- With `t`: Alt with every ASCII key, held Alt keys, a paste, and 40 sequences that newer terminals
+  send. Keys with Super or Meta, the Menu key and the keypad's centre key aren't recorded.
+- SIGTERM, SIGHUP and SIGINT while a key was held each restored the terminal, and closing it ended
+  the program. `NO_COLOR`, `LANG=C`, and an escape in a file's name did no harm.
+- Timeouts and waits up to the largest that's accepted, 1,152,921,504,606,846ms. Nothing panicked.
+- Moving through a report whose details keep changing height. The selected row stayed in view.
+- Size. A sequence of 500,000 keys loaded in under a second, though it and a switch took 690 MB.
+  500 plugins took 0.4s, and one loop through 1,000 remappings 7s. A trial that feeds 1,000 keys
+  adds 13ms if another plugin takes each of them, where README.md says about 7ms.
