@@ -2,6 +2,9 @@
 import sockets { FakeSignals }
 import system { FakeDisk, FakeEnv, FakeLog, FakeStdin, FakeStdout }
 import unix { FakeTerminal }
+import extra/tui
+import ./helpers { editor_of, sequence_of }
+import ./keys
 
 fn disk_with_files() -> FakeDisk {
   var disk = FakeDisk.new()
@@ -119,4 +122,62 @@ test "a second * line with the same keys is refused" {
   Stdin.after(1s, "q")
   expect main() == 1
   expect Log.lines == ["keystroke: b.keys:3: core already binds these keys, at b.keys:2"]
+}
+
+// What's left when the program quits. `screen` is the last one that was drawn.
+data Outcome { app: App, screen: Text }
+
+// Sends each piece that long after the one before, and quits two seconds after the last.
+fn after_sending(bindings: Str, pieces: [(Duration, Text)]) -> Outcome {
+  run_as_written()  // If a key were lost or delayed, the program would rightly record that.
+  var app = App.new(editor_of("plugin core;{bindings}"), sequence_of("")), time = 0ms
+  for (pause, bytes) in pieces + [(2s, "\x03")] {
+    time += pause
+    Stdin.after(time, bytes)
+  }
+
+  expect run_on_screen(edit app) is :interrupted
+
+  (drawn, _) = Stdout.out.cut_bytes("\x1b[?1049l")  // This leaves the full screen.
+  var pane = tui.Pane.new(80, 24, 0)
+  _ = pane.push(drawn)
+  Outcome { app, screen: pane.frame(0).text() }
+}
+
+fn after_typing(bindings: Str, pieces: [(Duration, Text)]) -> Outcome {
+  after_sending(bindings, [(1s, "t")] + pieces)
+}
+
+fn Outcome.keys(self) -> List<Text> {
+  @app.player.sequence.inputs.filter_map(input => if input is :press(key) {
+    some(key.written())
+  } else {
+    none
+  })
+}
+
+fn Outcome.warns(self) -> Bool { @screen.contains("Something wasn't recorded") }
+
+fn Outcome.runs_of(self, word: Str) -> Size {
+  pressed = keys.parse(word)
+  @app.player.history.steps.count(step => step.event is :fired(binding) and binding.keys == pressed)
+}
+
+test "an Alt key and a quick digit don't take the keys that are typed after them" {
+  var pieces: List<(Duration, Text)> = [(1s, "\x1b{each("]", "P", "[", "O")}"), (30ms, "1")]
+  for _ in 0..10 { pieces.append([(200ms, "g"), (200ms, "c")]) }
+
+  typed = after_typing("bind normal <A-]> run next;bind normal gc run commit", pieces)
+  expect typed.runs_of("gc") == 10 and typed.keys().size == 20 and typed.warns()
+}
+
+test "Alt-] and a slower digit are both recorded" {
+  typed = after_typing("bind normal <A-]> run next", [(1s, "\x1b]"), (200ms, "1")])
+  expect typed.keys() == ["<A-]>", "1"] and typed.runs_of("<A-]>") == 1 and not typed.warns()
+}
+
+test "a key of several bytes is one key, and a paste is none" {
+  sent: List<Text> = ["\x1b[A", "\x1b[1;5C", "\x1bOP", "\x1bk", "é", "\x1b[200~abc\x1b[201~", "z"]
+  typed = after_typing("", sent.map(bytes => (200ms, bytes)))
+  expect typed.keys() == ["<Up>", "<C-Right>", "<F1>", "<A-k>", "é", "z"] and not typed.warns()
 }
