@@ -136,6 +136,7 @@ fn after_sending(bindings: Str, pieces: [(Duration, Text)]) -> Outcome {
     Stdin.after(time, bytes)
   }
 
+  Stdin.stays_open = false  // So a test fails, and doesn't hang, if even the Ctrl-C is lost.
   expect run_on_screen(edit app) is :interrupted
 
   (drawn, _) = Stdout.out.cut_bytes("\x1b[?1049l")  // This leaves the full screen.
@@ -180,4 +181,69 @@ test "a key of several bytes is one key, and a paste is none" {
   sent: List<Text> = ["\x1b[A", "\x1b[1;5C", "\x1bOP", "\x1bk", "é", "\x1b[200~abc\x1b[201~", "z"]
   typed = after_typing("", sent.map(bytes => (200ms, bytes)))
   expect typed.keys() == ["<Up>", "<C-Right>", "<F1>", "<A-k>", "é", "z"] and not typed.warns()
+}
+
+// Most of these can begin or continue one of a terminal's longer messages.
+table Stroke | bytes: Str | name: Str {
+  letter     | "z"        | "z"
+  accented   | "é"        | "é"
+  two        | "2"        | "2"
+  zero       | "0"        | "0"
+  tilde      | "~"        | "~"
+  bracket    | "["        | "["
+  capital_i  | "I"        | "I"
+  up         | "\x1b[A"   | "<Up>"
+  escape     | "\x1b"     | "<Esc>"
+  alt_open   | "\x1b["    | "<A-[>"
+  alt_close  | "\x1b]"    | "<A-]>"
+  alt_o      | "\x1bO"    | "<A-O>"
+  alt_p      | "\x1bP"    | "<A-P>"
+  alt_low    | "\x1b_"    | "<A-_>"
+}
+
+type Quick = Int where 0 <= it < 50
+type Unhurried = Int where 100 <= it <= 700
+
+test "unhurried keys are all recorded, and quick ones before them are recorded or warned of" (
+  quick: List<(Quick, Stroke)>,
+  unhurried: List<(Unhurried, Stroke)>,
+) {
+  // Five quick strokes could spell the start of a paste, and nothing could tell them from one.
+  (early, late) = (quick.first_items(4), unhurried.first_items(6))
+  typed = after_typing(
+    "",
+    early.map(((ms, stroke)) => (ms * 1ms, "{stroke.bytes}"))
+      + late.map(((ms, stroke)) => (ms * 1ms, "{stroke.bytes}")),
+  )
+
+  recorded = typed.keys()
+  expect recorded.last_items(late.size) == late.map(((_, stroke)) => "{stroke.name}")
+  if early.is_empty() {
+    expect recorded.size == late.size and not typed.warns()
+  } else {
+    expect recorded.size > late.size or typed.warns()
+  }
+}
+
+test "two quick keys are never lost without a warning, and never take the next" {
+  first = each(Stroke.all.filter(stroke => stroke.bytes.starts_with("\x1b")))
+  second = each("1", "I", "M", "z", "[", "\x1b")
+  typed = after_typing("", [(1s, first.bytes), (45ms, second), (100ms, "g")])
+  expect typed.keys().last() == "g" and (typed.keys().size > 1 or typed.warns())
+}
+
+test "unhurried keys that spell the start of a paste are still keys" {
+  typed = after_typing("", "\x1b[200~gc".char_list().map(char => (100ms, "{char}")))
+  expect typed.keys().join("") == "<Esc>[200~gc" and not typed.warns()
+}
+
+test "a paste is ignored however slowly its text comes" {
+  typed = after_typing("", [(1s, "\x1b[200~a\x1b"), (2s, "b\x1b[20"), (2s, "1~"), (100ms, "z")])
+  expect typed.keys() == ["z"] and not typed.warns()
+}
+
+test "whatever else makes no key is warned of" {
+  // These are a with Super, the keypad's centre key, a change of focus and a C1 control.
+  typed = after_typing("", [(1s, each("\x1b[97;9u", "\x1b[E", "\x1b[I", "\u{85}")), (100ms, "z")])
+  expect typed.keys() == ["z"] and typed.warns()
 }
