@@ -9,9 +9,9 @@ import terminal
 import extra/term_ui as ui
 import ./app { App }
 import ./editor
+import ./event_loop
 import ./sequence { Sequence }
 import ./source
-import ./view
 
 // Steps a sequence of keys through the bindings in each FILE, and shows who took each key.
 data Options {
@@ -26,11 +26,10 @@ Options is cli.Cli { bindings as "FILE", sequence as "-s --sequence" }
 // How long the program has to finish after a signal such as SIGTERM.
 const time_to_stop = 5s
 
-// Takes over the terminal, runs the view until it ends, and then puts the terminal back. `ui.run`
-// would copy all that has been typed at every key, which takes long enough to change their timing.
+// Takes over the terminal, runs the view until it ends, and then puts the terminal back.
 fn run_on_screen(edit app: App) -> ui.Ending {
   (ending, received) = terminal.full_screen(time_to_stop, screen => with ScreenIo = screen.io() {
-    ui.run_without_undo((edit provider) => with ui.View = edit provider { view.show(edit app) })
+    event_loop.run(edit app)
   })
 
   // If a signal stopped the program, it exits by that signal once main has returned.

@@ -164,6 +164,23 @@ fn Outcome.runs_of(self, word: Str) -> Size {
   @app.player.history.steps.count(step => step.event is :fired(binding) and binding.keys == pressed)
 }
 
+test "Ctrl-L draws the screen again, but it and Ctrl-Z are keys while typing" {
+  typed = after_sending("", [(1s, "\x0c"), (1s, "t\x0c\x1a")])
+  expect Stdout.out.utf8_lossy().count("Who Took That Keystroke") == 2
+  expect typed.keys() == ["<C-l>", "<C-z>"]
+}
+
+test "the screen follows the terminal's size" {
+  Terminal.after(1s, 60, 20)
+  Signals.after(1s, :winch)
+  lines = after_sending("", []).screen.trim_end().lines()
+  expect lines.size == 20 and lines.map(line => tui.display_width(line)).max() == 60
+}
+
+test "unless keys go to the editor, the rest of an arrow may come late" {
+  expect after_sending("", [(1s, "\x1b[1"), (300ms, "C")]).app.page is :keys
+}
+
 test "an Alt key and a quick digit don't take the keys that are typed after them" {
   var pieces: List<(Duration, Text)> = [(1s, "\x1b{each("]", "P", "[", "O")}"), (30ms, "1")]
   for _ in 0..10 { pieces.append([(200ms, "g"), (200ms, "c")]) }

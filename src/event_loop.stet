@@ -1,0 +1,85 @@
+// Runs the view on the terminal. `ui.run` would do that, but it gives no say in which bytes are read
+// together or in how keys are timed.
+import screen_io { ScreenIo }
+import tasks
+import extra/term_ui as ui
+import extra/tui
+import ./app { App }
+import ./keyboard { Keyboard }
+import ./view
+
+const max_read = 1 << 16
+
+// The keys that `ui.run` answers by itself.
+type Request = interrupt | suspend | repaint
+
+// The widgets, and the time that they have reached.
+type Interface { session: ui.Session, time: Duration = 0ms, requests: List<Request> = [] }
+
+pub fn run(edit app: App) -> ui.Ending {
+  var display = tui.Display.new(tui.Modes { mouse: true, palette: ScreenIo.palette() })
+  ending = run_on(edit display, edit app)
+  ScreenIo.write(display.restore())
+  ending
+}
+
+fn run_on(edit display: tui.Display, edit app: App) -> ui.Ending {
+  var interface = Interface { session: ui.Session.new(ScreenIo.size()) }, keys = Keyboard.new()
+  start = Clock.monotonic()
+  loop {
+    frame = interface.render(edit app)
+    requests = replace(edit interface.requests, [])
+    if requests.has(:interrupt) { return :interrupted }
+    if interface.session.has_quit() { return :quit }
+    if requests.has(:suspend) {
+      ScreenIo.write(display.restore())
+      _ = ScreenIo.suspend()
+    }
+
+    if not requests.is_empty() {
+      interface.start_afresh(edit display)
+      continue
+    }
+
+    _ = ScreenIo.draw(display.draw(frame))
+
+    deadline = keys.deadline() else interface.deadline()
+    time_left = deadline.map(time => time - (Clock.monotonic() - start)) else forever
+    (input, resize) = tasks.limit_waits(time_left, () => {
+      tasks.race(() => ScreenIo.read(max_read), () => ScreenIo.wait_for_resize())
+    })
+
+    // A signal such as SIGTERM cancels the task.
+    if tasks.is_canceled() or input is :closed | :malformed { return :interrupted }
+    if resize is :resized { interface.start_afresh(edit display) }
+
+    now = Clock.monotonic() - start
+    keys.expire(now)
+    if input is :bytes(bytes) { keys.add(bytes, now) }
+    interface.advance_to(now)
+    for event in keys.take_events() { interface.session.send_event(event) }
+  }
+}
+
+fn Interface.render(edit self, edit app: App) -> tui.Frame {
+  @session.render((edit provider) => with ui.View = edit provider {
+    view.show(edit app)
+    if ui.is_pressed(:char('c'), mods: :ctrl) { @requests.push(:interrupt) }
+    if ui.is_pressed(:char('z'), mods: :ctrl) { @requests.push(:suspend) }
+    if ui.is_pressed(:char('l'), mods: :ctrl) { @requests.push(:repaint) }
+  })
+}
+
+// For when the terminal may have a new size, or no longer show the last frame.
+fn Interface.start_afresh(edit self, edit display: tui.Display) {
+  @session.resize(ScreenIo.size())
+  display.invalidate()
+}
+
+// Returns when the view's next timer is due.
+fn Interface.deadline(self) -> Duration? { @time + try @session.next_timeout() }
+
+fn Interface.advance_to(edit self, time: Duration) {
+  @session.advance(time - @time)
+  @time = time
+}
