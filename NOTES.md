@@ -25,6 +25,8 @@
 10. A remapping is listed as runaway or diverted exactly when its trial shows it.
 11. In each mode where a `*` binding applies, it behaves just as if it had been written for that
     mode. It applies in every mode in which its plugin doesn't bind the same keys by name.
+12. A key that I type 100ms or more after the one before is recorded, whatever that one was. If what
+    I type makes no key, the screen says that something wasn't recorded.
 
 ## Other rules
 - A higher layer's short shortcut beats a lower layer's longer one, at once.
@@ -79,3 +81,5 @@
   so neither hides the other.
 - Typing with `t` starts a new sequence in the first mode, which lasts from the first key until
   Ctrl-T. Ctrl-T and Ctrl-C can't be typed into it, and a paste is ignored.
+- What makes no key is left out, and isn't split into keys. That includes a key with Super or Meta.
+  The warning counts how often, and stays for as long as the typed sequence is shown.

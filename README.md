@@ -31,6 +31,12 @@ press 1 to switch git-hunks off, and ↓ twice to see `gcc` work.
 | Esc | Goes back to the sequence from the file |
 | q, Ctrl-C | Quits |
 
+A terminal sends some keys as several bytes, so two quick keys can't always be told from one. While
+you type with `t`, bytes that come within 50ms of each other may be read together, and later ones
+never join them. **So Esc and a quick key are read as Alt and that key.** Quick keys can also spell
+another key, a click or the start of a paste. A paste is ignored. If bytes make no key, as Alt-] and
+a quick digit don't, a line above every page says that something wasn't recorded.
+
 Keys that a remapping fed are marked with `↻`, and those that it sent with `⇒`.
 
 While any plugin is off, a line above every page says how many are, and names those that fit. An

@@ -34,6 +34,8 @@ pub type App {
   pub readonly is_typing: Bool = false,
   // The time that the typed sequence has reached, once it begins.
   recorded_until: Duration? = none,
+  // How often something that made no key was left out of the sequence that's being shown.
+  pub readonly unrecorded: Size = 0,
 
   pub page: Page = :steps,
   pub selected_key: Size = 0,
@@ -71,7 +73,7 @@ fn App.play(edit self, origin: Origin, sequence: Sequence) {
 
   @player = player.play(@player.keymap, @editor.timeout, sequence)
   (@origin, @fates) = (origin, @player.history.fates())
-  (@steps_done, @selected_key) = (0, 0)
+  (@steps_done, @selected_key, @unrecorded) = (0, 0, 0)
 }
 
 pub fn App.go_to(edit self, steps_done: Size) {
@@ -148,6 +150,8 @@ pub fn App.type_key(edit self, key: Keystroke, now: Duration) {
   @record_pause(now)
   @record(:press(key))
 }
+
+pub fn App.count_unrecorded(edit self) { @unrecorded += 1 }
 
 // Times are kept in whole milliseconds, as they are in a file.
 pub fn App.record_pause(edit self, now: Duration) {

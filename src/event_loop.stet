@@ -1,5 +1,5 @@
-// Runs the view on the terminal. `ui.run` would do that, but it gives no say in which bytes are read
-// together or in how keys are timed.
+// Runs the view on the terminal. `ui.run` would do that, but it gives no say in which bytes are
+// read together or in how keys are timed.
 import screen_io { ScreenIo }
 import tasks
 import extra/term_ui as ui
@@ -43,7 +43,7 @@ fn run_on(edit display: tui.Display, edit app: App) -> ui.Ending {
 
     _ = ScreenIo.draw(display.draw(frame))
 
-    deadline = keys.deadline() else interface.deadline()
+    deadline = keys.deadline(app.is_typing) else interface.deadline()
     time_left = deadline.map(time => time - (Clock.monotonic() - start)) else forever
     (input, resize) = tasks.limit_waits(time_left, () => {
       tasks.race(() => ScreenIo.read(max_read), () => ScreenIo.wait_for_resize())
@@ -54,10 +54,35 @@ fn run_on(edit display: tui.Display, edit app: App) -> ui.Ending {
     if resize is :resized { interface.start_afresh(edit display) }
 
     now = Clock.monotonic() - start
-    keys.expire(now)
-    if input is :bytes(bytes) { keys.add(bytes, now) }
+    keys.expire(now, app.is_typing)
+    if input is :bytes(bytes) {
+      keys.add(bytes, now)
+      read_the_rest(edit keys, now)
+    }
+
     interface.advance_to(now)
-    for event in keys.take_events() { interface.session.send_event(event) }
+    for event in keys.take_events() { interface.send(event, edit app) }
+  }
+}
+
+// A long read can end inside a key whose other bytes have already come. They'd seem late if they
+// were read only once the keys before them had been played.
+fn read_the_rest(edit keys: Keyboard, now: Duration) {
+  while keys.is_unfinished()
+      and tasks.limit_waits(1ms, () => ScreenIo.read(max_read)) is :bytes(bytes) {
+    keys.add(bytes, now)
+  }
+}
+
+fn Interface.send(edit self, event: tui.Event, edit app: App) {
+  match event {
+    :key(_, _) | :mouse(_) | :paste(_) => @session.send_event(event)
+
+    // A session wouldn't tell the view of these. We ask for none, so they may have been typed.
+    :unknown(_) | :focus_gained | :focus_lost | :answer(_, _) => {
+      _ = @render(edit app)  // An earlier key may start or stop the typing.
+      if app.is_typing { app.count_unrecorded() }
+    }
   }
 }
 

@@ -2,6 +2,9 @@
 import extra/term_ui as ui
 import extra/tui
 
+// While the user types, bytes that are further apart than this are never read together.
+const max_typing_gap = 50ms
+
 pub type Keyboard {
   parser: tui.InputParser = new_parser(),
   last_read: Duration = 0ms,
@@ -18,14 +21,24 @@ pub fn Keyboard.add(edit self, bytes: [u8], now: Duration) {
   @parse()
 }
 
-// Returns when to stop waiting for more, if the last bytes could be the start of something longer.
-pub fn Keyboard.deadline(self) -> Duration? { @last_read + try @parser.next_timeout() }
+// Whether the last bytes could be the start of a longer key or message. A paste doesn't count.
+pub fn Keyboard.is_unfinished(self) -> Bool { @parser.is_waiting() }
+
+// Returns when to stop waiting for the rest of what's unfinished. The parser would wait up to a
+// second, which suits a slow connection, but would take in the keys that are typed meanwhile.
+pub fn Keyboard.deadline(self, is_typing: Bool) -> Duration? {
+  usual_gap = try @parser.next_timeout()
+  @last_read + if is_typing { max_typing_gap } else { usual_gap }
+}
 
 // Takes the waiting bytes as they are, if their deadline has passed.
-pub fn Keyboard.expire(edit self, now: Duration) {
-  if @deadline() is some(deadline) and now >= deadline {
+pub fn Keyboard.expire(edit self, now: Duration, is_typing: Bool) {
+  if @deadline(is_typing) is some(deadline) and now >= deadline {
     @parser.flush()
     @parse()
+
+    // Even after a flush, a parser lets later bytes complete the start of a paste.
+    if is_typing { @parser = new_parser() }
   }
 }
 

@@ -264,3 +264,19 @@ test "whatever else makes no key is warned of" {
   typed = after_typing("", [(1s, each("\x1b[97;9u", "\x1b[E", "\x1b[I", "\u{85}")), (100ms, "z")])
   expect typed.keys() == ["z"] and typed.warns()
 }
+
+test "the warning counts what was left out, for as long as that sequence is shown" {
+  (pressed, is_shown) = each(("", true), ("1\x1b[C", true), ("\x1b", false), ("t", false))
+  typed = after_typing("", [(1s, "\x1b]1"), (1s, "\x1b[E\x14"), (1s, "\x1b[E{pressed}")])
+  expect typed.warns() == is_shown and typed.screen.contains("(2 times)") == is_shown
+}
+
+test "the limit on quick bytes holds from the t itself" {
+  typed = after_sending("", [(1s, "t\x1b]1"), (100ms, "g")])
+  expect typed.keys() == ["g"] and typed.warns()
+}
+
+test "Ctrl-T and Ctrl-C work straight after bytes that make no key" {
+  typed = after_typing("", [(1s, "\x1b]1"), (10ms, each("\x14z", "\x03")), (1s, "z")])
+  expect typed.keys().is_empty()
+}

@@ -10,7 +10,8 @@ pub fn show(edit app: App) {
     match event {
       :key(:char('c'), :ctrl) => return false  // Ctrl-C still quits.
       :key(:char('t'), :ctrl) => app.stop_typing(ui.elapsed())
-      :key(key, mods) if not mods.has_super => {
+      :key(_, mods) if mods.has_super => app.count_unrecorded()
+      :key(key, mods) => {
         app.type_key(Keystroke.new(key, mods.has_ctrl, mods.has_alt, mods.has_shift), ui.elapsed())
       }
       else => return false

@@ -15,6 +15,7 @@ pub fn show(edit app: App) {
   title_bar(edit app)
   layer_order(app)
   if not app.layers_off.is_empty() { plugins_off(app) }
+  if app.unrecorded > 0 { unrecorded(app) }
   match app.page {
     :steps => steps_view.show(edit app)
     :keys => keys_view.show(edit app)
@@ -82,4 +83,10 @@ fn plugins_off(app: App) {
     sign = if lead.size < frame.columns { lead + names } else { "{count} off" }
     frame.put(0, 0, tui.truncate(sign, frame.columns), captions.waiting_style)
   })
+}
+
+fn unrecorded(app: App) {
+  times = app.unrecorded.with_noun("time", "times")
+  warning = " Something wasn't recorded, since it made no key ({times})."
+  ui.label(warning, style: captions.alarm_style)
 }
