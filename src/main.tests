@@ -280,3 +280,29 @@ test "Ctrl-T and Ctrl-C work straight after bytes that make no key" {
   typed = after_typing("", [(1s, "\x1b]1"), (10ms, each("\x14z", "\x03")), (1s, "z")])
   expect typed.keys().is_empty()
 }
+
+// Whether the steps are those that a file with these lines gives.
+fn Outcome.plays_as(self, lines: Str) -> Bool {
+  @app.player.history.steps == App.new(@app.editor, sequence_of(lines)).player.history.steps
+}
+
+const escapes = "bind normal j<Esc> run a;bind normal <Esc>k run b"
+
+test "an Esc that's typed just before the timeout is in time" {
+  typed = after_typing(escapes, [(1s, "j"), (470ms, "\x1b")])
+  expect typed.runs_of("j<Esc>") == 1 and typed.screen.contains("470ms   j<Esc> → core")
+  expect typed.plays_as("press j;wait 470ms;press <Esc>;wait 2000ms")
+}
+
+test "the timeout counts from when an Esc was pressed" {
+  before = after_typing(escapes, [(1s, "\x1b"), (530ms, "k")])
+  expect before.runs_of("<Esc>k") == 0 and before.screen.contains("530ms   k → text")
+  expect before.plays_as("press <Esc>;wait 530ms;press k;wait 2000ms")
+}
+
+test "an Esc that's typed just after the timeout is held in its turn" {
+  typed = after_typing(escapes, [(1s, "j"), (530ms, "\x1b")])
+  for step in ["500ms   j → text", "530ms press <Esc>", "530ms   hold", "1030ms   <Esc> → text"] {
+    expect typed.screen.contains(step)
+  }
+}
