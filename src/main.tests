@@ -306,3 +306,40 @@ test "an Esc that's typed just after the timeout is held in its turn" {
     expect typed.screen.contains(step)
   }
 }
+
+type NearTimeout = Int where 440 <= it <= 560
+
+test "unhurried keys play as a file with the same timing does, whichever keys they are" (
+  moves: List<(Unhurried, NearTimeout?, Stroke)>,
+) {
+  // Every key is held, and runs a command with the next one if that's in time.
+  strokes = moves.first_items(5).map(((ms, near, stroke)) => (near else ms, stroke))
+  names = Set.of(strokes.map(((_, stroke)) => stroke.name)).keys()
+  bindings = names.flat_map(first => names.map(second => "bind normal {first}{second} run both"))
+  typed =
+    after_typing(bindings.join(";"), strokes.map(((ms, stroke)) => (ms * 1ms, "{stroke.bytes}")))
+
+  var lines = List<Text>()
+  for index, (ms, stroke) in strokes {
+    if index > 0 { lines.push("wait {ms}ms") }
+    lines.push("press {stroke.name}")
+  }
+
+  expect typed.plays_as((lines + ["wait 2000ms"]).join(";"))
+}
+
+test "each of a run of quick Escs has its own time, and so does the key that ends it" {
+  (bytes, name) = each(("\x1b", "<Esc>"), ("\x1b]", "<A-]>"))
+  typed = after_typing("", [(1s, "z"), (1s, "\x1b"), (30ms, "\x1b"), (30ms, "\x1b"), (30ms, bytes)])
+  expect typed.plays_as("press z;wait 1000ms;{"press <Esc>;wait 30ms;".repeat(3)}press {name}")
+}
+
+test "a key whose bytes come apart has the time of the first" {
+  typed = after_typing("", [(1s, "z"), (1s, "\x1b[200~a"), (1s, "\x1b[201~\x1b["), (40ms, "Az")])
+  expect typed.plays_as("press z;wait 2000ms;press <Up>;wait 40ms;press z")
+}
+
+test "a held Esc is shown to time out as soon as it does" {
+  Signals.after(2510ms, :term)
+  expect after_typing(escapes, [(1s, "\x1b")]).screen.contains("500ms   <Esc> → text")
+}
