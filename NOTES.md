@@ -25,8 +25,9 @@
 10. A remapping is listed as runaway or diverted exactly when its trial shows it.
 11. In each mode where a `*` binding applies, it behaves just as if it had been written for that
     mode. It applies in every mode in which its plugin doesn't bind the same keys by name.
-12. A key that I type 100ms or more after the one before is recorded, whatever that one was. If what
-    I type makes no key, the screen says that something wasn't recorded.
+12. A key that I type 100ms or more after the one before is recorded, at the time when I pressed it,
+    whatever that one was. If what I type makes no key, the screen says that something wasn't
+    recorded.
 
 ## Other rules
 - A higher layer's short shortcut beats a lower layer's longer one, at once.
@@ -83,3 +84,4 @@
   Ctrl-T. Ctrl-T and Ctrl-C can't be typed into it, and a paste is ignored.
 - What makes no key is left out, and isn't split into keys. That includes a key with Super or Meta.
   The warning counts how often, and stays for as long as the typed sequence is shown.
+- A key of several bytes, or Esc and a quick key that are read as Alt, has the first byte's time.

@@ -35,7 +35,8 @@ A terminal sends some keys as several bytes, so two quick keys can't always be t
 you type with `t`, bytes that come within 50ms of each other may be read together, and later ones
 never join them. **So Esc and a quick key are read as Alt and that key.** Quick keys can also spell
 another key, a click or the start of a paste. A paste is ignored. If bytes make no key, as Alt-] and
-a quick digit don't, a line above every page says that something wasn't recorded.
+a quick digit don't, a line above every page says that something wasn't recorded. A key that
+could begin a longer one, such as Esc, is shown 50ms late, but has the time when you pressed it.
 
 Keys that a remapping fed are marked with `↻`, and those that it sent with `⇒`.
 

@@ -13,8 +13,14 @@ const max_read = 1 << 16
 // The keys that `ui.run` answers by itself.
 type Request = interrupt | suspend | repaint
 
-// The widgets, and the time that they have reached.
-type Interface { session: ui.Session, time: Duration = 0ms, requests: List<Request> = [] }
+// The widgets, and the time that they have reached. The view gets each key at the time when it was
+// pressed, so this can be behind the real time.
+type Interface {
+  session: ui.Session,
+  time: Duration = 0ms,
+  has_unseen_events: Bool = false,
+  requests: List<Request> = [],
+}
 
 pub fn run(edit app: App) -> ui.Ending {
   var display = tui.Display.new(tui.Modes { mouse: true, palette: ScreenIo.palette() })
@@ -44,7 +50,7 @@ fn run_on(edit display: tui.Display, edit app: App) -> ui.Ending {
     _ = ScreenIo.draw(display.draw(frame))
 
     deadline = keys.deadline(app.is_typing) else interface.deadline()
-    time_left = deadline.map(time => time - (Clock.monotonic() - start)) else forever
+    time_left = deadline.map(time => time - time_since(start)) else forever
     (input, resize) = tasks.limit_waits(time_left, () => {
       tasks.race(() => ScreenIo.read(max_read), () => ScreenIo.wait_for_resize())
     })
@@ -53,30 +59,41 @@ fn run_on(edit display: tui.Display, edit app: App) -> ui.Ending {
     if tasks.is_canceled() or input is :closed | :malformed { return :interrupted }
     if resize is :resized { interface.start_afresh(edit display) }
 
-    now = Clock.monotonic() - start
-    keys.expire(now, app.is_typing)
+    keys.expire(time_since(start), app.is_typing)
     if input is :bytes(bytes) {
-      keys.add(bytes, now)
-      read_the_rest(edit keys, now)
+      keys.add(bytes, time_since(start))
+      read_the_rest(edit keys, start)
     }
 
-    interface.advance_to(now)
-    for event in keys.take_events() { interface.send(event, edit app) }
+    now = time_since(start)
+    for timed in keys.take_events() {
+      interface.advance_to(timed.time, edit app)
+      interface.send(timed.event, edit app)
+    }
+
+    // No timer may get ahead of a key that has been pressed, but isn't known yet.
+    interface.advance_to(keys.unfinished_since() else now, edit app)
   }
 }
 
-// A long read can end inside a key whose other bytes have already come. They'd seem late if they
-// were read only once the keys before them had been played.
-fn read_the_rest(edit keys: Keyboard, now: Duration) {
-  while keys.is_unfinished()
-      and tasks.limit_waits(1ms, () => ScreenIo.read(max_read)) is :bytes(bytes) {
-    keys.add(bytes, now)
-  }
+fn time_since(start: MonotonicTime) -> Duration { Clock.monotonic() - start }
+
+// A read can end inside a key. Its other bytes would seem late if they were read only once the keys
+// before it had been played.
+fn read_the_rest(edit keys: Keyboard, start: MonotonicTime) {
+  tasks.limit_waits(keyboard.max_typing_gap, () => {
+    while keys.unfinished_since() is not none and ScreenIo.read(max_read) is :bytes(bytes) {
+      keys.add(bytes, time_since(start))
+    }
+  })
 }
 
 fn Interface.send(edit self, event: tui.Event, edit app: App) {
   match event {
-    :key(_, _) | :mouse(_) | :paste(_) => @session.send_event(event)
+    :key(_, _) | :mouse(_) | :paste(_) => {
+      @session.send_event(event)
+      @has_unseen_events = true
+    }
 
     // A session wouldn't tell the view of these. We ask for none, so they may have been typed.
     :unknown(_) | :focus_gained | :focus_lost | :answer(_, _) => {
@@ -87,6 +104,7 @@ fn Interface.send(edit self, event: tui.Event, edit app: App) {
 }
 
 fn Interface.render(edit self, edit app: App) -> tui.Frame {
+  @has_unseen_events = false
   @session.render((edit provider) => with ui.View = edit provider {
     view.show(edit app)
     if ui.is_pressed(:char('c'), mods: :ctrl) { @requests.push(:interrupt) }
@@ -104,7 +122,10 @@ fn Interface.start_afresh(edit self, edit display: tui.Display) {
 // Returns when the view's next timer is due.
 fn Interface.deadline(self) -> Duration? { @time + try @session.next_timeout() }
 
-fn Interface.advance_to(edit self, time: Duration) {
+fn Interface.advance_to(edit self, time: Duration, edit app: App) {
+  require time >= @time
+
+  if time > @time and @has_unseen_events { _ = @render(edit app) }
   @session.advance(time - @time)
   @time = time
 }

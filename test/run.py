@@ -203,6 +203,23 @@ def quick_typing():
         assert "<Space>abcd → upper" in program.screen(), program.screen()
 
 
+def escapes():
+    """An Esc is a key, what makes none is warned of, and a flood of arrows or a paste is whole."""
+    lines = ["layers editor", "modes normal", "timeout 500ms", "plugin editor"]
+    pathlib.Path("escapes.keys").write_text("\n".join(lines + ["bind normal gc run commit"]))
+    with Program("escapes.keys", columns=80, rows=24) as program:
+        program.expect("t", "Type some keys")
+        program.expect("\x1b", "0ms   <Esc> → text")
+        program.expect("\x1b]1", "Something wasn't recorded")
+        program.expect("gc", "gc → editor")
+
+        # A terminal gives at most 4,095 bytes to a read, so the first ends inside a key.
+        total = program.step_count() + 2 * 1000
+        program.expect("\x1b[1;5C" * 1000, f"Step {total} of {total}")
+        program.expect(f"\x1b[200~{'gc' * 500_000}\x1b[201~z", f"Step {total + 2} of {total + 2}")
+        assert "(1 time)" in program.screen(), program.screen()
+
+
 def typing_after_long_remappings():
     """Thirty keys that each feed 1,000 don't change the timing of the shortcut that follows."""
     words = ["".join(letters) for letters in itertools.product("abcdefghijklmnopqr", repeat=3)]
@@ -309,6 +326,7 @@ many_trials()
 many_modes()
 scaling()
 quick_typing()
+escapes()
 typing_after_long_remappings()
 long_remappings()
 long_typing()
