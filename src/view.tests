@@ -825,3 +825,34 @@ test "the steps, the keys and the report are drawn as if each * line were writte
 fn without_places(screen: Str) -> List<Text> {
   screen.words().filter(word => not word.contains("test.keys:")).map(word => "{word}")
 }
+
+// thai's shortcuts begin with the two tone marks, which are spelled as given.
+fn thai_app(first: Str, second: Str) -> App {
+  text = "layers thai editor\nmodes insert\ntimeout 500ms\n"
+    + "plugin thai\nbind insert {first}า run tone.fix\nbind insert {second} run tone.two\n"
+    + "plugin editor\nbind insert {second} run other"
+  loaded = editor.load([source.File { name: "thai.keys", text }])
+  pressed = source.File { name: "thai.seq", text: "press {second}{first}" }
+  App.new(loaded, sequence.load(pressed, loaded.modes))
+}
+
+test "a key of no width is shown by its code on every page" {
+  (first, second) = each(("\u{e48}", "\u{e49}"), ("<U+0E48>", "<U+0E49>"))
+  app = thai_app(first, second)
+  expect lines_with(app, "", "press") == ["0ms press <U+0E49>", "0ms press <U+0E48>"]
+
+  last = screen_of(app, end)
+  expect last.contains("Waiting <U+0E48> ") and last.contains("thai <U+0E48>า runs tone.fix")
+  expect last.contains("│<U+0E49> <U+0E48> │ │thai waiting │")
+  expect lines_with(app, right, "typed")
+    == ["0ms <U+0E49> typed thai <U+0E49> runs tone.two", "0ms <U+0E48> typed still waiting"]
+  expect report_rows(app) == ["insert editor <U+0E49> hidden by thai <U+0E49>"]
+  expect report_of(app).contains("To see it: start insert, press <U+0E49>, wait 500ms")
+  expect lines_with(app, "t\u{e49}", "press") == ["0ms press <U+0E49>"]
+}
+
+test "a letter and an accent are two keys, and are shown so" {
+  file = "layers editor;modes normal;timeout 500ms;plugin editor;bind normal e\u{301} run accent"
+  expect lines_with(app_from(file, "press é漢\u{93e};press e<u+0301>"), "", "→")
+    == ["0ms é → text", "0ms 漢 → text", "0ms \u{93e} → text", "0ms e<U+0301> → editor"]
+}
