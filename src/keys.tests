@@ -1,3 +1,5 @@
+import ./source { File }
+
 fn respelled(word: Str) -> Text { written(parse(word)) }
 
 test "a word is a key for each character or bracketed name" {
@@ -36,4 +38,51 @@ test "what's written reads back the same" (presses: List<(tui.Key, Bool, Bool, B
     .filter(press => if press.0 is :function(number) { 1 <= number <= 35 } else { true })
     .map(((key, ctrl, alt, shift)) => Keystroke.new(key, ctrl, alt, shift))
   expect parse(written(keys)) == keys
+}
+
+fn from_file(word: Str) -> List<Keystroke>? {
+  lines = File { name: "keys", text: "press {word}" }.lines() catch _ { return none }
+  [_, read] = lines[0].words else return none
+  lines[0].keys(read) catch _ { return none }
+}
+
+// Whether a screen shows all of this, with ink for each character.
+fn can_be_seen(text: Str) -> Bool {
+  text.char_list().all(char => {
+    var frame = tui.Frame.new((2, 1))
+    frame.put(0, 0, "{char}", tui.Style {})
+    frame.text() == "{char}"
+      and not (char.is_space() or unicode.is_default_ignorable(char) or char == '\u{2800}')
+  })
+}
+
+test "every key in a file can be seen and read back, and only those have a code" {
+  // The other planes have only ideographs, and codes that are private or unused.
+  first = each(0x0, 0x4000, 0x8000, 0xc000, 0x10000, 0x14000, 0x18000, 0x1c000, 0xe0000, 0x10c000)
+  for code in first..first + 0x4000 {
+    char = Char.of(u32(code))
+    spelled = char.map(known => match known {
+      ' ' => "<Space>"
+      '<' => "<lt>"
+      else => "{known}"
+    })
+
+    keys = from_file(spelled else "")
+    if keys is some(accepted) {
+      expect can_be_seen(written(accepted)) and from_file(written(accepted)) == keys
+    }
+
+    expect from_file("<U+{code.hex(4)}>") == keys
+  }
+}
+
+test "a code takes modifiers and any case, and is shown only for a key that can't be seen" {
+  expect respelled("<U+0061><u+e48><a-u+0e48><S-U+0061><C-U+003E><U+0020>\u{a0}\u{e0100}")
+    == "a<U+0E48><A-U+0E48>A<C-gt><Space><U+00A0><U+E0100>"
+  expect respelled("é漢\u{93e}<A-\u{e48}><U><A-+>") == "é漢\u{93e}<A-U+0E48>U<A-+>"
+}
+
+test "any other code is refused" {
+  code = each("001B", "0009", "200E", "D800", "110000", "100000061", "", "+61", "0x61", "G")
+  expect parse("<{each("", "A-")}U+{code}>") fails BadKey.unknown(_)
 }

@@ -72,6 +72,15 @@ test "a mistake in a file is reported with its place" {
   expect main() == 1 and Log.lines == ["keystroke: c.seq:2: there's no key <Ecs>"]
 }
 
+test "a code that isn't a key's is reported with its place" {
+  code = each("<U+001B>", "<U+D800>", "<U+110000>", "<U+>")
+  (file, text) =
+    each(("b.keys", "plugin mine\nbind normal {code} run a"), ("c.seq", "\npress {code}"))
+  Fs.files[file] = copy text.bytes
+  Stdin.after(1s, "q")
+  expect main() == 1 and Log.lines == ["keystroke: {file}:2: there's no key {code}"]
+}
+
 test "a file that's missing is reported" {
   _ = Fs.files.swap_remove("a.keys")
   Stdin.after(1s, "q")

@@ -856,3 +856,26 @@ test "a letter and an accent are two keys, and are shown so" {
   expect lines_with(app_from(file, "press é漢\u{93e};press e<u+0301>"), "", "→")
     == ["0ms é → text", "0ms 漢 → text", "0ms \u{93e} → text", "0ms e<U+0301> → editor"]
 }
+
+test "whatever is typed is shown as a file would have it, or else is warned of" (
+  any_char: Char,
+  mods: tui.Mods,
+) {
+  // The others are a mark, a space, a letter whose capital has a width, and two that files refuse.
+  char = each(any_char, '\u{e48}', '\u{a0}', '\u{345}', '\u{200e}', '\u{2028}')
+  if char is 'c' | 't' and mods is :ctrl { return }
+
+  var app = app_from("layers editor;modes normal;timeout 500ms")
+  var session = ui.Session.new((80, 12))
+  session.send_keys("t")
+  session.send_event(:key(:char(char), mods))
+  screen = render(edit session, edit app).text()
+
+  if mods.has_super or char.is_unsafe_to_print() {
+    expect screen.contains("Something wasn't recorded") and app.fates.is_empty()
+  } else {
+    expect rows_with(screen, "0ms press") is [[_, _, shown]]
+      and sequence.load(source.File { name: "copy.seq", text: "press {shown}" }, ["normal"])
+        == app.player.sequence
+  }
+}
