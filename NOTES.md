@@ -6,6 +6,10 @@
   to be the same plugin's. Otherwise a lower layer could beat a higher one, against rule 2, and a
   plugin could take another's keys with no row in the report, against rule 5. So between plugins the
   higher layer wins, and the lower binding is listed as hidden in that mode.
+- Should a mark that sets the direction of text, such as U+200E, be a key? Some keyboards have one.
+  Files refuse these marks, so the ticket has them refuse the codes too, and one that was recorded
+  couldn't be copied to a file, against rule 13. So here it makes no key, and typing it gives the
+  warning. That also goes for the line and paragraph separators.
 
 ## Rules that must always hold
 1. No key goes missing or is used twice. Each is consumed by one binding, passed through as text,
@@ -28,6 +32,7 @@
 12. A key that I type 100ms or more after the one before is recorded, at the time when I pressed it,
     whatever that one was. If what I type makes no key, the screen says that something wasn't
     recorded.
+13. Every key that's shown can be seen, and what's shown reads back from a file as the same key.
 
 ## Other rules
 - A higher layer's short shortcut beats a lower layer's longer one, at once.
@@ -78,6 +83,7 @@
   with # is refused.
 - Times are whole milliseconds.
 - Names of keys ignore case, and so does a letter with Ctrl. `<S-a>` is `A`, in any alphabet.
+- A key's code may have any number of hex digits in a file. It's shown with at least four.
 - `<C-i>` and `<Tab>` are different keys, as are the other pairs that a terminal can't tell apart,
   so neither hides the other.
 - Typing with `t` starts a new sequence in the first mode, which lasts from the first key until

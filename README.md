@@ -81,6 +81,11 @@ A key is a character, or one of `<Space>`, `<lt>` (for <), `<gt>`, `<Enter>`, `<
 `<Esc>`, `<Up>`, `<Down>`, `<Left>`, `<Right>`, `<Home>`, `<End>`, `<PageUp>`, `<PageDown>`,
 `<Insert>`, `<Del>` and `<F1>` to `<F35>`. For Ctrl, Alt and Shift, write `<C-w>` or `<A-S-Left>`.
 
+Any character that can be a key can also be written by its code, as in `<U+0E48>` or `<A-U+0E48>`.
+That's how a key is shown if it has no width, like a Thai tone mark, or is blank, like a no-break
+space. Control characters, and marks that set the direction of text, aren't keys in either spelling.
+Each character is a key of its own, so `é` differs from `e` and an accent, `e<U+0301>`.
+
 `<C-i>` and `<Tab>` are different keys here, and so are other such pairs, like `<C-m>` and `<Enter>`,
 or `<S-1>` and `!`. A terminal sends the second of each pair, so the first can't be typed with `t`.
 

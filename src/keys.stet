@@ -1,4 +1,4 @@
-// Keys, and how they're written: `g`, `<Esc>`, `<C-w>` or `<A-S-Left>`.
+// Keys, and how they're written: `g`, `<Esc>`, `<C-w>`, `<A-S-Left>` or `<U+0E48>`.
 import unicode
 import extra/tui
 
@@ -57,18 +57,35 @@ pub fn Keystroke.new(
   Keystroke { key, ctrl, alt, shift }
 }
 
+// Files refuse control characters, and marks that change the direction of text, so none is a key.
+pub fn can_be_key(char: Char) -> Bool { not char.is_unsafe_to_print() }
+
+const empty_braille_cell = '\u{2800}'
+
+// Whether it has no width, or has one and is drawn as a gap.
+fn is_invisible(char: Char) -> Bool {
+  unicode.char_width(char) == 0
+    or char.is_space()
+    or unicode.is_default_ignorable(char)
+    or char == empty_braille_cell
+}
+
 pub fn Keystroke.written(self) -> Text {
   var modifiers = ""
   if @ctrl { modifiers.add("C-") }
   if @alt { modifiers.add("A-") }
   if @shift { modifiers.add("S-") }
-  if modifiers.is_empty() and @key is :char(char) and char is not ' ' | '<' { return "{char}" }
+  if modifiers.is_empty() and @key is :char(char) and char != '<' and not is_invisible(char) {
+    return "{char}"
+  }
+
   "<{modifiers}{name_of(@key)}>"
 }
 
 fn name_of(key: tui.Key) -> Text {
   if named_keys.first_where(named => named.1 == key) is some(named) { return named.0 }
   match key {
+    :char(char) if is_invisible(char) => "U+{Int(char).hex(4).upper_ascii()}"
     :char(char) => "{char}"
     :function(number) => "F{number}"
     else => panic("every other key is in named_keys")
@@ -113,6 +130,11 @@ fn key_named(name: Str) -> tui.Key? {
   }
 
   lower = name.lower_ascii()
+  if lower.strip_prefix("u+") is some(digits) {
+    char = try Char.of(try u32.of(try digits.parse_digits(16)))
+    return if can_be_key(char) { :char(char) } else { none }
+  }
+
   number = try (try lower.strip_prefix("f")).parse_digits(10)
   if 1 <= number <= max_function_key { :function(Int(number)) } else { none }
 }

@@ -36,8 +36,19 @@ test "a misspelled name is refused, and not read as its letters" {
 test "what's written reads back the same" (presses: List<(tui.Key, Bool, Bool, Bool)>) {
   keys = presses
     .filter(press => if press.0 is :function(number) { 1 <= number <= 35 } else { true })
+    .filter(press => if press.0 is :char(char) { not char.is_unsafe_to_print() } else { true })
     .map(((key, ctrl, alt, shift)) => Keystroke.new(key, ctrl, alt, shift))
   expect parse(written(keys)) == keys
+}
+
+test "every letter that has a case reads back the same with Ctrl or Shift" {
+  (ctrl, shift) = each((true, false), (false, true), (true, true))
+  for code in 0..0x20000 {
+    char = Char.of(u32(code)) else continue
+    if unicode.lower_char(char) == unicode.upper_char(char) { continue }
+    key = Keystroke.new(:char(char), ctrl, shift: shift)
+    expect parse(key.written()) == [key]
+  }
 }
 
 fn from_file(word: Str) -> List<Keystroke>? {

@@ -11,6 +11,7 @@ pub fn show(edit app: App) {
       :key(:char('c'), :ctrl) => return false  // Ctrl-C still quits.
       :key(:char('t'), :ctrl) => app.stop_typing(ui.elapsed())
       :key(_, mods) if mods.has_super => app.count_unrecorded()
+      :key(:char(char), _) if not keys.can_be_key(char) => app.count_unrecorded()
       :key(key, mods) => {
         app.type_key(Keystroke.new(key, mods.has_ctrl, mods.has_alt, mods.has_shift), ui.elapsed())
       }
