@@ -879,3 +879,13 @@ test "whatever is typed is shown as a file would have it, or else is warned of" 
         == app.player.sequence
   }
 }
+
+test "a hidden row's details name the mode, since the line may work in the others" {
+  (line, vimrc) = ("bind {each("*", "visual")} gs run git.status", "bind visual g run go.to")
+  app = modal_app(["plugin git;{line};plugin vimrc;{vimrc}"])
+  expect report_rows(app) == ["visual git gs hidden by vimrc g"]
+  expect report_of(app).contains("│It can never run in visual mode, since a higher layer takes g")
+
+  base = modal_app(["plugin editor;{line};plugin vimrc;{vimrc};bind normal Q send x"])
+  expect report_of(base).contains("│It can't be typed in visual mode, since a higher layer takes g")
+}
