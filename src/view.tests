@@ -2,6 +2,7 @@
 import extra/tui { Frame }
 import ./editor
 import ./helpers { Rule, Word, editor_of, editor_with, sequence_of, vim_with }
+import ./keys
 import ./sequence
 import ./source
 
@@ -888,4 +889,38 @@ test "a hidden row's details name the mode, since the line may work in the other
 
   base = modal_app(["plugin editor;{line};plugin vimrc;{vimrc};bind normal Q send x"])
   expect report_of(base).contains("│It can't be typed in visual mode, since a higher layer takes g")
+}
+
+test "each hidden row names its mode, and its line doesn't run if its keys are typed there" (
+  rules: List<Rule>,
+) {
+  app = App.new(editor_with(helpers.without_repeats(rules.first_items(12))), sequence_of(""))
+  for row, finding in app.findings {
+    if finding.trouble is not :hidden { continue }
+
+    screen = report_of(app, down.repeat(row))
+    named = helpers.Mode.all.filter(mode => ["can never run", "can't be typed"].any(verdict => {
+      screen.contains("│It {verdict} in {mode.name} mode, since")
+    }))
+
+    expect named.map(mode => "{mode.name}") == [finding.binding.mode]
+
+    typed =
+      sequence_of("start {named[0].name};press {keys.written(finding.binding.keys)};wait 500ms")
+    played = App.new(app.editor, typed)
+    taker = played.player.history.steps[played.fates[0].taken_by else panic("it has timed out")]
+    expect not (taker.event is :fired(binding) and binding.source == finding.binding.source)
+  }
+}
+
+test "details that are cut to fit keep the whole of the mode" {
+  (own, fed) = (each("x", "x".repeat(12), "x".repeat(90)), "p".repeat(1000))
+  app = app_from(
+    "layers a b;modes normal operator-pending;timeout 500ms;plugin a;bind normal Q send q;"
+      + "bind operator-pending {own} feed {fed};plugin b;bind * {own}{each("", "y")} feed {fed}"
+  )
+
+  screen = report_of(app)
+  expect screen.contains("│It can't be typed in operator-pending mode, since")
+    and screen.contains("p…")
 }
