@@ -77,7 +77,7 @@
   and last its keys and modes. Each cut is marked with `…`.
 - At 80x24 the Report shows five rows, or all if there are fewer. If the details would crowd those
   out, each gets one line: long keys lose their end, and a long path its start, so the bindings'
-  files and lines stay in view.
+  files and lines stay in view. A hidden row's first sentence loses its cause before its mode.
 - A mistake in a file is reported with its line, and the program exits with 1.
 - A comment takes a whole line, since # is also a key. So a name in `layers` or `modes` that begins
   with # is refused.

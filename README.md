@@ -107,7 +107,8 @@ or `<S-1>` and `!`. A terminal sends the second of each pair, so the first can't
 - **Vim differs here.** If a higher layer binds `gc` and a lower one binds `gcc`, then `gc` runs at
   once. Vim would wait for the second `c`.
 - A binding is *hidden* if a higher layer binds its keys or a prefix of them. It's *delayed* if its
-  keys begin a higher layer's longer shortcut.
+  keys begin a higher layer's longer shortcut. Each row of the report speaks of one mode, so a `*`
+  line that "can never run in visual mode" may work in the others.
 - Sent keys can still run a hidden binding of the base. So while any `send` is on, its details say
   just that it can't be typed, and name the first remapping whose trial runs it, if one does.
 - A remapping is stopped once it's sure to repeat for ever, or if one typed key would lead to more

@@ -116,17 +116,8 @@ fn involved(finding: Finding) -> List<(Text, Binding)> {
 }
 
 fn reason(finding: Finding, keymap: Keymap, timeout: Timeout) -> Cell {
-  may_run = report.may_get_sent_keys(keymap, finding.binding)
-  verdict = if may_run { "It can't be typed" } else { "It can never run" }
   match finding.trouble {
-    :hidden if finding.culprit.keys == finding.binding.keys => [
-      wording("{verdict}, since a higher layer binds the same keys."),
-    ]
-    :hidden => [
-      wording("{verdict}, since a higher layer takes "),
-      captions.keys_piece(plain(keys.written(finding.culprit.keys))),
-      wording(" first."),
-    ]
+    :hidden => why_hidden(finding, keymap)
     :runaway if finding.culprit == finding.binding => [
       wording("It runs away and is stopped, with no other plugin in the chain."),
     ]
@@ -141,6 +132,23 @@ fn reason(finding: Finding, keymap: Keymap, timeout: Timeout) -> Cell {
       [wording("It waits up to {limit}, in case a higher layer's longer shortcut follows.")]
     }
   }
+}
+
+// This names the mode, since a `*` line may work in all the others. The cause is cut before that.
+fn why_hidden(finding: Finding, keymap: Keymap) -> Cell {
+  may_run = report.may_get_sent_keys(keymap, finding.binding)
+  cause: Text = if finding.culprit.keys == finding.binding.keys {
+    "binds the same keys"
+  } else {
+    "takes {keys.written(finding.culprit.keys)} first"
+  }
+
+  [
+    wording(if may_run { "It can't be typed in " } else { "It can never run in " }),
+    captions.keys_piece(plain(finding.binding.mode)),
+    wording(" mode, "),
+    Piece { run: plain("since a higher layer {cause}."), kind: :action },
+  ]
 }
 
 fn demonstration(finding: Finding, timeout: Timeout) -> Cell {

@@ -7,7 +7,7 @@ import extra/tui { Run }
 pub type Kind =
   | wording  // This is never cut.
   | keys     // Or a mode.
-  | action   // What a binding feeds or runs.
+  | action   // What a binding feeds or runs, or why it's hidden.
   | plugin
 
 pub data Piece { run: Run, kind: Kind = :wording }

@@ -626,21 +626,21 @@ test "a hidden binding of the base names the remapping whose trial runs it" {
   screen = report_of(vim_app("n send nzz, ; send :, : send ;"), down)
   expect screen.contains("3 hidden, 0 runaway, 0 diverted, 0 delayed")
   expect screen.contains(
-    "│It can't be typed, since a higher layer binds the same keys. │"
+    "│It can't be typed in normal mode, since a higher layer binds the same keys. │"
       + " │ editor ; runs command editor.keys:4 │ │ vimrc ; sends : vimrc.keys:3 │"
       + " │ Run by: vimrc : sends ; vimrc.keys:4 │"
   )
 
   cured = report_of(vim_app("Y send y$", surround: "y"))
-  expect cured.contains("It can't be typed, since a higher layer takes y first.")
+  expect cured.contains("It can't be typed in normal mode, since a higher layer takes y first.")
   expect cured.contains("Run by: vimrc Y sends y$") and not cured.contains("never")
 }
 
 test "a hidden binding can never run, unless it's the base's and a send is on" {
   (typed, verdict, shown) = each(
-    ("", "It can never run, since", "press a,"),
-    (down, "It can't be typed, since", "press n,"),
-    ("2", "It can never run, since", "press n,"),
+    ("", "It can never run in normal mode, since", "press a,"),
+    (down, "It can't be typed in normal mode, since", "press n,"),
+    ("2", "It can never run in normal mode, since", "press n,"),
   )
 
   screen = report_of(vim_app("n, a", surround: "a{each(", x", "")} send zz"), typed)
