@@ -924,3 +924,20 @@ test "details that are cut to fit keep the whole of the mode" {
   expect screen.contains("│It can't be typed in operator-pending mode, since")
     and screen.contains("p…")
 }
+
+test "a file whose lines end in carriage returns isn't taken for one comment" {
+  ending = each("\r", "\r\n")
+  settings = "layers git editor\nmodes normal\ntimeout 500ms\nplugin editor\nbind normal gcc run a"
+  git = "# git;plugin git;bind normal gc run git.commit;".replace(";", ending)
+  loaded = editor.load([
+    source.File { name: "editor.keys", text: settings },
+    source.File { name: "git.keys", text: git },
+  ])
+
+  pressed = source.File { name: "try.seq", text: "# try;press gc;".replace(";", ending) }
+  app = App.new(loaded, sequence.load(pressed, loaded.modes))
+  expect lines_with(app, right.repeat(3), "[x] git") == ["[x] git 1 binding"]
+  expect report_rows(app) == ["normal editor gcc hidden by git gc"]
+  expect report_of(app).contains("git gc runs git.commit git.keys:3")
+  expect screen_of(app, end).contains("git takes gc and runs git.commit.")
+}
