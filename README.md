@@ -63,6 +63,7 @@ Give any number, in any order. Between them they need one each of `layers`, `mod
 `run` names a command, and `then` switches the mode. `feed` is a remapping, whose keys go back in.
 So is `send`, but only the *base* may take its keys. That's the last name in `layers`.
 A comment takes a whole line, and a name in `layers` or `modes` can't begin with `#`.
+Here and in a sequence, a line ends with LF, CRLF or a lone carriage return.
 
 `bind *` binds the keys in every mode on the `modes` line, with `run`, `feed` or `send`.
 

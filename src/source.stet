@@ -10,8 +10,10 @@ pub data Problem { message: Text }
 
 // Leaves out blank lines and comments. A comment takes a whole line, since # is also a key.
 pub fn File.lines(self) -> List<Line> {
+  // `Str.lines` wouldn't end a line at a lone carriage return.
+  whole = @text.trim_prefix("\u{feff}").replace("\r\n", "\n").replace("\r", "\n")
   var lines = List<Line>()
-  for index, text in @text.trim_prefix("\u{feff}").lines() {
+  for index, text in whole.lines() {
     if text.is_blank() or text.trim().starts_with("#") { continue }
     line = Line { place: "{@name}:{index + 1}", words: text.words().map(word => "{word}") }
     if line.words.any(word => word.char_list().any(char => char.is_unsafe_to_print())) {
