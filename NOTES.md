@@ -1,11 +1,6 @@
 # Notes
 
 ## Open questions
-- Can one plugin make an exception to another's `*` binding? The ticket says that a binding for a
-  named mode takes the place of a `*` binding with the same keys, and doesn't say whose. Here it has
-  to be the same plugin's. Otherwise a lower layer could beat a higher one, against rule 2, and a
-  plugin could take another's keys with no row in the report, against rule 5. So between plugins the
-  higher layer wins, and the lower binding is listed as hidden in that mode.
 - Should a mark that sets the direction of text, such as U+200E, be a key? Some keyboards have one.
   Files refuse these marks, so the ticket has them refuse the codes too, and one that was recorded
   couldn't be copied to a file, against rule 13. So here it makes no key, and typing it gives the

@@ -33,10 +33,16 @@ press 1 to switch git-hunks off, and ↓ twice to see `gcc` work.
 
 A terminal sends some keys as several bytes, so two quick keys can't always be told from one. While
 you type with `t`, bytes that come within 50ms of each other may be read together, and later ones
-never join them. **So Esc and a quick key are read as Alt and that key.** Quick keys can also spell
-another key, a click or the start of a paste. A paste is ignored. If bytes make no key, as Alt-] and
-a quick digit don't, a line above every page says that something wasn't recorded. A key that
-could begin a longer one, such as Esc, is shown 50ms late, but has the time when you pressed it.
+never join them.
+- **Esc and a quick key are read as Alt and that key.** Quick keys can also spell another key, a
+  click or the start of a paste. A paste is ignored.
+- If the bytes make no key, as with Alt-] and a quick digit, a line above every page says that
+  something wasn't recorded.
+- A key that could begin a longer one, such as Esc, is shown 50ms late, but has the time when you
+  pressed it.
+
+What you typed isn't kept once another sequence is shown, as it is after Esc, `t` or Enter on a row
+of the report.
 
 Keys that a remapping fed are marked with `↻`, and those that it sent with `⇒`.
 
@@ -91,7 +97,8 @@ Each character is a key of its own, so `é` differs from `e` and an accent, `e<U
 or `<S-1>` and `!`. A terminal sends the second of each pair, so the first can't be typed with `t`.
 
 ## The sequence
-`start` is optional, and so is the whole file. Time passes only in a `wait`.
+`start` is optional, and so is the whole file. Time passes only in a `wait`. If you give
+`--sequence` more than once, only the last is played.
 
     start normal
     press gc
@@ -193,15 +200,18 @@ Only tested:
 - That a trial presses the right keys in the right mode and waits out the timeout, which binding a
   diverted row says has lost, and which remapping a hidden row says runs it. These are compared with
   the plain model too.
-- That `t` records the keys that you really typed, at the times when you typed them.
+- That `t` records the keys that you really typed, at the times when you typed them, and warns of
+  what it leaves out.
 - Reading the files, including the timeout, the layers, the spelling of keys and which lines are
   refused.
+- That every key can be seen, and that what's shown for it reads back as the same key.
 - Drawing: the wording of each step and chain, which step is selected, and what each key on your
   keyboard does. That includes the sign that a plugin is off, the Plugins page's counts, and what's
   cut from a row or from the report's details when they don't fit.
 - Speed. The program is run on 5,000 bindings and 20,000 keys, which take under a second to load.
   A key that you type with `t` takes no more work after half a million steps than after a thousand.
-  A key is timed when it's read, so one that arrives while another is being played is timed late.
+  A key is timed when it's read, so one that arrives while another is being played or drawn is
+  timed late.
   Playing 1,000 fed keys takes about 3ms, or 80ms if 5,000 bindings begin with each of them.
   The trials are played on loading, and whenever a plugin is switched. 2,500 short ones among 5,000
   bindings take about half a second in all, and one that feeds 1,000 keys adds about 7ms.
