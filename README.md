@@ -66,8 +66,9 @@ Give any number, in any order. Between them they need one each of `layers`, `mod
     bind normal <Space>/  feed gcc
     bind normal n         send nzz
 
-`run` names a command, and `then` switches the mode. `feed` is a remapping, whose keys go back in.
-So is `send`, but only the *base* may take its keys. That's the last name in `layers`.
+`run` names a command, and `then` switches the mode. `feed` is a remapping, whose keys go back in for
+any plugin to take. So is `send`, but only the *base* may take its keys. That's the last name in
+`layers`.
 A comment takes a whole line, and a name in `layers` or `modes` can't begin with `#`.
 Here and in a sequence, a line ends with LF, CRLF or a lone carriage return.
 
@@ -90,7 +91,8 @@ A key is a character, or one of `<Space>`, `<lt>` (for <), `<gt>`, `<Enter>`, `<
 
 Any character that can be a key can also be written by its code, as in `<U+0E48>` or `<A-U+0E48>`.
 That's how a key is shown if it has no width, like a Thai tone mark, or is blank, like a no-break
-space. Control characters, and marks that set the direction of text, aren't keys in either spelling.
+space. Control characters, marks that set the direction of text, and the line and paragraph
+separators aren't keys in either spelling.
 Each character is a key of its own, so `é` differs from `e` and an accent, `e<U+0301>`.
 
 `<C-i>` and `<Tab>` are different keys here, and so are other such pairs, like `<C-m>` and `<Enter>`,
@@ -120,19 +122,20 @@ or `<S-1>` and `!`. A terminal sends the second of each pair, so the first can't
 - Sent keys can still run a hidden binding of the base. So while any `send` is on, its details say
   just that it can't be typed, and name the first remapping whose trial runs it, if one does.
 - A remapping is stopped once it's sure to repeat for ever, or if one typed key would lead to more
-  than 1,000 fed or sent keys.
+  than 1,000 fed or sent keys. It then takes its keys and feeds nothing.
 
 ## Trials
 The report tries every remapping that isn't hidden, with the plugins that are on. Its *trial* starts
 in its mode, presses its keys at once, and waits out the timeout.
 - It's *runaway* if anything is stopped. The report blames the last remapping of another plugin in
-  the first stop's chain, or else the one that was tried.
+  the first stop's chain, counting the stopped one, or else the one that was tried.
 - Otherwise it's *diverted* if another plugin's binding takes keys while a binding below that one,
   and at least as long, also matches and may take them. In the demo, `<Space>/` is diverted by
   git-hunks' `gc`, and quick-comment's `gcc` loses. If the keys are meant for the base, the cure is
   to write `send` for `feed`.
 
-Enter plays the trial, at the step that went wrong.
+Enter plays the trial, at the step that went wrong. A hidden or delayed binding's demonstration is
+made in the same way as a trial.
 
 The report can't know what an author meant, so a diverted remapping may be doing just what she
 wanted. It also misses fed keys that a longer shortcut swallows, trouble that needs more typing, and
