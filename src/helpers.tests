@@ -1,22 +1,52 @@
-// Builds editors and sequences from short texts, in which a semicolon ends a line.
+// Builds files, editors and apps from short texts, in which a semicolon ends a line.
+import ./app { App }
 import ./editor { Editor }
 import ./sequence { Sequence }
 import ./source { File }
 
-pub fn editor_of(lines: Str, timeout_ms: Int = 500) -> Editor {
-  settings = "layers mine theirs core;modes normal insert;timeout {timeout_ms}ms"
-  editor.load([File { name: "test.keys", text: "{settings};{lines}".replace(";", "\n") }])
-}
+pub fn file_of(name: Str, lines: Str) -> File { File { name, text: lines.replace(";", "\n") } }
 
 pub fn sequence_of(lines: Str) -> Sequence {
-  sequence.load(File { name: "test.seq", text: lines.replace(";", "\n") }, ["normal", "insert"])
+  sequence.load(file_of("test.seq", lines), ["normal", "insert"])
+}
+
+// `lines` is the sequence.
+pub fn app_of(loaded: Editor, lines: Str = "") -> App {
+  App.new(loaded, sequence.load(file_of("test.seq", lines), loaded.modes))
+}
+
+// Loads a file that has its own layers, modes and timeout.
+pub fn editor_from_file(lines: Str, name: Str = "test.keys") -> Editor {
+  editor.load([file_of(name, lines)])
+}
+
+// Loads some bindings, with the usual layers and modes.
+pub fn editor_of(lines: Str, timeout_ms: Int = 500) -> Editor {
+  editor_from_file("layers mine theirs core;modes normal insert;timeout {timeout_ms}ms;{lines}")
+}
+
+// mine's gc hides theirs' gcc and diverts x, and a and b feed each other.
+pub fn sample_editor(timeout_ms: Int = 500) -> Editor {
+  lines = "plugin core;bind normal i run enter then insert;bind normal gg run top;"
+    + "plugin theirs;bind normal gcc run comment;bind normal x feed gcc;bind normal a feed b;"
+    + "plugin mine;bind normal gc run commit;bind normal b feed a"
+  editor_of(lines, timeout_ms)
+}
+
+// The editor always has three bindings of its own, one of them for `*`. Each text is another file.
+pub fn modal_editor(texts: [Str], modes: Str = "normal insert visual") -> Editor {
+  base = "layers vimrc git editor;modes {modes};timeout 500ms;plugin editor;"
+    + "bind normal i run edit.insert then insert;bind normal v run edit.select then visual;"
+    + "bind * <Esc> run edit.leave then normal"
+  editor.load([file_of("editor.keys", base)] + texts.map(text => file_of("more.keys", text)))
 }
 
 // Each plugin's bindings are listed as in "Y feed y$, ds", where keys by themselves run a command.
 // The editor always has six of its own.
 pub fn vim_with(vimrc: Str, surround: Str = "", base: Str = "") -> Editor {
-  settings = "layers vimrc surround editor\nmodes normal\ntimeout 500ms"
-  var files: List<File> = [File { name: "vim.keys", text: settings }]
+  var files: List<File> = [
+    file_of("vim.keys", "layers vimrc surround editor;modes normal;timeout 500ms"),
+  ]
   lists: List<(Text, Text)> = [
     ("vimrc", vimrc),
     ("surround", surround),
@@ -27,6 +57,7 @@ pub fn vim_with(vimrc: Str, surround: Str = "", base: Str = "") -> Editor {
       "bind normal {item}{if item.has(' ') { "" } else { " run command" }}"
     })
 
+    // A semicolon is a key here.
     files.push(File { name: "{plugin}.keys", text: "plugin {plugin}\n{lines.join("\n")}" })
   }
 

@@ -4,7 +4,7 @@ import sockets { FakeSignals }
 import system { FakeDisk, FakeEnv, FakeLog, FakeStdin, FakeStdout }
 import unix { FakeTerminal }
 import extra/tui
-import ./helpers { editor_of, sequence_of }
+import ./helpers { app_of, editor_of }
 import ./keys
 
 fn disk_with_files() -> FakeDisk {
@@ -141,7 +141,7 @@ data Outcome { app: App, screen: Text }
 fn after_sending(bindings: Str, pieces: [(Duration, Text)]) -> Outcome {
   run_as_written()        // If a key were lost or delayed, the program would rightly record that.
   sim.set_max_delay(0ms)  // A key that comes while the screen is being drawn is timed late.
-  var app = App.new(editor_of("plugin core;{bindings}"), sequence_of("")), time = 0ms
+  var app = app_of(editor_of("plugin core;{bindings}")), time = 0ms
   for (pause, bytes) in pieces + [(2s, "\x03")] {
     time += pause
     Stdin.after(time, bytes)
@@ -294,7 +294,7 @@ test "Ctrl-T and Ctrl-C work straight after bytes that make no key" {
 
 // Whether the steps are those that a file with these lines gives.
 fn Outcome.plays_as(self, lines: Str) -> Bool {
-  @app.player.history.steps == App.new(@app.editor, sequence_of(lines)).player.history.steps
+  @app.player.history.steps == app_of(@app.editor, lines).player.history.steps
 }
 
 const escapes = "bind normal j<Esc> run a;bind normal <Esc>k run b"

@@ -1,7 +1,10 @@
 // A Session runs the view with no terminal.
 import extra/tui { Frame }
 import ./editor
-import ./helpers { Rule, Word, editor_of, editor_with, sequence_of, vim_with }
+import ./helpers {
+  Rule, Word, app_of, editor_from_file, editor_of, editor_with, file_of, modal_editor,
+  sample_editor, vim_with,
+}
 import ./keys
 import ./sequence
 import ./source
@@ -13,20 +16,12 @@ const left = "\x1b[D"
 const end = "\x1b[F"
 const escape = "\x1b[27u"  // A bare Esc would be read as Alt, if another key followed it.
 
-const bindings = "plugin core;bind normal i run enter then insert;bind normal gg run top;"
-  + "plugin theirs;bind normal gcc run comment;bind normal x feed gcc;bind normal a feed b;"
-  + "plugin mine;bind normal gc run commit;bind normal b feed a"
-
-fn app_with(lines: Str, timeout_ms: Int = 500) -> App {
-  App.new(editor_of(bindings, timeout_ms), sequence_of(lines))
-}
-
 fn render(edit session: ui.Session, edit app: App) -> Frame {
   session.render((edit provider) => with ui.View = edit provider { show(edit app) })
 }
 
 fn screen_after(lines: Str, typed: Str, timeout_ms: Int = 500) -> Text {
-  screen_of(app_with(lines, timeout_ms), typed)
+  screen_of(app_of(sample_editor(timeout_ms), lines), typed)
 }
 
 // Returns the screen after these keys are typed, with one space between its words.
@@ -78,7 +73,7 @@ test "the Keys page says where each key came from and who has it" {
 }
 
 test "sent keys have their own mark in the steps, above who took them and on the Keys page" {
-  app = App.new(vim_with("n send nzz, x send qb", base: "q feed a"), sequence_of("press nx"))
+  app = app_of(vim_with("n send nzz, x send qb", base: "q feed a"), "press nx")
   expect rows_with(drawn(app, ""), "→").map(row => row[1..].join(" ")) == [
     "n → vimrc ⇒ nzz",
     "n → editor",
@@ -119,7 +114,7 @@ fn report_after(typed: Str) -> Text {
   clashes = "plugin core;bind insert j run down;bind normal dd run cut;"
     + "plugin theirs;bind normal dd run drop;bind normal xy run swap;"
     + "plugin mine;bind insert jk run leave;bind normal x feed {"z".repeat(1001)}"
-  screen_of(App.new(editor_of(clashes, 70), sequence_of("")), right + right + typed)
+  screen_of(app_of(editor_of(clashes, 70)), right + right + typed)
 }
 
 test "each row of the report has its own reason and demonstration" {
@@ -143,7 +138,7 @@ test "a demonstration is played with just the plugins that are on" {
 
 test "switching a plugin goes back to the report's first row" {
   both = "bind normal a run one;bind normal b run two"
-  app = App.new(editor_of("plugin mine;{both};plugin core;{both}"), sequence_of(""))
+  app = app_of(editor_of("plugin mine;{both};plugin core;{both}"))
   expect screen_of(app, right + right + down).contains("press b,")
   expect screen_of(app, right + right + down + "2").contains("press a,")
 }
@@ -175,10 +170,9 @@ test "a plugin that's off isn't blamed or named as a contender" {
 
 test "each digit, and each row of the Plugins page, switches its own plugin" {
   layer = each(0..9)
-  text = "layers p0 p1 p2 p3 p4 p5 p6 p7 p8\nmodes normal\ntimeout 9ms"
-  loaded = editor.load([source.File { name: "nine.keys", text }])
+  loaded = editor_from_file("layers p0 p1 p2 p3 p4 p5 p6 p7 p8;modes normal;timeout 9ms")
   typed = each("{layer + 1}{right.repeat(3)}", "{right.repeat(3)}{down.repeat(layer)} ")
-  screen = screen_of(App.new(loaded, sequence_of("")), typed)
+  screen = screen_of(app_of(loaded), typed)
   expect screen.contains("p{layer} (off)") and screen.count("(off)") == 1
   expect screen.contains("[ ] p{layer}") and screen.count("[x]") == 8
 }
@@ -189,7 +183,7 @@ test "the end of a long report, list of keys or chain can be reached" {
     lines.add(";bind normal g{number} run a;bind normal z{number} feed z{100 + (number + 1) % 100}")
   }
 
-  app = App.new(editor_of(lines), sequence_of("press z100<Esc>"))
+  app = app_of(editor_of(lines), "press z100<Esc>")
   expect screen_of(app, right + right + end).contains("core z199 runaway by core z199")
   expect screen_of(app, right + end).contains("<Esc> typed text")
   expect screen_of(app, end + up + up + "\t" + end).contains("101. core z100 feeds z101")
@@ -200,7 +194,7 @@ test "switching a plugin keeps the place in the sequence" {
 }
 
 fn screen_after_timed(groups: [(Str, Duration)], timeout_ms: Int = 500) -> Text {
-  var app = app_with("press z", timeout_ms)
+  var app = app_of(sample_editor(timeout_ms), "press z")
   type_timed(edit app, groups, (140, 30))
 }
 
@@ -293,11 +287,11 @@ test "what's typed plays as a file with the same timing would, whichever plugins
   var groups: List<(Str, Duration)> = [(before, 0ms), ("t", 1s)]
   for (letter, pause) in typed { groups.push((letter.name, pause * 100ms)) }
   groups.append([("\x14", 1s), (after, 0ms)])
-  var from_keyboard = App.new(loaded, sequence_of(""))
+  var from_keyboard = app_of(loaded)
   _ = type_timed(edit from_keyboard, groups, (10, 4))  // A small screen is quick to draw.
 
   lines = typed.map(((letter, pause)) => "press {letter.name};wait {pause * 100}ms")
-  var from_file = App.new(loaded, sequence_of(lines.join(";")))
+  var from_file = app_of(loaded, lines.join(";"))
   for plugin in [switched_before, switched_after] { from_file.toggle_layer(Int(plugin)) }
 
   expect from_keyboard.player.history.steps == from_file.player.history.steps
@@ -314,7 +308,7 @@ test "no keys or clicks at any size make the screen panic" (
   rows: u8,
   choices: List<u8>,
 ) {
-  var app = app_with("press xag;wait 900ms;press ig")
+  var app = app_of(sample_editor(), "press xag;wait 900ms;press ig")
   var session = ui.Session.new((Int(columns), Int(rows)))
   _ = render(edit session, edit app)
   for choice in choices.first_items(30) {
@@ -322,12 +316,6 @@ test "no keys or clicks at any size make the screen panic" (
     session.send_event(events[choice % events.size])
     _ = render(edit session, edit app)
   }
-}
-
-// Loads a whole file, in which a semicolon ends a line.
-fn app_from(file: Str, lines: Str = "") -> App {
-  loaded = editor.load([source.File { name: "test.keys", text: file.replace(";", "\n") }])
-  App.new(loaded, sequence_of(lines))
 }
 
 // Returns the screen after these keys are typed, just as it's drawn.
@@ -338,12 +326,13 @@ fn drawn(start: App, typed: Str, size: (Int, Int) = (80, 24)) -> Text {
 }
 
 test "every page says that the sixth of eight plugins is off" {
-  app = app_from(
+  loaded = editor_from_file(
     "layers vim-surround vim-commentary vim-fugitive telescope which-key git-hunks quick-comment"
       + " editor;modes normal;timeout 500ms;plugin git-hunks;bind normal gc run git.commit;"
       + "plugin quick-comment;bind normal gcc run comment.line"
   )
 
+  app = app_of(loaded)
   page = right.repeat(each(0..4))
   expect drawn(app, "6" + page).contains("1 plugin off: git-hunks")
   expect drawn(app, "66" + page) == drawn(app, page) and not drawn(app, page).contains(" off")
@@ -355,14 +344,14 @@ test "every page says that the sixth of eight plugins is off" {
 
 test "every page counts five long-named plugins that are off, and so does typing" {
   names = "abcdefghijkl".char_list().map(letter => "{letter}".repeat(25))
-  app = app_from("layers {names.join(" ")};modes normal;timeout 500ms")
+  app = app_of(editor_from_file("layers {names.join(" ")};modes normal;timeout 500ms"))
   switch_off = right.repeat(3) + end + " {up}".repeat(5)
   screen = drawn(app, switch_off + each("", left, left + left, left.repeat(3), "t", "tz"))
   expect screen.contains("5 plugins off: {names[7]}, {names[8]}, jjj") and screen.contains("j…")
 }
 
 test "with every plugin on, an empty report speaks for them all" {
-  app = app_from("layers a b;modes normal;timeout 500ms")
+  app = app_of(editor_from_file("layers a b;modes normal;timeout 500ms"))
   expect drawn(app, right + right).contains("No plugin gets in the way of another's bindings.")
 }
 
@@ -378,7 +367,8 @@ test "whatever is pressed, at any size, no page is shown without the count of pl
 ) {
   names = "abcdefghijkl".char_list().map(letter => "{letter}".repeat(name_size))
   binds = names.map(name => "plugin {name};bind normal x run cut").join(";")
-  var app = app_from("layers {names.join(" ")};modes normal;timeout 500ms;{binds}", "press x")
+  loaded = editor_from_file("layers {names.join(" ")};modes normal;timeout 500ms;{binds}")
+  var app = app_of(loaded, "press x")
   for layer in switched.first_items(12) { app.toggle_layer(layer % names.size) }
 
   var session = ui.Session.new((size.0, size.1))
@@ -412,7 +402,7 @@ fn rows_with(screen: Str, text: Str) -> List<List<Text>> {
 }
 
 test "the report keeps modes and keys whole, and shortens long plugins' names" {
-  rows = rows_with(drawn(app_from(treesitter), right + right), "hidden by")
+  rows = rows_with(drawn(app_of(editor_from_file(treesitter)), right + right), "hidden by")
   expect rows.map(row => "{row[0]} {row[2]} {row[6]}") == [
     "operator-pending <Space><C-w>h <Space><C-w>",
     "operator-pending <Space><C-w>l <Space><C-w>",
@@ -425,11 +415,11 @@ test "the report keeps modes and keys whole, and shortens long plugins' names" {
 }
 
 test "the Keys page and the steps show a long key whole" {
-  app = app_from(treesitter, "press <C-S-PageDown>")
+  app = app_of(editor_from_file(treesitter), "press <C-S-PageDown>")
   expect rows_with(drawn(app, right), "typed").map(row => row.join(" "))
     == ["0ms <C-S-PageDown> typed nvim-treesitter-r… <C-S-PageDown> runs refactor.next"]
 
-  feeding = app_from("{treesitter};bind normal x feed <C-S-PageDown>", "press x")
+  feeding = app_of(editor_from_file("{treesitter};bind normal x feed <C-S-PageDown>"), "press x")
   expect rows_with(drawn(feeding, ""), "→").map(row => row.join(" "))
     == ["0ms x → nvim-tree… ↻ <C-S-PageDown>", "0ms <C-S-PageDown> → nvim-treesitt…"]
 }
@@ -469,12 +459,13 @@ test "a row is cut only if it's too long, first in plugins' names, and last in k
   (upper, lower) = ("P".repeat(names.0), "Q".repeat(names.1))
   (mode, short, fed) = ("m".repeat(sizes.0), "k".repeat(sizes.1), "F".repeat(sizes.2))
   long = short + "j".repeat(sizes.3)
-  app = app_from(
+  loaded = editor_from_file(
     "layers {upper} {lower};modes normal {mode};timeout 500ms;"
       + "plugin {upper};bind {mode} {short} run a;bind normal {short} feed {fed};"
-      + "plugin {lower};bind {mode} {long} run b;bind normal {fed} run FFFFFFFFFF",
-    "press {short}",
+      + "plugin {lower};bind {mode} {long} run b;bind normal {fed} run FFFFFFFFFF"
   )
+
+  app = app_of(loaded, "press {short}")
 
   // A panel's border and a list's scroll bar take three columns.
   report = drawn(app, right + right, (columns, 24))
@@ -491,11 +482,12 @@ test "a row is cut only if it's too long, first in plugins' names, and last in k
 }
 
 test "the details of two long remappings leave the report's rows in view" {
-  app = app_from(
+  loaded = editor_from_file(
     "layers a b;modes normal;timeout 500ms;plugin a;bind normal x feed {"p".repeat(900)};"
       + "plugin b;bind normal x feed {"q".repeat(900)};bind normal xy run command"
   )
 
+  app = app_of(loaded)
   screen = drawn(app, right + right)
   expect rows_with(screen, "hidden by").map(row => row.join(" "))
     == ["normal b x hidden by a x", "normal b xy hidden by a x"]
@@ -525,15 +517,15 @@ test "at 80x24 the report shows five rows, both places and the demonstration, wh
   (upper, lower) = ("P".repeat(size_of(name)), "Q".repeat(size_of(name)))
   (word, feed) = ("k".repeat(size_of(own)), "feed {"z".repeat(size_of(fed))}")
   (upper_end, lower_end) = if is_hidden { ("", "j") } else { ("j", "") }
-  var text = "layers {upper} {lower} spare\nmodes normal\ntimeout 500ms"
+  var text = "layers {upper} {lower} spare;modes normal;timeout 500ms"
   for number in 0..count {
-    text.add("\nplugin {upper}\nbind normal {number}{word}{upper_end} {feed}")
-    text.add("\nplugin {lower}\nbind normal {number}{word}{lower_end} {feed}")
+    text.add(";plugin {upper};bind normal {number}{word}{upper_end} {feed}")
+    text.add(";plugin {lower};bind normal {number}{word}{lower_end} {feed}")
   }
 
-  loaded = editor.load([source.File { name: "{"d".repeat(size_of(folder))}/a.keys", text }])
+  loaded = editor_from_file(text, name: "{"d".repeat(size_of(folder))}/a.keys")
   typed = if switched { "3" } else { "" }
-  screen = drawn(App.new(loaded, sequence_of("")), typed + right + right)
+  screen = drawn(app_of(loaded), typed + right + right)
   expect rows_with(screen, " by ").size >= min(count, 5)
 
   unwrapped = screen.replace("│", "").words().list().join("")
@@ -543,11 +535,12 @@ test "at 80x24 the report shows five rows, both places and the demonstration, wh
 
 test "the report's details are whole if there's room for them" {
   fed = "p".repeat(900)
-  app = app_from(
+  loaded = editor_from_file(
     "layers a b;modes normal;timeout 500ms;plugin a;bind normal x feed {fed};"
       + "plugin b;bind normal x run command"
   )
 
+  app = app_of(loaded)
   screen = drawn(app, right + right, (80, 40))
   expect screen.replace("│", "").words().list().join("").contains("feeds{fed}test.keys:5")
 }
@@ -555,16 +548,13 @@ test "the report's details are whole if there's room for them" {
 test "the report keeps five rows as the details grow a line at a time" {
   fed = "p".repeat(78 * each(1..14))
   hidden = List.filled_by(6, i => "bind normal x{i} run command").join(";")
-  app = app_from(
+  loaded = editor_from_file(
     "layers a b c;modes normal;timeout 500ms;plugin a;bind normal x feed {fed};plugin b;{hidden}"
   )
 
+  app = app_of(loaded)
   screen = drawn(app, each("", "3") + right + right)
   expect rows_with(screen, "hidden by").size >= 5 and screen.contains("press x0, wait 500ms")
-}
-
-fn vim_app(vimrc: Str, surround: Str = "", base: Str = "") -> App {
-  App.new(vim_with(vimrc, surround, base), sequence_of(""))
 }
 
 // Returns the words of the screen at 80x24, after these keys are typed on the Report page.
@@ -573,7 +563,7 @@ fn report_of(app: App, typed: Str = "") -> Text {
 }
 
 test "a runaway row gives both places and the trial, and Enter goes to the stop" {
-  app = vim_app("x send qb", surround: "a feed a", base: "q feed a")
+  app = app_of(vim_with("x send qb", surround: "a feed a", base: "q feed a"))
   screen = report_of(app)
   expect screen.contains("normal vimrc x runaway by surround a")
   expect screen.contains(
@@ -588,7 +578,7 @@ test "a runaway row gives both places and the trial, and Enter goes to the stop"
 }
 
 test "a diverted row names the binding that lost, and Enter goes to the step that diverted it" {
-  app = vim_app("Qq, n, m feed n, S feed ys", surround: "ys, Q feed n", base: "y")
+  app = app_of(vim_with("Qq, n, m feed n, S feed ys", surround: "ys, Q feed n", base: "y"))
   screen = report_of(app, down)
   expect screen.contains("1 hidden, 0 runaway, 1 diverted, 2 delayed")
   expect screen.contains("normal surround Q diverted by vimrc n")
@@ -608,7 +598,7 @@ test "the demo's report has every kind of row, and none with git-hunks off" {
   files = demo_files
     .filter(((name, _)) => name.ends_with(".keys"))
     .map(((name, text)) => source.File { name, text })
-  app = App.new(editor.load(files), sequence_of(""))
+  app = app_of(editor.load(files))
   expect report_of(app).contains("3 hidden, 2 runaway, 1 diverted, 1 delayed")
   expect rows_with(drawn(app, right + right), " by ")[3..6].map(row => row[1..].join(" ")) == [
     "git-hunks <C-n> runaway by quick-comment ]c",
@@ -623,7 +613,7 @@ test "the demo's report has every kind of row, and none with git-hunks off" {
 }
 
 test "a hidden binding of the base names the remapping whose trial runs it" {
-  screen = report_of(vim_app("n send nzz, ; send :, : send ;"), down)
+  screen = report_of(app_of(vim_with("n send nzz, ; send :, : send ;")), down)
   expect screen.contains("3 hidden, 0 runaway, 0 diverted, 0 delayed")
   expect screen.contains(
     "│It can't be typed in normal mode, since a higher layer binds the same keys. │"
@@ -631,7 +621,7 @@ test "a hidden binding of the base names the remapping whose trial runs it" {
       + " │ Run by: vimrc : sends ; vimrc.keys:4 │"
   )
 
-  cured = report_of(vim_app("Y send y$", surround: "y"))
+  cured = report_of(app_of(vim_with("Y send y$", surround: "y")))
   expect cured.contains("It can't be typed in normal mode, since a higher layer takes y first.")
   expect cured.contains("Run by: vimrc Y sends y$") and not cured.contains("never")
 }
@@ -643,7 +633,7 @@ test "a hidden binding can never run, unless it's the base's and a send is on" {
     ("2", "It can never run in normal mode, since", "press n,"),
   )
 
-  screen = report_of(vim_app("n, a", surround: "a{each(", x", "")} send zz"), typed)
+  screen = report_of(app_of(vim_with("n, a", surround: "a{each(", x", "")} send zz")), typed)
   expect screen.contains(verdict) and screen.contains(shown) and not screen.contains("Run by")
 }
 
@@ -658,8 +648,7 @@ test "at 80x24 a trial's details leave five rows, and keep every place, whatever
     + "plugin {upper};bind normal n {run};bind normal l feed l;"
     + "plugin {lower};bind normal n {run};bind normal 1{word} send n{word};"
     + "bind normal 2{word} feed l{word};bind normal 3{word} feed n{word};bind normal 4 feed n"
-  file = source.File { name: "{"d".repeat(size_of(folder))}/a.keys", text: text.replace(";", "\n") }
-  app = App.new(editor.load([file]), sequence_of(""))
+  app = app_of(editor_from_file(text, name: "{"d".repeat(size_of(folder))}/a.keys"))
 
   typed = if switched { "2" } else { "" }
   places: List<(Size, List<Int>)> = [(0, [8, 5, 9]), (2, [10, 6]), (3, [11, 5, 8])]
@@ -676,26 +665,8 @@ test "at 80x24 a trial's details leave five rows, and keep every place, whatever
 test "the Plugins page counts a * line once, in however many modes it applies" {
   lines = "plugin mine;bind * x run a;plugin theirs;bind * y run a;bind insert y run b;"
     + "plugin core;bind * z run a;bind insert z run b;bind normal z run c"
-  expect screen_of(App.new(editor_of(lines), sequence_of("")), right.repeat(3))
+  expect screen_of(app_of(editor_of(lines)), right.repeat(3))
     .contains("mine 1 binding │ │[x] theirs 2 bindings │ │[x] core 3 bindings │")
-}
-
-// The editor always has three bindings of its own. Each text is another file, in which a semicolon
-// ends a line.
-fn modal_app(texts: [Str], lines: Str = "", modes: Str = "normal insert visual") -> App {
-  base = "layers vimrc git editor;modes {modes};timeout 500ms;plugin editor;"
-    + "bind normal i run edit.insert then insert;bind normal v run edit.select then visual;"
-    + "bind * <Esc> run edit.leave then normal"
-  var files: List<source.File> = [
-    source.File { name: "editor.keys", text: base.replace(";", "\n") },
-  ]
-  for text in texts {
-    files.push(source.File { name: "more.keys", text: text.replace(";", "\n") })
-  }
-
-  loaded = editor.load(files)
-  file = source.File { name: "test.seq", text: lines.replace(";", "\n") }
-  App.new(loaded, sequence.load(file, loaded.modes))
 }
 
 fn lines_with(app: App, typed: Str, text: Str) -> List<Text> {
@@ -707,7 +678,7 @@ fn report_rows(app: App, typed: Str = "") -> List<Text> {
 }
 
 test "a * binding runs in every mode, and gives the same line in each" {
-  app = modal_app([], "press i<Esc>v<Esc><Esc>")
+  app = app_of(modal_editor([]), "press i<Esc>v<Esc><Esc>")
   expect lines_with(app, "", "→")
     == ["i", "<Esc>", "v", "<Esc>", "<Esc>"].map(key => "0ms {key} → editor")
   for index, (mode, line) in [
@@ -726,7 +697,7 @@ test "a * binding runs in every mode, and gives the same line in each" {
 }
 
 test "a * binding runs in a mode that's added later" {
-  app = modal_app([], "start replace;press <Esc>", modes: "normal insert visual replace")
+  app = app_of(modal_editor([], modes: "normal insert visual replace"), "start replace;press <Esc>")
   expect drawn(app, "").contains("Mode    replace")
   expect screen_of(app, end).contains("editor takes <Esc> and runs edit.leave")
 }
@@ -736,7 +707,8 @@ test "an exception runs in its mode, and isn't a row of the report" {
   exception = "plugin vimrc;bind insert <C-s> run file.finish then normal"
   files: List<Str> = each([general, exception], [exception, general])
   joined = files.join(";")
-  app = modal_app(if each(true, false) { files } else { [joined] }, "press i<C-s><C-s>v<C-s>")
+  loaded = modal_editor(if each(true, false) { files } else { [joined] })
+  app = app_of(loaded, "press i<C-s><C-s>v<C-s>")
 
   commands = rows_with(drawn(app, right, (120, 24)), "vimrc").map(row => row[6])
   expect commands == ["file.finish,", "file.save", "file.save"]
@@ -746,18 +718,18 @@ test "an exception runs in its mode, and isn't a row of the report" {
 
 test "a * remapping holds and feeds in each mode, and delays a binding in just one" {
   files: List<Str> = ["plugin vimrc;bind * jk feed <Esc>;plugin git;bind normal j run hunk.next"]
-  app = modal_app(files, "start insert;press j;wait 100ms;press k")
+  app = app_of(modal_editor(files), "start insert;press j;wait 100ms;press k")
   expect lines_with(app, "", "→") == ["100ms jk → vimrc ↻ <Esc>", "100ms <Esc> → editor"]
   expect drawn(app, end).contains("Mode    normal")
   expect report_rows(app) == ["normal git j delayed by vimrc jk"]
 
-  expect lines_with(modal_app(files, "start visual;press j;wait 900ms"), "", "0ms")
+  expect lines_with(app_of(modal_editor(files), "start visual;press j;wait 900ms"), "", "0ms")
     == ["0ms start", "0ms press j", "0ms hold", "500ms timeout", "500ms j → text"]
 }
 
 test "a * binding can be hidden in just one mode, where its demonstration starts" {
   files: List<Str> = ["plugin git;bind * gs run git.status;plugin vimrc;bind visual g run go.to"]
-  app = modal_app(files, "start {each("normal", "insert")};press gs")
+  app = app_of(modal_editor(files), "start {each("normal", "insert")};press gs")
   expect screen_of(app, end).contains("git takes gs and runs git.status.")
   expect report_rows(app) == ["visual git gs hidden by vimrc g"]
   expect report_of(app).contains("git gs runs git.status more.keys:2")
@@ -769,7 +741,7 @@ test "a * binding can be hidden in just one mode, where its demonstration starts
 }
 
 test "a * binding that hides another has a row for each mode" {
-  app = modal_app(["plugin git;bind * <Esc> run git.close"], "press <Esc>")
+  app = app_of(modal_editor(["plugin git;bind * <Esc> run git.close"]), "press <Esc>")
   expect report_rows(app)
     == ["insert", "normal", "visual"].map(mode => "{mode} editor <Esc> hidden by git <Esc>")
   expect report_of(app, "2").contains("Among the plugins that are on, none")
@@ -778,25 +750,26 @@ test "a * binding that hides another has a row for each mode" {
 
 test "a * remapping is tried in each mode" {
   git = "plugin git;bind insert q feed Q"
-  app = modal_app(["plugin vimrc;bind * Q feed q", git], "press Q")
+  app = app_of(modal_editor(["plugin vimrc;bind * Q feed q", git]), "press Q")
   expect lines_with(app, "", "→") == ["0ms Q → vimrc ↻ q", "0ms q → text"]
   expect report_rows(app) == ["insert vimrc Q runaway by git q", "insert git q runaway by vimrc Q"]
-  expect report_of(modal_app(["plugin vimrc;bind * Q send q", git]))
+  expect report_of(app_of(modal_editor(["plugin vimrc;bind * Q send q", git])))
     .contains("No plugin gets in the way")
 }
 
 test "the key * can be bound in every mode" {
   mode = each("normal", "insert", "visual")
-  app = modal_app(["plugin editor;bind * * run search.word"], "start {mode};press *")
+  app = app_of(modal_editor(["plugin editor;bind * * run search.word"]), "start {mode};press *")
   expect screen_of(app, end).contains("editor takes * and runs search.word.")
 }
 
 test "between plugins the layers decide, whichever of them wrote *" {
-  lower = modal_app(["plugin vimrc;bind * i run mine"], "press i")
+  lower = app_of(modal_editor(["plugin vimrc;bind * i run mine"]), "press i")
   expect lines_with(lower, "", "→") == ["0ms i → vimrc"]
   expect report_rows(lower) == ["normal editor i hidden by vimrc i"]
 
-  higher = modal_app(["plugin git;bind insert <Esc> send <Esc>"], "start insert;press <Esc>")
+  higher =
+    app_of(modal_editor(["plugin git;bind insert <Esc> send <Esc>"]), "start insert;press <Esc>")
   expect lines_with(higher, "", "→") == ["0ms <Esc> → git ⇒ <Esc>", "0ms <Esc> → editor"]
   expect report_rows(higher) == ["insert editor <Esc> hidden by git <Esc>"]
   expect lines_with(higher, "2", "→") == ["0ms <Esc> → editor"]
@@ -811,9 +784,9 @@ test "the steps, the keys and the report are drawn as if each * line were writte
   general =
     rules.first_items(rules.size / 2).map(rule => Rule { ..rule, mode: none, effect: :stay })
   distinct = helpers.without_repeats(rules + general)
-  played = sequence_of(words.first_items(5).map(word => "press {word.letters()}").join(";"))
-  short = App.new(editor_with(distinct), played)
-  long = App.new(editor_with(helpers.written_out(distinct)), played)
+  played = words.first_items(5).map(word => "press {word.letters()}").join(";")
+  short = app_of(editor_with(distinct), played)
+  long = app_of(editor_with(helpers.written_out(distinct)), played)
 
   switch = each("", "1")
   for page in ["", right, right + right] {
@@ -827,19 +800,12 @@ fn without_places(screen: Str) -> List<Text> {
   screen.words().filter(word => not word.contains("test.keys:")).map(word => "{word}")
 }
 
-// thai's shortcuts begin with the two tone marks, which are spelled as given.
-fn thai_app(first: Str, second: Str) -> App {
-  text = "layers thai editor\nmodes insert\ntimeout 500ms\n"
-    + "plugin thai\nbind insert {first}า run tone.fix\nbind insert {second} run tone.two\n"
-    + "plugin editor\nbind insert {second} run other"
-  loaded = editor.load([source.File { name: "thai.keys", text }])
-  pressed = source.File { name: "thai.seq", text: "press {second}{first}" }
-  App.new(loaded, sequence.load(pressed, loaded.modes))
-}
-
 test "a key of no width is shown by its code on every page" {
   (first, second) = each(("\u{e48}", "\u{e49}"), ("<U+0E48>", "<U+0E49>"))
-  app = thai_app(first, second)
+  file = "layers thai editor;modes insert;timeout 500ms;"
+    + "plugin thai;bind insert {first}า run tone.fix;bind insert {second} run tone.two;"
+    + "plugin editor;bind insert {second} run other"
+  app = app_of(editor_from_file(file), "press {second}{first}")
   expect lines_with(app, "", "press") == ["0ms press <U+0E49>", "0ms press <U+0E48>"]
 
   last = screen_of(app, end)
@@ -854,7 +820,7 @@ test "a key of no width is shown by its code on every page" {
 
 test "a letter and an accent are two keys, and are shown so" {
   file = "layers editor;modes normal;timeout 500ms;plugin editor;bind normal e\u{301} run accent"
-  expect lines_with(app_from(file, "press é漢\u{93e};press e<u+0301>"), "", "→")
+  expect lines_with(app_of(editor_from_file(file), "press é漢\u{93e};press e<u+0301>"), "", "→")
     == ["0ms é → text", "0ms 漢 → text", "0ms \u{93e} → text", "0ms e<U+0301> → editor"]
 }
 
@@ -866,7 +832,7 @@ test "whatever is typed is shown as a file would have it, or else is warned of" 
   char = each(any_char, '\u{e48}', '\u{a0}', '\u{345}', '\u{200e}', '\u{2028}')
   if char is 'c' | 't' and mods is :ctrl { return }
 
-  var app = app_from("layers editor;modes normal;timeout 500ms")
+  var app = app_of(editor_from_file("layers editor;modes normal;timeout 500ms"))
   var session = ui.Session.new((80, 12))
   session.send_keys("t")
   session.send_event(:key(:char(char), mods))
@@ -883,18 +849,18 @@ test "whatever is typed is shown as a file would have it, or else is warned of" 
 
 test "a hidden row's details name the mode, since the line may work in the others" {
   (line, vimrc) = ("bind {each("*", "visual")} gs run git.status", "bind visual g run go.to")
-  app = modal_app(["plugin git;{line};plugin vimrc;{vimrc}"])
+  app = app_of(modal_editor(["plugin git;{line};plugin vimrc;{vimrc}"]))
   expect report_rows(app) == ["visual git gs hidden by vimrc g"]
   expect report_of(app).contains("│It can never run in visual mode, since a higher layer takes g")
 
-  base = modal_app(["plugin editor;{line};plugin vimrc;{vimrc};bind normal Q send x"])
+  base = app_of(modal_editor(["plugin editor;{line};plugin vimrc;{vimrc};bind normal Q send x"]))
   expect report_of(base).contains("│It can't be typed in visual mode, since a higher layer takes g")
 }
 
 test "each hidden row names its mode, and its line doesn't run if its keys are typed there" (
   rules: List<Rule>,
 ) {
-  app = App.new(editor_with(helpers.without_repeats(rules.first_items(12))), sequence_of(""))
+  app = app_of(editor_with(helpers.without_repeats(rules.first_items(12))))
   for row, finding in app.findings {
     if finding.trouble is not :hidden { continue }
 
@@ -905,9 +871,8 @@ test "each hidden row names its mode, and its line doesn't run if its keys are t
 
     expect named.map(mode => "{mode.name}") == [finding.binding.mode]
 
-    typed =
-      sequence_of("start {named[0].name};press {keys.written(finding.binding.keys)};wait 500ms")
-    played = App.new(app.editor, typed)
+    typed = "start {named[0].name};press {keys.written(finding.binding.keys)};wait 500ms"
+    played = app_of(app.editor, typed)
     taker = played.player.history.steps[played.fates[0].taken_by else panic("it has timed out")]
     expect not (taker.event is :fired(binding) and binding.source == finding.binding.source)
   }
@@ -915,11 +880,12 @@ test "each hidden row names its mode, and its line doesn't run if its keys are t
 
 test "details that are cut to fit keep the whole of the mode" {
   (own, fed) = (each("x", "x".repeat(12), "x".repeat(90)), "p".repeat(1000))
-  app = app_from(
+  loaded = editor_from_file(
     "layers a b;modes normal operator-pending;timeout 500ms;plugin a;bind normal Q send q;"
       + "bind operator-pending {own} feed {fed};plugin b;bind * {own}{each("", "y")} feed {fed}"
   )
 
+  app = app_of(loaded)
   screen = report_of(app)
   expect screen.contains("│It can't be typed in operator-pending mode, since")
     and screen.contains("p…")
@@ -927,15 +893,10 @@ test "details that are cut to fit keep the whole of the mode" {
 
 test "a file whose lines end in carriage returns isn't taken for one comment" {
   ending = each("\r", "\r\n")
-  settings = "layers git editor\nmodes normal\ntimeout 500ms\nplugin editor\nbind normal gcc run a"
+  settings = "layers git editor;modes normal;timeout 500ms;plugin editor;bind normal gcc run a"
   git = "# git;plugin git;bind normal gc run git.commit;".replace(";", ending)
-  loaded = editor.load([
-    source.File { name: "editor.keys", text: settings },
-    source.File { name: "git.keys", text: git },
-  ])
-
-  pressed = source.File { name: "try.seq", text: "# try;press gc;".replace(";", ending) }
-  app = App.new(loaded, sequence.load(pressed, loaded.modes))
+  loaded = editor.load([file_of("editor.keys", settings), file_of("git.keys", git)])
+  app = app_of(loaded, "# try;press gc;".replace(";", ending))
   expect lines_with(app, right.repeat(3), "[x] git") == ["[x] git 1 binding"]
   expect report_rows(app) == ["normal editor gcc hidden by git gc"]
   expect report_of(app).contains("git gc runs git.commit git.keys:3")
