@@ -1,123 +1,116 @@
-// A Session runs the view with no terminal.
-import extra/tui { Frame }
-import ./editor
+import ./editor { Editor }
 import ./helpers {
   Rule, Word, app_of, editor_from_file, editor_of, editor_with, file_of, modal_editor,
   sample_editor, vim_with,
 }
 import ./keys
+import ./screens {
+  Screen, down, end, escape, left, render, right, screen_after, to_keys, to_plugins, to_report, up,
+  wide,
+}
 import ./sequence
 import ./source
 
-const up = "\x1b[A"
-const down = "\x1b[B"
-const right = "\x1b[C"
-const left = "\x1b[D"
-const end = "\x1b[F"
-const escape = "\x1b[27u"  // A bare Esc would be read as Alt, if another key followed it.
-
-fn render(edit session: ui.Session, edit app: App) -> Frame {
-  session.render((edit provider) => with ui.View = edit provider { show(edit app) })
-}
-
-fn screen_after(lines: Str, typed: Str, timeout_ms: Int = 500) -> Text {
-  screen_of(app_of(sample_editor(timeout_ms), lines), typed)
-}
-
-// Returns the screen after these keys are typed, with one space between its words.
-fn screen_of(start: App, typed: Str) -> Text {
-  var app = copy start, session = ui.Session.new((140, 30))
-  session.send_keys(typed)
-  render(edit session, edit app).text().words().list().join(" ")
-}
-
 test "the screen lists the layers in order, and the steps with their times" {
-  screen = screen_after("press g;wait 20ms;press c", "")
-  expect screen.contains("1 mine > 2 theirs > 3 core")
-  expect screen.contains("0ms hold") and screen.contains("20ms gc → mine")
+  app = app_of(sample_editor(), "press g;wait 20ms;press c")
+  screen = screen_after(app, "", wide)
+  expect screen.shows("1 mine > 2 theirs > 3 core")
+  expect screen.shows("0ms hold") and screen.shows("20ms gc → mine")
 }
 
 test "each step shows the mode and the keys that are waiting" {
-  expect screen_after("press gi", down.repeat(2)).contains("Waiting g ")
-  expect screen_after("press gi", down.repeat(3)).contains("Waiting gi ")
-  expect screen_after("press gi", down.repeat(4)).contains("Mode normal")
-  expect screen_after("press gi", end).contains("Mode insert")
-  expect screen_after("press gi", end).contains("Waiting nothing")
+  app = app_of(sample_editor(), "press gi")
+  expect screen_after(app, down.repeat(2), wide).shows("Waiting g ")
+  expect screen_after(app, down.repeat(3), wide).shows("Waiting gi ")
+  expect screen_after(app, down.repeat(4), wide).shows("Mode normal")
+  expect screen_after(app, end, wide).shows("Mode insert")
+  expect screen_after(app, end, wide).shows("Waiting nothing")
 }
 
 test "a remapping shows the keys that it feeds back in" {
-  screen = screen_after("press x", down.repeat(2))
-  expect screen.contains("x → theirs ↻ gcc") and screen.contains("Waiting gcc")
+  app = app_of(sample_editor(), "press x")
+  screen = screen_after(app, down.repeat(2), wide)
+  expect screen.shows("x → theirs ↻ gcc") and screen.shows("Waiting gcc")
 }
 
 test "a timeout and a stop are explained beside the list" {
-  expect screen_after("press g;wait 900ms", down.repeat(3)).contains("No key came for 500ms")
-  expect screen_after("press a", end).contains("2. mine b feeds a")
+  timed_out = app_of(sample_editor(), "press g;wait 900ms")
+  expect screen_after(timed_out, down.repeat(3), wide).shows("No key came for 500ms")
+
+  stopped = app_of(sample_editor(), "press a")
+  expect screen_after(stopped, end, wide).shows("2. mine b feeds a")
 }
 
 test "the keys so far are drawn above who took them" {
-  expect screen_after("press xg", end).contains("│x ↻ gc ↻ c g │ │theirs mine text waiting │")
-  expect screen_after("press xg", down.repeat(2)).contains("│x gcc │ │theirs waiting │")
+  app = app_of(sample_editor(), "press xg")
+  expect screen_after(app, end, wide).shows("│x ↻ gc ↻ c g │ │theirs mine text waiting │")
+  expect screen_after(app, down.repeat(2), wide).shows("│x gcc │ │theirs waiting │")
 }
 
 test "when they don't all fit, the latest keys are drawn" {
-  expect screen_after("press {"z".repeat(200)}yg", end).contains("z z y g")
+  app = app_of(sample_editor(), "press {"z".repeat(200)}yg")
+  expect screen_after(app, end, wide).shows("z z y g")
 }
 
 test "the Keys page says where each key came from and who has it" {
-  screen = screen_after("press xa;wait 7ms;press g", right)
-  expect screen.contains("0ms x typed theirs x feeds gcc")
-  expect screen.contains("0ms c ↻ theirs mine gc runs commit │ │ 0ms c ↻ theirs text")
-  expect screen.contains("0ms a ↻ mine theirs a stopped")
-  expect screen.contains("7ms g typed still waiting")
+  app = app_of(sample_editor(), "press xa;wait 7ms;press g")
+  screen = screen_after(app, to_keys, wide)
+  expect screen.shows("0ms x typed theirs x feeds gcc")
+  expect screen.shows("0ms c ↻ theirs mine gc runs commit │ │ 0ms c ↻ theirs text")
+  expect screen.shows("0ms a ↻ mine theirs a stopped")
+  expect screen.shows("7ms g typed still waiting")
 }
 
 test "sent keys have their own mark in the steps, above who took them and on the Keys page" {
   app = app_of(vim_with("n send nzz, x send qb", base: "q feed a"), "press nx")
-  expect rows_with(drawn(app, ""), "→").map(row => row[1..].join(" ")) == [
-    "n → vimrc ⇒ nzz",
-    "n → editor",
-    "zz → editor",
-    "x → vimrc ⇒ qb",
-    "q → editor ↻ a",
-    "a → text",
-    "b → text",
+  expect screen_after(app, "").rows_with("→") == [
+    "0ms n → vimrc ⇒ nzz",
+    "0ms n → editor",
+    "0ms zz → editor",
+    "0ms x → vimrc ⇒ qb",
+    "0ms q → editor ↻ a",
+    "0ms a → text",
+    "0ms b → text",
   ]
 
-  expect screen_of(app, end).contains("│n ⇒ n ⇒ zz x ⇒ q ↻ a ⇒ b │")
-  keys_page = screen_of(app, right)
-  expect keys_page.contains("n typed vimrc n sends nzz │ │ 0ms n ⇒ vimrc editor n runs")
-  expect keys_page.contains("a ↻ editor text")
+  expect screen_after(app, end, wide).shows("│n ⇒ n ⇒ zz x ⇒ q ↻ a ⇒ b │")
+  keys_page = screen_after(app, to_keys, wide)
+  expect keys_page.shows("n typed vimrc n sends nzz │ │ 0ms n ⇒ vimrc editor n runs")
+  expect keys_page.shows("a ↻ editor text")
 }
 
 test "Enter on a key goes to the step that took it" {
-  expect screen_after("press xg", right + down + "\r").contains("mine takes gc and runs commit")
-  expect screen_after("press xg", right + end + "\r").contains("g is held")
+  app = app_of(sample_editor(), "press xg")
+  expect screen_after(app, to_keys + down + "\r", wide).shows("mine takes gc and runs commit")
+  expect screen_after(app, to_keys + end + "\r", wide).shows("g is held")
 }
 
 test "the report lists a hidden binding, with a sequence that shows it" {
-  screen = screen_after("", right + right)
-  expect screen.contains("1 hidden, 2 runaway, 1 diverted, 0 delayed")
-  expect screen.contains("normal theirs gcc hidden by mine gc")
-  expect screen.contains("To see it: start normal, press gcc, wait 500ms")
+  app = app_of(sample_editor())
+  screen = screen_after(app, to_report, wide)
+  expect screen.shows("1 hidden, 2 runaway, 1 diverted, 0 delayed")
+  expect screen.shows("normal theirs gcc hidden by mine gc")
+  expect screen.shows("To see it: start normal, press gcc, wait 500ms")
 }
 
 test "Enter steps through the demonstration, and Esc goes back to the file" {
-  screen = screen_after("press z", right + right + "\r")
-  expect screen.contains("mine takes gc and runs commit") and not screen.contains("press z")
-  expect screen.contains("theirs gcc by mine gc")
-  expect screen_after("press z", right + right + "\r\x1b").contains("press z")
+  app = app_of(sample_editor(), "press z")
+  screen = screen_after(app, to_report + "\r", wide)
+  expect screen.shows("mine takes gc and runs commit") and not screen.shows("press z")
+  expect screen.shows("theirs gcc by mine gc")
+  expect screen_after(app, to_report + "\r\x1b", wide).shows("press z")
 }
 
-// Returns the screen after these keys are typed on the Report page, for a finding of each kind.
-fn report_after(typed: Str) -> Text {
-  clashes = "plugin core;bind insert j run down;bind normal dd run cut;"
+// Two bindings are hidden, for different reasons, one runs away and one is delayed.
+fn clashing_editor() -> Editor {
+  lines = "plugin core;bind insert j run down;bind normal dd run cut;"
     + "plugin theirs;bind normal dd run drop;bind normal xy run swap;"
     + "plugin mine;bind insert jk run leave;bind normal x feed {"z".repeat(1001)}"
-  screen_of(app_of(editor_of(clashes, 70)), right + right + typed)
+  editor_of(lines, timeout_ms: 70)
 }
 
 test "each row of the report has its own reason and demonstration" {
+  app = app_of(clashing_editor())
   (row, reason, shown) = each(
     (0, "since a higher layer takes x first.", "mine takes x and feeds nothing."),
     (1, "since a higher layer binds the same keys.", "theirs takes dd and runs drop."),
@@ -125,56 +118,64 @@ test "each row of the report has its own reason and demonstration" {
     (3, "It waits up to 70ms,", "core takes j and runs down."),
   )
 
-  expect report_after("").contains("2 hidden, 1 runaway, 0 diverted, 1 delayed")
-  expect report_after("").contains("insert core j delayed by mine jk")
-  expect report_after(down.repeat(row)).contains(reason)
-  expect report_after(down.repeat(row) + "\r").contains(shown)
+  expect screen_after(app, to_report, wide).shows("2 hidden, 1 runaway, 0 diverted, 1 delayed")
+  expect screen_after(app, to_report, wide).shows("insert core j delayed by mine jk")
+  expect screen_after(app, to_report + down.repeat(row), wide).shows(reason)
+  expect screen_after(app, to_report + down.repeat(row) + "\r", wide).shows(shown)
 }
 
 test "a demonstration is played with just the plugins that are on" {
-  expect report_after("1").contains("1 hidden, 0 runaway, 0 diverted, 0 delayed")
-  expect report_after(end + "1\r").contains("theirs takes dd and runs drop.")
+  app = app_of(clashing_editor())
+  expect screen_after(app, to_report + "1", wide)
+    .shows("1 hidden, 0 runaway, 0 diverted, 0 delayed")
+  expect screen_after(app, to_report + end + "1\r", wide).shows("theirs takes dd and runs drop.")
 }
 
 test "switching a plugin goes back to the report's first row" {
   both = "bind normal a run one;bind normal b run two"
   app = app_of(editor_of("plugin mine;{both};plugin core;{both}"))
-  expect screen_of(app, right + right + down).contains("press b,")
-  expect screen_of(app, right + right + down + "2").contains("press a,")
+  expect screen_after(app, to_report + down, wide).shows("press b,")
+  expect screen_after(app, to_report + down + "2", wide).shows("press a,")
 }
 
 test "with the other plugin off, the shortcut works and leaves the report" {
-  switch_off = each("1", "{right.repeat(3)} {left.repeat(3)}")
-  screen = screen_after("press gcc", end + switch_off)
-  expect screen.contains("1 mine (off)") and screen.contains("theirs takes gcc and runs comment")
-  expect screen_after("press gcc", switch_off + right + right).contains("0 hidden")
+  app = app_of(sample_editor(), "press gcc")
+  switch_off = each("1", "{to_plugins} {left.repeat(3)}")
+  screen = screen_after(app, end + switch_off, wide)
+  expect screen.shows("1 mine (off)") and screen.shows("theirs takes gcc and runs comment")
+  expect screen_after(app, switch_off + to_report, wide).shows("0 hidden")
 }
 
 test "switching a plugin off and on again changes nothing" {
-  expect screen_after("press gcc", end + "11") == screen_after("press gcc", end)
+  app = app_of(sample_editor(), "press gcc")
+  expect screen_after(app, end + "11", wide) == screen_after(app, end, wide)
 }
 
 test "several plugins can be off at once, and each comes back alone" {
-  expect screen_after("press gcc", end + "12").contains("│g c c │ │text text text │")
-  expect screen_after("press gcc", end + "121").contains("│gc c │ │mine text │")
-  expect screen_after("press gcc", end + "122").contains("│gcc │ │theirs │")
-  expect screen_after("press gg", end + "12").contains("│gg │ │core │")
-  expect screen_after("press gg", end + "123").contains("│g g │ │text text │")
+  app = app_of(sample_editor(), "press gcc")
+  expect screen_after(app, end + "12", wide).shows("│g c c │ │text text text │")
+  expect screen_after(app, end + "121", wide).shows("│gc c │ │mine text │")
+  expect screen_after(app, end + "122", wide).shows("│gcc │ │theirs │")
+
+  for_core = app_of(sample_editor(), "press gg")
+  expect screen_after(for_core, end + "12", wide).shows("│gg │ │core │")
+  expect screen_after(for_core, end + "123", wide).shows("│g g │ │text text │")
 }
 
 test "a plugin that's off isn't blamed or named as a contender" {
-  screen = screen_after("press gc", "1" + end)
-  expect screen.contains("Still possible") and screen.contains("theirs gcc runs comment")
-  expect not screen.contains("Hidden")
+  app = app_of(sample_editor(), "press gc")
+  screen = screen_after(app, "1" + end, wide)
+  expect screen.shows("Still possible") and screen.shows("theirs gcc runs comment")
+  expect not screen.shows("Hidden")
 }
 
 test "each digit, and each row of the Plugins page, switches its own plugin" {
   layer = each(0..9)
   loaded = editor_from_file("layers p0 p1 p2 p3 p4 p5 p6 p7 p8;modes normal;timeout 9ms")
-  typed = each("{layer + 1}{right.repeat(3)}", "{right.repeat(3)}{down.repeat(layer)} ")
-  screen = screen_of(app_of(loaded), typed)
-  expect screen.contains("p{layer} (off)") and screen.count("(off)") == 1
-  expect screen.contains("[ ] p{layer}") and screen.count("[x]") == 8
+  typed = each("{layer + 1}{to_plugins}", "{to_plugins}{down.repeat(layer)} ")
+  screen = screen_after(app_of(loaded), typed, wide)
+  expect screen.shows("p{layer} (off)") and screen.text.count("(off)") == 1
+  expect screen.shows("[ ] p{layer}") and screen.text.count("[x]") == 8
 }
 
 test "the end of a long report, list of keys or chain can be reached" {
@@ -184,22 +185,18 @@ test "the end of a long report, list of keys or chain can be reached" {
   }
 
   app = app_of(editor_of(lines), "press z100<Esc>")
-  expect screen_of(app, right + right + end).contains("core z199 runaway by core z199")
-  expect screen_of(app, right + end).contains("<Esc> typed text")
-  expect screen_of(app, end + up + up + "\t" + end).contains("101. core z100 feeds z101")
+  expect screen_after(app, to_report + end, wide).shows("core z199 runaway by core z199")
+  expect screen_after(app, to_keys + end, wide).shows("<Esc> typed text")
+  expect screen_after(app, end + up + up + "\t" + end, wide).shows("101. core z100 feeds z101")
 }
 
 test "switching a plugin keeps the place in the sequence" {
-  expect screen_after("press gcz", down.repeat(4) + "1").contains("gc is held")
-}
-
-fn screen_after_timed(groups: [(Str, Duration)], timeout_ms: Int = 500) -> Text {
-  var app = app_of(sample_editor(timeout_ms), "press z")
-  type_timed(edit app, groups, (140, 30))
+  app = app_of(sample_editor(), "press gcz")
+  expect screen_after(app, down.repeat(4) + "1", wide).shows("gc is held")
 }
 
 // Types each group of keys, and then lets that much time pass. Returns the last screen.
-fn type_timed(edit app: App, groups: [(Str, Duration)], size: (Int, Int)) -> Text {
+fn type_timed(edit app: App, groups: [(Str, Duration)], size: (Int, Int)) -> Screen {
   var session = ui.Session.new(size)
   for (typed, pause) in groups {
     session.send_keys(typed)
@@ -208,63 +205,72 @@ fn type_timed(edit app: App, groups: [(Str, Duration)], size: (Int, Int)) -> Tex
     _ = render(edit session, edit app)
   }
 
-  render(edit session, edit app).text().words().list().join(" ")
+  render(edit session, edit app)
+}
+
+// Does that in the sample editor, whose loaded sequence is one z.
+fn typed_in_sample(groups: [(Str, Duration)], timeout_ms: Int = 500) -> Screen {
+  var app = app_of(sample_editor(timeout_ms), "press z")
+  type_timed(edit app, groups, wide)
 }
 
 test "typed keys go to the editor with their timing, and not to the shortcuts" {
-  screen = screen_after_timed([("t", 5s), ("g", 120ms), ("cq1\x1b[1;5D", 0ms)])
-  expect screen.contains("│gc q 1 <C-Left> │ │mine text text text │")
-  expect screen.contains("│ 0ms press g") and screen.contains("120ms gc → mine")
+  screen = typed_in_sample([("t", 5s), ("g", 120ms), ("cq1\x1b[1;5D", 0ms)])
+  expect screen.shows("│gc q 1 <C-Left> │ │mine text text text │")
+  expect screen.shows("│ 0ms press g") and screen.shows("120ms gc → mine")
 }
 
 test "a typed key that's held times out by itself" {
-  expect screen_after_timed([("tg", 499ms)]).contains("Waiting g ")
-  expect screen_after_timed([("tg", 500ms)]).contains("500ms g → text")
+  expect typed_in_sample([("tg", 499ms)]).shows("Waiting g ")
+  expect typed_in_sample([("tg", 500ms)]).shows("500ms g → text")
 }
 
 test "every page goes by the timeout in the files" {
   (timeout, replayed) = (each(70, 2300), each("", "11", "t\x14" + escape))
-  lines = "press g;wait 9000ms"
-  expect screen_after(lines, replayed + down.repeat(2), timeout).contains("until {timeout}ms.")
-  screen = screen_after(lines, replayed + down.repeat(3), timeout)
-  expect screen.contains("No key came for {timeout}ms") and screen.contains("{timeout}ms g → text")
-  expect screen_after("", replayed + right + right, timeout).contains("gcc, wait {timeout}ms")
+  app = app_of(sample_editor(timeout), "press g;wait 9000ms")
+  expect screen_after(app, replayed + down.repeat(2), wide).shows("until {timeout}ms.")
+  screen = screen_after(app, replayed + down.repeat(3), wide)
+  expect screen.shows("No key came for {timeout}ms") and screen.shows("{timeout}ms g → text")
+  expect screen_after(app_of(sample_editor(timeout)), replayed + to_report, wide)
+    .shows("gcc, wait {timeout}ms")
 }
 
 test "typing goes by the timeout in the files" {
   timeout = each(70, 2300)
-  expect screen_after_timed([("tg", (timeout - 1) * 1ms)], timeout).contains("Waiting g ")
-  expect screen_after_timed([("tg", timeout * 1ms)], timeout).contains("{timeout}ms g → text")
+  expect typed_in_sample([("tg", (timeout - 1) * 1ms)], timeout).shows("Waiting g ")
+  expect typed_in_sample([("tg", timeout * 1ms)], timeout).shows("{timeout}ms g → text")
 }
 
 test "each typed key starts the timeout again" {
-  expect screen_after_timed([("1tg", 499ms), ("c", 499ms)]).contains("Waiting gc ")
-  expect screen_after_timed([("1tg", 499ms), ("c", 500ms)]).contains("999ms c → text")
+  expect typed_in_sample([("1tg", 499ms), ("c", 499ms)]).shows("Waiting gc ")
+  expect typed_in_sample([("1tg", 499ms), ("c", 500ms)]).shows("999ms c → text")
 }
 
 test "typing again starts a new sequence, at 0ms and in the first mode" {
-  screen = screen_after_timed([("ti\x14", 5s), ("tgc", 0ms)])
-  expect screen.contains("│gc │ │mine │") and screen.contains("│0ms press g")
+  screen = typed_in_sample([("ti\x14", 5s), ("tgc", 0ms)])
+  expect screen.shows("│gc │ │mine │") and screen.shows("│0ms press g")
 }
 
 test "typed keys keep their modifiers, and a paste is ignored" {
-  screen = screen_after("", "t\x1b[1;3D\x1b[1;2D\x17\x1b[200~gc\x1b[201~z")
-  expect screen.contains("│<A-Left> <S-Left> <C-w> z │")
+  app = app_of(sample_editor())
+  screen = screen_after(app, "t\x1b[1;3D\x1b[1;2D\x17\x1b[200~gc\x1b[201~z", wide)
+  expect screen.shows("│<A-Left> <S-Left> <C-w> z │")
 }
 
 test "typing is timed in whole milliseconds, so the times that are shown agree with the timeout" {
-  screen = screen_after_timed([("tz", 900us), ("g", 499_200us), ("c", 0ms)])
-  expect screen.contains("│z g c │ │text text text │") and screen.contains("500ms press c")
+  screen = typed_in_sample([("tz", 900us), ("g", 499_200us), ("c", 0ms)])
+  expect screen.shows("│z g c │ │text text text │") and screen.shows("500ms press c")
 }
 
 test "Ctrl-T stops the typing, and keeps what was typed to step through" {
-  expect screen_after("press z", "tgcc\x14" + "1").contains("theirs takes gcc")
-  expect screen_after("press z", "tgcc\x14\x1b").contains("press z")
+  app = app_of(sample_editor(), "press z")
+  expect screen_after(app, "tgcc\x14" + "1", wide).shows("theirs takes gcc")
+  expect screen_after(app, "tgcc\x14\x1b", wide).shows("press z")
 }
 
 test "the pause before Ctrl-T counts when a plugin is switched afterwards" {
-  screen = screen_after_timed([("tgc", 2s), ("\x14" + "1", 0ms)])
-  expect screen.contains("500ms timeout") and screen.contains("Waiting nothing")
+  screen = typed_in_sample([("tgc", 2s), ("\x14" + "1", 0ms)])
+  expect screen.shows("500ms timeout") and screen.shows("Waiting nothing")
 }
 
 type Tenths = Int where 0 <= it <= 7
@@ -299,8 +305,8 @@ test "what's typed plays as a file with the same timing would, whichever plugins
 }
 
 test "the start says what to do next" {
-  expect screen_after("", "").contains("Press t to type some")
-  expect screen_after("press z", "").contains("Press ↓ to take a step")
+  expect screen_after(app_of(sample_editor()), "", wide).shows("Press t to type some")
+  expect screen_after(app_of(sample_editor(), "press z"), "", wide).shows("Press ↓ to take a step")
 }
 
 test "no keys or clicks at any size make the screen panic" (
@@ -318,13 +324,6 @@ test "no keys or clicks at any size make the screen panic" (
   }
 }
 
-// Returns the screen after these keys are typed, just as it's drawn.
-fn drawn(start: App, typed: Str, size: (Int, Int) = (80, 24)) -> Text {
-  var app = copy start, session = ui.Session.new(size)
-  session.send_keys(typed)
-  render(edit session, edit app).text()
-}
-
 test "every page says that the sixth of eight plugins is off" {
   loaded = editor_from_file(
     "layers vim-surround vim-commentary vim-fugitive telescope which-key git-hunks quick-comment"
@@ -334,25 +333,29 @@ test "every page says that the sixth of eight plugins is off" {
 
   app = app_of(loaded)
   page = right.repeat(each(0..4))
-  expect drawn(app, "6" + page).contains("1 plugin off: git-hunks")
-  expect drawn(app, "66" + page) == drawn(app, page) and not drawn(app, page).contains(" off")
+  expect screen_after(app, "6" + page).text.contains("1 plugin off: git-hunks")
+  expect screen_after(app, "66" + page) == screen_after(app, page)
+    and not screen_after(app, page).text.contains(" off")
 
-  report = drawn(app, "6" + right + right)
-  expect report.contains("Among the plugins that are on, none") and not report.contains("gcc")
-  expect drawn(app, "66" + right + right).contains("quick-comment gcc")
+  report = screen_after(app, "6" + to_report)
+  expect report.text.contains("Among the plugins that are on, none")
+    and not report.text.contains("gcc")
+  expect screen_after(app, "66" + to_report).text.contains("quick-comment gcc")
 }
 
 test "every page counts five long-named plugins that are off, and so does typing" {
   names = "abcdefghijkl".char_list().map(letter => "{letter}".repeat(25))
   app = app_of(editor_from_file("layers {names.join(" ")};modes normal;timeout 500ms"))
-  switch_off = right.repeat(3) + end + " {up}".repeat(5)
-  screen = drawn(app, switch_off + each("", left, left + left, left.repeat(3), "t", "tz"))
-  expect screen.contains("5 plugins off: {names[7]}, {names[8]}, jjj") and screen.contains("j…")
+  switch_off = to_plugins + end + " {up}".repeat(5)
+  screen = screen_after(app, switch_off + each("", left, left + left, left.repeat(3), "t", "tz"))
+  expect screen.text.contains("5 plugins off: {names[7]}, {names[8]}, jjj")
+    and screen.text.contains("j…")
 }
 
 test "with every plugin on, an empty report speaks for them all" {
   app = app_of(editor_from_file("layers a b;modes normal;timeout 500ms"))
-  expect drawn(app, right + right).contains("No plugin gets in the way of another's bindings.")
+  expect screen_after(app, to_report).text
+    .contains("No plugin gets in the way of another's bindings.")
 }
 
 type NameSize = Int where 1 <= it <= 40
@@ -373,12 +376,12 @@ test "whatever is pressed, at any size, no page is shown without the count of pl
 
   var session = ui.Session.new((size.0, size.1))
   for choice in choices.first_items(8) + [0] {
-    screen = render(edit session, edit app).text()
+    screen = render(edit session, edit app)
     count = app.layers_off.size
     signs = ["{count} off", "{count.with_noun("plugin", "plugins")} off"]
-    has_sign = screen.lines().any(line => signs.any(sign => line.trim().starts_with(sign)))
-    if count == 0 { expect not screen.contains(" off") }
-    if count > 0 and screen.contains("╭") { expect has_sign }
+    has_sign = screen.text.lines().any(line => signs.any(sign => line.trim().starts_with(sign)))
+    if count == 0 { expect not screen.text.contains(" off") }
+    if count > 0 and screen.text.contains("╭") { expect has_sign }
 
     events = session.active_events()
     session.send_event(events[choice % events.size])
@@ -393,16 +396,9 @@ const treesitter = "layers nvim-treesitter-textobjects nvim-treesitter-refactor;
   + "bind operator-pending <Space><C-w>h run left;bind operator-visual <Space><C-w>h run left;"
   + "bind operator-pending <Space><C-w>l run right;bind normal <C-S-PageDown> run refactor.next"
 
-// Returns the words of each row that has this text, in the screen's leftmost panel.
-fn rows_with(screen: Str, text: Str) -> List<List<Text>> {
-  screen.lines()
-    .filter_map(line => line.replace("┃", "").split_text("│").get(1).map(row => "{row}"))
-    .filter(row => row.contains(text))
-    .map(row => row.words().map(word => "{word}"))
-}
-
 test "the report keeps modes and keys whole, and shortens long plugins' names" {
-  rows = rows_with(drawn(app_of(editor_from_file(treesitter)), right + right), "hidden by")
+  screen = screen_after(app_of(editor_from_file(treesitter)), to_report)
+  rows = screen.rows_with("hidden by").map(row => row.words().map(word => "{word}"))
   expect rows.map(row => "{row[0]} {row[2]} {row[6]}") == [
     "operator-pending <Space><C-w>h <Space><C-w>",
     "operator-pending <Space><C-w>l <Space><C-w>",
@@ -416,18 +412,18 @@ test "the report keeps modes and keys whole, and shortens long plugins' names" {
 
 test "the Keys page and the steps show a long key whole" {
   app = app_of(editor_from_file(treesitter), "press <C-S-PageDown>")
-  expect rows_with(drawn(app, right), "typed").map(row => row.join(" "))
+  expect screen_after(app, to_keys).rows_with("typed")
     == ["0ms <C-S-PageDown> typed nvim-treesitter-r… <C-S-PageDown> runs refactor.next"]
 
   feeding = app_of(editor_from_file("{treesitter};bind normal x feed <C-S-PageDown>"), "press x")
-  expect rows_with(drawn(feeding, ""), "→").map(row => row.join(" "))
+  expect screen_after(feeding, "").rows_with("→")
     == ["0ms x → nvim-tree… ↻ <C-S-PageDown>", "0ms <C-S-PageDown> → nvim-treesitt…"]
 }
 
 // `whole` is the row with nothing cut or padded. A word that begins with P or Q is a plugin's name,
 // and a last word that begins with F is what a binding feeds or runs.
-fn check_row(shown: [Text], whole: Str, room: Int) {
-  words = whole.words().list()
+fn check_row(row: Str, whole: Str, room: Int) {
+  (shown, words) = (row.words().list(), whole.words().list())
   expect shown.size == words.size
 
   (excess, last) = (whole.char_count() - room, words[words.size - 1])
@@ -468,17 +464,17 @@ test "a row is cut only if it's too long, first in plugins' names, and last in k
   app = app_of(loaded, "press {short}")
 
   // A panel's border and a list's scroll bar take three columns.
-  report = drawn(app, right + right, (columns, 24))
+  report = screen_after(app, to_report, (columns, 24))
   whole = "{mode} {lower} {long} hidden by {upper} {short}"
-  check_row(rows_with(report, "hidden by")[0], whole, columns - 3)
+  check_row(report.rows_with("hidden by")[0], whole, columns - 3)
 
-  feeding = rows_with(drawn(app, right, (columns, 8)), "typed")[0]
+  feeding = screen_after(app, to_keys, (columns, 8)).rows_with("typed")[0]
   check_row(feeding, "0ms k typed {upper} {short} feeds {fed}", columns - 3)
-  running = rows_with(drawn(app, right + end, (columns, 8)), "↻")[0]
+  running = screen_after(app, to_keys + end, (columns, 8)).rows_with("↻")[0]
   check_row(running, "0ms F ↻ {upper} {lower} {fed} runs FFFFFFFFFF", columns - 3)
 
-  steps = drawn(app, end, (columns / 2 * 2, 12))
-  check_row(rows_with(steps, "→")[0], "0ms   {short} → {upper} ↻ {fed}", columns / 2 - 3)
+  steps = screen_after(app, end, (columns / 2 * 2, 12))
+  check_row(steps.rows_with("→")[0], "0ms   {short} → {upper} ↻ {fed}", columns / 2 - 3)
 }
 
 test "the details of two long remappings leave the report's rows in view" {
@@ -488,12 +484,11 @@ test "the details of two long remappings leave the report's rows in view" {
   )
 
   app = app_of(loaded)
-  screen = drawn(app, right + right)
-  expect rows_with(screen, "hidden by").map(row => row.join(" "))
-    == ["normal b x hidden by a x", "normal b xy hidden by a x"]
-  expect screen.contains("q…") and screen.contains("test.keys:7")
-  expect screen.contains("p…") and screen.contains("test.keys:5")
-  expect screen.contains("To see it: start normal, press x, wait 500ms")
+  screen = screen_after(app, to_report)
+  expect screen.rows_with("hidden by") == ["normal b x hidden by a x", "normal b xy hidden by a x"]
+  expect screen.text.contains("q…") and screen.text.contains("test.keys:7")
+  expect screen.text.contains("p…") and screen.text.contains("test.keys:5")
+  expect screen.text.contains("To see it: start normal, press x, wait 500ms")
 }
 
 type Length = tiny | modest | long | huge
@@ -525,10 +520,10 @@ test "at 80x24 the report shows five rows, both places and the demonstration, wh
 
   loaded = editor_from_file(text, name: "{"d".repeat(size_of(folder))}/a.keys")
   typed = if switched { "3" } else { "" }
-  screen = drawn(app_of(loaded), typed + right + right)
-  expect rows_with(screen, " by ").size >= min(count, 5)
+  screen = screen_after(app_of(loaded), typed + to_report)
+  expect screen.rows_with(" by ").size >= min(count, 5)
 
-  unwrapped = screen.replace("│", "").words().list().join("")
+  unwrapped = screen.unwrapped()
   expect unwrapped.contains("/a.keys:5") and unwrapped.contains("/a.keys:7")
   expect unwrapped.contains("Toseeit:startnormal,press0k") and unwrapped.contains(",wait500ms")
 }
@@ -541,8 +536,8 @@ test "the report's details are whole if there's room for them" {
   )
 
   app = app_of(loaded)
-  screen = drawn(app, right + right, (80, 40))
-  expect screen.replace("│", "").words().list().join("").contains("feeds{fed}test.keys:5")
+  screen = screen_after(app, to_report, (80, 40))
+  expect screen.unwrapped().contains("feeds{fed}test.keys:5")
 }
 
 test "the report keeps five rows as the details grow a line at a time" {
@@ -553,43 +548,38 @@ test "the report keeps five rows as the details grow a line at a time" {
   )
 
   app = app_of(loaded)
-  screen = drawn(app, each("", "3") + right + right)
-  expect rows_with(screen, "hidden by").size >= 5 and screen.contains("press x0, wait 500ms")
-}
-
-// Returns the words of the screen at 80x24, after these keys are typed on the Report page.
-fn report_of(app: App, typed: Str = "") -> Text {
-  drawn(app, right + right + typed).words().list().join(" ")
+  screen = screen_after(app, each("", "3") + to_report)
+  expect screen.rows_with("hidden by").size >= 5 and screen.text.contains("press x0, wait 500ms")
 }
 
 test "a runaway row gives both places and the trial, and Enter goes to the stop" {
   app = app_of(vim_with("x send qb", surround: "a feed a", base: "q feed a"))
-  screen = report_of(app)
-  expect screen.contains("normal vimrc x runaway by surround a")
-  expect screen.contains(
+  screen = screen_after(app, to_report)
+  expect screen.shows("normal vimrc x runaway by surround a")
+  expect screen.shows(
     "│It runs away and is stopped, with another plugin's remapping in the chain. │"
       + " │ vimrc x sends qb vimrc.keys:2 │ │ surround a feeds a surround.keys:2 │"
       + " │To see it: start normal, press x, wait 500ms │"
   )
-  expect report_of(app, down).count("surround.keys:2") == 1
+  expect screen_after(app, to_report + down).text.count("surround.keys:2") == 1
 
-  stop = report_of(app, "\r")
-  expect stop.contains("Step 5 of 5") and stop.contains("Stopped: this would go on for ever.")
+  stop = screen_after(app, to_report + "\r")
+  expect stop.shows("Step 5 of 5") and stop.shows("Stopped: this would go on for ever.")
 }
 
 test "a diverted row names the binding that lost, and Enter goes to the step that diverted it" {
   app = app_of(vim_with("Qq, n, m feed n, S feed ys", surround: "ys, Q feed n", base: "y"))
-  screen = report_of(app, down)
-  expect screen.contains("1 hidden, 0 runaway, 1 diverted, 2 delayed")
-  expect screen.contains("normal surround Q diverted by vimrc n")
-  expect screen.contains(
+  screen = screen_after(app, to_report + down)
+  expect screen.shows("1 hidden, 0 runaway, 1 diverted, 2 delayed")
+  expect screen.shows("normal surround Q diverted by vimrc n")
+  expect screen.shows(
     "│ surround Q feeds n surround.keys:3 │ │ vimrc n runs command vimrc.keys:3 │"
       + " │ Lost out: editor n runs command editor.keys:2 │"
       + " │To see it: start normal, press Q, wait 500ms │"
   )
 
-  step = report_of(app, down + "\r")
-  expect step.contains("500ms n → vimrc") and step.contains("vimrc takes n and runs command.")
+  step = screen_after(app, to_report + down + "\r")
+  expect step.shows("500ms n → vimrc") and step.shows("vimrc takes n and runs command.")
 }
 
 const demo_files: [(Str, Str)] = embed "../demo/"
@@ -599,31 +589,32 @@ test "the demo's report has every kind of row, and none with git-hunks off" {
     .filter(((name, _)) => name.ends_with(".keys"))
     .map(((name, text)) => source.File { name, text })
   app = app_of(editor.load(files))
-  expect report_of(app).contains("3 hidden, 2 runaway, 1 diverted, 1 delayed")
-  expect rows_with(drawn(app, right + right), " by ")[3..6].map(row => row[1..].join(" ")) == [
-    "git-hunks <C-n> runaway by quick-comment ]c",
-    "quick-comment ]c runaway by git-hunks <C-n>",
-    "quick-comment <Space>/ diverted by git-hunks gc",
+  expect screen_after(app, to_report).shows("3 hidden, 2 runaway, 1 diverted, 1 delayed")
+  expect screen_after(app, to_report).rows_with(" by ")[3..6] == [
+    "normal git-hunks <C-n> runaway by quick-comment ]c",
+    "normal quick-comment ]c runaway by git-hunks <C-n>",
+    "normal quick-comment <Space>/ diverted by git-hunks gc",
   ]
 
-  expect report_of(app, down.repeat(5)).contains("Lost out: quick-comment gcc runs comment.line")
-  step = report_of(app, down.repeat(5) + "\r")
-  expect step.contains("gc → git-hunks") and step.contains("git-hunks takes gc")
-  expect report_of(app, "1").contains("0 hidden, 0 runaway, 0 diverted, 0 delayed")
+  expect screen_after(app, to_report + down.repeat(5))
+    .shows("Lost out: quick-comment gcc runs comment.line")
+  step = screen_after(app, to_report + down.repeat(5) + "\r")
+  expect step.shows("gc → git-hunks") and step.shows("git-hunks takes gc")
+  expect screen_after(app, to_report + "1").shows("0 hidden, 0 runaway, 0 diverted, 0 delayed")
 }
 
 test "a hidden binding of the base names the remapping whose trial runs it" {
-  screen = report_of(app_of(vim_with("n send nzz, ; send :, : send ;")), down)
-  expect screen.contains("3 hidden, 0 runaway, 0 diverted, 0 delayed")
-  expect screen.contains(
+  screen = screen_after(app_of(vim_with("n send nzz, ; send :, : send ;")), to_report + down)
+  expect screen.shows("3 hidden, 0 runaway, 0 diverted, 0 delayed")
+  expect screen.shows(
     "│It can't be typed in normal mode, since a higher layer binds the same keys. │"
       + " │ editor ; runs command editor.keys:4 │ │ vimrc ; sends : vimrc.keys:3 │"
       + " │ Run by: vimrc : sends ; vimrc.keys:4 │"
   )
 
-  cured = report_of(app_of(vim_with("Y send y$", surround: "y")))
-  expect cured.contains("It can't be typed in normal mode, since a higher layer takes y first.")
-  expect cured.contains("Run by: vimrc Y sends y$") and not cured.contains("never")
+  cured = screen_after(app_of(vim_with("Y send y$", surround: "y")), to_report)
+  expect cured.shows("It can't be typed in normal mode, since a higher layer takes y first.")
+  expect cured.shows("Run by: vimrc Y sends y$") and not cured.shows("never")
 }
 
 test "a hidden binding can never run, unless it's the base's and a send is on" {
@@ -633,8 +624,9 @@ test "a hidden binding can never run, unless it's the base's and a send is on" {
     ("2", "It can never run in normal mode, since", "press n,"),
   )
 
-  screen = report_of(app_of(vim_with("n, a", surround: "a{each(", x", "")} send zz")), typed)
-  expect screen.contains(verdict) and screen.contains(shown) and not screen.contains("Run by")
+  app = app_of(vim_with("n, a", surround: "a{each(", x", "")} send zz"))
+  screen = screen_after(app, to_report + typed)
+  expect screen.shows(verdict) and screen.shows(shown) and not screen.shows("Run by")
 }
 
 test "at 80x24 a trial's details leave five rows, and keep every place, whatever is long" (
@@ -653,10 +645,10 @@ test "at 80x24 a trial's details leave five rows, and keep every place, whatever
   typed = if switched { "2" } else { "" }
   places: List<(Size, List<Int>)> = [(0, [8, 5, 9]), (2, [10, 6]), (3, [11, 5, 8])]
   for (row, lines) in places {
-    screen = drawn(app, typed + right + right + down.repeat(row))
-    expect rows_with(screen, " by ").size == 5
+    screen = screen_after(app, typed + to_report + down.repeat(row))
+    expect screen.rows_with(" by ").size == 5
 
-    unwrapped = screen.replace("│", "").words().list().join("")
+    unwrapped = screen.unwrapped()
     expect lines.all(line => unwrapped.contains("/a.keys:{line}"))
     expect unwrapped.contains("Toseeit:startnormal,press") and unwrapped.contains(",wait500ms")
   }
@@ -665,21 +657,13 @@ test "at 80x24 a trial's details leave five rows, and keep every place, whatever
 test "the Plugins page counts a * line once, in however many modes it applies" {
   lines = "plugin mine;bind * x run a;plugin theirs;bind * y run a;bind insert y run b;"
     + "plugin core;bind * z run a;bind insert z run b;bind normal z run c"
-  expect screen_of(app_of(editor_of(lines)), right.repeat(3))
-    .contains("mine 1 binding │ │[x] theirs 2 bindings │ │[x] core 3 bindings │")
-}
-
-fn lines_with(app: App, typed: Str, text: Str) -> List<Text> {
-  rows_with(drawn(app, typed), text).map(row => row.join(" "))
-}
-
-fn report_rows(app: App, typed: Str = "") -> List<Text> {
-  lines_with(app, typed + right + right, " by ")
+  expect screen_after(app_of(editor_of(lines)), to_plugins, wide)
+    .shows("mine 1 binding │ │[x] theirs 2 bindings │ │[x] core 3 bindings │")
 }
 
 test "a * binding runs in every mode, and gives the same line in each" {
   app = app_of(modal_editor([]), "press i<Esc>v<Esc><Esc>")
-  expect lines_with(app, "", "→")
+  expect screen_after(app, "").rows_with("→")
     == ["i", "<Esc>", "v", "<Esc>", "<Esc>"].map(key => "0ms {key} → editor")
   for index, (mode, line) in [
     ("insert", 5),
@@ -688,18 +672,18 @@ test "a * binding runs in every mode, and gives the same line in each" {
     ("normal", 7),
     ("normal", 7),
   ] {
-    screen = drawn(app, down.repeat(2 * index + 2))
-    expect screen.contains("Mode    {mode}") and screen.contains("editor.keys:{line}")
+    screen = screen_after(app, down.repeat(2 * index + 2))
+    expect screen.text.contains("Mode    {mode}") and screen.text.contains("editor.keys:{line}")
   }
 
-  expect lines_with(app, right.repeat(3), "[x] editor") == ["[x] editor 3 bindings"]
-  expect report_of(app).contains("No plugin gets in the way")
+  expect screen_after(app, to_plugins).rows_with("[x] editor") == ["[x] editor 3 bindings"]
+  expect screen_after(app, to_report).shows("No plugin gets in the way")
 }
 
 test "a * binding runs in a mode that's added later" {
   app = app_of(modal_editor([], modes: "normal insert visual replace"), "start replace;press <Esc>")
-  expect drawn(app, "").contains("Mode    replace")
-  expect screen_of(app, end).contains("editor takes <Esc> and runs edit.leave")
+  expect screen_after(app, "").text.contains("Mode    replace")
+  expect screen_after(app, end, wide).shows("editor takes <Esc> and runs edit.leave")
 }
 
 test "an exception runs in its mode, and isn't a row of the report" {
@@ -710,69 +694,75 @@ test "an exception runs in its mode, and isn't a row of the report" {
   loaded = modal_editor(if each(true, false) { files } else { [joined] })
   app = app_of(loaded, "press i<C-s><C-s>v<C-s>")
 
-  commands = rows_with(drawn(app, right, (120, 24)), "vimrc").map(row => row[6])
+  commands =
+    screen_after(app, to_keys, (120, 24)).rows_with("vimrc").map(row => "{row.words().list()[6]}")
   expect commands == ["file.finish,", "file.save", "file.save"]
-  expect report_of(app).contains("No plugin gets in the way")
-  expect lines_with(app, right.repeat(3), "[x] vimrc") == ["[x] vimrc 2 bindings"]
+  expect screen_after(app, to_report).shows("No plugin gets in the way")
+  expect screen_after(app, to_plugins).rows_with("[x] vimrc") == ["[x] vimrc 2 bindings"]
 }
 
 test "a * remapping holds and feeds in each mode, and delays a binding in just one" {
   files: List<Str> = ["plugin vimrc;bind * jk feed <Esc>;plugin git;bind normal j run hunk.next"]
   app = app_of(modal_editor(files), "start insert;press j;wait 100ms;press k")
-  expect lines_with(app, "", "→") == ["100ms jk → vimrc ↻ <Esc>", "100ms <Esc> → editor"]
-  expect drawn(app, end).contains("Mode    normal")
-  expect report_rows(app) == ["normal git j delayed by vimrc jk"]
+  expect screen_after(app, "").rows_with("→")
+    == ["100ms jk → vimrc ↻ <Esc>", "100ms <Esc> → editor"]
+  expect screen_after(app, end).text.contains("Mode    normal")
+  expect screen_after(app, to_report).rows_with(" by ") == ["normal git j delayed by vimrc jk"]
 
-  expect lines_with(app_of(modal_editor(files), "start visual;press j;wait 900ms"), "", "0ms")
+  held = app_of(modal_editor(files), "start visual;press j;wait 900ms")
+  expect screen_after(held, "").rows_with("0ms")
     == ["0ms start", "0ms press j", "0ms hold", "500ms timeout", "500ms j → text"]
 }
 
 test "a * binding can be hidden in just one mode, where its demonstration starts" {
   files: List<Str> = ["plugin git;bind * gs run git.status;plugin vimrc;bind visual g run go.to"]
   app = app_of(modal_editor(files), "start {each("normal", "insert")};press gs")
-  expect screen_of(app, end).contains("git takes gs and runs git.status.")
-  expect report_rows(app) == ["visual git gs hidden by vimrc g"]
-  expect report_of(app).contains("git gs runs git.status more.keys:2")
-  expect report_of(app).contains("To see it: start visual, press gs")
+  expect screen_after(app, end, wide).shows("git takes gs and runs git.status.")
+  expect screen_after(app, to_report).rows_with(" by ") == ["visual git gs hidden by vimrc g"]
+  expect screen_after(app, to_report).shows("git gs runs git.status more.keys:2")
+  expect screen_after(app, to_report).shows("To see it: start visual, press gs")
 
-  step = report_of(app, "\r")
-  expect step.contains("Mode visual") and step.contains("vimrc takes g and runs go.to.")
-  expect report_of(app, "1").contains("Among the plugins that are on, none")
+  step = screen_after(app, to_report + "\r")
+  expect step.shows("Mode visual") and step.shows("vimrc takes g and runs go.to.")
+  expect screen_after(app, to_report + "1").shows("Among the plugins that are on, none")
 }
 
 test "a * binding that hides another has a row for each mode" {
   app = app_of(modal_editor(["plugin git;bind * <Esc> run git.close"]), "press <Esc>")
-  expect report_rows(app)
+  expect screen_after(app, to_report).rows_with(" by ")
     == ["insert", "normal", "visual"].map(mode => "{mode} editor <Esc> hidden by git <Esc>")
-  expect report_of(app, "2").contains("Among the plugins that are on, none")
-  expect screen_of(app, "2" + end).contains("editor takes <Esc> and runs edit.leave")
+  expect screen_after(app, to_report + "2").shows("Among the plugins that are on, none")
+  expect screen_after(app, "2" + end, wide).shows("editor takes <Esc> and runs edit.leave")
 }
 
 test "a * remapping is tried in each mode" {
   git = "plugin git;bind insert q feed Q"
   app = app_of(modal_editor(["plugin vimrc;bind * Q feed q", git]), "press Q")
-  expect lines_with(app, "", "→") == ["0ms Q → vimrc ↻ q", "0ms q → text"]
-  expect report_rows(app) == ["insert vimrc Q runaway by git q", "insert git q runaway by vimrc Q"]
-  expect report_of(app_of(modal_editor(["plugin vimrc;bind * Q send q", git])))
-    .contains("No plugin gets in the way")
+  expect screen_after(app, "").rows_with("→") == ["0ms Q → vimrc ↻ q", "0ms q → text"]
+  expect screen_after(app, to_report).rows_with(" by ")
+    == ["insert vimrc Q runaway by git q", "insert git q runaway by vimrc Q"]
+  expect screen_after(app_of(modal_editor(["plugin vimrc;bind * Q send q", git])), to_report)
+    .shows("No plugin gets in the way")
 }
 
 test "the key * can be bound in every mode" {
   mode = each("normal", "insert", "visual")
   app = app_of(modal_editor(["plugin editor;bind * * run search.word"]), "start {mode};press *")
-  expect screen_of(app, end).contains("editor takes * and runs search.word.")
+  expect screen_after(app, end, wide).shows("editor takes * and runs search.word.")
 }
 
 test "between plugins the layers decide, whichever of them wrote *" {
   lower = app_of(modal_editor(["plugin vimrc;bind * i run mine"]), "press i")
-  expect lines_with(lower, "", "→") == ["0ms i → vimrc"]
-  expect report_rows(lower) == ["normal editor i hidden by vimrc i"]
+  expect screen_after(lower, "").rows_with("→") == ["0ms i → vimrc"]
+  expect screen_after(lower, to_report).rows_with(" by ") == ["normal editor i hidden by vimrc i"]
 
   higher =
     app_of(modal_editor(["plugin git;bind insert <Esc> send <Esc>"]), "start insert;press <Esc>")
-  expect lines_with(higher, "", "→") == ["0ms <Esc> → git ⇒ <Esc>", "0ms <Esc> → editor"]
-  expect report_rows(higher) == ["insert editor <Esc> hidden by git <Esc>"]
-  expect lines_with(higher, "2", "→") == ["0ms <Esc> → editor"]
+  expect screen_after(higher, "").rows_with("→")
+    == ["0ms <Esc> → git ⇒ <Esc>", "0ms <Esc> → editor"]
+  expect screen_after(higher, to_report).rows_with(" by ")
+    == ["insert editor <Esc> hidden by git <Esc>"]
+  expect screen_after(higher, "2").rows_with("→") == ["0ms <Esc> → editor"]
 }
 
 test "the steps, the keys and the report are drawn as if each * line were written out" (
@@ -789,15 +779,15 @@ test "the steps, the keys and the report are drawn as if each * line were writte
   long = app_of(editor_with(helpers.written_out(distinct)), played)
 
   switch = each("", "1")
-  for page in ["", right, right + right] {
+  for page in ["", to_keys, to_report] {
     typed = switch + page + down.repeat(moves % 16)
-    expect without_places(drawn(short, typed, (140, 40)))
-      == without_places(drawn(long, typed, (140, 40)))
+    expect without_places(screen_after(short, typed, (140, 40)))
+      == without_places(screen_after(long, typed, (140, 40)))
   }
 }
 
-fn without_places(screen: Str) -> List<Text> {
-  screen.words().filter(word => not word.contains("test.keys:")).map(word => "{word}")
+fn without_places(screen: Screen) -> List<Text> {
+  screen.text.words().filter(word => not word.contains("test.keys:")).map(word => "{word}")
 }
 
 test "a key of no width is shown by its code on every page" {
@@ -806,21 +796,23 @@ test "a key of no width is shown by its code on every page" {
     + "plugin thai;bind insert {first}า run tone.fix;bind insert {second} run tone.two;"
     + "plugin editor;bind insert {second} run other"
   app = app_of(editor_from_file(file), "press {second}{first}")
-  expect lines_with(app, "", "press") == ["0ms press <U+0E49>", "0ms press <U+0E48>"]
+  expect screen_after(app, "").rows_with("press") == ["0ms press <U+0E49>", "0ms press <U+0E48>"]
 
-  last = screen_of(app, end)
-  expect last.contains("Waiting <U+0E48> ") and last.contains("thai <U+0E48>า runs tone.fix")
-  expect last.contains("│<U+0E49> <U+0E48> │ │thai waiting │")
-  expect lines_with(app, right, "typed")
+  last = screen_after(app, end, wide)
+  expect last.shows("Waiting <U+0E48> ") and last.shows("thai <U+0E48>า runs tone.fix")
+  expect last.shows("│<U+0E49> <U+0E48> │ │thai waiting │")
+  expect screen_after(app, to_keys).rows_with("typed")
     == ["0ms <U+0E49> typed thai <U+0E49> runs tone.two", "0ms <U+0E48> typed still waiting"]
-  expect report_rows(app) == ["insert editor <U+0E49> hidden by thai <U+0E49>"]
-  expect report_of(app).contains("To see it: start insert, press <U+0E49>, wait 500ms")
-  expect lines_with(app, "t\u{e49}", "press") == ["0ms press <U+0E49>"]
+  expect screen_after(app, to_report).rows_with(" by ")
+    == ["insert editor <U+0E49> hidden by thai <U+0E49>"]
+  expect screen_after(app, to_report).shows("To see it: start insert, press <U+0E49>, wait 500ms")
+  expect screen_after(app, "t\u{e49}").rows_with("press") == ["0ms press <U+0E49>"]
 }
 
 test "a letter and an accent are two keys, and are shown so" {
   file = "layers editor;modes normal;timeout 500ms;plugin editor;bind normal e\u{301} run accent"
-  expect lines_with(app_of(editor_from_file(file), "press é漢\u{93e};press e<u+0301>"), "", "→")
+  app = app_of(editor_from_file(file), "press é漢\u{93e};press e<u+0301>")
+  expect screen_after(app, "").rows_with("→")
     == ["0ms é → text", "0ms 漢 → text", "0ms \u{93e} → text", "0ms e<U+0301> → editor"]
 }
 
@@ -836,12 +828,13 @@ test "whatever is typed is shown as a file would have it, or else is warned of" 
   var session = ui.Session.new((80, 12))
   session.send_keys("t")
   session.send_event(:key(:char(char), mods))
-  screen = render(edit session, edit app).text()
+  screen = render(edit session, edit app)
 
   if mods.has_super or char.is_unsafe_to_print() {
-    expect screen.contains("Something wasn't recorded") and app.fates.is_empty()
+    expect screen.text.contains("Something wasn't recorded") and app.fates.is_empty()
   } else {
-    expect rows_with(screen, "0ms press") is [[_, _, shown]]
+    expect screen.rows_with("0ms press") is [row]
+      and row.words().list() is [_, _, shown]
       and sequence.load(source.File { name: "copy.seq", text: "press {shown}" }, ["normal"])
         == app.player.sequence
   }
@@ -850,11 +843,13 @@ test "whatever is typed is shown as a file would have it, or else is warned of" 
 test "a hidden row's details name the mode, since the line may work in the others" {
   (line, vimrc) = ("bind {each("*", "visual")} gs run git.status", "bind visual g run go.to")
   app = app_of(modal_editor(["plugin git;{line};plugin vimrc;{vimrc}"]))
-  expect report_rows(app) == ["visual git gs hidden by vimrc g"]
-  expect report_of(app).contains("│It can never run in visual mode, since a higher layer takes g")
+  expect screen_after(app, to_report).rows_with(" by ") == ["visual git gs hidden by vimrc g"]
+  expect screen_after(app, to_report)
+    .shows("│It can never run in visual mode, since a higher layer takes g")
 
   base = app_of(modal_editor(["plugin editor;{line};plugin vimrc;{vimrc};bind normal Q send x"]))
-  expect report_of(base).contains("│It can't be typed in visual mode, since a higher layer takes g")
+  expect screen_after(base, to_report)
+    .shows("│It can't be typed in visual mode, since a higher layer takes g")
 }
 
 test "each hidden row names its mode, and its line doesn't run if its keys are typed there" (
@@ -864,9 +859,9 @@ test "each hidden row names its mode, and its line doesn't run if its keys are t
   for row, finding in app.findings {
     if finding.trouble is not :hidden { continue }
 
-    screen = report_of(app, down.repeat(row))
+    screen = screen_after(app, to_report + down.repeat(row))
     named = helpers.Mode.all.filter(mode => ["can never run", "can't be typed"].any(verdict => {
-      screen.contains("│It {verdict} in {mode.name} mode, since")
+      screen.shows("│It {verdict} in {mode.name} mode, since")
     }))
 
     expect named.map(mode => "{mode.name}") == [finding.binding.mode]
@@ -886,9 +881,8 @@ test "details that are cut to fit keep the whole of the mode" {
   )
 
   app = app_of(loaded)
-  screen = report_of(app)
-  expect screen.contains("│It can't be typed in operator-pending mode, since")
-    and screen.contains("p…")
+  screen = screen_after(app, to_report)
+  expect screen.shows("│It can't be typed in operator-pending mode, since") and screen.shows("p…")
 }
 
 test "a file whose lines end in carriage returns isn't taken for one comment" {
@@ -897,8 +891,8 @@ test "a file whose lines end in carriage returns isn't taken for one comment" {
   git = "# git;plugin git;bind normal gc run git.commit;".replace(";", ending)
   loaded = editor.load([file_of("editor.keys", settings), file_of("git.keys", git)])
   app = app_of(loaded, "# try;press gc;".replace(";", ending))
-  expect lines_with(app, right.repeat(3), "[x] git") == ["[x] git 1 binding"]
-  expect report_rows(app) == ["normal editor gcc hidden by git gc"]
-  expect report_of(app).contains("git gc runs git.commit git.keys:3")
-  expect screen_of(app, end).contains("git takes gc and runs git.commit.")
+  expect screen_after(app, to_plugins).rows_with("[x] git") == ["[x] git 1 binding"]
+  expect screen_after(app, to_report).rows_with(" by ") == ["normal editor gcc hidden by git gc"]
+  expect screen_after(app, to_report).shows("git gc runs git.commit git.keys:3")
+  expect screen_after(app, end, wide).shows("git takes gc and runs git.commit.")
 }
