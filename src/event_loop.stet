@@ -2,6 +2,7 @@
 // read together or in how keys are timed.
 import screen_io { ScreenIo }
 import tasks
+import terminal
 import extra/term_ui as ui
 import extra/tui
 import ./app { App }
@@ -9,6 +10,9 @@ import ./keyboard { Keyboard }
 import ./view
 
 const max_read = 1 << 16
+
+// How long the program has to finish after a signal such as SIGTERM.
+const time_to_stop = 5s
 
 // The keys that `ui.run` answers by itself.
 type Request = interrupt | suspend | repaint
@@ -22,7 +26,18 @@ type Interface {
   requests: List<Request> = [],
 }
 
+// Takes over the terminal, runs the view until it ends, and then puts the terminal back.
 pub fn run(edit app: App) -> ui.Ending {
+  (ending, received) = terminal.full_screen(time_to_stop, screen => with ScreenIo = screen.io() {
+    run_on_screen(edit app)
+  })
+
+  // If a signal stopped the program, it exits by that signal once main has returned.
+  if received is some(signal) { Signals.exit_with_signal(signal) }
+  ending
+}
+
+fn run_on_screen(edit app: App) -> ui.Ending {
   var display = tui.Display.new(tui.Modes { mouse: true, palette: ScreenIo.palette() })
   ending = run_on(edit display, edit app)
   ScreenIo.write(display.restore())

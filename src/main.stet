@@ -3,10 +3,7 @@
 // Loads an editor's bindings and a sequence of keys, and steps through them on the terminal.
 import cli
 import io
-import screen_io { ScreenIo }
 import system
-import terminal
-import extra/term_ui as ui
 import ./app { App }
 import ./editor
 import ./event_loop
@@ -22,20 +19,6 @@ data Options {
 type Files = List<cli.File> where it.size > 0
 
 Options is cli.Cli { bindings as "FILE", sequence as "-s --sequence" }
-
-// How long the program has to finish after a signal such as SIGTERM.
-const time_to_stop = 5s
-
-// Takes over the terminal, runs the view until it ends, and then puts the terminal back.
-fn run_on_screen(edit app: App) -> ui.Ending {
-  (ending, received) = terminal.full_screen(time_to_stop, screen => with ScreenIo = screen.io() {
-    event_loop.run(edit app)
-  })
-
-  // If a signal stopped the program, it exits by that signal once main has returned.
-  if received is some(signal) { Signals.exit_with_signal(signal) }
-  ending
-}
 
 fn read(file: cli.File) -> source.File {
   source.File { name: file.text(), text: io.read_text(file.path()) }
@@ -56,7 +39,7 @@ fn main() -> u8 {
     }
   }
 
-  ending = run_on_screen(edit app) catch e {
+  ending = event_loop.run(edit app) catch e {
     return io.report(1, "keystroke: can't use the terminal: {e}")
   }
 
