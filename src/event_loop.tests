@@ -6,6 +6,7 @@ import system { FakeEnv, FakeLog, FakeStdin, FakeStdout }
 import unix { FakeTerminal }
 import ./helpers { app_of, editor_of }
 import ./keys
+import ./screens { last_screen_in }
 
 with Env = FakeEnv { vars: Map(), arguments: [] },
   Log = FakeLog.new(),
@@ -29,11 +30,7 @@ fn after_sending(bindings: Str, pieces: [(Duration, Text)]) -> Outcome {
 
   Stdin.stays_open = false  // So a test fails, and doesn't hang, if even the Ctrl-C is lost.
   expect run(edit app) is :interrupted
-
-  (drawn, _) = Stdout.out.cut_bytes("\x1b[?1049l")  // This leaves the full screen.
-  var pane = tui.Pane.new(80, 24, 0)
-  _ = pane.push(drawn)
-  Outcome { app, screen: pane.frame(0).text() }
+  Outcome { app, screen: last_screen_in(Stdout.out).text }
 }
 
 fn after_typing(bindings: Str, pieces: [(Duration, Text)]) -> Outcome {

@@ -1,5 +1,5 @@
 // How `bind *` lines are played and reported, as the pages show it.
-import ./helpers { Rule, Word, app_of, editor_with, modal_editor }
+import ./helpers { Rule, Word, app_of, editor_from_file, editor_with, modal_editor }
 import ./screens { Screen, down, end, screen_after, to_keys, to_plugins, to_report, wide }
 
 test "a * binding runs in every mode, and gives the same line in each" {
@@ -46,6 +46,15 @@ test "an exception runs in its mode, and isn't a row of the report" {
   expect commands == ["file.finish,", "file.save", "file.save"]
   expect screen_after(app, to_report).shows("No plugin gets in the way")
   expect screen_after(app, to_plugins).rows_with("[x] vimrc") == ["[x] vimrc 2 bindings"]
+}
+
+test "a * line with an exception in every mode isn't played or reported, but is counted" {
+  file = "layers vimrc editor;modes normal insert;timeout 500ms;"
+    + "plugin vimrc;bind * x feed x;bind normal x run one;bind insert x run two"
+  app = app_of(editor_from_file(file), "press x")
+  expect screen_after(app, end).shows("vimrc takes x and runs one.")
+  expect screen_after(app, to_report).shows("No plugin gets in the way")
+  expect screen_after(app, to_plugins).rows_with("[x] vimrc") == ["[x] vimrc 3 bindings"]
 }
 
 test "between plugins the layers decide, whichever of them wrote *" {

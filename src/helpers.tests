@@ -41,6 +41,19 @@ pub fn modal_editor(texts: [Str], modes: Str = "normal insert visual") -> Editor
   editor.load([file_of("editor.keys", base)] + texts.map(text => file_of("more.keys", text)))
 }
 
+const demo_files: [(Str, Str)] = embed "../demo/"
+
+// The demo's three files of bindings.
+pub fn demo_editor() -> Editor {
+  bindings = demo_files.filter(((name, _)) => name.ends_with(".keys"))
+  editor.load(bindings.map(((name, text)) => File { name, text }))
+}
+
+// The lines of the demo's sequence.
+pub fn complaint() -> Str {
+  demo_files.first_where(((name, _)) => name == "complaint.seq")?.1 else panic("it's in demo/")
+}
+
 // Each plugin's bindings are listed as in "Y feed y$, ds", where keys by themselves run a command.
 // The editor always has six of its own.
 pub fn vim_with(vimrc: Str, surround: Str = "", base: Str = "") -> Editor {

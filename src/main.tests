@@ -2,6 +2,7 @@
 import sockets { FakeSignals }
 import system { FakeDisk, FakeEnv, FakeLog, FakeStdin, FakeStdout }
 import unix { FakeTerminal }
+import ./screens { last_screen_in }
 
 fn disk_with_files() -> FakeDisk {
   var disk = FakeDisk.new()
@@ -50,6 +51,21 @@ test "with no sequence, the editor starts in its first mode" {
   expect main() == 0 and Stdout.out.contains("roaming") and not Stdout.out.contains("editing")
 }
 
+test "of two sequences, only the last is played" {
+  run_as_written()
+  (options, key) = each(
+    (["--sequence", "a.seq", "--sequence", "b.seq"], "b"),
+    (["--sequence", "b.seq", "-s", "a.seq"], "a"),
+  )
+
+  Env.arguments = ["a.keys"] + options.map(option => "{option}")
+  Fs.files["a.seq"] = copy "press a".bytes
+  Fs.files["b.seq"] = copy "press b".bytes
+  Stdin.after(1s, "q")
+  expect main() == 0
+  expect last_screen_in(Stdout.out).rows_with("press") == ["0ms press {key}"]
+}
+
 test "the terminal is put back after SIGTERM" {
   run_as_written()  // If the signal were lost, the program would rightly keep running.
   Signals.after(1s, :term)
@@ -81,6 +97,19 @@ test "a file that's missing is reported" {
   _ = Fs.files.swap_remove("a.keys")
   Stdin.after(1s, "q")
   expect main() == 1 and Log.lines.any(line => line.contains("a.keys"))
+}
+
+test "a file that isn't UTF-8 is reported with no line" {
+  Fs.files["l.keys"] = [0xe9]
+  Env.arguments = ["a.keys", "l.keys"]
+  if each(false, true) { Env.arguments.insert(1, "--sequence") }
+  Stdin.after(1s, "q")
+  expect main() == 1 and Log.lines == [`keystroke: "l.keys": it isn't UTF-8 text`]
+}
+
+test "with no arguments, it exits with 2" {
+  Env.arguments = []
+  expect main() == 2
 }
 
 test "a comment after the layers or the modes is refused" {

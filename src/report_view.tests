@@ -1,10 +1,10 @@
 // The Report page: its rows, then their details, and then what fits on a small screen.
 import ./editor { Editor }
 import ./helpers {
-  Rule, app_of, editor_from_file, editor_of, editor_with, modal_editor, sample_editor, vim_with,
+  Rule, app_of, demo_editor, editor_from_file, editor_of, editor_with, modal_editor, sample_editor,
+  vim_with,
 }
 import ./screens { down, end, screen_after, to_report, wide }
-import ./source
 
 // Two bindings are hidden, for different reasons, one runs away and one is delayed.
 fn clashing_editor() -> Editor {
@@ -65,13 +65,8 @@ test "switching a plugin goes back to the report's first row" {
   expect screen_after(app, to_report + down + "2", wide).shows("press a,")
 }
 
-const demo_files: [(Str, Str)] = embed "../demo/"
-
 test "the demo's report has every kind of row, and none with git-hunks off" {
-  files = demo_files
-    .filter(((name, _)) => name.ends_with(".keys"))
-    .map(((name, text)) => source.File { name, text })
-  app = app_of(editor.load(files))
+  app = app_of(demo_editor())
   expect screen_after(app, to_report).shows("3 hidden, 2 runaway, 1 diverted, 1 delayed")
   expect screen_after(app, to_report).rows_with(" by ")[3..6] == [
     "normal git-hunks <C-n> runaway by quick-comment ]c",

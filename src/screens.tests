@@ -1,5 +1,6 @@
-// Draws an app with no terminal, and reads what's on the screen.
+// Gets a screen with no real terminal, and reads what's on it.
 import extra/term_ui as ui
+import extra/tui
 import ./app { App }
 import ./view
 
@@ -7,7 +8,10 @@ pub const up = "\x1b[A"
 pub const down = "\x1b[B"
 pub const right = "\x1b[C"
 pub const left = "\x1b[D"
+pub const home = "\x1b[H"
 pub const end = "\x1b[F"
+pub const page_up = "\x1b[5~"
+pub const page_down = "\x1b[6~"
 pub const escape = "\x1b[27u"  // A bare Esc would be read as Alt, if another key followed it.
 
 // These go from the Steps page to each of the others.
@@ -32,6 +36,14 @@ pub fn screen_after(start: App, pressed: Str, size: (Int, Int) = (80, 24)) -> Sc
   var app = copy start, session = ui.Session.new(size)
   session.send_keys(pressed)
   render(edit session, edit app)
+}
+
+// Returns the last screen that the program drew, from all that it wrote to an 80x24 terminal.
+pub fn last_screen_in(output: [u8]) -> Screen {
+  (drawn, _) = output.cut_bytes("\x1b[?1049l")  // This leaves the full screen.
+  var pane = tui.Pane.new(80, 24, 0)
+  _ = pane.push(drawn)
+  Screen { text: pane.frame(0).text() }
 }
 
 // Whether the screen has these words, if each gap or line break on it is read as one space.

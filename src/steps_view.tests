@@ -1,6 +1,6 @@
 // The Steps page. explain.tests has the wording of each step's details.
-import ./helpers { app_of, editor_from_file, sample_editor }
-import ./screens { down, end, screen_after, wide }
+import ./helpers { app_of, complaint, demo_editor, editor_from_file, sample_editor }
+import ./screens { down, end, escape, home, page_down, page_up, screen_after, to_report, wide }
 
 test "the start says what to do next" {
   expect screen_after(app_of(sample_editor()), "", wide).shows("Press t to type some")
@@ -23,10 +23,45 @@ test "each step shows the mode and the keys that are waiting" {
   expect screen_after(app, end, wide).shows("Waiting nothing")
 }
 
+test "Page Down and Page Up move by a screenful of steps, and Home goes to the start" {
+  app = app_of(demo_editor(), complaint())
+  expect screen_after(app, page_down).shows("Step 14 of 29")
+  expect screen_after(app, page_down + page_down).shows("Step 28 of 29")
+  expect screen_after(app, page_down + page_down + page_up).shows("Step 14 of 29")
+  expect screen_after(app, page_down + page_down + page_up + home).shows("Step 0 of 29")
+}
+
+test "a digit that's no plugin's does nothing, and nor does Esc in the file's sequence" {
+  app = app_of(demo_editor(), complaint())
+  before = screen_after(app, down.repeat(4))
+  expect before.shows("Step 4 of 29")
+  expect screen_after(app, down.repeat(4) + each("4", "9", "0", escape)) == before
+}
+
 test "a remapping shows the keys that it feeds back in" {
   app = app_of(sample_editor(), "press x")
   screen = screen_after(app, down.repeat(2), wide)
   expect screen.shows("x → theirs ↻ gcc") and screen.shows("Waiting gcc")
+}
+
+test "a remapping that comes round again isn't stopped if the key behind it was sent only once" {
+  file = "layers vimrc surround editor;modes normal;timeout 500ms;"
+    + "plugin vimrc;bind normal x send qb;plugin editor;bind normal q feed a;"
+    + "plugin surround;bind normal a feed c;bind normal c feed ab;bind normal cb run done"
+  app = app_of(editor_from_file(file), "press x")
+  expect screen_after(app, "").rows_with("0ms") == [
+    "0ms start",
+    "0ms press x",
+    "0ms x → vimrc ⇒ qb",
+    "0ms q → editor ↻ a",
+    "0ms a → surround ↻ c",
+    "0ms c → surround ↻ ab",
+    "0ms a → surround ↻ c",
+    "0ms cb → surround",
+    "0ms b → text",
+  ]
+
+  expect screen_after(app, to_report).shows("No plugin gets in the way")
 }
 
 test "a timeout and a stop are explained beside the list" {

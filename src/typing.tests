@@ -1,6 +1,6 @@
 // Typing with t, once the keys have been read. event_loop.tests begins with their bytes.
-import ./helpers { app_of, editor_from_file, editor_of, sample_editor }
-import ./screens { Screen, render, screen_after, wide }
+import ./helpers { app_of, complaint, demo_editor, editor_from_file, editor_of, sample_editor }
+import ./screens { Screen, escape, render, screen_after, to_report, wide }
 import ./sequence
 import ./source
 
@@ -94,6 +94,23 @@ test "Ctrl-T stops the typing, and keeps what was typed to step through" {
 test "the pause before Ctrl-T counts when a plugin is switched afterwards" {
   screen = typed_in_sample([("tgc", 2s), ("\x14" + "1", 0ms)])
   expect screen.shows("500ms timeout") and screen.shows("Waiting nothing")
+}
+
+test "a demonstration ends the warning and the typed sequence, but a plugin stays off" {
+  app = app_of(demo_editor(), complaint())
+  pressed = "tz\u{200e}\x14" + "2" + to_report
+  expect screen_after(app, pressed).shows(
+    "1 plugin off: quick-comment Something wasn't recorded, since it made no key (1 time)."
+      + " ╭ 1 hidden"
+  )
+
+  demonstration = screen_after(app, pressed + "\r")
+  expect demonstration.shows("Steps of the demonstration") and not demonstration.shows("recorded")
+  expect demonstration.shows("1 plugin off: quick-comment")
+
+  loaded = screen_after(app, pressed + "\r" + escape)
+  expect loaded.shows("Step 0 of 27") and loaded.shows("120ms press c")
+  expect not loaded.shows("press z")
 }
 
 type Tenths = Int where 0 <= it <= 7
