@@ -7,6 +7,7 @@ import extra/term_ui as ui
 import extra/tui
 import ./app { App }
 import ./keyboard { Keyboard }
+import ./typing
 import ./view
 
 const max_read = 1 << 16
@@ -110,10 +111,10 @@ fn Interface.send(edit self, event: tui.Event, edit app: App) {
       @has_unseen_events = true
     }
 
-    // A session wouldn't tell the view of these. We ask for none, so they may have been typed.
+    // A session wouldn't tell the view of these, so they go round it.
     :unknown(_) | :focus_gained | :focus_lost | :answer(_, _) => {
       _ = @render(edit app)  // An earlier key may start or stop the typing.
-      if app.is_typing { app.count_unrecorded() }
+      if app.is_typing { _ = typing.intercept(edit app, event, @time) }
     }
   }
 }

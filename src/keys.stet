@@ -57,7 +57,8 @@ pub fn Keystroke.new(
   Keystroke { key, ctrl, alt, shift }
 }
 
-// Files refuse control characters, and marks that change the direction of text, so none is a key.
+// Control characters, marks that set the direction of text, and the line and paragraph separators
+// aren't keys. Files, codes and typing all go by this, so that whatever is typed reads back.
 pub fn can_be_key(char: Char) -> Bool { not char.is_unsafe_to_print() }
 
 const empty_braille_cell = '\u{2800}'

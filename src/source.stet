@@ -16,7 +16,7 @@ pub fn File.lines(self) -> List<Line> {
   for index, text in whole.lines() {
     if text.is_blank() or text.trim().starts_with("#") { continue }
     line = Line { place: "{@name}:{index + 1}", words: text.words().map(word => "{word}") }
-    if line.words.any(word => word.char_list().any(char => char.is_unsafe_to_print())) {
+    if line.words.any(word => word.char_list().any(char => not keys.can_be_key(char))) {
       fail line.problem("there's a control character here. Write a key by its name, as in <Esc>")
     }
 

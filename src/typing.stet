@@ -5,21 +5,40 @@ import ./app { App }
 import ./captions { muted, strong }
 import ./keys { Keystroke }
 
-pub fn show(edit app: App) {
-  ui.intercept_keys(event => {
-    match event {
-      :key(:char('c'), :ctrl) => return false  // Ctrl-C still quits.
-      :key(:char('t'), :ctrl) => app.stop_typing(ui.elapsed())
-      :key(_, mods) if mods.has_super => app.count_unrecorded()
-      :key(:char(char), _) if not keys.can_be_key(char) => app.count_unrecorded()
-      :key(key, mods) => {
-        app.type_key(Keystroke.new(key, mods.has_ctrl, mods.has_alt, mods.has_shift), ui.elapsed())
-      }
-      else => return false
-    }
+// What an event from the terminal is, while keys go to the editor.
+type Meaning =
+  | press(Keystroke)
+  | no_key  // It may have been typed, so leaving it out needs a warning.
+  | stop
+  | not_typing  // It's left to the rest of the interface.
 
-    true
-  })
+fn meaning_of(event: tui.Event) -> Meaning {
+  match event {
+    :key(:char('c'), :ctrl) | :mouse(_) | :paste(_) => :not_typing  // So Ctrl-C still quits.
+    :key(:char('t'), :ctrl) => :stop
+    :key(_, mods) if mods.has_super => :no_key
+    :key(:char(char), _) if not keys.can_be_key(char) => :no_key
+    :key(key, mods) => :press(Keystroke.new(key, mods.has_ctrl, mods.has_alt, mods.has_shift))
+
+    // We ask the terminal for none of these, so quick keys may have spelled them.
+    :unknown(_) | :focus_gained | :focus_lost | :answer(_, _) => :no_key
+  }
+}
+
+// Acts on an event that came while keys go to the editor. Returns false if it passes the event on.
+pub fn intercept(edit app: App, event: tui.Event, now: Duration) -> Bool {
+  match meaning_of(event) {
+    :press(key) => app.type_key(key, now)
+    :no_key => app.count_unrecorded()
+    :stop => app.stop_typing(now)
+    :not_typing => return false
+  }
+
+  true
+}
+
+pub fn show(edit app: App) {
+  ui.intercept_keys(event => intercept(edit app, event, ui.elapsed()))
 
   // Each key changes the timer's name, which starts it again.
   is_holding = not app.player.history.waiting.is_empty()
