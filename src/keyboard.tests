@@ -16,12 +16,12 @@ type Gap = Int where 0 <= it <= 120
 test "times never go back, whatever bytes come and whenever they do" (
   reads: List<(Gap, List<Part>, List<u8>, Bool)>,
 ) {
-  var keys = Keyboard.new(), now = 0ms, reached = 0ms
+  var reader = Keyboard.new(), now = 0ms, reached = 0ms
   for (gap, parts, noise, is_typing) in reads {
     now += gap * 1ms
-    keys.expire(now, is_typing)
-    keys.add(parts.flat_map(part => part.bytes) + noise.first_items(1), now)
-    times = keys.take_events().map(timed => timed.time) + [keys.unfinished_since() else now]
+    reader.expire(now, is_typing)
+    reader.add(parts.flat_map(part => part.bytes) + noise.first_items(1), now)
+    times = reader.take_events().map(timed => timed.time) + [reader.unfinished_since() else now]
     expect ([reached] + times + [now]).is_sorted()
     reached = times[times.size - 1]
   }
