@@ -93,7 +93,11 @@ pub fn App.demonstrate(edit self, finding: Size) {
   claim @player.sequence == (old @findings)[finding].demonstration(@editor.timeout)
 
   @play(:demonstration, @findings[finding].demonstration(@editor.timeout))
-  if @findings[finding].step is some(index) { @go_to(index + 1) } else { @go_to_key(0) }
+  match @findings[finding].trouble {
+    :runaway(step) | :diverted(step, _) => @go_to(step + 1)
+    :hidden(_) | :delayed => @go_to_key(0)
+  }
+
   @page = :steps
 }
 

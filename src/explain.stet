@@ -113,7 +113,7 @@ fn contenders(
   var hiders = Map<Binding, Binding>()
   for found in findings {
     if first_sent is some(position) and position < found.culprit.keys.size { continue }
-    if found.trouble is :hidden { hiders[found.binding] = found.culprit }
+    if found.trouble is :hidden(_) { hiders[found.binding] = found.culprit }
   }
 
   var live = List<Caption>(), hidden = List<Caption>()

@@ -1,6 +1,8 @@
 // Builds files, editors and apps from short texts, in which a semicolon ends a line.
 import ./app { App }
 import ./editor { Editor }
+import ./keymap { Binding }
+import ./report { Finding }
 import ./sequence { Sequence }
 import ./source { File }
 
@@ -75,6 +77,14 @@ pub fn vim_with(vimrc: Str, surround: Str = "", base: Str = "") -> Editor {
   }
 
   editor.load(files)
+}
+
+pub fn loser_in(finding: Finding) -> Binding? {
+  if finding.trouble is :diverted(_, loser) { loser } else { none }
+}
+
+pub fn runner_in(finding: Finding) -> Binding? {
+  if finding.trouble is :hidden(runner) { runner } else { none }
 }
 
 // For generated tests. With so few letters and layers, the bindings often collide.

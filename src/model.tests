@@ -1,7 +1,8 @@
 // Compares the player and the trials with a plain model, which works on letters, tries the layers
 // from the top, and lets time pass in ticks of 100ms. It calls nothing of theirs.
 import ./helpers {
-  Letter, Mode, Plugin, Rule, acting_in, editor_with, sequence_of, without_repeats,
+  Letter, Mode, Plugin, Rule, acting_in, editor_with, loser_in, runner_in, sequence_of,
+  without_repeats,
 }
 import ./keymap { Binding }
 import ./keys
@@ -244,16 +245,16 @@ fn check_trials(rules: [Rule]) {
 
   loaded = editor_with(rules)
   found = report.findings(loaded.keymap, loaded.timeout)
-  expect found.filter(row => row.trouble is :runaway).map(row => name_of(row.binding)) == runaways
-  diverted = found.filter(row => row.trouble is :diverted).map(row => {
-    "{name_of(row.binding)} by {name_of(row.culprit)} from {row.loser.map(name_of) else "none"}"
+  expect found.filter(row => row.kind() is :runaway).map(row => name_of(row.binding)) == runaways
+  diverted = found.filter(row => row.kind() is :diverted).map(row => {
+    "{name_of(row.binding)} by {name_of(row.culprit)} from {loser_in(row).map(name_of) else "none"}"
   })
 
   expect diverted == expected
 
   // The model doesn't say what runs before a runaway is stopped.
-  for row in found.filter(row => row.trouble is :hidden) {
-    runner = row.runner.map(name_of)
+  for row in found.filter(row => row.kind() is :hidden) {
+    runner = runner_in(row).map(name_of)
     if runner is some(name) and runaways.has(name) { continue }
     expect runner == runs.first_where(run => run.0 == name_of(row.binding)).map(run => run.1)
   }

@@ -11,58 +11,92 @@ import ./rules
 import ./sequence { Input, Sequence, length_of, presses_in }
 import ./trial
 
-// The report lists these in this order.
+pub data Finding { trouble: Trouble, binding: Binding, culprit: Binding }
+
+// What's wrong with a binding. Each `step` is the first of its trial that went wrong.
 pub type Trouble =
-  | hidden    // It can't be typed, since a higher layer binds its keys or a prefix of them.
-  | runaway   // It's a remapping, and something is stopped in its trial.
-  | diverted  // It's a remapping, and in its trial another plugin wins keys from a lower binding.
-  | delayed   // It runs, but only once another plugin's longer shortcut has been ruled out.
+  // It can't be typed, since a higher layer binds its keys or a prefix of them. `runner` is the
+  // first remapping whose trial runs it even so.
+  | hidden(runner: Binding?)
+  // It's a remapping, and something is stopped in its trial.
+  | runaway(step: Size)
+  // It's a remapping, and in its trial another plugin wins keys from `loser`, a lower binding.
+  | diverted(step: Size, loser: Binding)
+  // It runs, but only once another plugin's longer shortcut has been ruled out.
+  | delayed
 
-pub data Finding {
-  trouble: Trouble,
-  binding: Binding,
-  culprit: Binding,
-  step: Size? = none,       // If a trial found it, the step that went wrong.
-  loser: Binding? = none,   // If it's diverted, the binding that the culprit took the keys from.
-  runner: Binding? = none,  // If it's hidden, the first remapping whose trial runs it even so.
+// The report lists and counts its findings in this order.
+pub type Kind = hidden | runaway | diverted | delayed
+
+pub fn Finding.kind(self) -> Kind {
+  match @trouble {
+    :hidden(_) => :hidden
+    :runaway(_) => :runaway
+    :diverted(_, _) => :diverted
+    :delayed => :delayed
+  }
 }
 
-// Whether `other` is a higher layer's longer shortcut, which begins with this binding's keys.
-spec fn delays(other: Binding, binding: Binding) -> Bool {
-  other.layer < binding.layer
-    and other.keys.size > binding.keys.size
-    and is_typed(binding, other.mode, other.keys)
+pub fn Finding.demonstration(self, timeout: Timeout) -> Sequence {
+  sequence.for_shortcut(@binding, timeout)
 }
 
-spec fn is_delayed(keymap: Keymap, binding: Binding) -> Bool {
-  hider(keymap, binding) is none and any other in keymap.bindings { delays(other, binding) }
+// Within each kind of trouble, the highest layers come first.
+pub fn findings(keymap: Keymap, timeout: Timeout) -> List<Finding> {
+  claim every found in result { is_true(found, keymap, timeout) }
+  claim every binding in keymap.bindings {
+    lists(result, binding, :hidden) == (hider(keymap, binding) is not none)
+  }
+
+  claim every binding in keymap.bindings {
+    lists(result, binding, :delayed) == is_delayed(keymap, binding)
+  }
+
+  claim lists_every_bad_trial(result, keymap, timeout)
+
+  (from_trials, runners) = try_remappings(keymap, timeout)
+  clashes = keymap.bindings.filter_map(binding => clash_for(keymap, binding, runners))
+  (clashes + from_trials).sorted_by(found => (Int(found.kind()), found.binding.listing_order()))
 }
 
-// Nobody is wrongly blamed for hiding or delaying. The culprit is a higher layer's binding that
-// really wins the keys, or one that they're held for and that could then run.
-pub spec fn is_true(finding: Finding, keymap: Keymap) -> Bool {
-  (binding, culprit) = (finding.binding, finding.culprit)
-  keymap.bindings.has(binding)
-    and keymap.bindings.has(culprit)
-    and culprit.layer < binding.layer
-    and match finding.trouble {
-      :hidden => keymap.is_winner(culprit, binding.mode, binding.keys, none)
-      :runaway | :diverted => false
-      :delayed => keymap.is_winner(binding, binding.mode, binding.keys, none)
-        and delays(culprit, binding)
-        and keymap.is_winner(culprit, culprit.mode, culprit.keys, none)
+// Returns what the trials find, and the first remapping whose trial runs each hidden binding.
+fn try_remappings(keymap: Keymap, timeout: Timeout) -> (List<Finding>, Map<Binding, Binding>) {
+  claim every found in result.0 {
+    found.kind() is :runaway | :diverted and is_true(found, keymap, timeout)
+  }
+
+  claim lists_every_bad_trial(result.0, keymap, timeout)
+
+  tried = keymap.bindings.filter(binding => is_tried(keymap, binding))
+  trials = tried.map(remapping => trial.run(keymap, timeout, remapping))
+  (trials.filter_map(done => done.finding), trial.first_runners(trials))
+}
+
+fn is_tried(keymap: Keymap, binding: Binding) -> Bool {
+  binding.action is :feed(_, _) and hider(keymap, binding) is none
+}
+
+// Returns the finding that this binding is hidden or delayed, if it is.
+fn clash_for(keymap: Keymap, binding: Binding, runners: Map<Binding, Binding>) -> Finding? {
+  claim (hider(keymap, binding) is not none) == (result?.trouble is some(:hidden(_)))
+  claim is_delayed(keymap, binding) == (result?.trouble is some(:delayed))
+  claim if result is some(found) {
+    found.binding == binding and every timeout: Timeout {
+      if keymap.bindings.has(binding) { is_true(found, keymap, timeout) }
     }
+  }
+
+  if hider(keymap, binding) is some(culprit) {
+    return Finding { trouble: :hidden(runners.get(binding)), binding, culprit }
+  }
+
+  Finding { trouble: :delayed, binding, culprit: try delayer(keymap, binding) }
 }
 
 // Returns the binding that takes this one's keys, if one does.
 pub fn hider(keymap: Keymap, binding: Binding) -> Binding? {
   won = try keymap.winner(binding.mode, binding.keys, none)
   if won.layer < binding.layer { won } else { none }
-}
-
-// Whether sent keys might run this binding, even if it's hidden.
-pub fn may_get_sent_keys(keymap: Keymap, binding: Binding) -> Bool {
-  binding.layer == keymap.base and keymap.bindings.any(other => other.action is :feed(_, :base))
 }
 
 // Returns a longer shortcut of a higher layer, which this binding's keys are held for.
@@ -79,97 +113,54 @@ fn delayer(keymap: Keymap, binding: Binding) -> Binding? {
     .min_by(other => other.listing_order())
 }
 
-// Within each kind of trouble, the highest layers come first.
-pub fn findings(keymap: Keymap, timeout: Timeout) -> List<Finding> {
-  claim every binding in keymap.bindings {
-    (hider(keymap, binding) is not none)
-      == any found in result { found.trouble is :hidden and found.binding == binding }
-  }
-
-  claim every binding in keymap.bindings {
-    is_delayed(keymap, binding)
-      == any found in result { found.trouble is :delayed and found.binding == binding }
-  }
-
-  claim every found in result {
-    if found.trouble is :hidden | :delayed { is_true(found, keymap) }
-  }
-
-  // A remapping is listed as runaway or diverted only if its trial shows it, and whenever it does.
-  claim every found in result {
-    if found.trouble is :runaway | :diverted {
-      keymap.bindings.has(found.binding)
-        and found.binding.action is :feed(_, _)
-        and hider(keymap, found.binding) is none
-        and trial.trouble_in(trial.play(keymap, timeout, found.binding), keymap, found.binding)
-          == found.trouble
-        and trial.is_fair(found, trial.play(keymap, timeout, found.binding), keymap)
-    }
-  }
-
-  claim every binding in keymap.bindings {
-    if binding.action is :feed(_, _) and hider(keymap, binding) is none {
-      if trial.trouble_in(trial.play(keymap, timeout, binding), keymap, binding) is some(trouble) {
-        any found in result { found.trouble == trouble and found.binding == binding }
-      }
-    }
-  }
-
-  tried = keymap.bindings.filter(binding => is_tried(keymap, binding))
-  trials = tried.map(remapping => trial.run(keymap, timeout, remapping))
-  shown = trials.filter_map(done => done.finding)
-  prove every i, binding in tried {
-    trials[i].finding?.trouble
-        == trial.trouble_in(trial.play(keymap, timeout, binding), keymap, binding)
-      and if trials[i].finding is some(found) { found.binding == binding and shown.has(found) }
-  }
-
-  prove every binding in keymap.bindings {
-    if binding.action is :feed(_, _) and hider(keymap, binding) is none { tried.has(binding) }
-  }
-
-  prove every binding in tried {
-    if trial.trouble_in(trial.play(keymap, timeout, binding), keymap, binding) is some(trouble) {
-      any found in shown { found.trouble == trouble and found.binding == binding }
-    }
-  }
-
-  runners = trial.first_runners(trials)
-  clashes = keymap.bindings.filter_map(binding => finding_for(keymap, binding, runners))
-  listed = (clashes + shown).sorted_by(found => (Int(found.trouble), found.binding.listing_order()))
-  prove every done in trials {
-    if done.finding is some(found) { listed.has(found) }
-  }
-
-  prove every binding in tried {
-    if trial.trouble_in(trial.play(keymap, timeout, binding), keymap, binding) is some(trouble) {
-      any found in listed { found.trouble == trouble and found.binding == binding }
-    }
-  }
-
-  listed
+// Whether sent keys might run this binding, even if it's hidden.
+pub fn may_get_sent_keys(keymap: Keymap, binding: Binding) -> Bool {
+  binding.layer == keymap.base and keymap.bindings.any(other => other.action is :feed(_, :base))
 }
 
-fn is_tried(keymap: Keymap, binding: Binding) -> Bool {
+// Nobody is wrongly blamed. The culprit is a higher layer's binding that really wins the keys, or
+// one that they're held for and that could then run, or the one that a trial shows to be at fault.
+pub spec fn is_true(finding: Finding, keymap: Keymap, timeout: Timeout) -> Bool {
+  (binding, culprit) = (finding.binding, finding.culprit)
+  keymap.bindings.has(binding) and match finding.trouble {
+    :hidden(_) =>
+      culprit.layer < binding.layer and keymap.is_winner(culprit, binding.mode, binding.keys, none)
+    :runaway(_) | :diverted(_, _) => has_trial(keymap, binding)
+      and trial.trouble_in(trial.play(keymap, timeout, binding), keymap, binding) == finding.kind()
+      and trial.shows(trial.play(keymap, timeout, binding), finding, keymap)
+    :delayed => keymap.is_winner(binding, binding.mode, binding.keys, none)
+      and delays(culprit, binding)
+      and keymap.is_winner(culprit, culprit.mode, culprit.keys, none)
+  }
+}
+
+// Whether `other` is a higher layer's longer shortcut, which begins with this binding's keys.
+spec fn delays(other: Binding, binding: Binding) -> Bool {
+  other.layer < binding.layer
+    and other.keys.size > binding.keys.size
+    and is_typed(binding, other.mode, other.keys)
+}
+
+spec fn is_delayed(keymap: Keymap, binding: Binding) -> Bool {
+  hider(keymap, binding) is none and any other in keymap.bindings { delays(other, binding) }
+}
+
+spec fn has_trial(keymap: Keymap, binding: Binding) -> Bool {
   binding.action is :feed(_, _) and hider(keymap, binding) is none
 }
 
-fn finding_for(keymap: Keymap, binding: Binding, runners: Map<Binding, Binding>) -> Finding? {
-  claim (hider(keymap, binding) is not none) == (result?.trouble is some(:hidden))
-  claim is_delayed(keymap, binding) == (result?.trouble is some(:delayed))
-  claim if result is some(found) {
-    found.binding == binding and if keymap.bindings.has(binding) { is_true(found, keymap) }
-  }
-
-  if hider(keymap, binding) is some(culprit) {
-    return Finding { trouble: :hidden, binding, culprit, runner: runners.get(binding) }
-  }
-
-  Finding { trouble: :delayed, binding, culprit: try delayer(keymap, binding) }
+spec fn lists(found: [Finding], binding: Binding, kind: Kind) -> Bool {
+  any finding in found { finding.kind() == kind and finding.binding == binding }
 }
 
-pub fn Finding.demonstration(self, timeout: Timeout) -> Sequence {
-  trial.sequence_for(@binding, timeout)
+spec fn lists_every_bad_trial(found: [Finding], keymap: Keymap, timeout: Timeout) -> Bool {
+  every binding in keymap.bindings {
+    if has_trial(keymap, binding) {
+      if trial.trouble_in(trial.play(keymap, timeout, binding), keymap, binding) is some(kind) {
+        lists(found, binding, kind)
+      }
+    }
+  }
 }
 
 spec fn takes_keys(step: Step) -> Bool { step.event is :passed | :fired(_) | :stopped(_, _) }
@@ -189,15 +180,15 @@ spec fn is_by(step: Step, binding: Binding) -> Bool {
 // A hidden binding's keys go to the culprit. A delayed one gets them, but only at the timeout.
 spec fn shows(step: Step, finding: Finding, timeout: Duration) -> Bool {
   match finding.trouble {
-    :hidden => is_by(step, finding.culprit)
-    :runaway | :diverted => false
+    :hidden(_) => is_by(step, finding.culprit)
+    :runaway(_) | :diverted(_, _) => false  // For these, see `trial.shows`.
     :delayed => is_by(step, finding.binding) and step.time == timeout
   }
 }
 
 // When a demonstration is played, the first step that takes any keys shows what the report says.
 pub proof fn demonstration_shows_it(keymap: Keymap, timeout: Timeout, finding: Finding) {
-  require findings(keymap, timeout).has(finding) and finding.trouble is :hidden | :delayed
+  require findings(keymap, timeout).has(finding) and finding.kind() is :hidden | :delayed
 
   claim if finding.demonstration(timeout) returns sequence {
     if player.play(keymap, timeout, sequence) returns played {
@@ -222,7 +213,7 @@ pub proof fn hidden_never_runs(
   finding: Finding,
   sequence: Sequence,
 ) {
-  require findings(keymap, timeout).has(finding) and finding.trouble is :hidden
+  require findings(keymap, timeout).has(finding) and finding.kind() is :hidden
   require not may_get_sent_keys(keymap, finding.binding)
 
   claim if player.play(keymap, timeout, sequence) returns played {

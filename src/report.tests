@@ -1,4 +1,6 @@
-import ./helpers { Rule, editor_of, editor_with, vim_with, without_repeats, written_out }
+import ./helpers {
+  Rule, editor_of, editor_with, loser_in, runner_in, vim_with, without_repeats, written_out,
+}
 import ./player
 import ./keys
 
@@ -6,7 +8,7 @@ fn described(found: [Finding]) -> List<Text> {
   found.map(finding => {
     victim = "{finding.binding.plugin}:{keys.written(finding.binding.keys)}"
     culprit = "{finding.culprit.plugin}:{keys.written(finding.culprit.keys)}"
-    "{victim} {finding.trouble.name} by {culprit}"
+    "{victim} {finding.kind().name} by {culprit}"
   })
 }
 
@@ -58,10 +60,10 @@ test "the report lists each binding that's hidden or delayed, once" (rules: List
     }
   }
 
-  clashes = findings_in(editor_with(distinct)).filter(found => found.trouble is :hidden | :delayed)
+  clashes = findings_in(editor_with(distinct)).filter(found => found.kind() is :hidden | :delayed)
   listed = clashes.map(finding => {
     binding = finding.binding
-    "{binding.plugin} {binding.mode} {keys.written(binding.keys)} {finding.trouble.name}"
+    "{binding.plugin} {binding.mode} {keys.written(binding.keys)} {finding.kind().name}"
   })
 
   expect listed.sorted() == expected.sorted()
@@ -86,15 +88,14 @@ test "each demonstration shows what the report says" (rules: List<Rule>) {
       player.play(loaded.keymap, loaded.timeout, finding.demonstration(loaded.timeout)).history
     first = played.steps.first_where(step => not step.taken.is_empty()) else panic("nothing ran")
     match finding.trouble {
-      :hidden => {
+      :hidden(_) => {
         expect first.event == :fired(finding.culprit)
         for step in played.steps.filter(step => step.event == :fired(finding.binding)) {
           expect finding.binding.plugin == "core" and played.first_sent(step.taken) is not none
         }
       }
-      :runaway => expect finding.step is some(index) and played.steps[index].event is :stopped(_, _)
-      :diverted =>
-        expect finding.step is some(index) and played.steps[index].event == :fired(finding.culprit)
+      :runaway(index) => expect played.steps[index].event is :stopped(_, _)
+      :diverted(index, _) => expect played.steps[index].event == :fired(finding.culprit)
       :delayed => expect first.event == :fired(finding.binding) and first.time == loaded.timeout
     }
   }
@@ -145,7 +146,7 @@ test "sending cures a remapping that feeds its own keys, or swaps two" {
 test "a remapping is diverted if another plugin wins its keys, unless it sends them" {
   hidden = "editor:y$ hidden by surround:y"
   expect vim_report("Y feed y$", surround: "y") == [hidden, "vimrc:Y diverted by surround:y"]
-  expect findings_in(vim_with("Y feed y$", surround: "y"))[1].loser?.source == "editor.keys:7"
+  expect loser_in(findings_in(vim_with("Y feed y$", surround: "y"))[1])?.source == "editor.keys:7"
   expect vim_report("Y send y$", surround: "y") == [hidden]
 }
 
@@ -166,12 +167,12 @@ test "a remapping isn't diverted if nobody else matches the keys and may take th
 
 test "the binding that lost is the highest, and then the longest" {
   found = findings_in(vim_with("a", surround: "a, ab", base: "abc, x feed abc"))
-  expect found.filter_map(finding => finding.loser?.source) == ["surround.keys:3"]
+  expect found.filter_map(finding => loser_in(finding)?.source) == ["surround.keys:3"]
 }
 
 test "a shorter binding between them doesn't keep a lower one from losing" {
   found = findings_in(vim_with("acc", surround: "ac", base: "acc, x feed acc"))
-  expect found.filter_map(finding => finding.loser?.plugin) == ["editor"]
+  expect found.filter_map(finding => loser_in(finding)?.plugin) == ["editor"]
 }
 
 test "the first diverter is blamed, and a runaway isn't also listed as diverted" {
@@ -181,9 +182,9 @@ test "the first diverter is blamed, and a runaway isn't also listed as diverted"
 
 test "of the trials that run a hidden binding, the first by layer and keys is named" {
   found = findings_in(vim_with("n, Y send n, X feed a", surround: "a send n"))
-  expect found.size == 1 and found[0].runner?.source == "vimrc.keys:4"
+  expect found.size == 1 and runner_in(found[0])?.source == "vimrc.keys:4"
 }
 
 test "a trial that runs away can still run a hidden binding" {
-  expect findings_in(vim_with("k send k", base: "k send k"))[0].runner?.source == "vimrc.keys:2"
+  expect runner_in(findings_in(vim_with("k send k", base: "k send k"))[0])?.source == "vimrc.keys:2"
 }

@@ -6,14 +6,14 @@ import ./captions { Caption, muted, plain, strong }
 import ./editor { Timeout }
 import ./keymap { Binding, Keymap }
 import ./keys
-import ./report { Finding, Trouble }
+import ./report { Finding, Kind }
 import ./rows { Cell, Column, Piece, whole, wording }
 
 const least_rows = 5
 
 pub fn show(edit app: App) {
-  counts = Trouble.all.map(trouble => {
-    "{app.findings.count(finding => finding.trouble == trouble)} {trouble.name}"
+  counts = Kind.all.map(kind => {
+    "{app.findings.count(finding => finding.kind() == kind)} {kind.name}"
   })
 
   ui.panel(counts.join(", "), height: :fill, () => {
@@ -63,7 +63,7 @@ fn columns(modes: [Text], room: Int) -> List<Column> {
 }
 
 fn cells(finding: Finding) -> List<Cell> {
-  style = match finding.trouble {
+  style = match finding.kind() {
     :hidden | :runaway | :diverted => captions.alarm_style
     :delayed => captions.waiting_style
   }
@@ -71,7 +71,7 @@ fn cells(finding: Finding) -> List<Cell> {
   [
     [captions.keys_piece(plain(finding.binding.mode))],
     captions.name(finding.binding),
-    [Piece { run: Run { text: "{finding.trouble.name} by", style } }],
+    [Piece { run: Run { text: "{finding.kind().name} by", style } }],
     captions.name(finding.culprit),
   ]
 }
@@ -110,13 +110,13 @@ fn details(
 fn involved(finding: Finding) -> List<(Text, Binding)> {
   var bindings: List<(Text, Binding)> = [("", finding.binding)]
   if finding.culprit != finding.binding { bindings.push(("", finding.culprit)) }
-  if finding.loser is some(loser) { bindings.push(("Lost out: ", loser)) }
-  if finding.runner is some(runner) { bindings.push(("Run by: ", runner)) }
+  if finding.trouble is :diverted(_, loser) { bindings.push(("Lost out: ", loser)) }
+  if finding.trouble is :hidden(some(runner)) { bindings.push(("Run by: ", runner)) }
   bindings
 }
 
 fn reason(finding: Finding, keymap: Keymap, timeout: Timeout) -> Cell {
-  match finding.trouble {
+  match finding.kind() {
     :hidden => why_hidden(finding, keymap)
     :runaway if finding.culprit == finding.binding => [
       wording("It runs away and is stopped, with no other plugin in the chain."),

@@ -154,7 +154,7 @@ test "each hidden row names its mode, and its line doesn't run if its keys are t
 ) {
   app = app_of(editor_with(helpers.without_repeats(rules.first_items(12))))
   for row, finding in app.findings {
-    if finding.trouble is not :hidden { continue }
+    if finding.kind() is not :hidden { continue }
 
     screen = screen_after(app, to_report + down.repeat(row))
     named = helpers.Mode.all.filter(mode => ["can never run", "can't be typed"].any(verdict => {

@@ -1,5 +1,6 @@
 // A timed sequence of keys, and how it's read from a file. README.md describes the format.
-import ./editor { Names }
+import ./editor { Names, Timeout }
+import ./keymap { Binding }
 import ./keys { Keystroke }
 import ./replay { Press }
 import ./source { File }
@@ -23,6 +24,14 @@ pub spec fn presses_in(inputs: [Input]) -> [Press] {
   earlier = inputs[..inputs.size - 1]
   presses_in(earlier)
     + if last is :press(key) { [Press { time: length_of(earlier), key }] } else { [] }
+}
+
+// Types the binding's keys in its mode, and then waits out the timeout. Every demonstration and
+// every trial is made this way.
+pub fn for_shortcut(binding: Binding, timeout: Timeout) -> Sequence {
+  var inputs = binding.keys.map(key => Input.press(key))
+  inputs.push(:wait(timeout))
+  Sequence { start_mode: binding.mode, inputs }
 }
 
 pub fn load(file: File, modes: Names) -> Sequence {

@@ -3,8 +3,8 @@ import ./editor { Timeout }
 import ./history { History }
 import ./keymap { Binding, Keymap }
 import ./player
-import ./report { Finding, Trouble }
-import ./sequence { Input, Sequence }
+import ./report { Finding, Kind }
+import ./sequence
 
 pub data Trial {
   remapping: Binding,
@@ -12,19 +12,12 @@ pub data Trial {
   run_by_sent_keys: Set<Binding>,  // Of the bindings that ran, only these can be hidden ones.
 }
 
-// Types the binding's keys in its mode, and then waits out the timeout.
-pub fn sequence_for(binding: Binding, timeout: Timeout) -> Sequence {
-  var inputs = binding.keys.map(key => Input.press(key))
-  inputs.push(:wait(timeout))
-  Sequence { start_mode: binding.mode, inputs }
-}
-
 pub fn play(keymap: Keymap, timeout: Timeout, remapping: Binding) -> History {
-  player.play(keymap, timeout, sequence_for(remapping, timeout)).history
+  player.play(keymap, timeout, sequence.for_shortcut(remapping, timeout)).history
 }
 
 // Says, for the claims, what's wrong with a remapping whose trial went this way.
-pub spec fn trouble_in(played: History, keymap: Keymap, remapping: Binding) -> Trouble? {
+pub spec fn trouble_in(played: History, keymap: Keymap, remapping: Binding) -> Kind? {
   opaque
   if any step in played.steps { step.event is :stopped(_, _) } { return :runaway }
   if any index in 0..played.steps.size { diverts(played, index, keymap, remapping) } {
@@ -43,20 +36,24 @@ spec fn diverts(played: History, index: Int, keymap: Keymap, remapping: Binding)
 }
 
 // The finding has the first step that went wrong, and blames the binding that's at fault there.
-pub spec fn is_fair(finding: Finding, played: History, keymap: Keymap) -> Bool {
-  index = finding.step else return false
-  step = played.steps.get(index) else return false
-  (tried, before) = (finding.binding, played.situation(index))
-  match step.event {
-    :stopped(last, _) => finding.trouble is :runaway
-      and (every earlier in played.steps[..index] { earlier.event is not :stopped(_, _) })
-      and is_last_outsider(finding.culprit, before.next_chain() + [last], tried)
-    :fired(taker) => finding.trouble is :diverted
+pub spec fn shows(played: History, finding: Finding, keymap: Keymap) -> Bool {
+  opaque
+  (tried, culprit) = (finding.binding, finding.culprit)
+  match finding.trouble {
+    :runaway(index) => is_first_stop(played, index, culprit, tried)
+    :diverted(index, _) => diverts(played, index, keymap, tried)
       and (every earlier in 0..index { not diverts(played, earlier, keymap, tried) })
-      and diverts(played, index, keymap, tried)
-      and finding.culprit == taker
-    :pressed(_) | :held | :timed_out | :passed => false
+      and played.steps[index].event == :fired(culprit)
+    :hidden(_) | :delayed => false  // No trial finds these.
   }
+}
+
+// Whether nothing was stopped before this step, and the chain that it stopped has this culprit.
+spec fn is_first_stop(played: History, index: Size, culprit: Binding, tried: Binding) -> Bool {
+  step = played.steps.get(index) else return false
+  step.event is :stopped(last, _)
+    and (every earlier in played.steps[..index] { earlier.event is not :stopped(_, _) })
+    and is_last_outsider(culprit, played.situation(index).next_chain() + [last], tried)
 }
 
 // Whether the culprit is the chain's last remapping of another plugin, or else the one that's
@@ -69,11 +66,9 @@ spec fn is_last_outsider(culprit: Binding, chain: [Binding], tried: Binding) -> 
 }
 
 pub fn run(keymap: Keymap, timeout: Timeout, remapping: Binding) -> Trial {
-  claim result.finding?.trouble == trouble_in(play(keymap, timeout, remapping), keymap, remapping)
+  claim result.finding?.kind() == trouble_in(play(keymap, timeout, remapping), keymap, remapping)
   claim if result.finding is some(found) {
-    found.binding == remapping
-      and found.trouble is :runaway | :diverted
-      and is_fair(found, play(keymap, timeout, remapping), keymap)
+    found.binding == remapping and shows(play(keymap, timeout, remapping), found, keymap)
   }
 
   played = play(keymap, timeout, remapping)
@@ -108,22 +103,22 @@ fn run_by_sent_keys(played: History) -> Set<Binding> {
 fn runaway(played: History, remapping: Binding) -> Finding? {
   claim (result is not none) == any step in played.steps { step.event is :stopped(_, _) }
   claim if result is some(found) {
-    found.trouble is :runaway
+    found.trouble is :runaway(index)
       and found.binding == remapping
-      and every keymap: Keymap { is_fair(found, played, keymap) }
+      and is_first_stop(played, index, found.culprit, remapping)
   }
 
   step = try played.steps.find_where(step => step.event is :stopped(_, _))
   chain = played.stopped_chain(step)
   culprit = chain.last_where(link => link.layer != remapping.layer) else remapping
-  Finding { trouble: :runaway, binding: remapping, culprit, step }
+  Finding { trouble: :runaway(step), binding: remapping, culprit }
 }
 
 fn diversion(keymap: Keymap, played: History, remapping: Binding) -> Finding? {
   claim (result is not none)
     == any index in 0..played.steps.size { diverts(played, index, keymap, remapping) }
   claim if result is some(found) {
-    found.trouble is :diverted and found.binding == remapping and is_fair(found, played, keymap)
+    found.trouble is :diverted(_, _) and found.binding == remapping and shows(played, found, keymap)
   }
 
   for index, step in played.steps {
@@ -134,7 +129,7 @@ fn diversion(keymap: Keymap, played: History, remapping: Binding) -> Finding? {
     proof history.sent_keys_stay_sent(played, index)
     prove played.keys(waiting) == played.situation(index).keys
     loser = keymap.loser(culprit, played.keys(waiting), played.first_sent(waiting)) else continue
-    return Finding { trouble: :diverted, binding: remapping, culprit, step: index, loser }
+    return Finding { trouble: :diverted(index, loser), binding: remapping, culprit }
   }
 
   none

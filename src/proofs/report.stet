@@ -32,7 +32,7 @@ proof fn first_taker_so_far(keymap: Keymap, timeout: Timeout, finding: Finding, 
   spec typed = finding.binding.keys
   spec now = replay.after(mode, steps)
 
-  require is_true(finding, keymap)
+  require is_true(finding, keymap, timeout) and finding.kind() is :hidden | :delayed
   require rules.are_followed(mode, steps, keymap, timeout)
   require is_burst(now.presses, typed)
 
@@ -65,7 +65,9 @@ proof fn taker_is_shown(
   spec mode = finding.binding.mode
   spec typed = finding.binding.keys
 
-  require is_true(finding, keymap) and takes_keys(step)
+  require is_true(finding, keymap, timeout)
+    and finding.kind() is :hidden | :delayed
+    and takes_keys(step)
   require rules.is_allowed(step, before, keymap) and rules.is_on_time(step, before, timeout)
   require before.mode == mode and before.keys.is_prefix_of(typed) and before.last_press() == 0ms
   require not before.is_late or before.keys == typed
@@ -77,12 +79,12 @@ proof fn taker_is_shown(
 // Whatever keys match a hidden binding also match its culprit, which is in a higher layer.
 proof fn hidden_is_never_allowed(
   keymap: Keymap,
-  timeout: Duration,
+  timeout: Timeout,
   finding: Finding,
   mode: Str,
   steps: [Step],
 ) {
-  require is_true(finding, keymap) and finding.trouble is :hidden
+  require is_true(finding, keymap, timeout) and finding.kind() is :hidden
   require finding.binding.layer != keymap.base or has_no_send(keymap)
   require rules.are_followed(mode, steps, keymap, timeout)
 
