@@ -1,13 +1,11 @@
 // Says why a step went as it did, and which other bindings wanted its keys.
-import extra/tui { Run }
-import ./captions { Caption, alarm_style, muted, owner, plain, strong, summary }
+import ./captions { Caption, alarm, muted, owner, plain, strong, summary }
 import ./editor { Editor }
 import ./expansion { Runaway, max_fed_keys }
 import ./history { History, Step }
 import ./keymap { Binding, Keymap }
 import ./keys
 import ./report { Finding }
-import ./rows { whole }
 
 // `findings` is the report on this keymap, which has the editor's plugins that are on.
 pub fn step(
@@ -54,7 +52,7 @@ pub fn step(
           and other.matches(mode, waiting)
           and keymap.may_take(other, first_sent)
       )
-      action = whole(captions.action(won))
+      action = captions.action(won)
       [[owner(won), plain(" takes "), strong(taken), plain(" and ")] + action + [plain(".")]]
         + [[muted(won.source)]]
         + base_only(played, current.taken, editor)
@@ -63,7 +61,7 @@ pub fn step(
     }
     :stopped(binding, reason) => {
       :feed(_, takers) = binding.action else panic("only a remapping is stopped")
-      [[Run { text: "Stopped: {why_stopped(reason)}.", style: alarm_style }]]
+      [[alarm("Stopped: {why_stopped(reason)}.")]]
         + [
           [
             owner(binding),
@@ -119,9 +117,9 @@ fn contenders(
   var live = List<Caption>(), hidden = List<Caption>()
   for binding in bindings.sorted_by(binding => binding.listing_order()) {
     if hiders.get(binding) is some(culprit) {
-      hidden.push(whole(captions.name(binding)) + [plain(" by ")] + whole(captions.name(culprit)))
+      hidden.push(captions.name(binding) + [plain(" by ")] + captions.name(culprit))
     } else {
-      live.push(whole(summary(binding)))
+      live.push(summary(binding))
     }
   }
 
@@ -133,5 +131,5 @@ fn origin(played: History, taker: Step) -> List<Caption> {
 }
 
 fn numbered(chain: [Binding]) -> List<Caption> {
-  List.filled_by(chain.size, i => [muted("{i + 1}. ")] + whole(summary(chain[i])))
+  List.filled_by(chain.size, i => [muted("{i + 1}. ")] + summary(chain[i]))
 }

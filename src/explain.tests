@@ -11,7 +11,7 @@ fn last_step_in(loaded: Editor, lines: Str, before_end: Size = 0) -> Text {
   findings = report.findings(loaded.keymap, loaded.timeout)
   step(played, played.steps.size - 1 - before_end, loaded.keymap, findings, loaded)
     .filter(line => not line.is_empty())
-    .map(line => line.map(run => run.text).join(""))
+    .map(line => line.map(piece => piece.run.text).join(""))
     .join(" / ")
 }
 

@@ -1,10 +1,9 @@
 // Every key of the sequence, with where it came from and who ended up with it.
 import extra/term_ui as ui
-import extra/tui { Run }
 import ./app { App }
-import ./captions { keys_piece, muted, strong }
+import ./captions { Caption, alarm, muted, pending, plain, strong }
 import ./history { History }
-import ./rows { Cell, Column, Piece, wording }
+import ./rows { Column }
 
 pub fn show(edit app: App) {
   ui.panel("Who ended up with each key", height: :fill, () => {
@@ -26,39 +25,41 @@ pub fn show(edit app: App) {
   })
 }
 
+// Where a key came from gets a third of the room that the time and the key leave.
 fn columns(room: Int) -> List<Column> {
-  [
+  var all: List<Column> = [
     Column { title: "Time", width: 10, is_right_aligned: true },
     Column { title: "Key", width: 11 },
-    Column { title: "Came from", width: (room - 24) / 3 },
+    Column { title: "Came from" },
     Column { title: "Ended up with" },
   ]
+
+  all[2].width = rows.room_left(all, room) / 3
+  all
 }
 
-fn cells(app: App, id: Size) -> List<Cell> {
+fn cells(app: App, id: Size) -> List<Caption> {
   played = app.player.history
   fate = app.fates[id]
   adder = played.steps[fate.added_by]
   [
-    [Piece { run: muted(captions.time(adder.time)) }],
-    [keys_piece(strong(played.arrivals[id].key.written()))],
+    [muted(captions.time(adder.time))],
+    [strong(played.arrivals[id].key.written()).may_cut(:last)],
     if adder.event is :fired(feeder) and feeder.action is :feed(_, takers) {
-      [wording("{captions.mark(takers)} "), captions.owner_piece(feeder)]
+      [plain("{captions.mark(takers)} "), captions.owner(feeder)]
     } else {
-      [Piece { run: muted("typed") }]
+      [muted("typed")]
     },
     ending(played, fate.taken_by),
   ]
 }
 
-fn ending(played: History, taken_by: Size?) -> Cell {
-  index = taken_by
-    else return [Piece { run: Run { text: "still waiting", style: captions.waiting_style } }]
+fn ending(played: History, taken_by: Size?) -> Caption {
+  index = taken_by else return [pending("still waiting")]
   match played.steps[index].event {
-    :passed => [wording("text")]
+    :passed => [plain("text")]
     :fired(binding) => captions.summary(binding)
-    :stopped(binding, _) => captions.name(binding)
-      + [Piece { run: Run { text: " stopped", style: captions.alarm_style } }]
+    :stopped(binding, _) => captions.name(binding) + [alarm(" stopped")]
     :pressed(_) | :held | :timed_out => panic("only a binding or the text takes a key")
   }
 }

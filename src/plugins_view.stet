@@ -1,7 +1,7 @@
 // The layers in their declared order, each of which can be switched off.
 import extra/term_ui as ui
 import ./app { App }
-import ./captions { muted, plain }
+import ./captions { draw, muted, plain }
 
 pub fn show(edit app: App) {
   ui.panel("Plugins, highest layer first", height: :fill, () => {
@@ -14,7 +14,7 @@ pub fn show(edit app: App) {
         muted("  {count.with_noun("binding", "bindings")}"),
       ]
 
-      ui.styled_text(line, wraps: false)
+      draw(line, wraps: false)
     })
 
     app.selected_layer = selected

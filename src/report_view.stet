@@ -1,13 +1,13 @@
 // The bindings that are in trouble, each with a sequence that demonstrates it.
 import extra/term_ui as ui
-import extra/tui { Run }
+import extra/tui
 import ./app { App }
-import ./captions { Caption, muted, plain, strong }
+import ./captions { Caption, alarm, draw, muted, pending, plain, strong }
 import ./editor { Timeout }
 import ./keymap { Binding, Keymap }
 import ./keys
 import ./report { Finding, Kind }
-import ./rows { Cell, Column, Piece, whole, wording }
+import ./rows { Column }
 
 const least_rows = 5
 
@@ -43,8 +43,8 @@ pub fn show(edit app: App) {
       // The table's header and the separator take a line each.
       lines_left = height - min(app.findings.size, least_rows) - 2
       finding = app.findings[app.selected_finding]
-      lines = details(finding, app.player.keymap, app.editor.timeout, width, lines_left)
-      for line in lines { ui.styled_text(line) }
+      details = details_of(finding, app.player.keymap, app.editor.timeout)
+      for line in details.fitted_to(width, lines_left) { draw(line) }
     })
 
     if ui.is_pressed(:enter, help: "step through it") { app.demonstrate(app.selected_finding) }
@@ -54,56 +54,67 @@ pub fn show(edit app: App) {
 // The two bindings share the room that the other columns and the gaps leave.
 fn columns(modes: [Text], room: Int) -> List<Column> {
   mode_width = max(8, modes.map(mode => tui.display_width(mode)).max() else 0)
-  [
+  var all: List<Column> = [
     Column { title: "Mode", width: mode_width },
-    Column { title: "Binding", width: (room - mode_width - 14) / 2 },
-    Column { title: "Is", width: 11 },
+    Column { title: "Binding" },
+    Column { title: "Is", width: "diverted by".size },
     Column {},
   ]
+
+  all[1].width = rows.room_left(all, room) / 2
+  all
 }
 
-fn cells(finding: Finding) -> List<Cell> {
-  style = match finding.kind() {
-    :hidden | :runaway | :diverted => captions.alarm_style
-    :delayed => captions.waiting_style
-  }
-
+fn cells(finding: Finding) -> List<Caption> {
+  verdict = "{finding.kind().name} by"
   [
-    [captions.keys_piece(plain(finding.binding.mode))],
+    [plain(finding.binding.mode).may_cut(:last)],
     captions.name(finding.binding),
-    [Piece { run: Run { text: "{finding.kind().name} by", style } }],
+    match finding.kind() {
+      :hidden | :runaway | :diverted => [alarm(verdict)]
+      :delayed => [pending(verdict)]
+    },
     captions.name(finding.culprit),
   ]
 }
 
-// They're whole if that takes no more than `height` lines, and otherwise each part gets one line.
-fn details(
-  finding: Finding,
-  keymap: Keymap,
-  timeout: Timeout,
-  width: Size,
-  height: Int,
-) -> List<Caption> {
-  (why, how) = (reason(finding, keymap, timeout), demonstration(finding, timeout))
-  var full: List<Caption> = [whole(why)], cut: List<Caption> = [rows.shorten(why, width)]
-  for (label, binding) in involved(finding) {
-    summary = [Piece { run: muted("  {label}") }] + captions.summary(binding)
-    full.push(whole(summary) + [muted("  {binding.source}")])
+// What's said below the rows about the one that's selected.
+data Details { reason: Caption, involved: List<(Text, Binding)>, demonstration: Caption }
 
+fn details_of(finding: Finding, keymap: Keymap, timeout: Timeout) -> Details {
+  Details {
+    reason: reason(finding, keymap, timeout),
+    involved: involved(finding),
+    demonstration: demonstration(finding, timeout),
+  }
+}
+
+// They're whole if that takes no more than `height` lines, or if cutting them would save none.
+fn Details.fitted_to(self, width: Size, height: Int) -> List<Caption> {
+  (whole, cut) = (@whole(), @cut_to(width))
+  if line_count(whole, width) <= max(height, line_count(cut, width)) { whole } else { cut }
+}
+
+fn Details.whole(self) -> List<Caption> {
+  bindings = @involved.map(((label, binding)) => {
+    [muted("  {label}")] + captions.summary(binding) + [muted("  {binding.source}")]
+  })
+
+  [@reason] + bindings + [@demonstration]
+}
+
+// Each part gets one line, and so does each binding's place.
+fn Details.cut_to(self, width: Size) -> List<Caption> {
+  var lines: List<Caption> = [rows.shorten(@reason, width)]
+  for (label, binding) in @involved {
     // The row above may have shortened the plugin's name, so here it counts as much as the keys.
-    with_name = summary.map(piece => if piece.kind is :plugin {
-      captions.keys_piece(piece.run)
-    } else {
-      piece
-    })
-
-    cut.push(rows.shorten(with_name, width))
-    cut.push([muted("    {end_of(binding.source, width - 4)}")])
+    summary = captions.summary(binding, plugin_cut: :last)
+    lines.push(rows.shorten([muted("  {label}")] + summary, width))
+    lines.push([muted("    {end_of(binding.source, width - 4)}")])
   }
 
-  full.push(whole(how))
-  cut.push(rows.shorten(how, width))
-  if line_count(full, width) <= max(height, line_count(cut, width)) { full } else { cut }
+  lines.push(rows.shorten(@demonstration, width))
+  lines
 }
 
 // Returns the bindings that the details name, each with its label.
@@ -115,27 +126,27 @@ fn involved(finding: Finding) -> List<(Text, Binding)> {
   bindings
 }
 
-fn reason(finding: Finding, keymap: Keymap, timeout: Timeout) -> Cell {
+fn reason(finding: Finding, keymap: Keymap, timeout: Timeout) -> Caption {
   match finding.kind() {
     :hidden => why_hidden(finding, keymap)
     :runaway if finding.culprit == finding.binding => [
-      wording("It runs away and is stopped, with no other plugin in the chain."),
+      plain("It runs away and is stopped, with no other plugin in the chain."),
     ]
     :runaway => [
-      wording("It runs away and is stopped, with another plugin's remapping in the chain."),
+      plain("It runs away and is stopped, with another plugin's remapping in the chain."),
     ]
     :diverted => [
-      wording("It's diverted, since another plugin takes keys that a lower binding matches."),
+      plain("It's diverted, since another plugin takes keys that a lower binding matches."),
     ]
     :delayed => {
       limit = captions.time(timeout)
-      [wording("It waits up to {limit}, in case a higher layer's longer shortcut follows.")]
+      [plain("It waits up to {limit}, in case a higher layer's longer shortcut follows.")]
     }
   }
 }
 
 // This names the mode, since a `*` line may work in all the others. The cause is cut before that.
-fn why_hidden(finding: Finding, keymap: Keymap) -> Cell {
+fn why_hidden(finding: Finding, keymap: Keymap) -> Caption {
   may_run = report.may_get_sent_keys(keymap, finding.binding)
   cause: Text = if finding.culprit.keys == finding.binding.keys {
     "binds the same keys"
@@ -144,25 +155,25 @@ fn why_hidden(finding: Finding, keymap: Keymap) -> Cell {
   }
 
   [
-    wording(if may_run { "It can't be typed in " } else { "It can never run in " }),
-    captions.keys_piece(plain(finding.binding.mode)),
-    wording(" mode, "),
-    Piece { run: plain("since a higher layer {cause}."), kind: :action },
+    plain(if may_run { "It can't be typed in " } else { "It can never run in " }),
+    plain(finding.binding.mode).may_cut(:last),
+    plain(" mode, "),
+    plain("since a higher layer {cause}.").may_cut(:second),
   ]
 }
 
-fn demonstration(finding: Finding, timeout: Timeout) -> Cell {
-  var pieces: Cell = [Piece { run: muted("To see it: ") }]
+fn demonstration(finding: Finding, timeout: Timeout) -> Caption {
+  var pieces: Caption = [muted("To see it: ")]
   for index, line in finding.demonstration(timeout).lines() {
-    if index > 0 { pieces.push(Piece { run: strong(", ") }) }
-    pieces.push(captions.keys_piece(strong(line)))
+    if index > 0 { pieces.push(strong(", ")) }
+    pieces.push(strong(line).may_cut(:last))
   }
 
   pieces
 }
 
 fn line_count(lines: [Caption], width: Size) -> Int {
-  lines.sum(line => tui.wrap(line, width).size)
+  lines.sum(line => tui.wrap(captions.runs(line), width).size)
 }
 
 // A long path loses its start, which keeps the file's name and the line's number.

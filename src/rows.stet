@@ -2,17 +2,7 @@
 // one takes nothing from the others.
 import extra/term_ui as ui
 import extra/tui { Run }
-
-// What a piece of a row is. Earlier kinds are made whole first.
-pub type Kind =
-  | wording  // This is never cut.
-  | keys     // Or a mode.
-  | action   // What a binding feeds or runs, or why it's hidden.
-  | plugin
-
-pub data Piece { run: Run, kind: Kind = :wording }
-
-pub type Cell = List<Piece>
+import ./captions { Caption, Piece, draw, plain, runs }
 
 // A cell is padded to its column's width, as far as its row has room to spare.
 pub data Column { title: Str = "", width: Int = 0, is_right_aligned: Bool = false }
@@ -20,9 +10,10 @@ pub data Column { title: Str = "", width: Int = 0, is_right_aligned: Bool = fals
 // A list keeps its last column for the scroll bar.
 pub const scroll_bar_width = 1
 
-pub fn wording(text: Str) -> Piece { Piece { run: Run { text } } }
-
-pub fn whole(pieces: [Piece]) -> List<Run> { pieces.map(piece => piece.run) }
+// Returns the room that these columns, and the gaps between them, leave in a row.
+pub fn room_left(columns: [Column], room: Int) -> Int {
+  room - columns.sum(column => column.width) - (columns.size - 1)
+}
 
 // Draws a table whose rows are fitted to `room` columns, and returns the one that's selected.
 pub fn table_list(
@@ -31,17 +22,17 @@ pub fn table_list(
   room: Int,
   count: Size,
   selected: Size,
-  cells: fn(Size) -> List<Cell>,
+  cells: fn(Size) -> List<Caption>,
 ) -> Size {
-  titles: List<Cell> = columns.map(column => [wording(column.title)])
-  title = fit(titles, columns, room).map(run => run.text).join("")
+  titles: List<Caption> = columns.map(column => [plain(column.title)])
+  title = fit(titles, columns, room).map(piece => piece.run.text).join("")
   ui.table_list(name, [ui.TableColumn { title }], count, selected, (row, _) => {
-    ui.styled_text(fit(cells(row), columns, room), wraps: false)
+    draw(fit(cells(row), columns, room), wraps: false)
   })
 }
 
-pub fn fit(cells: [Cell], columns: [Column], room: Int) -> List<Run> {
-  widths = cells.map(cell => tui.row_width(whole(cell)))
+pub fn fit(cells: [Caption], columns: [Column], room: Int) -> Caption {
+  widths = cells.map(cell => tui.row_width(runs(cell)))
   var spare = max(room - widths.sum() - (cells.size - 1), 0), shortfall = 0
   var pieces = List<Piece>()
   for index, cell in cells {
@@ -49,8 +40,8 @@ pub fn fit(cells: [Cell], columns: [Column], room: Int) -> List<Run> {
     padding = shortfall.clamp(0, spare)
     (shortfall, spare) = (shortfall - padding, spare - padding)
 
-    blank = [wording(" ".repeat(padding))]
-    if index > 0 { pieces.push(wording(" ")) }
+    blank = [plain(" ".repeat(padding))]
+    if index > 0 { pieces.push(plain(" ")) }
     pieces.append(if columns[index].is_right_aligned { blank + cell } else { cell + blank })
   }
 
@@ -58,43 +49,43 @@ pub fn fit(cells: [Cell], columns: [Column], room: Int) -> List<Run> {
 }
 
 // The result can still be too wide for a very narrow screen, since no piece goes below its least.
-pub fn shorten(pieces: [Piece], room: Int) -> List<Run> {
-  var widths = pieces.map(piece => piece.least_width())
+pub fn shorten(pieces: [Piece], room: Int) -> Caption {
+  var widths = pieces.map(piece => least_width(piece))
   var spare = max(room - widths.sum(), 0)
 
-  // Plugins' names get more room only once all the rest is whole.
+  // What's cut first gets more room only once all the rest is whole.
   order =
-    List.filled_by(pieces.size, i => i).sorted_by(i => (Int(pieces[i].kind), pieces[i].width()))
-  for is_for_names in [false, true] {
-    var cut = List<Int>()
-    for i in order.filter(i => (pieces[i].kind is :plugin) == is_for_names) {
+    List.filled_by(pieces.size, i => i).sorted_by(i => (Int(pieces[i].cut), pieces[i].width()))
+  for is_cut_first in [false, true] {
+    var short = List<Int>()
+    for i in order.filter(i => (pieces[i].cut is :first) == is_cut_first) {
       missing = pieces[i].width() - widths[i]
       if missing <= spare {
         widths[i] += missing
         spare -= missing
       } else {
-        cut.push(i)
+        short.push(i)
       }
     }
 
-    for done, i in cut {
-      share = spare / (cut.size - done)
+    for done, i in short {
+      share = spare / (short.size - done)
       widths[i] += share
       spare -= share
     }
   }
 
   List.filled_by(pieces.size, i => {
-    Run { ..pieces[i].run, text: tui.truncate(pieces[i].run.text, widths[i]) }
+    run = pieces[i].run
+    Piece { run: Run { ..run, text: tui.truncate(run.text, widths[i]) } }
   })
 }
 
-fn Piece.width(self) -> Int { tui.display_width(@run.text) }
-
-fn Piece.least_width(self) -> Int {
-  match @kind {
-    :wording => @width()
-    :keys | :plugin => min(@width(), 8)
-    :action => min(@width(), 1)
+// What's cut first keeps enough to be recognized, and what's cut second can go down to its `…`.
+fn least_width(piece: Piece) -> Int {
+  match piece.cut {
+    :not_at_all => piece.width()
+    :first | :last => min(piece.width(), 8)
+    :second => min(piece.width(), 1)
   }
 }

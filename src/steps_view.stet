@@ -1,11 +1,10 @@
 // The list of steps, beside the editor's state after the one that's selected.
 import extra/term_ui as ui
-import extra/tui { Run }
 import ./app { App }
-import ./captions { Caption, muted, strong }
+import ./captions { Caption, Piece, alarm, draw, muted, pending, strong }
 import ./explain
 import ./history { History, Step }
-import ./rows { Cell, Column, Piece }
+import ./rows { Column }
 
 const group_gap = 2
 
@@ -26,7 +25,7 @@ pub fn show(edit app: App) {
 }
 
 // Some keys that went together, to be drawn above the name of who has them.
-data Group { keys: Run, taker: Run }
+data Group { keys: Piece, taker: Piece }
 
 // Shows the waiting keys, and as many of the latest taken ones as there's room for.
 fn tape(app: App) {
@@ -34,12 +33,7 @@ fn tape(app: App) {
     var groups = List<Group>(), room = frame.columns + group_gap
     waiting = captions.keys_of(app.player.history, app.player.history.waiting_after(app.steps_done))
     if not waiting.is_empty() {
-      style = captions.waiting_style
-      groups.push(Group {
-        keys: Run { text: waiting, style },
-        taker: Run { text: "waiting", style },
-      })
-
+      groups.push(Group { keys: pending(waiting), taker: pending("waiting") })
       room -= groups[0].width()
     }
 
@@ -52,23 +46,21 @@ fn tape(app: App) {
 
     var column = 0
     for group in reverse groups {
-      frame.put_row(column, 0, [group.keys])
-      frame.put_row(column, 1, [group.taker])
+      frame.put_row(column, 0, [group.keys.run])
+      frame.put_row(column, 1, [group.taker.run])
       column += group.width()
     }
   })
 }
 
-fn Group.width(self) -> Int {
-  max(tui.display_width(@keys.text), tui.display_width(@taker.text)) + group_gap
-}
+fn Group.width(self) -> Int { max(@keys.width(), @taker.width()) + group_gap }
 
 fn group_for(played: History, step: Step) -> Group? {
   taker = match step.event {
     :pressed(_) | :held | :timed_out => return none
     :passed => muted("text")
     :fired(binding) => captions.owner(binding)
-    :stopped(binding, _) => Run { text: "{binding.plugin} (stopped)", style: captions.alarm_style }
+    :stopped(binding, _) => alarm("{binding.plugin} (stopped)")
   }
 
   first = step.taken[0]
@@ -88,14 +80,14 @@ fn step_list(edit app: App, room: Int) {
   columns = [Column { width: time_width, is_right_aligned: true }, Column {}]
   selected = ui.list("steps", played.steps.size + 1, app.steps_done, row => {
     time = if row == 0 { 0ms } else { played.steps[row - 1].time }
-    headline: Cell = if row == 0 {
-      [Piece { run: muted("start") }]
+    headline: Caption = if row == 0 {
+      [muted("start")]
     } else {
       captions.headline(played, played.steps[row - 1])
     }
 
-    cells: List<Cell> = [[Piece { run: muted(captions.time(time)) }], headline]
-    ui.styled_text(rows.fit(cells, columns, room), wraps: false)
+    cells: List<Caption> = [[muted(captions.time(time))], headline]
+    draw(rows.fit(cells, columns, room), wraps: false)
   })
 
   app.go_to(selected)
@@ -105,14 +97,7 @@ fn details(app: App) {
   waiting = captions.keys_of(app.player.history, app.player.history.waiting_after(app.steps_done))
   var lines: List<Caption> = [
     [muted("Mode    "), strong(app.player.history.mode_after(app.steps_done))],
-    [
-      muted("Waiting "),
-      if waiting.is_empty() {
-        muted("nothing")
-      } else {
-        Run { text: waiting, style: captions.waiting_style }
-      },
-    ],
+    [muted("Waiting "), if waiting.is_empty() { muted("nothing") } else { pending(waiting) }],
   ]
 
   lines.push([])
@@ -132,7 +117,7 @@ fn details(app: App) {
 
   // Each step's details begin at the top.
   ui.component("{app.steps_done}", () => {
-    ui.scroll_list("details", lines.size, i => ui.styled_text(lines[i]))
+    ui.scroll_list("details", lines.size, i => draw(lines[i]))
   })
 }
 

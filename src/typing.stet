@@ -2,7 +2,7 @@
 import extra/term_ui as ui
 import extra/tui
 import ./app { App }
-import ./captions { muted, strong }
+import ./captions { draw, muted, pending, strong }
 import ./keys { Keystroke }
 
 // What an event from the terminal is, while keys go to the editor.
@@ -46,6 +46,6 @@ pub fn show(edit app: App) {
     app.record_pause(ui.elapsed())
   }
 
-  prompt = tui.Run { text: "Your keys go to the editor.  ", style: captions.waiting_style }
-  ui.styled_text([prompt, strong("ctrl+t"), muted(" stop typing")], wraps: false)
+  prompt = pending("Your keys go to the editor.  ")
+  draw([prompt, strong("ctrl+t"), muted(" stop typing")], wraps: false)
 }

@@ -2,7 +2,7 @@
 import extra/term_ui as ui
 import extra/tui
 import ./app { App, Page }
-import ./captions { Caption, muted, strong }
+import ./captions { Caption, draw, muted, strong }
 import ./keys_view
 import ./plugins_view
 import ./report_view
@@ -36,7 +36,7 @@ fn shortcuts(edit app: App) {
   if ui.is_pressed(:char('t'), help: "type") { app.start_typing() }
   if ui.is_pressed(:char('q'), help: "quit") { ui.quit() }
   ui.row(gap: 2, () => {
-    ui.styled_text(
+    draw(
       [
         strong("←→"),
         muted(" page  "),
@@ -54,7 +54,7 @@ fn shortcuts(edit app: App) {
 fn title_bar(edit app: App) {
   var selected: Size = Int(app.page)
   ui.row(gap: 2, () => {
-    ui.styled_text([strong(" Who Took That Keystroke")], wraps: false)
+    draw([strong(" Who Took That Keystroke")], wraps: false)
     ui.tabs("pages", Page.all.map(page => page.title), edit selected, takes_focus: false)
   })
 
@@ -71,7 +71,7 @@ fn layer_order(app: App) {
     )
   }
 
-  ui.styled_text(line, wraps: false)
+  draw(line, wraps: false)
 }
 
 // The line of layers may be cut before a plugin that's off, so this has a line of its own.
@@ -81,7 +81,7 @@ fn plugins_off(app: App) {
   lead = " {count.with_noun("plugin", "plugins")} off: "
   ui.canvas(height: :fixed(1), (edit frame) => {
     sign = if lead.size < frame.columns { lead + names } else { "{count} off" }
-    frame.put(0, 0, tui.truncate(sign, frame.columns), captions.waiting_style)
+    frame.put(0, 0, tui.truncate(sign, frame.columns), captions.pending_style)
   })
 }
 
