@@ -1,8 +1,8 @@
 // Styled words for keys, plugins and steps. A plugin has the same color wherever it appears.
 import extra/term_ui as ui
 import extra/tui { Color, Run, Style }
+import ./binding { Binding, Takers }
 import ./history { History, Step }
-import ./keymap { Binding, Takers }
 import ./keys
 
 pub type Caption = List<Piece>

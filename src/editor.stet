@@ -1,5 +1,6 @@
 // An invented editor, and how it's loaded from files of bindings. README.md describes the format.
-import ./keymap { Action, Binding, Keymap, Keys, every_mode }
+import ./binding { Action, Binding }
+import ./keymap { Keymap, every_mode }
 import ./source { File, Line, Problem }
 
 pub type Names = List<Text> where not it.is_empty()

@@ -1,6 +1,6 @@
 // Watches the remappings that run between one press or timeout and the next, to tell when they
 // won't end.
-import ./keymap { Binding }
+import ./binding { Binding }
 import ./keys { Keystroke }
 
 // This stops what `Expansion.admit` can't show to be a loop, such as keys that keep doubling.

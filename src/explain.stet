@@ -1,9 +1,10 @@
 // Says why a step went as it did, and which other bindings wanted its keys.
+import ./binding { Binding }
 import ./captions { Caption, alarm, muted, owner, plain, strong, summary }
 import ./editor { Editor }
 import ./expansion { Runaway, max_fed_keys }
 import ./history { History, Step }
-import ./keymap { Binding, Keymap }
+import ./keymap { Keymap }
 import ./keys
 import ./report { Finding }
 

@@ -1,7 +1,7 @@
 // Builds files, editors and apps from short texts, in which a semicolon ends a line.
 import ./app { App }
+import ./binding { Binding }
 import ./editor { Editor }
-import ./keymap { Binding }
 import ./report { Finding }
 import ./sequence { Sequence }
 import ./source { File }

@@ -2,8 +2,9 @@
 // added or taken through this module, which is what keeps them from going missing.
 part proofs/history
 
+import ./binding { Binding, Takers }
 import ./expansion { Runaway }
-import ./keymap { Binding, Takers }
+import ./keymap
 import ./keys { Keystroke }
 import ./replay { Situation, chains_are_kept }
 

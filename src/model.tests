@@ -1,10 +1,10 @@
 // Compares the player and the trials with a plain model, which works on letters, tries the layers
 // from the top, and lets time pass in ticks of 100ms. It calls nothing of theirs.
+import ./binding { Binding }
 import ./helpers {
   Letter, Mode, Plugin, Rule, acting_in, editor_with, loser_in, runner_in, sequence_of,
   without_repeats,
 }
-import ./keymap { Binding }
 import ./keys
 import ./player
 import ./report

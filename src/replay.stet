@@ -1,7 +1,7 @@
 // Says, for the claims, what state some steps leave the editor in. None of this runs, and it calls
 // none of the code that it's used to check.
+import ./binding { Binding }
 import ./history { Step }
-import ./keymap { Binding }
 import ./keys { Keystroke }
 
 pub spec data Press { time: Duration, key: Keystroke }

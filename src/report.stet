@@ -1,9 +1,10 @@
 // Finds the bindings that another plugin gets in the way of, and the remappings that run away.
 part proofs/report
 
+import ./binding { Binding }
 import ./editor { Timeout }
 import ./history { Step }
-import ./keymap { Binding, Keymap, is_typed }
+import ./keymap { Keymap, is_typed }
 import ./keys { Keystroke }
 import ./player
 import ./replay { Press, Situation }

@@ -2,9 +2,10 @@
 import extra/term_ui as ui
 import extra/tui
 import ./app { App }
+import ./binding { Binding }
 import ./captions { Caption, alarm, draw, muted, pending, plain, strong }
 import ./editor { Timeout }
-import ./keymap { Binding, Keymap }
+import ./keymap { Keymap }
 import ./keys
 import ./report { Finding, Kind }
 import ./rows { Column }

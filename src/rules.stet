@@ -1,6 +1,7 @@
 // The rules that every step has to follow, for the player's claims. None of this runs.
+import ./binding { Binding }
 import ./history { Step }
-import ./keymap { Binding, Keymap }
+import ./keymap { Keymap }
 import ./replay { Situation }
 
 pub spec fn are_followed(

@@ -1,6 +1,6 @@
 // A timed sequence of keys, and how it's read from a file. README.md describes the format.
+import ./binding { Binding }
 import ./editor { Names, Timeout }
-import ./keymap { Binding }
 import ./keys { Keystroke }
 import ./replay { Press }
 import ./source { File }

@@ -1,7 +1,8 @@
 // Tries a remapping by itself, to see what becomes of the keys that it feeds.
+import ./binding { Binding }
 import ./editor { Timeout }
 import ./history { History }
-import ./keymap { Binding, Keymap }
+import ./keymap { Keymap }
 import ./player
 import ./report { Finding, Kind }
 import ./sequence
@@ -9,7 +10,8 @@ import ./sequence
 pub data Trial {
   remapping: Binding,
   finding: Finding?,
-  run_by_sent_keys: Set<Binding>,  // Of the bindings that ran, only these can be hidden ones.
+  // Of the bindings that ran, only these can be hidden ones.
+  run_by_sent_keys: Set<Binding>,
 }
 
 pub fn play(keymap: Keymap, timeout: Timeout, remapping: Binding) -> History {
