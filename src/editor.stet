@@ -1,6 +1,7 @@
 // An invented editor, and how it's loaded from files of bindings. README.md describes the format.
+import ./bind_lines { AlreadyBound, BindLines, every_mode }
 import ./binding { Action, Binding }
-import ./keymap { Keymap, every_mode }
+import ./keymap { Keymap }
 import ./source { File, Line, Problem }
 
 pub type Names = List<Text> where not it.is_empty()
@@ -10,8 +11,8 @@ pub type Editor {
   pub readonly layers: Names,  // The plugins, highest first. One needn't be loaded to be listed.
   pub readonly modes: Names,   // The editor starts in the first.
   pub readonly timeout: Timeout,
-  pub readonly written: Keymap,  // One binding for each `bind` line, whose mode may be `*`.
-  pub readonly keymap: Keymap,   // The bindings that act in each mode.
+  pub readonly written: BindLines,
+  pub readonly keymap: Keymap,  // The bindings that act in each mode.
 }
   // A binding's layer is the one place where its plugin is listed, whichever file it came from.
   claim are_distinct(@layers)
@@ -53,14 +54,15 @@ pub fn load(files: [File]) -> Editor {
   modes = mode_names(setting(all_lines, "modes"))
   limit = timeout(setting(all_lines, "timeout"))
 
-  var written = Keymap.new(base: layers.size - 1)
+  var written = BindLines.new()
   for lines in lines_by_file {
     invariant are_placed(written.bindings, layers)
 
     add_bindings(edit written, lines, layers, modes)
   }
 
-  Editor { layers, modes, timeout: limit, keymap: written.spread_over(modes), written }
+  spread = written.spread_over(modes, base: layers.size - 1)
+  Editor { layers, modes, timeout: limit, written, keymap: spread }
 }
 
 // A second line is refused, since otherwise the order of the files would choose between them.
@@ -103,9 +105,9 @@ fn timeout(line: Line) -> Timeout {
   Timeout.of(line.duration(word)) else fail line.problem("the timeout has to be at least 1ms")
 }
 
-fn add_bindings(edit written: Keymap, lines: [Line], layers: [Text], modes: [Text]) {
+fn add_bindings(edit written: BindLines, lines: [Line], layers: [Text], modes: [Text]) {
   proved require are_placed(written.bindings, layers)
-  claim are_placed(written.bindings, layers) and written.base == old written.base
+  claim are_placed(written.bindings, layers)
 
   var current_layer: Size? = none
   for line in lines {
@@ -114,7 +116,7 @@ fn add_bindings(edit written: Keymap, lines: [Line], layers: [Text], modes: [Tex
       "plugin" => current_layer = layer_named_by(line, layers)
       "bind" => {
         layer = current_layer else fail line.problem("a `plugin` line has to come before this")
-        written.add(binding_on(line, layer, layers, modes)) catch keymap.AlreadyBound(other) {
+        written.add(binding_on(line, layer, layers, modes)) catch AlreadyBound(other) {
           fail line.problem("{layers[layer]} already binds these keys, at {other.source}")
         }
       }

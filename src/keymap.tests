@@ -1,3 +1,5 @@
+import ./bind_lines { AlreadyBound, BindLines }
+
 fn binding(layer: Size, word: Str, mode: Str = "normal") -> Binding {
   Binding {
     plugin: "p{layer}",
@@ -10,9 +12,9 @@ fn binding(layer: Size, word: Str, mode: Str = "normal") -> Binding {
 }
 
 fn keymap_of(bindings: [Binding]) -> Keymap {
-  var keymap = Keymap.new(base: 1)
-  for each_binding in bindings { keymap.add(each_binding) }
-  keymap
+  var written = BindLines.new()
+  for each_binding in bindings { written.add(each_binding) }
+  written.spread_over(["normal", "insert"], base: 1)
 }
 
 // Tries the bindings in both orders.

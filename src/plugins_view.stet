@@ -6,7 +6,7 @@ import ./captions { draw, muted, plain }
 pub fn show(edit app: App) {
   ui.panel("Plugins, highest layer first", height: :fill, () => {
     selected = ui.list("plugins", app.editor.layers.size, app.selected_layer, layer => {
-      count = app.editor.written.bindings.count(binding => binding.layer == layer)
+      count = app.editor.written.count_in(layer)
       is_off = app.layers_off.has(layer)
       line = [
         plain(if is_off { "[ ] " } else { "[x] " }),
