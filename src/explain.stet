@@ -1,90 +1,94 @@
 // Says why a step went as it did, and which other bindings wanted its keys.
 import ./binding { Binding }
-import ./captions { Caption, alarm, muted, owner, plain, strong, summary }
-import ./editor { Editor }
+import ./captions { Caption, Piece, alarm, muted, owner, plain, strong, summary }
 import ./expansion { Runaway, max_fed_keys }
 import ./history { History, Step }
 import ./keymap { Keymap }
-import ./keys
+import ./keys { Keystroke }
+import ./player { Player }
 import ./report { Finding }
 
-// `findings` is the report on this keymap, which has the editor's plugins that are on.
-pub fn step(
-  played: History,
-  index: Size,
-  keymap: Keymap,
-  findings: [Finding],
-  editor: Editor,
-) -> List<Caption> {
-  current = played.steps[index]
-  mode = played.mode_after(index)
-  ids = played.waiting_after(index)
-  (waiting, first_sent) = (played.keys(ids), played.first_sent(ids))
-  taken = captions.keys_of(played, current.taken)
-  longer = keymap.bindings.filter(
-    binding => binding.extends(mode, waiting) and keymap.may_take(binding, first_sent)
-  )
+// `findings` is the report on the player's keymap, and `layers` has the plugins' names.
+pub fn step(player: Player, index: Size, findings: [Finding], layers: [Text]) -> List<Caption> {
+  ids = player.history.waiting_after(index)
+  scene = Scene {
+    played: player.history,
+    keymap: player.keymap,
+    findings,
+    layers,
+    step: player.history.steps[index],
+    mode: player.history.mode_after(index),
+    waiting: player.history.keys(ids),
+    first_sent: player.history.first_sent(ids),
+    ids,
+  }
 
-  match current.event {
-    :pressed(_) => [[strong(captions.keys_of(played, current.added)), plain(" is pressed.")]]
-    :held => {
-      deadline = captions.time(current.time + editor.timeout)
-      [[strong(keys.written(waiting)), plain(" is held for a longer shortcut, until {deadline}.")]]
-        + base_only(played, ids, editor)
-        + contenders("Still possible", longer, findings, first_sent)
-    }
-    :timed_out => {
-      pause = captions.time(editor.timeout)
-      [[plain("No key came for {pause}, so nothing is held any longer.")]]
-        + base_only(played, ids, editor)
-        + contenders("Given up on", longer, findings, first_sent)
-    }
-    :passed => {
-      // If a binding matches, a sent key has kept it out.
-      is_kept_out = keymap.winner(mode, waiting, none) is not none
-      why = if is_kept_out { "that matches may take it" } else { "matches" }
-      [[strong(taken), plain(" passes through as text, since no {mode} binding {why}.")]]
-        + base_only(played, if is_kept_out { ids } else { current.taken }, editor)
-        + origin(played, current)
-    }
-    :fired(won) => {
-      beaten = keymap.bindings.filter(
-        other => other != won
-          and other.matches(mode, waiting)
-          and keymap.may_take(other, first_sent)
-      )
-      action = captions.action(won)
-      [[owner(won), plain(" takes "), strong(taken), plain(" and ")] + action + [plain(".")]]
-        + [[muted(won.source)]]
-        + base_only(played, current.taken, editor)
-        + contenders("Lost out", beaten + longer, findings, first_sent)
-        + origin(played, current)
-    }
-    :stopped(binding, reason) => {
-      :feed(_, takers) = binding.action else panic("only a remapping is stopped")
-      [[alarm("Stopped: {why_stopped(reason)}.")]]
-        + [
-          [
-            owner(binding),
-            plain(" takes "),
-            strong(taken),
-            plain(" and {captions.verb(takers)} nothing."),
-          ],
-        ]
-        + base_only(played, current.taken[..binding.keys.size], editor)
-        + section("Chain", numbered(played.stopped_chain(index)))
+  match scene.step.event {
+    :pressed(key) => [[strong(key.written()), plain(" is pressed.")]]
+    :held => scene.held(player.timeout)
+    :timed_out => scene.timed_out(player.timeout)
+    :passed => scene.passed()
+    :fired(won) => scene.fired(won)
+    :stopped(remapping, reason) => {
+      scene.stopped(remapping, reason, player.history.stopped_chain(index))
     }
   }
 }
 
-// Names the sent keys among these, if there are any.
-fn base_only(played: History, ids: [Size], editor: Editor) -> List<Caption> {
-  sent = ids.filter(id => played.arrivals[id].takers is :base)
-  if sent.is_empty() { return [] }
+// A step, and how things stood just before it.
+data Scene {
+  played: read History,
+  keymap: read Keymap,  // The one that was played, which has just the plugins that are on.
+  findings: [Finding],
+  layers: [Text],
+  step: read Step,
+  mode: Str,
+  ids: List<Size>,  // Those of the waiting keys.
+  waiting: List<Keystroke>,
+  first_sent: Size?,
+}
 
-  base = captions.plugin(editor.layers[editor.keymap.base], editor.keymap.base)
-  written = strong(captions.keys_of(played, sent))
-  [[plain("Only the base, "), base, plain(", could take the sent "), written, plain(".")]]
+fn Scene.held(self, timeout: Duration) -> List<Caption> {
+  deadline = captions.time(@step.time + timeout)
+  [[strong(keys.written(@waiting)), plain(" is held for a longer shortcut, until {deadline}.")]]
+    + @base_only(@ids)
+    + @contenders("Still possible", @longer_shortcuts())
+}
+
+fn Scene.timed_out(self, timeout: Duration) -> List<Caption> {
+  [[plain("No key came for {captions.time(timeout)}, so nothing is held any longer.")]]
+    + @base_only(@ids)
+    + @contenders("Given up on", @longer_shortcuts())
+}
+
+fn Scene.passed(self) -> List<Caption> {
+  // If a binding matches, a sent key has kept it out.
+  is_kept_out = @keymap.winner(@mode, @waiting, none) is not none
+  why = if is_kept_out { "that matches may take it" } else { "matches" }
+  [[@taken(), plain(" passes through as text, since no {@mode} binding {why}.")]]
+    + @base_only(if is_kept_out { @ids } else { @step.taken })
+    + @origin()
+}
+
+fn Scene.fired(self, won: Binding) -> List<Caption> {
+  beaten = @keymap.bindings.filter(
+    other => other != won
+      and other.matches(@mode, @waiting)
+      and @keymap.may_take(other, @first_sent)
+  )
+
+  [@takes_and(won, captions.action(won)), [muted(won.source)]]
+    + @base_only(@step.taken)
+    + @contenders("Lost out", beaten + @longer_shortcuts())
+    + @origin()
+}
+
+fn Scene.stopped(self, remapping: Binding, reason: Runaway, chain: [Binding]) -> List<Caption> {
+  :feed(_, takers) = remapping.action else panic("only a remapping is stopped")
+  [[alarm("Stopped: {why_stopped(reason)}.")]]
+    + [@takes_and(remapping, [plain("{captions.verb(takers)} nothing")])]
+    + @base_only(@step.taken[..remapping.keys.size])
+    + section("Chain", numbered(chain))
 }
 
 fn why_stopped(reason: Runaway) -> Text {
@@ -94,24 +98,38 @@ fn why_stopped(reason: Runaway) -> Text {
   }
 }
 
-fn section(title: Str, lines: [Caption]) -> List<Caption> {
-  if lines.is_empty() { [] } else { [[], [muted(title)]] + lines }
+fn Scene.taken(self) -> Piece { strong(captions.keys_of(@played, @step.taken)) }
+
+// Such as "editor takes jk and feeds <Esc>."
+fn Scene.takes_and(self, taker: Binding, outcome: [Piece]) -> Caption {
+  [owner(taker), plain(" takes "), @taken(), plain(" and ")] + outcome + [plain(".")]
+}
+
+fn Scene.longer_shortcuts(self) -> List<Binding> {
+  @keymap.bindings.filter(
+    binding => binding.extends(@mode, @waiting) and @keymap.may_take(binding, @first_sent)
+  )
+}
+
+// Names the sent keys among these, if there are any.
+fn Scene.base_only(self, ids: [Size]) -> List<Caption> {
+  sent = ids.filter(id => @played.arrivals[id].takers is :base)
+  if sent.is_empty() { return [] }
+
+  base = captions.plugin(@layers[@keymap.base], @keymap.base)
+  written = strong(captions.keys_of(@played, sent))
+  [[plain("Only the base, "), base, plain(", could take the sent "), written, plain(".")]]
 }
 
 // A hidden binding is set apart, since it never had a chance. This runs between keys that are being
 // timed, so it takes those from the report, and doesn't search the keymap for each one. A
 // culprit hides nothing here if its shortcut would include a sent key.
-fn contenders(
-  title: Str,
-  bindings: [Binding],
-  findings: [Finding],
-  first_sent: Size?,
-) -> List<Caption> {
+fn Scene.contenders(self, title: Str, bindings: [Binding]) -> List<Caption> {
   if bindings.is_empty() { return [] }
 
   var hiders = Map<Binding, Binding>()
-  for found in findings {
-    if first_sent is some(position) and position < found.culprit.keys.size { continue }
+  for found in @findings {
+    if @first_sent is some(position) and position < found.culprit.keys.size { continue }
     if found.trouble is :hidden(_) { hiders[found.binding] = found.culprit }
   }
 
@@ -127,8 +145,12 @@ fn contenders(
   section(title, live) + section("Hidden", hidden)
 }
 
-fn origin(played: History, taker: Step) -> List<Caption> {
-  section("Fed in by", numbered(played.chain_to(taker.taken[0])))
+fn Scene.origin(self) -> List<Caption> {
+  section("Fed in by", numbered(@played.chain_to(@step.taken[0])))
+}
+
+fn section(title: Str, lines: [Caption]) -> List<Caption> {
+  if lines.is_empty() { [] } else { [[], [muted(title)]] + lines }
 }
 
 fn numbered(chain: [Binding]) -> List<Caption> {

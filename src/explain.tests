@@ -1,5 +1,5 @@
+import ./editor { Editor }
 import ./helpers { editor_of, sequence_of, vim_with }
-import ./player
 
 fn last_step(bindings: Str, lines: Str, before_end: Size = 0) -> Text {
   last_step_in(editor_of(bindings), lines, before_end)
@@ -7,9 +7,9 @@ fn last_step(bindings: Str, lines: Str, before_end: Size = 0) -> Text {
 
 // Explains the last step of a sequence, with a slash between the lines.
 fn last_step_in(loaded: Editor, lines: Str, before_end: Size = 0) -> Text {
-  played = player.play(loaded.keymap, loaded.timeout, sequence_of(lines)).history
+  played = player.play(loaded.keymap, loaded.timeout, sequence_of(lines))
   findings = report.findings(loaded.keymap, loaded.timeout)
-  step(played, played.steps.size - 1 - before_end, loaded.keymap, findings, loaded)
+  step(played, played.history.steps.size - 1 - before_end, findings, loaded.layers)
     .filter(line => not line.is_empty())
     .map(line => line.map(piece => piece.run.text).join(""))
     .join(" / ")

@@ -104,15 +104,7 @@ fn details(app: App) {
   if app.steps_done == 0 {
     lines.push([muted(hint(app))])
   } else {
-    lines.append(
-      explain.step(
-        app.player.history,
-        app.steps_done - 1,
-        app.player.keymap,
-        app.findings,
-        app.editor,
-      )
-    )
+    lines.append(explain.step(app.player, app.steps_done - 1, app.findings, app.editor.layers))
   }
 
   // Each step's details begin at the top.
