@@ -1,8 +1,7 @@
 // The state of the interface, and what the user can do to it. It knows nothing about the screen.
 import ./editor { Editor }
-import ./history { Fate, are_fates }
 import ./keys { Keystroke }
-import ./player { Player }
+import ./playback { Playback }
 import ./report { Finding }
 import ./sequence { Input, Sequence }
 
@@ -27,9 +26,7 @@ pub type App {
 
   loaded: Sequence,
   pub readonly origin: Origin = :loaded,
-  pub readonly player: Player,  // Its keymap is the editor's, without the layers that are off.
-  pub readonly fates: List<Fate>,
-  pub readonly steps_done: Size = 0,
+  pub readonly playback: Playback,  // Its keymap is the editor's, without the layers that are off.
 
   pub readonly is_typing: Bool = false,
   // The time that the typed sequence has reached, once it begins.
@@ -43,54 +40,44 @@ pub type App {
   pub selected_layer: Size = 0,
 }
   // What's shown is never stale, and comes from the files' bindings and timeout.
-  claim identical(@player.keymap, @editor.keymap.without(@layers_off))
-  claim @player.timeout == @editor.timeout
-  claim @findings == report.findings(@player.keymap, @editor.timeout)
-  claim @player.is_repeatable()
-  claim are_fates(@fates, @player.history.start_mode, @player.history.steps)
-  claim if @origin is :loaded { @player.sequence == @loaded }
-  claim @steps_done <= @player.history.steps.size
+  claim identical(@playback.player.keymap, @editor.keymap.without(@layers_off))
+  claim @playback.player.timeout == @editor.timeout
+  claim @findings == report.findings(@playback.player.keymap, @editor.timeout)
+  claim if @origin is :loaded { @playback.player.sequence == @loaded }
 
   claim every method { @editor == old @editor and @loaded == old @loaded }
   claim every method except [toggle_layer] { identical(@layers_off, old @layers_off) }
 
 pub fn App.new(take editor: Editor, take sequence: Sequence) -> App {
-  claim result.editor == old editor and result.player.sequence == old sequence
+  claim result.editor == old editor and result.playback.player.sequence == old sequence
   claim result.origin is :loaded and result.layers_off.is_empty()
 
-  played = player.play(editor.keymap.without(Set()), editor.timeout, sequence)
-  App {
-    findings: report.findings(played.keymap, editor.timeout),
-    editor,
-    loaded: sequence,
-    fates: played.history.fates(),
-    player: played,
-  }
+  playback = Playback.new(editor.keymap.without(Set()), editor.timeout, sequence)
+  findings = report.findings(playback.player.keymap, editor.timeout)
+  App { editor, findings, loaded: sequence, playback }
 }
 
 fn App.play(edit self, origin: Origin, sequence: Sequence) {
   proved require if origin is :loaded { sequence == @loaded }
 
-  @player = player.play(@player.keymap, @editor.timeout, sequence)
-  (@origin, @fates) = (origin, @player.history.fates())
-  (@steps_done, @selected_key, @unrecorded) = (0, 0, 0)
+  @playback = Playback.new(@playback.player.keymap, @editor.timeout, sequence)
+  (@origin, @selected_key, @unrecorded) = (origin, 0, 0)
 }
 
 pub fn App.go_to(edit self, steps_done: Size) {
-  require steps_done <= @player.history.steps.size
+  require steps_done <= @playback.player.history.steps.size
 
-  @steps_done = steps_done
+  @playback.go_to(steps_done)
 }
 
-// Shows the step that took this key, or the last step if it's still waiting.
 pub fn App.go_to_key(edit self, id: Size) {
-  @go_to(if @fates[id].taken_by is some(index) { index + 1 } else { @player.history.steps.size })
+  @playback.go_to_key(id)
   @page = :steps
 }
 
 // Plays a finding's sequence, and shows the step that went wrong, or else that takes its first key.
 pub fn App.demonstrate(edit self, finding: Size) {
-  claim @player.sequence == (old @findings)[finding].demonstration(@editor.timeout)
+  claim @playback.player.sequence == (old @findings)[finding].demonstration(@editor.timeout)
 
   @play(:demonstration, @findings[finding].demonstration(@editor.timeout))
   match @findings[finding].trouble {
@@ -102,7 +89,7 @@ pub fn App.demonstrate(edit self, finding: Size) {
 }
 
 pub fn App.return_to_loaded(edit self) {
-  claim @player.sequence == @loaded
+  claim @playback.player.sequence == @loaded
 
   @play(:loaded, @loaded)
 }
@@ -114,31 +101,25 @@ pub fn App.toggle_layer(edit self, layer: Size) {
     @layers_off.has(other) == ((old @layers_off).has(other) != (other == layer))
   }
 
-  claim @player.sequence == old @player.sequence
+  claim @playback.player.sequence == old @playback.player.sequence
 
-  if @layers_off.has(layer) {
-    _ = @layers_off.swap_remove(layer)
-  } else {
-    _ = @layers_off.add(layer)
-  }
-
+  toggle(edit @layers_off, layer)
   keymap = @editor.keymap.without(@layers_off)
   @findings = report.findings(keymap, @editor.timeout)
-  @selected_finding = 0
 
-  var presses_left = @player.history.steps[..@steps_done].count(step => step.event is :pressed(_))
-  @player = player.play(keymap, @editor.timeout, @player.sequence)
-  @fates = @player.history.fates()
-  (@steps_done, @selected_key) = (0, 0)
-  for step in @player.history.steps {
-    if step.event is :pressed(_) { presses_left -= 1 }
-    if presses_left < 0 { break }
-    @steps_done += 1
-  }
+  place = @playback.presses_done()
+  @playback = Playback.new(keymap, @editor.timeout, @playback.player.sequence)
+  @playback.go_past_presses(place)
+  (@selected_finding, @selected_key) = (0, 0)
+}
+
+fn toggle(edit layers: Set<Size>, layer: Size) {
+  if layers.has(layer) { _ = layers.swap_remove(layer) } else { _ = layers.add(layer) }
 }
 
 pub fn App.start_typing(edit self) {
-  claim @player.sequence.start_mode == @editor.modes[0] and @player.sequence.inputs.is_empty()
+  claim @playback.player.sequence.start_mode == @editor.modes[0]
+    and @playback.player.sequence.inputs.is_empty()
 
   @play(:typed, Sequence { start_mode: @editor.modes[0] })
   (@page, @is_typing, @recorded_until) = (:steps, true, none)
@@ -164,12 +145,9 @@ pub fn App.record_pause(edit self, now: Duration) {
   @recorded_until = until
 }
 
-// This runs between keys that are being timed, so it plays only what's new.
 fn App.record(edit self, input: Input) {
-  claim @player.sequence.inputs == old @player.sequence.inputs + [input]
+  claim @playback.player.sequence.inputs == old @playback.player.sequence.inputs + [input]
 
-  known_steps = @player.history.steps.size
-  @player.add(input)
-  @player.history.update_fates(edit @fates, known_steps)
-  (@origin, @steps_done, @selected_key) = (:typed, @player.history.steps.size, 0)
+  @playback.add(input)
+  (@origin, @selected_key) = (:typed, 0)
 }

@@ -5,6 +5,7 @@ import sockets { FakeSignals }
 import system { FakeEnv, FakeLog, FakeStdin, FakeStdout }
 import unix { FakeTerminal }
 import ./helpers { app_of, editor_of }
+import ./history { Step }
 import ./keys
 import ./screens { last_screen_in }
 
@@ -37,8 +38,10 @@ fn after_typing(bindings: Str, pieces: [(Duration, Text)]) -> Outcome {
   after_sending(bindings, [(1s, "t")] + pieces)
 }
 
+fn Outcome.steps(self) -> [Step] { @app.playback.player.history.steps }
+
 fn Outcome.keys(self) -> List<Text> {
-  @app.player.sequence.inputs.filter_map(input => if input is :press(key) {
+  @app.playback.player.sequence.inputs.filter_map(input => if input is :press(key) {
     some(key.written())
   } else {
     none
@@ -49,12 +52,12 @@ fn Outcome.warns(self) -> Bool { @screen.contains("Something wasn't recorded") }
 
 fn Outcome.runs_of(self, word: Str) -> Size {
   pressed = keys.parse(word)
-  @app.player.history.steps.count(step => step.event is :fired(binding) and binding.keys == pressed)
+  @steps().count(step => step.event is :fired(binding) and binding.keys == pressed)
 }
 
 // Whether the steps are those that a file with these lines gives.
 fn Outcome.plays_as(self, lines: Str) -> Bool {
-  @app.player.history.steps == app_of(@app.editor, lines).player.history.steps
+  @steps() == app_of(@app.editor, lines).playback.player.history.steps
 }
 
 test "Ctrl-L draws the screen again, but it and Ctrl-Z are keys while typing" {

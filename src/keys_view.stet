@@ -7,7 +7,7 @@ import ./rows { Column }
 
 pub fn show(edit app: App) {
   ui.panel("Who ended up with each key", height: :fill, () => {
-    if app.fates.is_empty() { return ui.text("There are no keys yet.") }
+    if app.playback.fates.is_empty() { return ui.text("There are no keys yet.") }
 
     ui.with_size((width, _) => {
       room = width - rows.scroll_bar_width
@@ -15,7 +15,7 @@ pub fn show(edit app: App) {
         "keys",
         columns(room),
         room,
-        app.fates.size,
+        app.playback.fates.size,
         app.selected_key,
         id => cells(app, id),
       )
@@ -39,8 +39,8 @@ fn columns(room: Int) -> List<Column> {
 }
 
 fn cells(app: App, id: Size) -> List<Caption> {
-  played = app.player.history
-  fate = app.fates[id]
+  played = app.playback.player.history
+  fate = app.playback.fates[id]
   adder = played.steps[fate.added_by]
   [
     [muted(captions.time(adder.time))],

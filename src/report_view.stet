@@ -44,7 +44,7 @@ pub fn show(edit app: App) {
       // The table's header and the separator take a line each.
       lines_left = height - min(app.findings.size, least_rows) - 2
       finding = app.findings[app.selected_finding]
-      details = details_of(finding, app.player.keymap, app.editor.timeout)
+      details = details_of(finding, app.playback.player.keymap, app.editor.timeout)
       for line in details.fitted_to(width, lines_left) { draw(line) }
     })
 

@@ -164,7 +164,7 @@ test "each hidden row names its mode, and its line doesn't run if its keys are t
     expect named.map(mode => "{mode.name}") == [finding.binding.mode]
 
     typed = "start {named[0].name};press {keys.written(finding.binding.keys)};wait 500ms"
-    played = app_of(app.editor, typed)
+    played = app_of(app.editor, typed).playback
     taker = played.player.history.steps[played.fates[0].taken_by else panic("it has timed out")]
     expect not (taker.event is :fired(binding) and binding.source == finding.binding.source)
   }

@@ -7,10 +7,10 @@ import ./keys { Keystroke }
 
 // What an event from the terminal is, while keys go to the editor.
 type Meaning =
-  | press(Keystroke)
-  | no_key  // It may have been typed, so leaving it out needs a warning.
-  | stop
-  | not_typing  // It's left to the rest of the interface.
+  | press(Keystroke)  // A key for the editor.
+  | no_key            // It may have been typed, so leaving it out needs a warning.
+  | stop              // It ends the typing.
+  | not_typing        // It's left to the rest of the interface.
 
 fn meaning_of(event: tui.Event) -> Meaning {
   match event {
@@ -41,8 +41,8 @@ pub fn show(edit app: App) {
   ui.intercept_keys(event => intercept(edit app, event, ui.elapsed()))
 
   // Each key changes the timer's name, which starts it again.
-  is_holding = not app.player.history.waiting.is_empty()
-  if is_holding and ui.after("timeout {app.player.history.steps.size}", app.editor.timeout) {
+  played = app.playback.player.history
+  if not played.waiting.is_empty() and ui.after("timeout {played.steps.size}", app.editor.timeout) {
     app.record_pause(ui.elapsed())
   }
 

@@ -50,12 +50,12 @@ test "whatever is typed is shown as a file would have it, or else is warned of" 
   screen = render(edit session, edit app)
 
   if mods.has_super or char.is_unsafe_to_print() {
-    expect screen.text.contains("Something wasn't recorded") and app.fates.is_empty()
+    expect screen.text.contains("Something wasn't recorded") and app.playback.fates.is_empty()
   } else {
     expect screen.rows_with("0ms press") is [row]
       and row.words().list() is [_, _, shown]
       and sequence.load(source.File { name: "copy.seq", text: "press {shown}" }, ["normal"])
-        == app.player.sequence
+        == app.playback.player.sequence
   }
 }
 
@@ -140,6 +140,6 @@ test "what's typed plays as a file with the same timing would, whichever plugins
   var from_file = app_of(loaded, lines.join(";"))
   for plugin in [switched_before, switched_after] { from_file.toggle_layer(Int(plugin)) }
 
-  expect from_keyboard.player.history.steps == from_file.player.history.steps
-  expect from_keyboard.fates == from_file.fates
+  expect from_keyboard.playback.player.history.steps == from_file.playback.player.history.steps
+  expect from_keyboard.playback.fates == from_file.playback.fates
 }
