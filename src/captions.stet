@@ -41,9 +41,14 @@ pub fn Piece.may_cut(take self, cut: Cut) -> Piece { Piece { run: take @run, cut
 
 pub fn Piece.width(self) -> Int { tui.display_width(@run.text) }
 
-pub fn runs(caption: [Piece]) -> List<Run> { caption.map(piece => piece.run) }
+pub fn runs(take caption: Caption) -> List<Run> {
+  var all = List<Run>()
+  all.reserve(caption.size)
+  for piece in take caption { all.push(take piece.run) }
+  all
+}
 
-pub fn draw(caption: [Piece], wraps: Bool = true) { ui.styled_text(runs(caption), wraps) }
+pub fn draw(take caption: Caption, wraps: Bool = true) { ui.styled_text(runs(caption), wraps) }
 
 // The sign of a remapping's keys.
 pub table mark(takers: Takers) -> Str {

@@ -1,8 +1,8 @@
 // Fits a row to the screen, by cutting what matters least. Each row is fitted by itself, so a long
 // one takes nothing from the others.
 import extra/term_ui as ui
-import extra/tui { Run }
-import ./captions { Caption, Piece, draw, plain, runs }
+import extra/tui
+import ./captions { Caption, Piece, draw, plain }
 
 // A cell is padded to its column's width, as far as its row has room to spare.
 pub data Column { title: Str = "", width: Int = 0, is_right_aligned: Bool = false }
@@ -31,11 +31,11 @@ pub fn table_list(
   })
 }
 
-pub fn fit(cells: [Caption], columns: [Column], room: Int) -> Caption {
-  widths = cells.map(cell => tui.row_width(runs(cell)))
+pub fn fit(take cells: List<Caption>, columns: [Column], room: Int) -> Caption {
+  widths = cells.map(cell => cell.sum(piece => piece.width()))
   var spare = max(room - widths.sum() - (cells.size - 1), 0), shortfall = 0
   var pieces = List<Piece>()
-  for index, cell in cells {
+  for index, cell in take cells {
     shortfall += columns[index].width - widths[index]
     padding = shortfall.clamp(0, spare)
     (shortfall, spare) = (shortfall - padding, spare - padding)
@@ -49,7 +49,7 @@ pub fn fit(cells: [Caption], columns: [Column], room: Int) -> Caption {
 }
 
 // The result can still be too wide for a very narrow screen, since no piece goes below its least.
-pub fn shorten(pieces: [Piece], room: Int) -> Caption {
+pub fn shorten(take pieces: Caption, room: Int) -> Caption {
   var widths = pieces.map(piece => least_width(piece))
   var spare = max(room - widths.sum(), 0)
 
@@ -75,10 +75,8 @@ pub fn shorten(pieces: [Piece], room: Int) -> Caption {
     }
   }
 
-  List.filled_by(pieces.size, i => {
-    run = pieces[i].run
-    Piece { run: Run { ..run, text: tui.truncate(run.text, widths[i]) } }
-  })
+  for i, edit piece in pieces { piece.run.text = tui.truncate(piece.run.text, widths[i]) }
+  pieces
 }
 
 // What's cut first keeps enough to be recognized, and what's cut second can go down to its `…`.
