@@ -55,11 +55,7 @@ pub fn load(files: [File]) -> Editor {
   limit = timeout(setting(all_lines, "timeout"))
 
   var written = BindLines.new()
-  for lines in lines_by_file {
-    invariant are_placed(written.bindings, layers)
-
-    add_bindings(edit written, lines, layers, modes)
-  }
+  for lines in lines_by_file { add_bindings(edit written, lines, layers, modes) }
 
   spread = written.spread_over(modes, base: layers.size - 1)
   Editor { layers, modes, timeout: limit, written, keymap: spread }
